@@ -1,0 +1,73 @@
+// Who is on the floor in each minute. Only this file can change a plan, and every change has to
+// keep the claims on its type.
+import ./clock { Minute, Span, game_minutes }
+import ./player { Player, Row }
+import ./roles { floor_size }
+
+// A college team may dress 15 players.
+pub const max_players = 15
+
+// A player's position in a plan's rows.
+pub type PlayerIndex = Size
+
+pub type Plan { pub readonly rows: List<Row> } where rows.size <= max_players
+  // There are never more than five on the floor.
+  claim every minute in 0..game_minutes { @rows.count(row => row.is_on[minute]) <= floor_size }
+  // Nobody plays after they're out.
+  claim every row in @rows {
+    every minute in 0..game_minutes { row.is_available(minute) or not row.is_on[minute] }
+  }
+
+pub fn Plan.new() -> Plan { Plan { rows: [] } }
+
+pub fn Plan.head_count(self, minute: Minute) -> Size { @rows.count(row => row.is_on[minute]) }
+
+pub fn Plan.lineup(self, minute: Minute) -> List<PlayerIndex> {
+  claim result.size == @head_count(minute)
+  claim every player in 0..@rows.size { result.has(player) == @rows[player].is_on[minute] }
+
+  var lineup = List<PlayerIndex>()
+  for player, row in @rows {
+    if row.is_on[minute] { lineup.push(player) }
+  }
+
+  lineup
+}
+
+pub fn Plan.add_player(edit self, take player: Player) {
+  require @rows.size < max_players
+
+  @rows.push(Row { player })
+}
+
+// One player taking another's place. With nobody leaving it fills a hole, and with nobody entering
+// it makes one.
+pub data Swap { leaving: PlayerIndex?, entering: PlayerIndex? }
+
+pub fn Swap.reversed(self) -> Swap { Swap { leaving: @entering, entering: @leaving } }
+
+pub fn Plan.can_swap(self, swap: Swap, minute: Minute) -> Bool {
+  has_room = match swap.leaving {
+    some(player) => player < @rows.size and @rows[player].is_on[minute]
+    none => @head_count(minute) < floor_size
+  }
+
+  player = swap.entering else return has_room
+  row = @rows.get(player) else return false
+  has_room and row.is_available(minute) and not row.is_on[minute]
+}
+
+// Makes the swap for one minute, or returns false if it can't be made.
+pub fn Plan.swap(edit self, swap: Swap, minute: Minute) -> ignorable Bool {
+  claim result == old @can_swap(swap, minute)
+
+  if not @can_swap(swap, minute) { return false }
+  if swap.leaving is some(player) { @rows[player].is_on[minute] = false }
+  if swap.entering is some(player) { @rows[player].is_on[minute] = true }
+  true
+}
+
+// Makes the swap in each minute of the span where it can be made.
+pub fn Plan.swap_during(edit self, swap: Swap, span: Span) {
+  for minute in span.start..span.end { @swap(swap, minute) }
+}

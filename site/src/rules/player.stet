@@ -1,0 +1,77 @@
+// A player, and the minutes that are planned for them.
+import ./clock { Minute, Span, Time, game_minutes, halftime }
+import ./roles { Role }
+import ./runs { spans_of }
+
+// A jersey's number is text, since 0 and 00 are different jerseys.
+pub type Jersey = Text where 1 <= it.size <= 2 and it.bytes.all(c => c.is_digit())
+pub type Limit = Int where 0 <= it <= game_minutes
+pub type LongestRun = Int where 1 <= it <= halftime
+
+pub data Player {
+  jersey: Jersey,
+  name: Text,
+  roles: List<Role>,
+  // The most minutes that they should play in the game.
+  limit: Limit,
+  // The most minutes that they should play without a rest.
+  longest_run: LongestRun,
+}
+
+// One row of the chart. `out_from` is the first minute that the player can't play.
+pub data Row {
+  player: Player,
+  is_on: [Bool; game_minutes] = [false; game_minutes],
+  out_from: Minute? = none,
+}
+
+pub fn Row.is_available(self, minute: Int) -> Bool { minute < (@out_from else game_minutes) }
+
+pub fn Row.minutes(self) -> Size { @is_on.count(is_on => is_on) }
+
+pub fn Row.minutes_before(self, time: Time) -> Size { @is_on[..time].count(is_on => is_on) }
+
+pub fn Row.minutes_with(self, other: Row) -> Size {
+  var together = 0
+  for minute in 0..game_minutes {
+    if @is_on[minute] and other.is_on[minute] { together += 1 }
+  }
+
+  together
+}
+
+pub fn Row.stints(self) -> List<Span> { spans_of(@is_on) }
+
+// The stretches on the bench in which the player could go in.
+pub fn Row.rests(self) -> List<Span> {
+  spans_of(List.filled_by(game_minutes, minute => @is_available(minute) and not @is_on[minute]))
+}
+
+// How long the player has gone without a rest by the end of this minute. Halftime is a rest, but
+// the short break between quarters isn't.
+pub fn Row.run_at(self, minute: Minute) -> Int {
+  last_break = if minute < halftime { 0 } else { halftime }
+  var start = minute + 1
+  while start > last_break and @is_on[start - 1] { start -= 1 }
+  minute + 1 - start
+}
+
+pub fn Row.is_tired(self, minute: Minute) -> Bool {
+  // It's true just when they've played this minute and a whole run before it, all in one half.
+  spec start = minute - @player.longest_run
+  claim result
+    == (start >= 0
+      and not (start < halftime <= minute)
+      and every played in start..=minute { @is_on[played] })
+
+  @run_at(minute) > @player.longest_run
+}
+
+// The stretches that the player spends on the floor when they should have had a rest.
+pub fn Row.tired_spans(self) -> List<Span> {
+  claim every minute in 0..game_minutes {
+    @is_tired(minute) == result.any(span => span.has(minute))
+  }
+
+  spans_of(List.filled_by(game_minutes, minute => @is_tired(minute)))
+}

@@ -1,0 +1,31 @@
+import ./fixtures { add }
+import ./plan { Plan }
+
+fn row_of(stints: [(Int, Int)], longest_run: LongestRun = 6) -> Row {
+  var plan = Plan()
+  add(edit plan, stints, longest_run: longest_run)
+  plan.rows[0]
+}
+
+test "minutes are totaled for a player and for a pair" {
+  row = row_of([(0, 6), (10, 14), (38, 40)])
+  expect row.minutes() == 12
+  expect row.minutes_before(11) == 7
+  expect row.minutes_with(row_of([(4, 11), (39, 40)])) == 4
+}
+
+test "only the minutes beyond the longest run are tired" {
+  expect row_of([(0, 6), (7, 13)]).tired_spans().is_empty()
+  expect row_of([(2, 11)]).tired_spans() == [Span { start: 8, end: 11 }]
+}
+
+test "halftime is a rest" {
+  expect row_of([(14, 26)]).tired_spans().is_empty()
+  expect row_of([(13, 28)]).tired_spans()
+    == [Span { start: 19, end: 20 }, Span { start: 26, end: 28 }]
+}
+
+test "a player who's out isn't resting" {
+  row = Row { ..row_of([(0, 6)]), out_from: 9 }
+  expect row.rests() == [Span { start: 6, end: 9 }]
+}
