@@ -1,0 +1,150 @@
+// A plan only says who is on the floor. This file works out who goes in for whom, and moves a
+// substitution as one thing, so that dragging one player's edge brings the other's along.
+import ./clock { Span, Time, game_minutes }
+import ./plan { Plan, PlayerIndex, Swap }
+
+pub data Substitution { time: Time, swap: Swap }
+
+// Either end of a stint.
+pub type Side = start | end
+pub data Edge { player: PlayerIndex, side: Side, time: Time }
+
+// Nobody is on the floor before the tip or after the horn.
+fn is_playing(plan: Plan, player: PlayerIndex, minute: Int) -> Bool {
+  0 <= minute < game_minutes and plan.rows[player].is_on[minute]
+}
+
+// Those who play the one minute and not the other.
+fn only_in(plan: Plan, minute: Int, other: Int) -> List<PlayerIndex> {
+  claim every player in result { player < plan.rows.size }
+  claim every player in 0..plan.rows.size {
+    result.has(player) == (is_playing(plan, player, minute) and not is_playing(plan, player, other))
+  }
+
+  var players = List<PlayerIndex>()
+  for player in 0..plan.rows.size {
+    if is_playing(plan, player, minute) and not is_playing(plan, player, other) {
+      players.push(player)
+    }
+  }
+
+  players
+}
+
+// Sharing a first role counts for more than sharing any other.
+fn likeness(plan: Plan, a: PlayerIndex, b: PlayerIndex) -> Int {
+  (ours, theirs) = (plan.rows[a].player.roles, plan.rows[b].player.roles)
+  ours.count(role => theirs.has(role)) + if ours.first() == theirs.first() { 1 } else { 0 }
+}
+
+// Returns the positions, in their lists, of the two players who are most alike.
+fn closest_pair(plan: Plan, leaving: [PlayerIndex], entering: [PlayerIndex]) -> (Size, Size) {
+  var best: (Size, Size) = (0, 0)
+  for i, a in leaving {
+    for j, b in entering {
+      if likeness(plan, a, b) > likeness(plan, leaving[best.0], entering[best.1]) { best = (i, j) }
+    }
+  }
+
+  best
+}
+
+// Reorders both lists, so that the players at each position are alike.
+fn put_like_with_like(
+  plan: Plan,
+  edit leaving: List<PlayerIndex>,
+  edit entering: List<PlayerIndex>,
+) {
+  claim is_permutation(leaving, old leaving) and is_permutation(entering, old entering)
+
+  for next in 0..min(leaving.size, entering.size) {
+    (i, j) = closest_pair(plan, leaving[next..], entering[next..])
+    leaving.swap(next, next + i)
+    entering.swap(next, next + j)
+  }
+}
+
+fn side_by_side(leaving: [PlayerIndex], entering: [PlayerIndex]) -> List<Swap> {
+  claim every player: PlayerIndex {
+    result.any(swap => swap.leaving == some(player)) == leaving.has(player)
+      and result.any(swap => swap.entering == some(player)) == entering.has(player)
+  }
+
+  count = max(leaving.size, entering.size)
+  List.filled_by(count, i => Swap { leaving: leaving.get(i), entering: entering.get(i) })
+}
+
+// The swaps that are made at `time`. When several are made at once, like is paired with like.
+pub fn swaps_at(plan: Plan, time: Time) -> List<Swap> {
+  // The swaps name everyone who leaves or enters the game then, and nobody else who's on the team.
+  claim every player in 0..plan.rows.size {
+    spec before = is_playing(plan, player, time - 1)
+    spec after = is_playing(plan, player, time)
+    result.any(swap => swap.leaving == some(player)) == (before and not after)
+      and result.any(swap => swap.entering == some(player)) == (after and not before)
+  }
+
+  var leaving = only_in(plan, time - 1, time), entering = only_in(plan, time, time - 1)
+  put_like_with_like(plan, edit leaving, edit entering)
+  side_by_side(leaving, entering)
+}
+
+// The substitution that an edge belongs to, or none if the plan has no such edge.
+pub fn substitution_at(plan: Plan, edge: Edge) -> Substitution? {
+  swap =
+    try swaps_at(plan, edge.time).first_where(swap => player_on(swap, edge.side) == edge.player)
+  Substitution { time: edge.time, swap }
+}
+
+// The player whose stint has this side at the swap.
+pub fn player_on(swap: Swap, side: Side) -> PlayerIndex? {
+  if side == :start { swap.entering } else { swap.leaving }
+}
+
+// Moves a substitution toward `target`, and returns how far it got. It stops where either player's
+// stint or rest runs out, or where one of them is out of the game.
+pub fn move(edit plan: Plan, substitution: Substitution, target: Time) -> ignorable Time {
+  spec swap = substitution.swap
+
+  // The other player's edge moves too, so no hole opens or closes.
+  claim if swap.leaving is not none and swap.entering is not none {
+    every minute in 0..game_minutes { plan.head_count(minute) == (old plan).head_count(minute) }
+  }
+
+  // Nobody else's minutes change.
+  claim plan.rows.size == old plan.rows.size
+  claim every player in 0..plan.rows.size {
+    if swap.leaving != some(player) and swap.entering != some(player) {
+      identical(plan.rows[player], old plan.rows[player])
+    }
+  }
+
+  var time = substitution.time
+  while time < target and plan.swap(substitution.swap.reversed(), time) { time += 1 }
+  while time > target and plan.swap(substitution.swap, time - 1) { time -= 1 }
+  time
+}
+
+// Slides a whole stint by up to `minutes`, by moving the substitutions at both of its ends. It
+// keeps its length, so it goes only as far as both of them can. Returns where it ends up.
+pub fn slide(edit plan: Plan, player: PlayerIndex, stint: Span, minutes: Int) -> ignorable Span {
+  start = substitution_at(plan, Edge { player, side: :start, time: stint.start }) else return stint
+  end = substitution_at(plan, Edge { player, side: :end, time: stint.end }) else return stint
+
+  // The leading edge goes first, so that the stint never shrinks to nothing on the way.
+  (leading, trailing) = if minutes > 0 { (end, start) } else { (start, end) }
+  var distance: Int = minutes.clamp(-stint.start, game_minutes - stint.end)
+  while distance != 0 {
+    var moved = plan
+    if [leading, trailing].all(
+      it => move(edit moved, it, it.time + distance) == it.time + distance
+    ) {
+      plan = moved
+      break
+    }
+
+    distance += if distance > 0 { -1 } else { 1 }
+  }
+
+  Span { start: stint.start + distance, end: stint.end + distance }
+}
