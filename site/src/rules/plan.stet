@@ -40,6 +40,34 @@ pub fn Plan.add_player(edit self, take player: Player) {
   @rows.push(Row { player })
 }
 
+// Takes the player off the floor for the rest of the game, and keeps them off.
+pub fn Plan.rule_out(edit self, player: PlayerIndex, from: Minute) {
+  for minute in from..game_minutes { @rows[player].is_on[minute] = false }
+  @rows[player].out_from = from
+}
+
+// Lets a player who was out be given minutes again.
+pub fn Plan.bring_back(edit self, player: PlayerIndex) { @rows[player].out_from = none }
+
+// Empties the floor for the rest of the game.
+pub fn Plan.cleared_from(self, from: Minute) -> Plan {
+  claim result.rows.size == @rows.size
+  claim every i, row in result.rows {
+    row.player == @rows[i].player
+      and row.out_from == @rows[i].out_from
+      and every minute in 0..game_minutes {
+        row.is_on[minute] == (minute < from and @rows[i].is_on[minute])
+      }
+  }
+
+  var plan = self
+  for player in 0..@rows.size {
+    for minute in from..game_minutes { plan.rows[player].is_on[minute] = false }
+  }
+
+  plan
+}
+
 // One player taking another's place. With nobody leaving it fills a hole, and with nobody entering
 // it makes one.
 pub data Swap { leaving: PlayerIndex?, entering: PlayerIndex? }

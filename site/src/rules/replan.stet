@@ -1,0 +1,111 @@
+// Redraws the rest of a game. A proposal says who should play when, and needn't be trusted: the
+// code here follows it only as far as the rules allow, and it's this code that's proved.
+import ./clock { Minute, game_minutes }
+import ./plan { Plan, PlayerIndex, Swap }
+import ./player { Row }
+import ./roles { floor_size }
+
+// It's the same team, and nothing before `from` is different.
+spec fn keeps_the_past(before: Plan, after: Plan, from: Minute) -> Bool {
+  after.rows.size == before.rows.size and every i, row in after.rows {
+    row.player == before.rows[i].player
+      and every minute in 0..from { row.is_on[minute] == before.rows[i].is_on[minute] }
+  }
+}
+
+// Nobody is over their limit, unless they've passed it already, and then they play no more.
+spec fn keeps_the_limits(plan: Plan, from: Minute) -> Bool {
+  every row in plan.rows {
+    row.minutes() <= row.player.limit
+      or every minute in from..game_minutes { not row.is_on[minute] }
+  }
+}
+
+// A place is only open if everyone on the bench is out of the game or out of minutes.
+spec fn leaves_nobody_idle(plan: Plan, from: Minute) -> Bool {
+  every row in plan.rows {
+    every minute in from..game_minutes { is_settled(plan, row, minute) }
+  }
+}
+
+spec fn is_settled(plan: Plan, row: Row, minute: Minute) -> Bool {
+  plan.head_count(minute) == floor_size
+    or row.is_on[minute]
+    or not row.is_available(minute)
+    or row.minutes() >= row.player.limit
+}
+
+spec fn has_same_absences(before: Plan, after: Plan) -> Bool {
+  every i, row in after.rows { row.out_from == before.rows[i].out_from }
+}
+
+pub fn replan(plan: Plan, from: Minute) -> Plan {
+  claim keeps_the_past(plan, result, from) and has_same_absences(plan, result)
+  claim keeps_the_limits(result, from)
+  claim leaves_nobody_idle(result, from)
+
+  follow(plan, from, plan.rows)
+}
+
+// Takes a player out of the game, and redraws the rest of it without them.
+pub fn mark_out(plan: Plan, player: PlayerIndex, from: Minute) -> Plan {
+  claim keeps_the_past(plan, result, from)
+  claim keeps_the_limits(result, from)
+  claim leaves_nobody_idle(result, from)
+
+  // Neither this player nor anyone who was out already is sent back in.
+  claim every minute in from..game_minutes { not result.rows[player].is_on[minute] }
+  claim every i, row in result.rows {
+    row.out_from == if i == player { some(from) } else { plan.rows[i].out_from }
+  }
+
+  var without = plan
+  without.rule_out(player, from)
+  replan(without, from)
+}
+
+fn follow(plan: Plan, from: Minute, proposal: [Row]) -> Plan {
+  claim keeps_the_past(plan, result, from) and has_same_absences(plan, result)
+  claim keeps_the_limits(result, from)
+  claim leaves_nobody_idle(result, from)
+
+  var next = plan.cleared_from(from)
+  for player, row in proposal {
+    for minute in from..game_minutes {
+      if row.is_on[minute] { send_on(edit next, player, minute) }
+    }
+  }
+
+  // Anyone who still can then takes the places that are left.
+  for player in 0..next.rows.size {
+    invariant every done in 0..player {
+      every minute in from..game_minutes { is_settled(next, next.rows[done], minute) }
+    }
+
+    send_on_wherever_needed(edit next, player, from)
+  }
+
+  next
+}
+
+fn send_on_wherever_needed(edit plan: Plan, player: PlayerIndex, from: Minute) {
+  claim keeps_the_past(old plan, plan, from) and has_same_absences(old plan, plan)
+  claim if keeps_the_limits(old plan, from) { keeps_the_limits(plan, from) }
+  claim every minute in from..game_minutes { is_settled(plan, plan.rows[player], minute) }
+  claim every other, row in plan.rows { other == player or identical(row, old plan.rows[other]) }
+  claim every minute in 0..game_minutes { plan.head_count(minute) >= (old plan).head_count(minute) }
+
+  for minute in from..game_minutes {
+    invariant every done in from..minute { is_settled(plan, plan.rows[player], done) }
+
+    send_on(edit plan, player, minute)
+  }
+}
+
+// Puts a player on the floor for one minute, if there's room and they have a minute to give.
+fn send_on(edit plan: Plan, player: PlayerIndex, minute: Minute) {
+  row = plan.rows[player]
+  if row.minutes() < row.player.limit {
+    plan.swap(Swap { leaving: none, entering: player }, minute)
+  }
+}
