@@ -3,7 +3,8 @@
 import ./clock { Minute, game_minutes }
 import ./plan { Plan, PlayerIndex, Swap }
 import ./player { Row }
-import ./roles { floor_size }
+import ./roles { Role, floor_size }
+import ./search
 
 // It's the same team, and nothing before `from` is different.
 spec fn keeps_the_past(before: Plan, after: Plan, from: Minute) -> Bool {
@@ -39,16 +40,16 @@ spec fn has_same_absences(before: Plan, after: Plan) -> Bool {
   every i, row in after.rows { row.out_from == before.rows[i].out_from }
 }
 
-pub fn replan(plan: Plan, from: Minute) -> Plan {
+pub fn replan(plan: Plan, from: Minute, needs: [Role]) -> Plan {
   claim keeps_the_past(plan, result, from) and has_same_absences(plan, result)
   claim keeps_the_limits(result, from)
   claim leaves_nobody_idle(result, from)
 
-  follow(plan, from, plan.rows)
+  follow(plan, from, search.propose(plan, from, needs))
 }
 
 // Takes a player out of the game, and redraws the rest of it without them.
-pub fn mark_out(plan: Plan, player: PlayerIndex, from: Minute) -> Plan {
+pub fn mark_out(plan: Plan, player: PlayerIndex, from: Minute, needs: [Role]) -> Plan {
   claim keeps_the_past(plan, result, from)
   claim keeps_the_limits(result, from)
   claim leaves_nobody_idle(result, from)
@@ -61,7 +62,7 @@ pub fn mark_out(plan: Plan, player: PlayerIndex, from: Minute) -> Plan {
 
   var without = plan
   without.rule_out(player, from)
-  replan(without, from)
+  replan(without, from, needs)
 }
 
 fn follow(plan: Plan, from: Minute, proposal: [Row]) -> Plan {

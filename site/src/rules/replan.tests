@@ -6,7 +6,7 @@ test "the bench takes over from a player who's out" {
   var plan = four_regulars()
   add(edit plan, [(0, 40)])
   add(edit plan, [])
-  next = mark_out(plan, 4, 12)
+  next = mark_out(plan, 4, 12, [])
   expect stints(next.rows[4]) == [(0, 12)]
   expect stints(next.rows[5]) == [(12, 40)]
 }
@@ -15,7 +15,7 @@ test "a hole is left rather than go over a limit" {
   var plan = four_regulars()
   add(edit plan, [(3, 40)])
   add(edit plan, [(0, 3)], limit: 10)
-  next = mark_out(plan, 4, 12)
+  next = mark_out(plan, 4, 12, [])
   expect next.rows[5].minutes() == 10
   expect holes(next).sum(hole => hole.span.minutes()) == 21
 }
@@ -23,7 +23,7 @@ test "a hole is left rather than go over a limit" {
 test "a player who has passed their limit already plays no more" {
   var plan = four_regulars()
   add(edit plan, [(0, 40)], limit: 10)
-  next = replan(plan, 15)
+  next = replan(plan, 15, [])
   expect stints(next.rows[4]) == [(0, 15)]
   expect holes(next) == [Hole { span: Span { start: 15, end: 40 }, open_places: 1 }]
 }

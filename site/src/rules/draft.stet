@@ -1,0 +1,155 @@
+// A plan that the search is working on, and what it costs. The costs say what a coach minds, and
+// how much. A plan that has no flaws costs nothing until it's changed.
+import ./clock { Minute, Span, game_minutes, halftime }
+import ./plan { Plan, PlayerIndex, Swap }
+import ./player { Row }
+import ./roles { Role, cast, filled, floor_size }
+
+// Each of these is for one minute.
+const open_place_cost = 5000
+const missing_role_cost = 200
+const tired_cost = 80
+const changed_cost = 3
+
+// Each of these is for a substitution that the coach hadn't planned.
+const new_edge_cost = 6
+const one_minute_stint_cost = 30
+const two_minute_stint_cost = 8
+
+// A lineup as a number, with a bit for each player.
+type Bits = Size
+
+pub type Draft {
+  pub readonly rows: List<Row>,
+  planned: List<Row>,
+  from: Minute,
+  needs: List<Role>,
+  over_limit_cost: Int = 0,
+  lineups: List<Bits>,
+  row_costs: List<Int> = [],
+  // Casting a lineup is slow, so each one's cost is kept once it's known.
+  lineup_costs: List<Int?>,
+}
+
+pub fn Draft.new(plan: Plan, from: Minute, needs: [Role]) -> Draft {
+  Draft {
+    rows: plan.rows,
+    planned: plan.rows,
+    from,
+    needs,
+    lineups: List.filled_by(game_minutes, minute => plan.lineup(minute).sum(player => bit(player))),
+    lineup_costs: List.filled(1 << plan.rows.size, none),
+  }
+}
+
+fn bit(player: PlayerIndex?) -> Bits { 1 << (player else return 0) }
+
+pub fn Draft.set_over_limit_cost(edit self, cost: Int) {
+  @over_limit_cost = cost
+  @row_costs = List.filled_by(@rows.size, player => @row_cost(player))
+}
+
+// The player who's in this place, counting down the chart, or none if the place is open.
+pub fn Draft.player_in_place(self, place: Size, minute: Minute) -> PlayerIndex? {
+  var passed = 0
+  for player, row in @rows {
+    if not row.is_on[minute] { continue }
+    if passed == place { return player }
+    passed += 1
+  }
+
+  none
+}
+
+pub fn Draft.can_swap(self, swap: Swap, minute: Minute) -> Bool {
+  has_room = match swap.leaving {
+    some(player) => @rows[player].is_on[minute]
+    none => @lineups[minute].count_ones() < floor_size
+  }
+
+  row = @rows[swap.entering else return has_room]
+  has_room and row.is_available(minute) and not row.is_on[minute]
+}
+
+// Makes the swap, unless that would add more than `allowance` to the cost.
+pub fn Draft.swap_if_cheaper(edit self, swap: Swap, span: Span, allowance: F64) {
+  before = @floor_cost(span) + @known_cost(swap.leaving) + @known_cost(swap.entering)
+  @flip(swap, span)
+  leaving_cost = swap.leaving.map(player => @row_cost(player)) else 0
+  entering_cost = swap.entering.map(player => @row_cost(player)) else 0
+  after = @floor_cost(span) + leaving_cost + entering_cost
+  if F64(after - before) > allowance { return @flip(swap, span) }
+  if swap.leaving is some(player) { @row_costs[player] = leaving_cost }
+  if swap.entering is some(player) { @row_costs[player] = entering_cost }
+}
+
+fn Draft.known_cost(self, player: PlayerIndex?) -> Int { @row_costs[player else return 0] }
+
+// Doing this twice puts everything back.
+fn Draft.flip(edit self, swap: Swap, span: Span) {
+  for side in [swap.leaving, swap.entering] {
+    player = side else continue
+    for minute in span.start..span.end {
+      @rows[player].is_on[minute] = not @rows[player].is_on[minute]
+      @lineups[minute] ^= bit(player)
+    }
+  }
+}
+
+fn Draft.floor_cost(edit self, span: Span) -> Int {
+  var total = 0
+  for minute in span.start..span.end {
+    lineup = @lineups[minute]
+    cost = @lineup_costs[lineup] else @lineup_cost(minute)
+    @lineup_costs[lineup] = cost
+    total += cost
+  }
+
+  total
+}
+
+// Open places are squared, since it's better to play with four for longer than with three.
+fn Draft.lineup_cost(self, minute: Minute) -> Int {
+  skills = @rows.filter(row => row.is_on[minute]).map(row => row.player.roles)
+  open_places = floor_size - skills.size
+  missing = @needs.size - filled(cast(@needs, skills))
+  open_places * open_places * open_place_cost + missing * missing_role_cost
+}
+
+fn Draft.row_cost(self, player: PlayerIndex) -> Int {
+  (row, planned) = (@rows[player], @planned[player])
+  var cost = 0, played = 0, gained = 0, run = 0
+  var last_edge = 0, was_last_edge_new = false
+  for minute, is_on in row.is_on {
+    if minute == halftime or not is_on { run = 0 }
+    if is_on {
+      played += 1
+      run += 1
+    }
+
+    if minute >= @from and run > row.player.longest_run { cost += tired_cost }
+    if is_on != planned.is_on[minute] {
+      cost += changed_cost
+      gained += if is_on { 1 } else { -1 }
+    }
+
+    if minute > 0 and is_on != row.is_on[minute - 1] {
+      is_new = is_on != planned.is_on[minute] or is_on == planned.is_on[minute - 1]
+      if is_new { cost += new_edge_cost }
+      if is_new or was_last_edge_new { cost += choppiness(minute - last_edge) }
+      (last_edge, was_last_edge_new) = (minute, is_new)
+    }
+  }
+
+  if was_last_edge_new { cost += choppiness(game_minutes - last_edge) }
+
+  // Extra minutes are squared, so that they're shared out.
+  cost + gained * gained / 4 + max(0, played - row.player.limit) * @over_limit_cost
+}
+
+// A very short rest is as awkward as a very short stint.
+table choppiness(minutes: Int) -> Int {
+  1    => one_minute_stint_cost
+  2    => two_minute_stint_cost
+  else => 0
+}

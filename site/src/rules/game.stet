@@ -1,0 +1,64 @@
+// Everything that the page saves about one game.
+import ./clock { Periods, Span }
+import ./plan { Plan, Swap }
+import ./player { Player }
+import ./roles { Needs, Role }
+
+pub data Game { title: Text, periods: Periods, needs: Needs, plan: Plan }
+
+pub fn blank_game() -> Game {
+  Game {
+    title: "New game",
+    periods: :halves,
+    needs: [:handler, :shooter, :rebounder],
+    plan: Plan(),
+  }
+}
+
+// A first visit shows this plan. It has two flaws on purpose, so that there's something to mend:
+// Reyes is for a while both the only ball handler and the only shooter, and Cole ends the game
+// tired.
+pub fn example_game() -> Game {
+  var plan = Plan()
+  for (player, stints) in example_rows() {
+    swap = Swap { leaving: none, entering: plan.rows.size }
+    plan.add_player(player)
+    for (start, end) in stints { plan.swap_during(swap, Span { start, end }) }
+  }
+
+  Game { title: "Harbor State vs. Northfield", periods: :quarters, needs: Role.all, plan }
+}
+
+fn example_rows() -> List<(Player, List<(Int, Int)>)> {
+  [
+    (
+      player("3", "Maya Reyes", [:handler, :shooter], 32, 8),
+      [(0, 7), (11, 18), (20, 27), (32, 40)],
+    ),
+    (player("1", "Priya Nair", [:handler], 24, 6), [(7, 11), (18, 20), (27, 32)]),
+    (
+      player("11", "Jo Whitaker", [:shooter, :stopper], 32, 8),
+      [(0, 5), (9, 14), (17, 25), (30, 34), (36, 40)],
+    ),
+    (player("14", "Sam Lind", [:shooter, :handler], 24, 6), [(5, 9), (25, 30), (34, 36)]),
+    (player("24", "Imani Cole", [:stopper, :rebounder], 32, 8), [(0, 7), (12, 25), (29, 40)]),
+    (player("21", "Dani Brooks", [:stopper], 22, 6), [(7, 12), (14, 17), (25, 29)]),
+    (
+      player("32", "Tess Novak", [:rebounder, :shooter], 32, 8),
+      [(0, 7), (10, 14), (17, 27), (32, 40)],
+    ),
+    (
+      player("35", "Noor Haddad", [:rebounder, :protector], 22, 6),
+      [(7, 10), (14, 17), (27, 32), (34, 36)],
+    ),
+    (
+      player("50", "Ada Okafor", [:protector, :rebounder], 28, 6),
+      [(0, 5), (9, 14), (17, 25), (30, 34), (36, 40)],
+    ),
+    (player("44", "Kit Mbeki", [:protector], 18, 5), [(5, 9), (14, 17), (25, 30)]),
+  ]
+}
+
+fn player(jersey: Str, name: Str, roles: List<Role>, limit: Int, longest_run: Int) -> Player {
+  Player { jersey, name, roles, limit, longest_run }
+}

@@ -1,0 +1,34 @@
+import ./fixtures { add, four_regulars, stints }
+import ./game { example_game }
+import ./lineups { holes, shifts }
+import ./replan { mark_out, replan }
+
+fn has_flaws(plan: Plan, from: Minute) -> Bool {
+  not holes(plan).is_empty()
+    or shifts(plan, Role.all).any(it => it.span.end > from and not it.lineup.missing().is_empty())
+    or plan.rows.any(row => row.tired_spans().any(span => span.end > from))
+}
+
+test "the example's flaws are mended, and then there's nothing more to change" {
+  plan = example_game().plan
+  mended = replan(plan, 0, Role.all)
+  expect has_flaws(plan, 0) and not has_flaws(mended, 0)
+  expect replan(mended, 0, Role.all) == mended
+}
+
+test "the example's team can lose anyone, and still fill its roles with rested players" {
+  set_time_limit(120s)
+  for player in 0..10 {
+    expect not has_flaws(mark_out(example_game().plan, player, 12, Role.all), 12)
+  }
+}
+
+test "the substitute is the one who can fill the role, and nobody else is disturbed" {
+  var plan = four_regulars()
+  add(edit plan, [(0, 40)], [:handler])
+  add(edit plan, [], [:shooter])
+  add(edit plan, [], [:handler])
+  next = mark_out(plan, 4, 30, [:handler])
+  expect stints(next.rows[6]) == [(30, 40)]
+  expect next.rows[..4] == plan.rows[..4] and stints(next.rows[5]).is_empty()
+}
