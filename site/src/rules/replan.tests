@@ -1,6 +1,7 @@
 import ./clock { Span }
 import ./fixtures { add, four_regulars, stints }
 import ./lineups { Hole, holes }
+import ./player { Limit }
 
 test "the bench takes over from a player who's out" {
   var plan = four_regulars()
@@ -38,4 +39,57 @@ test "a proposal that breaks every rule does no harm" {
   expect stints(next.rows[0]) == [(0, 30)]
   expect stints(next.rows[4]) == [(0, 5), (10, 13)]
   expect stints(next.rows[5]) == [(13, 40)]
+}
+
+test "a player whose time is short plays first, so that another is saved for the end" {
+  var plan = four_regulars()
+  add(edit plan, [(0, 20)], limit: 20)
+  add(edit plan, [], limit: 20)
+  plan.rule_out(5, 20)
+  next = follow(plan, 0, search.propose(plan, 0, [], tries_per_round: 0))
+  expect stints(next.rows[4]) == [(20, 40)]
+  expect stints(next.rows[5]) == [(0, 20)]
+}
+
+data Recruit { stint: Span, limit: Limit, out_from: Minute? }
+type Squad = List<Recruit> where it.size <= 8
+
+// By the max-flow min-cut theorem, the most places that can be filled is the least of these bounds:
+// some players use up their limits, and the rest play whenever they can, five at a time.
+fn most_places(plan: Plan, from: Minute) -> Int {
+  var least = 200
+  for bits in 0..1 << plan.rows.size {
+    var bound = 0, unlimited = List<Row>()
+    for i, row in plan.rows {
+      if (bits >> i) & 1 == 0 {
+        unlimited.push(row)
+      } else {
+        bound += max(0, row.player.limit - row.minutes_before(from))
+      }
+    }
+
+    for minute in from..40 {
+      bound += min(5, unlimited.count(row => minute < (row.out_from else 40)))
+    }
+
+    least = min(least, bound)
+  }
+
+  least
+}
+
+test "no more places are left open than any plan would have to" (
+  squad: Squad,
+  from: Minute,
+  tries: u8,
+) {
+  set_time_limit(120s)
+  var plan = Plan()
+  for i, recruit in squad {
+    add(edit plan, [(recruit.stint.start, recruit.stint.end)], limit: recruit.limit)
+    if recruit.out_from is some(minute) { plan.rule_out(i, minute) }
+  }
+
+  next = follow(plan, from, search.propose(plan, from, [], tries_per_round: tries))
+  expect next.rows.sum(row => row.minutes() - row.minutes_before(from)) == most_places(plan, from)
 }

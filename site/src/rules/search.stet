@@ -3,6 +3,7 @@
 // get stuck. The answer is only a proposal, which replan.stet holds to the rules.
 import random
 import ./clock { Minute, Span, game_minutes }
+import ./cover { close_holes }
 import ./draft { Draft }
 import ./plan { Plan, PlayerIndex, Swap }
 import ./player { Row }
@@ -39,7 +40,9 @@ pub fn propose(
     }
   }
 
-  draft.rows
+  var rows = draft.rows
+  close_holes(edit rows, from)
+  rows
 }
 
 // Picks one of the five places on the floor, which may be open, and someone to take it, if anyone.
