@@ -1,0 +1,64 @@
+// The chart: the clock along the top, a row for each player, and the lineups' state underneath.
+import ../badges { JerseyBadge, RoleTags }
+import ../rules/clock { Span }
+import ../rules/player { Row }
+import ../session
+import ./floor { FloorStrip }
+import ./placed { Placed }
+import ./ruler { Ruler }
+import ./track { Track }
+
+pub view Chart() {
+  <div class="scroller">
+    <div class="chart">
+      <div class="line">
+        <div class="who heading">"Player"</div>
+        <Ruler/>
+        <div class="total heading">"Min / limit"</div>
+      </div>
+      <div class="players">
+        <Backdrop/>
+        for index, row in session.plan.rows key index {
+          <div class="line" role="group" aria-label={row.player.name}>
+            <div class="who">
+              <JerseyBadge player={row.player}/>
+              <span class="name">{row.player.name}</span>
+              <RoleTags roles={row.player.roles}/>
+            </div>
+            <Track row={row}/>
+            <Total row={row}/>
+          </div>
+        }
+      </div>
+      <div class="line">
+        <div class="who heading">"Lineup check"</div>
+        <FloorStrip/>
+      </div>
+    </div>
+  </div>
+}
+
+// What runs down behind every row.
+view Backdrop() {
+  <div class="backdrop" aria-hidden="true">
+    for period in session.periods.spans() key period.start {
+      <Placed span={period} class="period"/>
+    }
+    for shift in session.shifts key shift.span.start {
+      if not shift.lineup.missing().is_empty() { <Placed span={shift.span} class="lacking"/> }
+    }
+    for hole in session.holes key hole.span.start { <Placed span={hole.span} class="gap"/> }
+    <Placed span={Span { start: session.playhead, end: session.playhead + 1 }} class="playhead"/>
+  </div>
+}
+
+view Total(row: Row) {
+  live minutes = row.minutes()
+
+  <div class="total" class.over={@minutes > row.player.limit}>
+    <span><b>"{@minutes}"</b>" / {row.player.limit}"</span>
+    <span class="gauge">
+      <i style.width="{min(100, @minutes * 100 / max(1, row.player.limit))}%"></i>
+    </span>
+  </div>
+}

@@ -1,0 +1,33 @@
+import test_tabs { css, open_tab }
+import ../reading { drawn, example_totals, row_of, stints_of, totals }
+
+with test_tabs
+
+test "the chart draws each stint where it is on the clock, and totals them" {
+  tab = open_tab("/")
+  expect stints_of(tab, "Maya Reyes") == [(0, 7), (11, 18), (20, 27), (32, 40)]
+  expect tab.texts(row_of("Maya Reyes", ".bar")) == ["7", "7", "7", "8"]
+  expect tab.texts(row_of("Maya Reyes", ".total")) == ["29 / 32"]
+  expect totals(tab) == example_totals
+}
+
+test "the chart marks the missing shooter, and the minutes that Cole plays tired" {
+  tab = open_tab("/")
+  expect drawn(tab, css(".mark.lacking")) == [(14, 17)]
+  expect tab.name_of(css(".mark.lacking")) == "Q2 6:00–3:00: Needs a shooter"
+  expect drawn(tab, css(".tired")) == [(37, 40)]
+  expect tab.count(row_of("Imani Cole", ".tired")) == 1
+}
+
+test "a press on the clock or on a lineup moves the playhead there" {
+  tab = open_tab("/")
+  tab.click(css(".mark.lacking"))
+  expect drawn(tab, css(".playhead")) == [(14, 15)]
+  width = tab.bounding_box(css(".ruler")).width
+  for minute in [1, 22, 38] {
+    tab.point_at("Game clock", width * (F64(minute) + 0.5) / 40.0, 20.0)
+    tab.pointer_down()
+    tab.pointer_up()
+    expect drawn(tab, css(".playhead")) == [(minute, minute + 1)]
+  }
+}

@@ -1,0 +1,26 @@
+// Ways for the page's tests to read what it shows.
+import test_tabs { BrowserTab, css }
+
+pub fn row_of(name: Str, inner: Str) -> Text { css("[role=group][aria-label='{name}'] {inner}") }
+
+// The minutes that the matches cover, measured from how they're drawn.
+pub fn drawn(tab: BrowserTab, target: Str) -> List<(Int, Int)> {
+  if tab.count(target) == 0 { return [] }
+  ruler = tab.bounding_box(css(".ruler"))
+  tab.bounding_boxes(target).map(box => {
+    (minutes_in(box.x - ruler.x, ruler.width), minutes_in(box.x + box.width - ruler.x, ruler.width))
+  })
+}
+
+fn minutes_in(pixels: F64, game_width: F64) -> Int {
+  (pixels * 40.0 / game_width).round().to_int() else panic("the ruler has no width")
+}
+
+pub fn stints_of(tab: BrowserTab, name: Str) -> List<(Int, Int)> {
+  drawn(tab, row_of(name, ".stint"))
+}
+
+// Each player's minutes, in the chart's order.
+pub fn totals(tab: BrowserTab) -> Text { tab.texts(css(".chart .total b")).join(" ") }
+
+pub const example_totals = "29 11 26 11 31 12 29 13 26 12"

@@ -1,0 +1,25 @@
+// The phrases that several parts of the page share.
+import ./rules/roles { Role }
+
+// As in "a, b and c".
+pub fn listed(items: [Text]) -> Text {
+  last = items.last() else return ""
+  if items.size == 1 { last } else { "{items[..items.size - 1].join(", ")} and {last}" }
+}
+
+// As in "a ball handler and 2 shooters".
+pub fn counted_roles(roles: [Role]) -> Text {
+  listed(Role.all.filter(role => roles.has(role)).map(role => {
+    count = roles.count(other => other == role)
+    if count == 1 { "a {role.noun}" } else { "{count} {role.noun}s" }
+  }))
+}
+
+pub fn roles_verdict(missing: [Role]) -> Text {
+  if missing.is_empty() { "All roles filled" } else { "Needs {counted_roles(missing)}" }
+}
+
+pub fn players_short(count: Int) -> Text { "{count.with_noun("player", "players")} short" }
+
+expect roles_verdict([:shooter, :handler, :shooter]) == "Needs a ball handler and 2 shooters"
+expect listed(["a", "b", "c"]) == "a, b and c"
