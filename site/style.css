@@ -17,7 +17,7 @@
   --bad-fill: #d63434;
 }
 
-body { background: var(--paper) }
+html, body { background: var(--paper) }
 
 /* Each role has a color, which whatever has that role can use as --role. */
 [data-role] { --role: #64708a }

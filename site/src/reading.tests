@@ -24,3 +24,21 @@ pub fn stints_of(tab: BrowserTab, name: Str) -> List<(Int, Int)> {
 pub fn totals(tab: BrowserTab) -> Text { tab.texts(css(".chart .total b")).join(" ") }
 
 pub const example_totals = "29 11 26 11 31 12 29 13 26 12"
+
+// Moves the pointer to a time on the clock, in a player's row.
+pub fn point(tab: BrowserTab, name: Str, time: F64) {
+  track = row_of(name, ".track")
+  tab.point_at(track, tab.bounding_box(track).width * time / 40.0, 16.0)
+}
+
+// Drags along a player's row, and doesn't let go.
+pub fn hold(tab: BrowserTab, name: Str, from: F64, to: F64) {
+  point(tab, name, from)
+  tab.pointer_down()
+  point(tab, name, to)
+}
+
+pub fn drag(tab: BrowserTab, name: Str, from: F64, to: F64) {
+  hold(tab, name, from, to)
+  tab.pointer_up()
+}

@@ -1,4 +1,5 @@
 // The phrases that several parts of the page share.
+import ./rules/plan { Plan, Swap }
 import ./rules/roles { Role }
 
 // As in "a, b and c".
@@ -20,6 +21,17 @@ pub fn roles_verdict(missing: [Role]) -> Text {
 }
 
 pub fn players_short(count: Int) -> Text { "{count.with_noun("player", "players")} short" }
+
+pub fn swap_text(plan: Plan, swap: Swap) -> Text {
+  entering = swap.entering.map(player => plan.rows[player].player.surname())
+  leaving = swap.leaving.map(player => plan.rows[player].player.surname())
+  match (entering, leaving) {
+    (some(name), some(other)) => "{name} for {other}"
+    (some(name), none) => "{name} in"
+    (none, some(name)) => "{name} off"
+    (none, none) => ""
+  }
+}
 
 expect roles_verdict([:shooter, :handler, :shooter]) == "Needs a ball handler and 2 shooters"
 expect listed(["a", "b", "c"]) == "a, b and c"

@@ -1,15 +1,22 @@
 // The chart: the clock along the top, a row for each player, and the lineups' state underneath.
+import browser
 import ../badges { JerseyBadge, RoleTags }
 import ../rules/clock { Span }
 import ../rules/player { Row }
 import ../session
 import ./floor { FloorStrip }
+import ./gestures
+import ./link { Link }
 import ./placed { Placed }
 import ./ruler { Ruler }
 import ./track { Track }
 
 pub view Chart() {
-  <div class="scroller">
+  <div
+    class="scroller"
+    on.mount={gestures.attach(element)}
+    on.touchmove={if gestures.is_dragging { event.prevent_default() }}
+  >
     <div class="chart">
       <div class="line">
         <div class="who heading">"Player"</div>
@@ -25,7 +32,7 @@ pub view Chart() {
               <span class="name">{row.player.name}</span>
               <RoleTags roles={row.player.roles}/>
             </div>
-            <Track row={row}/>
+            <Track player={index} row={row}/>
             <Total row={row}/>
           </div>
         }
@@ -49,6 +56,7 @@ view Backdrop() {
     }
     for hole in session.holes key hole.span.start { <Placed span={hole.span} class="gap"/> }
     <Placed span={Span { start: session.playhead, end: session.playhead + 1 }} class="playhead"/>
+    if gestures.link is some(substitution) { <Link substitution={substitution}/> }
   </div>
 }
 

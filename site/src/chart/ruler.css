@@ -25,3 +25,9 @@ input {
   opacity: 0;
   cursor: col-resize;
 }
+
+/* With a thumb that's one minute wide, the slider's steps line up with the minutes. */
+.ruler { container-type: inline-size }
+input { appearance: none }
+input::-webkit-slider-thumb { width: 2.5cqw; height: 2.5rem; appearance: none }
+input::-moz-range-thumb { width: 2.5cqw; height: 2.5rem; border: 0 }

@@ -31,3 +31,43 @@
   font-size: 0.7rem;
   font-weight: 700;
 }
+
+.track:focus { outline: none }
+.bar { cursor: grab }
+
+/* A handle reaches a little way outside its bar, so that it's easy to catch. */
+.handle {
+  position: absolute;
+  top: -5px;
+  bottom: -5px;
+  z-index: 3;
+  width: calc(5px + min(9px, 30%));
+  outline: none;
+  cursor: ew-resize;
+  touch-action: none;
+}
+
+.handle[data-side="start"] { left: -5px }
+.handle[data-side="end"] { right: -5px }
+
+.handle::after {
+  content: "";
+  position: absolute;
+  top: 12px;
+  bottom: 12px;
+  width: 2px;
+  border-radius: 2px;
+  background: #fff9;
+}
+
+.handle[data-side="start"]::after { left: 7px }
+.handle[data-side="end"]::after { right: 7px }
+
+.handle:is(.linked, :focus-visible)::after {
+  top: 3px;
+  bottom: 3px;
+  width: 7px;
+  margin: 0 -4px;
+  background: var(--glow);
+  box-shadow: 0 0 0 1.5px var(--ink);
+}

@@ -1,13 +1,16 @@
 // One player's row of the chart.
 import ../badges { color_key }
 import ../rules/clock { Span, game_minutes }
+import ../rules/plan { PlayerIndex }
 import ../rules/player { Row }
+import ../rules/substitutions { Edge }
 import ../session
+import ./gestures
 import ./placed { Placed }
 
-pub view Track(row: Row) {
-  <div class="track" data-role={color_key(row.player)}>
-    for i, stint in row.stints() key i { <Stint row={row} stint={stint}/> }
+pub view Track(player: PlayerIndex, row: Row) {
+  <div class="track" id={gestures.track_id(player)} tabindex="-1" data-role={color_key(row.player)}>
+    for i, stint in row.stints() key i { <Stint player={player} row={row} stint={stint}/> }
     for span in row.tired_spans() key span.start { <Placed span={span} class="tired"/> }
     if row.out_from is some(start) {
       <Placed span={Span { start, end: game_minutes }} class="out">"Out"</Placed>
@@ -15,13 +18,46 @@ pub view Track(row: Row) {
   </div>
 }
 
-view Stint(row: Row, stint: Span) {
+view Stint(player: PlayerIndex, row: Row, stint: Span) {
   <Placed span={stint} class="stint">
+    <Handle edge={Edge { player, side: :start, time: stint.start }} name={row.player.name}/>
     <button
       class="plain bar"
+      id={gestures.stint_id(player, stint)}
       aria-label="{row.player.name} plays {session.periods.span_text(stint)}"
+      on.pointerdown={gestures.press(:stint(player, stint), event)}
+      on.keydown.left.prevent={gestures.nudge_stint(player, stint, -1)}
+      on.keydown.right.prevent={gestures.nudge_stint(player, stint, 1)}
     >
       "{stint.minutes()}"
     </button>
+    <Handle edge={Edge { player, side: :end, time: stint.end }} name={row.player.name}/>
   </Placed>
+}
+
+view Handle(edge: Edge, name: Str) {
+  live label = match edge.side {
+    :start => "{name} goes in at {session.periods.start_text(edge.time)}"
+    :end => "{name} comes off at {session.periods.end_text(edge.time)}"
+  }
+
+  <div
+    class="handle"
+    class.linked={gestures.link?.has(edge) else false}
+    data-side={edge.side.name}
+    id={gestures.edge_id(edge)}
+    role="slider"
+    tabindex="0"
+    aria-label={@label}
+    aria-valuemin="0"
+    aria-valuemax={game_minutes}
+    aria-valuenow={edge.time}
+    on.pointerdown={gestures.press_edge(edge, event)}
+    on.pointerenter={gestures.mark(edge)}
+    on.pointerleave={gestures.unmark()}
+    on.focus={gestures.mark(edge)}
+    on.blur={gestures.unmark()}
+    on.keydown.left.prevent={gestures.nudge_edge(edge, -1)}
+    on.keydown.right.prevent={gestures.nudge_edge(edge, 1)}
+  ></div>
 }

@@ -18,6 +18,9 @@ pub data Player {
   longest_run: LongestRun,
 }
 
+// What a player is called where there's little room.
+pub fn Player.surname(self) -> Text { @name.words().list().last() else "#{@jersey}" }
+
 // One row of the chart. `out_from` is the first minute that the player can't play.
 pub data Row {
   player: Player,

@@ -96,8 +96,20 @@ pub fn substitution_at(plan: Plan, edge: Edge) -> Substitution? {
   Substitution { time: edge.time, swap }
 }
 
+// Whether the plan still has both edges of a substitution, even if it would now pair them
+// otherwise.
+pub fn has_both_edges(plan: Plan, substitution: Substitution) -> Bool {
+  (time, swap) = (substitution.time, substitution.swap)
+  only_in(plan, time - 1, time).has(swap.leaving else return false)
+    and only_in(plan, time, time - 1).has(swap.entering else return false)
+}
+
+pub fn Substitution.has(self, edge: Edge) -> Bool {
+  @time == edge.time and player_on(@swap, edge.side) == edge.player
+}
+
 // The player whose stint has this side at the swap.
-pub fn player_on(swap: Swap, side: Side) -> PlayerIndex? {
+fn player_on(swap: Swap, side: Side) -> PlayerIndex? {
   if side == :start { swap.entering } else { swap.leaving }
 }
 

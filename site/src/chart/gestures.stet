@@ -1,0 +1,155 @@
+// What the pointer and the keys do to the chart. A drag never edits the game as it goes. It works
+// out a preview afresh from the game at each move, so it can be taken back or abandoned.
+import browser
+import page
+import extra/sortable/dragging
+import ../rules/clock { Span, Time, game_minutes }
+import ../rules/plan { Plan, PlayerIndex }
+import ../rules/substitutions { Edge, Substitution, has_both_edges, move, slide, substitution_at }
+import ../session
+
+// What's being dragged.
+pub type Grip = edge(Substitution) | stint(PlayerIndex, Span)
+
+var chart: HTMLElement? = none
+var held: Grip? = none
+
+// Where on the clock the press began, in minutes.
+var pressed_at = 0.0
+
+// The substitution that was last pointed at or moved.
+var marked: Substitution? = none
+
+live drag = dragging.drag<Grip>(
+  on.lift: lift(value),
+  on.follow: follow(),
+  on.drop: drop(),
+  on.cancel: let_go(),
+)
+
+pub live is_dragging = @held is not none
+
+// The substitution whose two edges are shown joined.
+pub live link = if @marked is some(it) and is_drawn(session.plan, it) { some(it) } else { none }
+
+fn is_drawn(plan: Plan, substitution: Substitution) -> Bool {
+  has_both_edges(plan, substitution)
+    or substitutions.swaps_at(plan, substitution.time).has(substitution.swap)
+}
+
+// A drag has nothing left to hold if the game changes under it, as by Undo or in another tab.
+task follow_the_game {
+  restart on session.game
+
+  abandon()
+}
+
+task hear_escape {
+  run while @is_dragging
+
+  await Window.wait_for_key("Escape")
+  abandon()
+}
+
+fn abandon() {
+  @drag.stop()
+  let_go()
+}
+
+pub fn attach(element: HTMLElement) { @chart = element }
+
+// An edge keeps its partner while it's moved past other substitutions in the same minute.
+fn substitution_for(edge: Edge) -> Substitution? {
+  if @link is some(linked) and linked.has(edge) { return linked }
+  substitution_at(session.plan, edge)
+}
+
+pub fn mark(edge: Edge) {
+  if not @is_dragging { @marked = substitution_for(edge) }
+}
+
+pub fn unmark() {
+  if not @is_dragging { @marked = none }
+}
+
+pub fn press_edge(edge: Edge, event: PointerEvent) {
+  press(:edge(substitution_for(edge) else return), event, on_handle: true)
+}
+
+pub fn press(grip: Grip, event: PointerEvent, on_handle: Bool = false) {
+  if @drag.begin(grip, event.handle, on_handle: on_handle) {
+    @pressed_at = clock_at(event.client_x)
+  }
+}
+
+fn clock_at(client_x: F64) -> F64 {
+  ruler = page.rect(".ruler") else return 0.0
+  (client_x - ruler.x) / max(ruler.width, 1.0) * F64(game_minutes)
+}
+
+fn lift(grip: Grip) {
+  @held = grip
+
+  // The bar that was pressed may be dragged away to nothing, so the chart hears the release.
+  if @chart is some(element) { @drag.capture_in(element) }
+  follow()
+}
+
+fn follow() {
+  grip = @held else return
+  minutes =
+    (clock_at(@drag.pointer.x) - @pressed_at).round().to_int_clamped(-game_minutes, game_minutes)
+  var plan = session.game.plan
+  match grip {
+    :edge(substitution) => @marked = moved(edit plan, substitution, minutes)
+    :stint(player, stint) => slide(edit plan, player, stint, minutes)
+  }
+
+  session.show_preview(plan)
+}
+
+fn moved(edit plan: Plan, substitution: Substitution, minutes: Int) -> Substitution {
+  target: Time = (substitution.time + minutes).clamp(0, game_minutes)
+  Substitution { ..substitution, time: move(edit plan, substitution, target) }
+}
+
+fn drop() {
+  plan = session.plan
+  let_go()
+  session.change(game => game.plan = plan)
+  @marked = none
+}
+
+fn let_go() {
+  if @is_dragging { @marked = none }
+  @held = none
+  session.show_preview(none)
+}
+
+pub fn track_id(player: PlayerIndex) -> HtmlName { "track-{player}" }
+
+pub fn edge_id(edge: Edge) -> HtmlName { "edge-{edge.player}-{edge.side.name}-{edge.time}" }
+
+pub fn stint_id(player: PlayerIndex, stint: Span) -> HtmlName { "stint-{player}-{stint.start}" }
+
+pub fn nudge_edge(edge: Edge, minutes: Int) {
+  if @is_dragging { return }
+  var plan = session.game.plan
+  substitution = moved(edit plan, substitution_for(edge) else return, minutes)
+  session.change(game => game.plan = plan)
+  @marked = substitution
+
+  // If the edge has gone, a key that's held down mustn't go on to move some other edge.
+  now = Edge { ..edge, time: substitution.time }
+  Window.focus(
+    if substitution_at(plan, now) is none { track_id(edge.player) } else { edge_id(now) }
+  )
+}
+
+pub fn nudge_stint(player: PlayerIndex, stint: Span, minutes: Int) {
+  if @is_dragging { return }
+  var plan = session.game.plan
+  slid = slide(edit plan, player, stint, minutes)
+  session.change(game => game.plan = plan)
+  Window.focus(stint_id(player, slid))
+}

@@ -1,0 +1,95 @@
+import test_tabs { css, open_tab }
+import ../reading { drag, drawn, example_totals, hold, point, row_of, stints_of, totals }
+
+with test_tabs
+
+test "dragging an edge moves the substitute's edge too, and nobody else's" {
+  tab = open_tab("/")
+  hold(tab, "Maya Reyes", 7.0, 9.0)
+  expect tab.texts(css(".link-label")) == ["Nair for Reyes · Q1 1:00"]
+  expect totals(tab) == "31 9 26 11 31 12 29 13 26 12"
+  tab.pointer_up()
+  expect stints_of(tab, "Maya Reyes")[0] == (0, 9)
+  expect stints_of(tab, "Priya Nair")[0] == (9, 11)
+  expect drawn(tab, row_of("Maya Reyes", ".tired")) == [(8, 9)]
+  expect tab.count(css(".mark.hole")) == 0
+}
+
+test "a stint that's dragged away to nothing comes back if the drag does" {
+  tab = open_tab("/")
+  hold(tab, "Priya Nair", 7.0, 15.0)
+  expect stints_of(tab, "Maya Reyes")[0] == (0, 18)
+  expect tab.count(row_of("Maya Reyes", ".total.over")) == 1
+  point(tab, "Priya Nair", 6.0)
+  tab.pointer_up()
+  expect stints_of(tab, "Priya Nair")[0] == (6, 11)
+  expect tab.count(css(".total.over")) == 0
+}
+
+test "an edge with no substitute opens a hole, which is marked" {
+  tab = open_tab("/")
+  drag(tab, "Ada Okafor", 39.9, 37.9)
+  expect drawn(tab, css(".mark.hole")) == [(38, 40)]
+  expect tab.name_of(css(".mark.hole")) == "Q4 2:00–0:00: 1 player short"
+}
+
+test "a whole stint slides, and takes both of its substitutions along" {
+  tab = open_tab("/")
+  drag(tab, "Priya Nair", 9.0, 11.0)
+  expect stints_of(tab, "Priya Nair")[0] == (9, 13)
+  expect stints_of(tab, "Maya Reyes")[..2] == [(0, 9), (13, 18)]
+}
+
+test "Escape abandons a drag" {
+  tab = open_tab("/")
+  hold(tab, "Maya Reyes", 7.0, 9.0)
+  tab.press("escape")
+  point(tab, "Maya Reyes", 10.0)
+  tab.pointer_up()
+  expect totals(tab) == example_totals
+}
+
+test "a finger drags an edge, and an interrupted touch changes nothing" {
+  tab = open_tab("/")
+  track = row_of("Maya Reyes", ".track")
+  minute = tab.bounding_box(track).width / 40.0
+  tab.finger_down(track, minute * 7.0, 16.0)
+  tab.finger_move(track, minute * 5.0, 16.0)
+  expect stints_of(tab, "Priya Nair")[0] == (5, 11)
+  tab.cancel_touch()
+  expect totals(tab) == example_totals
+  tab.finger_down(track, minute * 7.0, 16.0)
+  tab.finger_move(track, minute * 6.0, 16.0)
+  tab.finger_up()
+  expect stints_of(tab, "Priya Nair")[0] == (6, 11)
+}
+
+test "the arrow keys move an edge, which keeps its partner as it passes other substitutions" {
+  tab = open_tab("/")
+  tab.focus("Noor Haddad goes in at Q4 6:00")
+  expect tab.texts(css(".link-label")) == ["Haddad for Okafor · Q4 6:00"]
+  tab.press("left")
+  expect tab.is_focused("Noor Haddad goes in at Q4 7:00")
+  expect stints_of(tab, "Ada Okafor")[3] == (30, 33)
+
+  // On the way, this passes three other substitutions.
+  tab.focus("Jo Whitaker goes in at Q1 1:00")
+  for _ in 0..4 { tab.press("right") }
+  expect stints_of(tab, "Sam Lind")[0] == (5, 13)
+  expect stints_of(tab, "Dani Brooks")[0] == (7, 12)
+}
+
+test "the arrow keys slide a stint" {
+  tab = open_tab("/")
+  tab.focus("Kit Mbeki plays Q3 5:00–0:00")
+  for _ in 0..2 { tab.press("left") }
+  expect stints_of(tab, "Kit Mbeki")[2] == (23, 28)
+  expect stints_of(tab, "Ada Okafor")[2..4] == [(17, 23), (28, 34)]
+}
+
+test "a key that's held down stops when its stint is gone" {
+  tab = open_tab("/")
+  tab.focus("Priya Nair goes in at Q1 3:00")
+  for _ in 0..6 { tab.press("right") }
+  expect stints_of(tab, "Priya Nair") == [(18, 20), (27, 32)]
+}
