@@ -1,15 +1,37 @@
+import widgets/shortcuts
 import widgets/tooltips
 import ./chart/chart { Chart }
 import ./session
+import ./toolbar { Toolbar }
+
+type Command = undo | redo
+
+const commands: List<shortcuts.Command<Command>> = [
+  shortcuts.Command { id: :undo, label: "Undo", keys: "mod+z" },
+  shortcuts.Command { id: :redo, label: "Redo", keys: "mod+shift+z" },
+]
+
+fn run(command: Command) {
+  match command {
+    :undo => session.go_back()
+    :redo => session.go_forward()
+  }
+}
 
 view Page() {
-  <div class="app">
-    <header>
+  var listener = shortcuts.Listener()
+
+  <div
+    class="app"
+    on.keydown={if @listener.press(event, commands) is some(command) { run(command) }}
+  >
+    <header class="dark">
       <img src="/ball.svg" alt=""/>
       <hgroup>
         <p>"Minutes planner"</p>
         <h1>{session.game.title}</h1>
       </hgroup>
+      <Toolbar/>
     </header>
     <main>
       <section class="panel rotation" aria-label="Rotation"><Chart/></section>

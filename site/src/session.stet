@@ -1,10 +1,13 @@
-// The game that's open, and what the page derives from it.
+// The game that's open, which is saved in the browser, and what the page derives from it.
+import storage
+import extra/undo
 import ./rules/clock { Minute }
 import ./rules/game { Game, example_game }
 import ./rules/lineups
 import ./rules/plan { Plan }
 
-pub var game = example_game()
+live saved = storage.slot("game", example_game(), on.outside_change: @history.clear())
+var history = undo.History<Game>.new(max_steps: 200)
 
 // The minute that the coach is looking at.
 pub var playhead: Minute = 0
@@ -12,6 +15,9 @@ pub var playhead: Minute = 0
 // While a drag is under way, the whole page shows what letting go would do.
 var preview: Plan? = none
 
+pub live game = @saved.value
+pub live can_undo = @history.can_undo()
+pub live can_redo = @history.can_redo()
 pub live plan = @preview else @game.plan
 pub live periods = @game.periods
 pub live shifts = lineups.shifts(@plan, @game.needs)
@@ -21,4 +27,19 @@ pub fn look_at(minute: Minute) { @playhead = minute }
 
 pub fn show_preview(take plan: Plan?) { @preview = plan }
 
-pub fn change(make_change: fn(edit Game)) { make_change(edit @game) }
+// Makes a change as one step that can be undone, and saves it.
+pub fn change(make_change: fn(edit Game)) {
+  var next = copy @game
+  @history.change(edit next, make_change)
+  if next != @game { @saved.set(next) }
+}
+
+pub fn go_back() {
+  var next = copy @game
+  if @history.undo(edit next) { @saved.set(next) }
+}
+
+pub fn go_forward() {
+  var next = copy @game
+  if @history.redo(edit next) { @saved.set(next) }
+}

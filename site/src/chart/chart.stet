@@ -4,6 +4,7 @@ import ../badges { JerseyBadge, RoleTags }
 import ../rules/clock { Span }
 import ../rules/player { Row }
 import ../session
+import ./chooser { Chooser }
 import ./floor { FloorStrip }
 import ./gestures
 import ./link { Link }
@@ -43,6 +44,7 @@ pub view Chart() {
       </div>
     </div>
   </div>
+  <Chooser/>
 }
 
 // What runs down behind every row.

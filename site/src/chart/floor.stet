@@ -3,6 +3,7 @@ import icons { Icon }
 import ../rules/lineups { Hole, Shift }
 import ../session
 import ../words
+import ./chooser
 import ./placed { Placed }
 
 pub view FloorStrip() {
@@ -44,7 +45,7 @@ view HoleMark(hole: Hole) {
       class="plain mark hole"
       aria-label={@label}
       data-tip={@label}
-      on.click={session.look_at(hole.span.start)}
+      on.click={chooser.ask(:fill, hole.span, event)}
     >
       "−{hole.open_places}"
     </button>

@@ -3,19 +3,25 @@
 import browser
 import page
 import extra/sortable/dragging
-import ../rules/clock { Span, Time, game_minutes }
+import ../rules/clock { Minute, Span, Time, game_minutes }
 import ../rules/plan { Plan, PlayerIndex }
 import ../rules/substitutions { Edge, Substitution, has_both_edges, move, slide, substitution_at }
 import ../session
+import ./chooser
 
-// What's being dragged.
-pub type Grip = edge(Substitution) | stint(PlayerIndex, Span)
+// What's being dragged. A drag along a rest draws a new stint in it.
+pub type Grip = edge(Substitution) | stint(PlayerIndex, Span) | rest(PlayerIndex, Span)
+
+// How long a new stint is, if it's made by a click.
+const usual_stint = 3
 
 var chart: HTMLElement? = none
 var held: Grip? = none
 
 // Where on the clock the press began, in minutes.
 var pressed_at = 0.0
+
+pub var drawing: (PlayerIndex, Span)? = none
 
 // The substitution that was last pointed at or moved.
 var marked: Substitution? = none
@@ -103,9 +109,27 @@ fn follow() {
   match grip {
     :edge(substitution) => @marked = moved(edit plan, substitution, minutes)
     :stint(player, stint) => slide(edit plan, player, stint, minutes)
+    :rest(player, rest) =>
+      @drawing = (player, drawn_in(rest, @pressed_at, clock_at(@drag.pointer.x)))
   }
 
   session.show_preview(plan)
+}
+
+// The minutes of a rest that a drag between two points of the clock touches.
+fn drawn_in(rest: Span, from: F64, to: F64) -> Span {
+  Span { start: minute_in(rest, min(from, to)), end: minute_in(rest, max(from, to)) + 1 }
+}
+
+fn minute_in(span: Span, point: F64) -> Minute {
+  point.floor().to_int_clamped(span.start, span.end - 1)
+}
+
+// A click starts a stint where it lands. A key starts one at the playhead, or as near as it can.
+pub fn click_rest(player: PlayerIndex, rest: Span, event: PointerEvent) {
+  point = if event.click_count == 0 { F64(session.playhead) } else { clock_at(event.client_x) }
+  start = minute_in(rest, point)
+  chooser.ask(:on(player), Span { start, end: min(start + usual_stint, rest.end) }, event)
 }
 
 fn moved(edit plan: Plan, substitution: Substitution, minutes: Int) -> Substitution {
@@ -114,15 +138,20 @@ fn moved(edit plan: Plan, substitution: Substitution, minutes: Int) -> Substitut
 }
 
 fn drop() {
-  plan = session.plan
+  if @drawing is some((player, span)) {
+    chooser.ask_at(:on(player), span, @drag.pointer.x, @drag.pointer.y)
+  } else {
+    plan = session.plan
+    session.change(game => game.plan = plan)
+  }
+
   let_go()
-  session.change(game => game.plan = plan)
-  @marked = none
 }
 
 fn let_go() {
   if @is_dragging { @marked = none }
   @held = none
+  @drawing = none
   session.show_preview(none)
 }
 

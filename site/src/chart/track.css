@@ -71,3 +71,24 @@
   background: var(--glow);
   box-shadow: 0 0 0 1.5px var(--ink);
 }
+
+.rest, .proposed { top: 5px; bottom: 5px }
+
+.bench {
+  display: block;
+  width: 100%;
+  height: 100%;
+  min-height: 0;
+  padding: 0;
+  border-radius: 5px;
+  cursor: cell;
+}
+
+.bench:hover { background: color-mix(in srgb, var(--role) 10%, transparent) }
+
+.proposed {
+  border: 2px dashed var(--foreground);
+  border-radius: 5px;
+  background: color-mix(in srgb, var(--role) 25%, transparent);
+  pointer-events: none;
+}

@@ -5,17 +5,38 @@ import ../rules/plan { PlayerIndex }
 import ../rules/player { Row }
 import ../rules/substitutions { Edge }
 import ../session
+import ./chooser
 import ./gestures
 import ./placed { Placed }
 
 pub view Track(player: PlayerIndex, row: Row) {
   <div class="track" id={gestures.track_id(player)} tabindex="-1" data-role={color_key(row.player)}>
+    for i, rest in row.rests() key i { <Rest player={player} row={row} rest={rest}/> }
     for i, stint in row.stints() key i { <Stint player={player} row={row} stint={stint}/> }
     for span in row.tired_spans() key span.start { <Placed span={span} class="tired"/> }
+    if span_in_question(player) is some(span) { <Placed span={span} class="proposed"/> }
     if row.out_from is some(start) {
       <Placed span={Span { start, end: game_minutes }} class="out">"Out"</Placed>
     }
   </div>
+}
+
+// The part of a player's row that's being drawn, or that the menu is asking about.
+fn span_in_question(player: PlayerIndex) -> Span? {
+  if gestures.drawing is some((drawn_for, span)) and drawn_for == player { return span }
+  question = try chooser.question
+  if question.wish == :on(player) or question.wish == :off(player) { question.span } else { none }
+}
+
+view Rest(player: PlayerIndex, row: Row, rest: Span) {
+  <Placed span={rest} class="rest">
+    <button
+      class="plain bench"
+      aria-label="{row.player.name} rests {session.periods.span_text(rest)}"
+      on.pointerdown={gestures.press(:rest(player, rest), event)}
+      on.click={gestures.click_rest(player, rest, event)}
+    ></button>
+  </Placed>
 }
 
 view Stint(player: PlayerIndex, row: Row, stint: Span) {
@@ -26,6 +47,7 @@ view Stint(player: PlayerIndex, row: Row, stint: Span) {
       id={gestures.stint_id(player, stint)}
       aria-label="{row.player.name} plays {session.periods.span_text(stint)}"
       on.pointerdown={gestures.press(:stint(player, stint), event)}
+      on.click={chooser.ask(:off(player), stint, event)}
       on.keydown.left.prevent={gestures.nudge_stint(player, stint, -1)}
       on.keydown.right.prevent={gestures.nudge_stint(player, stint, 1)}
     >

@@ -1,10 +1,12 @@
 // Everything that the page saves about one game.
+import json { Json }
 import ./clock { Periods, Span }
 import ./plan { Plan, Swap }
 import ./player { Player }
 import ./roles { Needs, Role }
 
 pub data Game { title: Text, periods: Periods, needs: Needs, plan: Plan }
+pub Game is Json
 
 pub fn blank_game() -> Game {
   Game {

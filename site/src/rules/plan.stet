@@ -99,3 +99,20 @@ pub fn Plan.swap(edit self, swap: Swap, minute: Minute) -> ignorable Bool {
 pub fn Plan.swap_during(edit self, swap: Swap, span: Span) {
   for minute in span.start..span.end { @swap(swap, minute) }
 }
+
+// A plan is saved as its rows, and rows that break its rules aren't loaded.
+pub Plan is StandIn {
+  fn stand_in(self) -> List<Row> { @rows }
+
+  fn from_stand_in(take rows: List<Row>) -> Plan? {
+    claim if result is some(plan) { identical(plan.rows, old rows) }
+
+    if rows.size > max_players { return none }
+    for minute in 0..game_minutes {
+      if rows.count(row => row.is_on[minute]) > floor_size { return none }
+      if rows.any(row => row.is_on[minute] and not row.is_available(minute)) { return none }
+    }
+
+    Plan { rows }
+  }
+}

@@ -32,6 +32,8 @@ pub fn Row.is_available(self, minute: Int) -> Bool { minute < (@out_from else ga
 
 pub fn Row.minutes(self) -> Size { @is_on.count(is_on => is_on) }
 
+pub fn Row.minutes_over(self) -> Int { max(0, @minutes() - @player.limit) }
+
 pub fn Row.minutes_before(self, time: Time) -> Size { @is_on[..time].count(is_on => is_on) }
 
 pub fn Row.minutes_with(self, other: Row) -> Size {
@@ -78,3 +80,5 @@ pub fn Row.tired_spans(self) -> List<Span> {
 
   spans_of(List.filled_by(game_minutes, minute => @is_tired(minute)))
 }
+
+pub fn Row.tired_minutes(self) -> Int { @tired_spans().sum(span => span.minutes()) }

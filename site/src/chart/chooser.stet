@@ -1,0 +1,83 @@
+// The menu that asks who should play a span.
+import page
+import widgets/floating
+import widgets/menus
+import ../badges { JerseyBadge }
+import ../rules/clock { Span }
+import ../rules/options { Option, Wish, options }
+import ../session
+import ../words
+
+pub data Question { wish: Wish, span: Span, anchor: floating.Anchor }
+
+pub var question: Question? = none
+
+// The players and minutes that a question names may not be there once the game has changed.
+task drop_stale_question {
+  restart on session.game
+
+  @question = none
+}
+
+// The menu opens at the pointer, or for a key, beside the control that has the focus.
+pub fn ask(wish: Wish, span: Span, event: PointerEvent) {
+  if event.click_count == 0 and page.rect(":focus") is some(control) {
+    ask_at(wish, span, control.x, control.y + control.height)
+  } else {
+    ask_at(wish, span, event.client_x, event.client_y)
+  }
+}
+
+pub fn ask_at(wish: Wish, span: Span, x: F64, y: F64) {
+  @question = Question { wish, span, anchor: :point(x, y) }
+}
+
+pub view Chooser() {
+  asked = @question else return
+  title = title_of(asked.wish) else return
+  found = options(session.plan, session.game.needs, asked.wish, asked.span)
+
+  <menus.ContextMenu anchor={asked.anchor} popup_label={title} on.close={@question = none}>
+    <p class="question"><b>{title}</b>" " <span>{session.periods.span_text(asked.span)}</span></p>
+    for option in found key option.swap {
+      <Answer option={option} wish={asked.wish} span={asked.span}/>
+    }
+    if found.is_empty() { <p class="question">"Nobody is left on the bench."</p> }
+  </menus.ContextMenu>
+}
+
+fn title_of(wish: Wish) -> Text? {
+  match wish {
+    :off(player) => "Who takes over from {(try session.plan.rows.get(player)).player.surname()}?"
+    :on(player) => "Who comes off for {(try session.plan.rows.get(player)).player.surname()}?"
+    :fill => "Who fills the hole?"
+  }
+}
+
+view Answer(option: Option, wish: Wish, span: Span) {
+  live other = if wish is :on(_) { option.swap.leaving } else { option.swap.entering }
+
+  <menus.MenuItem on.click={session.change(game => game.plan.swap_during(option.swap, span))}>
+    <span class="answer">
+      if @other is some(player) {
+        <JerseyBadge player={session.plan.rows[player].player}/>
+        <b>{session.plan.rows[player].player.name}</b>
+      } else {
+        <b>
+          if wish is :on(_) { "Nobody: fill the hole" } else { "Nobody: leave a hole" }
+        </b>
+      }
+      <small class.caution={option.drawbacks() > 0}>{remarks(option, span)}</small>
+    </span>
+  </menus.MenuItem>
+}
+
+fn remarks(option: Option, span: Span) -> Text {
+  var parts = List<Text>()
+  if option.minutes < span.minutes() { parts.push("{option.minutes} of {span.minutes()} min") }
+  if not option.missing.is_empty() { parts.push("needs {words.counted_roles(option.missing)}") }
+  if option.is_over_limit { parts.push("over the limit") }
+  if option.is_tiring { parts.push("too long without rest") }
+  if option.drawbacks() == 0 { parts.push("fits") }
+  parts.join(" · ")
+}

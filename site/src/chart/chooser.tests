@@ -1,0 +1,77 @@
+import test_tabs { BrowserTab, css, open_tab, role }
+import ../reading { drag, drawn, example_totals, point, stints_of, totals }
+
+with test_tabs
+
+fn answers(tab: BrowserTab) -> List<Text> {
+  remarks = tab.texts(css(".answer small"))
+  names = tab.texts(css(".answer b"))
+  List.filled_by(names.size, i => "{names[i]}: {remarks[i]}")
+}
+
+fn choose(tab: BrowserTab, name: Str) { tab.click(css("[role=menuitem]", showing: name)) }
+
+test "a stint can be handed to someone else, and the menu says what each choice would cost" {
+  tab = open_tab("/")
+  tab.click("Dani Brooks plays Q2 6:00–3:00")
+  expect answers(tab) == [
+    "Priya Nair: fits",
+    "Sam Lind: fits",
+    "Jo Whitaker: too long without rest",
+    "Tess Novak: too long without rest",
+    "Ada Okafor: needs a shooter · over the limit · too long without rest",
+    "Nobody: leave a hole: needs a shooter",
+  ]
+
+  choose(tab, "Sam Lind")
+  expect stints_of(tab, "Sam Lind")[1] == (14, 17)
+  expect stints_of(tab, "Dani Brooks") == [(7, 12), (25, 29)]
+  expect tab.count(css(".mark.lacking")) == 0
+}
+
+test "a new stint is drawn in a rest, in either direction, and someone comes off for it" {
+  tab = open_tab("/")
+  drag(tab, "Dani Brooks", 35.5, 33.5)
+  expect drawn(tab, css(".proposed")) == [(33, 36)]
+  expect answers(tab)[0] == "Imani Cole: fits"
+  expect answers(tab).has("Noor Haddad: 2 of 3 min · needs a rim protector")
+  choose(tab, "Imani Cole")
+  expect stints_of(tab, "Imani Cole")[2..] == [(29, 33), (36, 40)]
+  expect tab.count(css(".tired")) == 0 and tab.count(css(".proposed")) == 0
+}
+
+test "a click in a rest proposes three minutes, and closing the menu changes nothing" {
+  tab = open_tab("/")
+  point(tab, "Priya Nair", 1.5)
+  tab.pointer_down()
+  tab.pointer_up()
+  expect drawn(tab, css(".proposed")) == [(1, 4)]
+  tab.press("escape")
+  expect tab.count(css(".proposed")) == 0 and totals(tab) == example_totals
+}
+
+test "a hole can be left, and then filled from the bench" {
+  tab = open_tab("/")
+  tab.press_in("Kit Mbeki plays Q1 5:00–1:00", "enter")
+  choose(tab, "Nobody")
+  tab.click("Q1 5:00–1:00: 1 player short")
+  expect answers(tab).has("Noor Haddad: 2 of 4 min · fits")
+  choose(tab, "Ada Okafor")
+  expect stints_of(tab, "Ada Okafor")[0] == (0, 14)
+  expect tab.count(css(".mark.hole")) == 0
+}
+
+test "sliding a stint doesn't open its menu" {
+  tab = open_tab("/")
+  drag(tab, "Imani Cole", 16.0, 17.0)
+  expect tab.count(role(:menu)) == 0
+  tab.click("Imani Cole plays Q2 7:00–Q3 4:00")
+  expect tab.count(role(:menu)) == 1
+}
+
+test "the menu closes if another tab changes the plan" {
+  (first, second) = (open_tab("/"), open_tab("/"))
+  first.click("Dani Brooks plays Q2 6:00–3:00")
+  second.press_in("Dani Brooks plays Q2 6:00–3:00", "right")
+  expect first.count(role(:menu)) == 0
+}

@@ -1,0 +1,69 @@
+// The ways to change who plays a span, each with what it would cost, so that the coach can choose.
+import ./clock { Span }
+import ./lineups { lineup_at }
+import ./plan { Plan, PlayerIndex, Swap }
+import ./roles { Role }
+
+// The coach wants to take a player off, to put one on, or to fill a hole.
+pub type Wish = off(PlayerIndex) | on(PlayerIndex) | fill
+
+// `minutes` is how much of the span the swap can be made for. The rest is how things would stand:
+// the roles that those minutes would lack, and the state of the player who goes in.
+pub data Option {
+  swap: Swap,
+  minutes: Size,
+  missing: List<Role>,
+  is_over_limit: Bool,
+  is_tiring: Bool,
+}
+
+pub fn Option.drawbacks(self) -> Int {
+  @missing.size + [@is_over_limit, @is_tiring, @swap.entering is none].count(is_so => is_so)
+}
+
+// Those that cover the most of the span with the fewest drawbacks come first.
+pub fn options(plan: Plan, needs: [Role], wish: Wish, span: Span) -> List<Option> {
+  var others = List.filled_by(plan.rows.size, player => some(player))
+  others.push(none)
+  others
+    .map(other => swap_for(wish, other))
+    .filter(swap => swap.leaving != swap.entering)
+    .filter_map(swap => weigh(plan, needs, swap, span))
+    .sorted_by(
+      it => (
+        it.swap.entering is none,
+        it.swap.leaving is not none,
+        -Int(it.minutes),
+        it.drawbacks(),
+      )
+    )
+}
+
+fn swap_for(wish: Wish, other: PlayerIndex?) -> Swap {
+  match wish {
+    :off(player) => Swap { leaving: player, entering: other }
+    :on(player) => Swap { leaving: other, entering: player }
+    :fill => Swap { leaving: none, entering: other }
+  }
+}
+
+// Returns none if the swap can't be made in any minute of the span.
+fn weigh(plan: Plan, needs: [Role], swap: Swap, span: Span) -> Option? {
+  var after = copy plan, minutes = 0, missing = Set<Role>()
+  for minute in span.start..span.end {
+    if not after.swap(swap, minute) { continue }
+    minutes += 1
+    for role in lineup_at(after, minute, needs).missing() { missing.add(role) }
+  }
+
+  if minutes == 0 { return none }
+  entering = swap.entering
+  Option {
+    swap,
+    minutes,
+    missing: Role.all.filter(role => missing.has(role)),
+    is_over_limit: entering is some(player) and after.rows[player].minutes_over() > 0,
+    is_tiring: entering is some(player)
+      and after.rows[player].tired_minutes() > plan.rows[player].tired_minutes(),
+  }
+}

@@ -1,0 +1,63 @@
+import json
+import test_tabs { open_blank_tab, open_tab }
+import ./reading { drag, example_totals, hold, point, totals }
+
+with test_tabs
+
+const moved_totals = "31 9 26 11 31 12 29 13 26 12"
+
+test "a drag is one step to undo, and can be redone" {
+  tab = open_tab("/")
+  expect tab.is_disabled("Undo")
+  hold(tab, "Maya Reyes", 7.0, 8.0)
+  point(tab, "Maya Reyes", 9.0)
+  tab.pointer_up()
+  tab.click("Undo")
+  expect totals(tab) == example_totals and tab.is_disabled("Undo")
+  tab.press("ctrl+shift+z")
+  expect totals(tab) == moved_totals
+}
+
+test "a drag that ends where it began leaves nothing to undo" {
+  tab = open_tab("/")
+  hold(tab, "Maya Reyes", 7.0, 9.0)
+  point(tab, "Maya Reyes", 7.0)
+  tab.pointer_up()
+  expect tab.is_disabled("Undo")
+}
+
+test "Undo in the middle of a drag ends the drag" {
+  tab = open_tab("/")
+  drag(tab, "Maya Reyes", 7.0, 9.0)
+  hold(tab, "Maya Reyes", 9.0, 10.0)
+  tab.press("ctrl+z")
+  point(tab, "Maya Reyes", 5.0)
+  tab.pointer_up()
+  expect totals(tab) == example_totals
+}
+
+test "the plan outlasts a reload" {
+  tab = open_tab("/")
+  drag(tab, "Maya Reyes", 7.0, 9.0)
+  tab.reload()
+  expect totals(tab) == moved_totals
+}
+
+test "two tabs share the plan, and one can't undo the other's work" {
+  (first, second) = (open_tab("/"), open_tab("/"))
+  first.press_in("Maya Reyes comes off at Q1 3:00", "right")
+  second.press_in("Maya Reyes comes off at Q1 2:00", "right")
+  expect totals(first) == moved_totals
+  expect first.is_disabled("Undo") and second.is_enabled("Undo")
+}
+
+test "a saved plan with six on the floor isn't loaded" {
+  tab = open_blank_tab()
+  text = json.encode(Game { ..example_game(), title: "Tampered" })
+  tab.store(:local, "game", text)
+  tab.visit("/")
+  expect tab.is_visible("Tampered")
+  tab.store(:local, "game", text.replace("[false", "[true"))
+  tab.reload()
+  expect not tab.is_visible("Tampered") and totals(tab) == example_totals
+}
