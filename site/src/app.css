@@ -34,3 +34,9 @@ main {
 @media (max-width: 1240px) {
   main { grid-template-columns: minmax(0, 1fr) }
 }
+
+aside { display: grid; gap: 0.85rem }
+
+@media (min-width: 701px) and (max-width: 1240px) {
+  aside { grid-template-columns: 20rem minmax(0, 1fr) }
+}

@@ -1,6 +1,8 @@
 import widgets/shortcuts
 import widgets/tooltips
+import ./attention { Attention }
 import ./chart/chart { Chart }
+import ./court { Court }
 import ./session
 import ./toolbar { Toolbar }
 
@@ -35,6 +37,7 @@ view Page() {
     </header>
     <main>
       <section class="panel rotation" aria-label="Rotation"><Chart/></section>
+      <aside><Court/><Attention/></aside>
     </main>
     <tooltips.Tooltips/>
   </div>

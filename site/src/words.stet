@@ -1,4 +1,5 @@
 // The phrases that several parts of the page share.
+import ./rules/alerts { Shortage }
 import ./rules/plan { Plan, Swap }
 import ./rules/roles { Role }
 
@@ -18,6 +19,13 @@ pub fn counted_roles(roles: [Role]) -> Text {
 
 pub fn roles_verdict(missing: [Role]) -> Text {
   if missing.is_empty() { "All roles filled" } else { "Needs {counted_roles(missing)}" }
+}
+
+// Says why the players who know a missing role can't fill it.
+pub fn tied_up_text(plan: Plan, shortage: Shortage) -> Text {
+  listed(shortage.tied_up.filter_map(job => {
+    "{plan.rows[try job.holder].player.surname()} is needed as {job.role.noun}"
+  }))
 }
 
 pub fn players_short(count: Int) -> Text { "{count.with_noun("player", "players")} short" }

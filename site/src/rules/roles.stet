@@ -37,7 +37,8 @@ spec fn avoids(casting: [Size?], busy: [Size]) -> Bool {
   }
 }
 
-// Fills as many of the needs as can be filled. If some can't be, it's the later ones that go short.
+// Fills as many of the needs as can be filled. Among the ways to do that, it picks one that has the
+// most players in their first role.
 pub fn cast(needs: [Role], skills: [List<Role>]) -> Casting {
   claim is_fair(result, needs, skills)
 
@@ -87,10 +88,23 @@ fn cast_without(needs: [Role], skills: [List<Role>], busy: [Size]) -> Casting {
       without_last(other, needs, skills, busy)
     }
 
-    if filled(casting) > filled(best) { best = casting }
+    is_more_natural = naturals(casting, needs, skills) > naturals(best, needs, skills)
+    if filled(casting) > filled(best) or (filled(casting) == filled(best) and is_more_natural) {
+      best = casting
+    }
   }
 
   best
+}
+
+// How many players a casting puts in their first role.
+fn naturals(casting: [Size?], needs: [Role], skills: [List<Role>]) -> Int {
+  var count = 0
+  for i, choice in casting {
+    if choice is some(player) and skills[player].first() == needs[i] { count += 1 }
+  }
+
+  count
 }
 
 // What's left of a fair casting without its last need is fair too, and doesn't use that player.

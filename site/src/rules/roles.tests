@@ -13,6 +13,12 @@ test "a chain of players all move over to make room" {
   expect cast([:handler, :shooter, :stopper], skills) == [some(2), some(0), some(1)]
 }
 
+test "players keep to their first roles if they can" {
+  expect cast([:handler, :shooter], [[:handler, :shooter], [:shooter, :handler]])
+    == [some(0), some(1)]
+  expect cast([:handler, :shooter], [[:shooter, :handler]]) == [none, some(0)]
+}
+
 test "a role that's needed twice takes two players" {
   expect filled(cast([:shooter, :shooter], [[:shooter], [:handler]])) == 1
   expect filled(cast([:shooter, :shooter], [[:shooter], [:shooter]])) == 2

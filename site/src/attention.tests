@@ -1,0 +1,29 @@
+import test_tabs { BrowserTab, css, open_tab }
+import ./reading { drag }
+
+with test_tabs
+
+fn listed(tab: BrowserTab) -> List<Text> { tab.texts(css(".attention li")) }
+
+test "the example's flaws are listed, with their reasons" {
+  expect listed(open_tab("/")) == [
+    "Needs a shooter Q2 6:00–3:00 · Reyes is needed as ball handler",
+    "Cole goes 11 min without rest Q3 1:00–Q4 0:00 · should sit after 8",
+  ]
+}
+
+test "holes and limits come first, and each alert leads to where its trouble starts" {
+  tab = open_tab("/")
+  drag(tab, "Ada Okafor", 0.1, 2.1)
+  drag(tab, "Imani Cole", 12.0, 10.0)
+  expect listed(tab)[..2]
+    == ["1 player short Q1 10:00–8:00", "Cole is 1 min over the limit 33 planned, 32 allowed"]
+
+  var times = List<Text>()
+  for i in 1..=5 {
+    tab.click(css(".attention li:nth-child({i}) button"))
+    times.extend(tab.texts(css(".clock")))
+  }
+
+  expect times == ["Q1 10:00", "Q4 1:00", "Q2 6:00", "Q2 2:00", "Q4 3:00"]
+}
