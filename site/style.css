@@ -36,3 +36,4 @@ html, body { background: var(--paper) }
 }
 
 .panel h2 { margin: 0; font-size: 1.05rem }
+.panel tr { --row-background: var(--panel) }

@@ -40,3 +40,5 @@ aside { display: grid; gap: 0.85rem }
 @media (min-width: 701px) and (max-width: 1240px) {
   aside { grid-template-columns: 20rem minmax(0, 1fr) }
 }
+
+.reports { grid-column: 1 / -1 }

@@ -3,6 +3,7 @@ import widgets/tooltips
 import ./attention { Attention }
 import ./chart/chart { Chart }
 import ./court { Court }
+import ./reports/reports { Reports }
 import ./session
 import ./toolbar { Toolbar }
 
@@ -38,6 +39,7 @@ view Page() {
     <main>
       <section class="panel rotation" aria-label="Rotation"><Chart/></section>
       <aside><Court/><Attention/></aside>
+      <div class="reports"><Reports/></div>
     </main>
     <tooltips.Tooltips/>
   </div>

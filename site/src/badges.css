@@ -23,3 +23,6 @@
   line-height: 1.5;
   text-decoration: none;
 }
+
+.named { display: inline-flex; align-items: center; gap: 0.35rem; min-width: 0; max-width: 100% }
+.named span:last-child { overflow: hidden; text-overflow: ellipsis; white-space: nowrap }

@@ -7,6 +7,10 @@ pub view JerseyBadge(player: Player) {
   <span class="jersey" data-role={color_key(player)}>{player.jersey}</span>
 }
 
+pub view PlayerName(player: Player) {
+  <span class="named"><JerseyBadge player={player}/>" "<span>{player.surname()}</span></span>
+}
+
 pub view RoleTags(roles: [Role]) {
   <span class="tags">
     for role in roles key role {

@@ -61,6 +61,10 @@ pub fn Row.run_at(self, minute: Minute) -> Int {
   minute + 1 - start
 }
 
+pub fn Row.longest_run(self) -> Int {
+  List.filled_by(game_minutes, minute => @run_at(minute)).max() else 0
+}
+
 pub fn Row.is_tired(self, minute: Minute) -> Bool {
   // It's true just when they've played this minute and a whole run before it, all in one half.
   spec start = minute - @player.longest_run
