@@ -1,8 +1,10 @@
 import widgets/shortcuts
+import widgets/toasts
 import widgets/tooltips
 import ./attention { Attention }
 import ./chart/chart { Chart }
 import ./court { Court }
+import ./dialogs/dialogs { Dialogs }
 import ./reports/reports { Reports }
 import ./session
 import ./toolbar { Toolbar }
@@ -41,6 +43,8 @@ view Page() {
       <aside><Court/><Attention/></aside>
       <div class="reports"><Reports/></div>
     </main>
+    <Dialogs/>
+    <toasts.ToastList/>
     <tooltips.Tooltips/>
   </div>
 }

@@ -6,8 +6,11 @@ import ./rules/game { Game, example_game }
 import ./rules/lineups
 import ./rules/plan { Plan }
 
-live saved = storage.slot("game", example_game(), on.outside_change: @history.clear())
+live saved = storage.slot("game", example_game(), on.outside_change: hear_other_tab())
 var history = undo.History<Game>.new(max_steps: 200)
+
+// How many times another tab has changed the game.
+pub var outside_changes = 0
 
 // The minute that the coach is looking at.
 pub var playhead: Minute = 0
@@ -42,4 +45,10 @@ pub fn go_back() {
 pub fn go_forward() {
   var next = copy @game
   if @history.redo(edit next) { @saved.set(next) }
+}
+
+// Undo would otherwise erase the other tab's work.
+fn hear_other_tab() {
+  @history.clear()
+  @outside_changes += 1
 }

@@ -1,4 +1,5 @@
 import icons { Icon }
+import ./dialogs/screens
 import ./session
 
 pub view Toolbar() {
@@ -21,5 +22,6 @@ pub view Toolbar() {
     >
       <Icon name={icons.redo_2}/>
     </button>
+    <button on.click={screens.open(:card)}><Icon name={icons.clipboard_list}/>"Sub card"</button>
   </div>
 }

@@ -1,0 +1,30 @@
+import test_tabs { css, open_tab }
+
+with test_tabs
+
+test "the card lists each substitution, and who is then on the floor" {
+  tab = open_tab("/")
+  tab.click("Sub card")
+  expect tab.count(css(".sub-card li")) == 18
+  expect tab.texts(css(".sub-card .floor"))[..3]
+    == ["3 11 24 32 50", "3 14 24 32 44", "1 14 21 35 44"]
+  expect tab.texts(css(".sub-card time"))[..3] == ["Q1 10:00", "Q1 5:00", "Q1 3:00"]
+  expect tab.texts(css(".sub-card li:nth-child(2) .swap b")) == ["#14 Lind", "#44 Mbeki"]
+}
+
+test "the card starts at the playhead, and can be copied" {
+  tab = open_tab("/")
+  tab.press_in("Tess Novak comes off at Q4 0:00", "left")
+  tab.type("Game clock", "35")
+  tab.click("Sub card")
+  tab.click("Copy")
+  expect tab.copied() == """
+    Harbor State vs. Northfield
+    Q4 5:00: No change (3 14 24 32 35)
+    Q4 4:00: #11 Whitaker for #14 Lind, #50 Okafor for #35 Haddad (3 11 24 32 50)
+    Q4 1:00: nobody for #32 Novak (3 11 24 50 ?)
+    """
+
+  tab.click("Whole game")
+  expect tab.count(css(".sub-card li")) == 19
+}

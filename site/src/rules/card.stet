@@ -1,0 +1,39 @@
+// The substitution card: what the bench has to do, in order, from some minute to the horn.
+import ./clock { Minute, game_minutes }
+import ./plan { Plan, PlayerIndex, Swap }
+import ./substitutions { swaps_at }
+
+// The swaps that are made as a minute begins, and who is then on the floor.
+pub data Call { minute: Minute, swaps: List<Swap>, floor: List<PlayerIndex> }
+
+// The first call is at `from` even if nobody changes then, to say who should be on the floor.
+pub fn calls(plan: Plan, from: Minute) -> List<Call> {
+  claim result.size > 0 and result[0].minute == from
+  claim every i in 1..result.size { result[i - 1].minute < result[i].minute }
+  claim every call in result { call.floor == plan.lineup(call.minute) }
+
+  // No change of players is left off the card.
+  claim every minute in from + 1..game_minutes {
+    every row in plan.rows {
+      row.is_on[minute] == row.is_on[minute - 1] or result.any(call => call.minute == minute)
+    }
+  }
+
+  var found: List<Call> = [call_at(plan, from)]
+  for minute in from + 1..game_minutes {
+    if plan.rows.any(row => row.is_on[minute] != row.is_on[minute - 1]) {
+      found.push(call_at(plan, minute))
+    }
+  }
+
+  found
+}
+
+// The starters aren't substituted for anyone.
+fn call_at(plan: Plan, minute: Minute) -> Call {
+  Call {
+    minute,
+    swaps: if minute == 0 { [] } else { swaps_at(plan, minute) },
+    floor: plan.lineup(minute),
+  }
+}
