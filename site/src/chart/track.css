@@ -92,3 +92,6 @@
   background: color-mix(in srgb, var(--role) 25%, transparent);
   pointer-events: none;
 }
+
+.gained { bottom: 1px; height: 3px; border-radius: 2px; background: #f08330; pointer-events: none }
+.out button { width: 100%; height: 100%; min-height: 0; padding: 0; justify-content: center; font: inherit; text-align: center }

@@ -1,5 +1,7 @@
 // One player's row of the chart.
 import ../badges { color_key }
+import ../dialogs/screens
+import ../replanning
 import ../rules/clock { Span, game_minutes }
 import ../rules/plan { PlayerIndex }
 import ../rules/player { Row }
@@ -14,9 +16,20 @@ pub view Track(player: PlayerIndex, row: Row) {
     for i, rest in row.rests() key i { <Rest player={player} row={row} rest={rest}/> }
     for i, stint in row.stints() key i { <Stint player={player} row={row} stint={stint}/> }
     for span in row.tired_spans() key span.start { <Placed span={span} class="tired"/> }
+    if replanning.earlier_plan?.rows.get(player) is some(earlier) {
+      for span in row.gained_since(earlier) key span.start { <Placed span={span} class="gained"/> }
+    }
     if span_in_question(player) is some(span) { <Placed span={span} class="proposed"/> }
     if row.out_from is some(start) {
-      <Placed span={Span { start, end: game_minutes }} class="out">"Out"</Placed>
+      <Placed span={Span { start, end: game_minutes }} class="out">
+        <button
+          class="plain"
+          aria-label="{row.player.name} is out from {session.periods.start_text(start)}"
+          on.click={screens.open(:mark_out)}
+        >
+          "Out"
+        </button>
+      </Placed>
     }
   </div>
 }

@@ -14,6 +14,7 @@ time { font-weight: 700; font-variant-numeric: tabular-nums }
 .swaps { grid-column: span 2 }
 .swap { display: grid; grid-template-columns: minmax(0, 1fr) minmax(0, 1fr); gap: 0.5rem; overflow-wrap: anywhere }
 .swap b { color: var(--good) }
+mark { padding: 0 4px; border-radius: 3px; background: var(--glow); color: var(--ink); font-size: 0.68rem; font-weight: 700 }
 .swap .nobody { color: var(--bad) }
 .floor { color: var(--muted-foreground); font-variant-numeric: tabular-nums; word-spacing: 0.3em }
 footer { display: flex; justify-content: end; gap: 0.5rem; padding-top: 0.85rem }

@@ -2,11 +2,14 @@
 import icons { Icon }
 import widgets/dialog
 import widgets/toasts
+import ../replanning
 import ../rules/card { Call, calls }
 import ../rules/clock { Minute }
 import ../rules/plan { PlayerIndex, Swap }
 import ../rules/roles { floor_size }
+import ../rules/substitutions { swaps_at }
 import ../session
+import ./changes { Changes }
 import ./screens
 
 pub view CardDialog() {
@@ -31,6 +34,7 @@ pub view CardDialog() {
         </div>
       }
     </header>
+    if replanning.earlier_plan is some(before) { <Changes before={before}/> }
     <div class="legend" aria-hidden="true">
       <span>"Clock"</span><span>"In"</span><span>"Off"</span><span>"On the floor"</span>
     </div>
@@ -51,17 +55,23 @@ view CallLine(call: Call) {
   <li>
     <time>{session.periods.start_text(call.minute)}</time>
     <div class="swaps">
-      for swap in call.swaps key swap { <SwapLine swap={swap}/> }
+      for swap in call.swaps key swap { <SwapLine swap={swap} is_new={is_new(swap, call.minute)}/> }
       if call.swaps.is_empty() { <span class="muted">{no_swaps_text(call)}</span> }
     </div>
     <span class="floor">{floor_text(call)}</span>
   </li>
 }
 
-view SwapLine(swap: Swap) {
+// Whether the latest replan brought this swap in.
+fn is_new(swap: Swap, minute: Minute) -> Bool {
+  before = replanning.earlier_plan else return false
+  not swaps_at(before, minute).has(swap)
+}
+
+view SwapLine(swap: Swap, is_new: Bool) {
   <div class="swap">
     <b class.nobody={swap.entering is none}>{name_of(swap.entering)}</b>
-    <span><span class="sr-only">" for "</span>{name_of(swap.leaving)}</span>
+    <span><span class="sr-only">" for "</span>{name_of(swap.leaving)} if is_new { " " <mark>"new"</mark> }</span>
   </div>
 }
 

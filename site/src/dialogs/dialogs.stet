@@ -1,4 +1,5 @@
 import ./card { CardDialog }
+import ./replan_form { MarkOutDialog, ReplanDialog }
 import ./screens
 
 pub view Dialogs() {
@@ -6,5 +7,7 @@ pub view Dialogs() {
 
   match screen {
     :card => <CardDialog/>
+    :mark_out => <MarkOutDialog/>
+    :replan => <ReplanDialog/>
   }
 }

@@ -1,7 +1,7 @@
 // Which dialog is open.
 import ../session
 
-pub type Screen = card
+pub type Screen = card | mark_out | replan
 
 pub var current: Screen? = none
 

@@ -66,3 +66,12 @@ pub fn Alert.minute(self, plan: Plan) -> Minute {
     }
   }
 }
+
+// Whether any of the trouble is still to come at this minute.
+pub fn Alert.lasts_past(self, plan: Plan, minute: Minute) -> Bool {
+  match self {
+    :hole(hole) => hole.span.end > minute
+    :shortage(span, _) | :tired(_, span) => span.end > minute
+    :over_limit(player) => plan.rows[player].minutes() > plan.rows[player].minutes_before(minute)
+  }
+}

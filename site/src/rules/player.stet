@@ -47,6 +47,11 @@ pub fn Row.minutes_with(self, other: Row) -> Size {
 
 pub fn Row.stints(self) -> List<Span> { spans_of(@is_on) }
 
+// The stretches that the player has now, and didn't have in an earlier plan.
+pub fn Row.gained_since(self, earlier: Row) -> List<Span> {
+  spans_of(List.filled_by(game_minutes, minute => @is_on[minute] and not earlier.is_on[minute]))
+}
+
 // The stretches on the bench in which the player could go in.
 pub fn Row.rests(self) -> List<Span> {
   spans_of(List.filled_by(game_minutes, minute => @is_available(minute) and not @is_on[minute]))

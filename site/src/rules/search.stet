@@ -16,7 +16,9 @@ table Round | heat: F64 | over_limit_cost: Int {
   warm      | 16.0      | 300
   cool      | 6.0       | 1000
   cold      | 2.0       | 2000
-  last      | 0.1       | 1_000_000
+  // Here an open place is cheaper than going over a limit, but two at once are dearer.
+  tight | 2.0 | 10_000
+  last | 0.1       | 1_000_000
 }
 
 const longest_swap = 8

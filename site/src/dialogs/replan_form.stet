@@ -1,0 +1,114 @@
+// The forms that mark a player out, and that replan with nobody out.
+import widgets/dialog
+import widgets/toasts
+import ../badges { PlayerName }
+import ../replanning
+import ../rules/clock { Minute, game_minutes }
+import ../rules/plan { PlayerIndex }
+import ../session
+import ./screens
+
+pub view MarkOutDialog() {
+  var absent: PlayerIndex? = none
+  var from: Minute = session.playhead
+
+  <dialog.Dialog class="replan" aria-label="Mark a player out" on.close={screens.close()}>
+    <form on.submit={if @absent is some(player) { redraw(@from, player) }}>
+      <h2>"Mark a player out"</h2>
+      <fieldset>
+        <legend>"Who is out?"</legend>
+        <div class="choices">
+          for index, row in session.plan.rows key index {
+            if row.out_from is not none { continue }
+            <label class="choice">
+              <input
+                type="radio"
+                name="absent"
+                aria-label={row.player.name}
+                checked={@absent == index}
+                on.change={@absent = index}
+              />
+              <PlayerName player={row.player}/>
+            </label>
+          }
+        </div>
+      </fieldset>
+      <FromField label="Out from" from={edit @from}/>
+      <AlreadyOut/>
+      <footer>
+        <button type="button" on.click={screens.close()}>"Cancel"</button>
+        <button class="primary" disabled={@absent is none}>"Mark out and replan"</button>
+      </footer>
+    </form>
+  </dialog.Dialog>
+}
+
+pub view ReplanDialog() {
+  var from: Minute = session.playhead
+
+  <dialog.Dialog class="replan" aria-label="Replan the game" on.close={screens.close()}>
+    <form on.submit={redraw(@from, none)}>
+      <h2>"Replan the game"</h2>
+      <p>
+        "This tries to close holes, fill roles and rest tired players, with as few changes as it can find."
+      </p>
+      <FromField label="Replan from" from={edit @from}/>
+      <footer>
+        <button type="button" on.click={screens.close()}>"Cancel"</button>
+        <button class="primary">"Redraw the plan"</button>
+      </footer>
+    </form>
+  </dialog.Dialog>
+}
+
+fn redraw(from: Minute, absent: PlayerIndex?) {
+  if replanning.redraw(from, absent) { return screens.open(:card) }
+  screens.close()
+  toasts.show("Nothing better was found, so the plan is unchanged.")
+}
+
+view FromField(label: Str, edit from: Minute) {
+  <label>
+    {label}
+    <select
+      aria-label={label}
+      value={Int(@from)}
+      on.change={if Minute.of(value) is some(minute) { @from = minute }}
+    >
+      for minute in 0..game_minutes {
+        <option value={minute}>{session.periods.start_text(minute)}</option>
+      }
+    </select>
+    <small>
+      if @from == 0 {
+        "The whole game may change. "
+      } else {
+        "Everything before {session.periods.start_text(@from)} stays as it is. "
+      }
+      "Nobody is given minutes beyond their limit."
+    </small>
+  </label>
+}
+
+view AlreadyOut() {
+  for index, row in session.plan.rows key index {
+    minute = row.out_from else continue
+    <p class="absence">
+      <span>"{row.player.name} is out from {session.periods.start_text(minute)}."</span>
+      <button
+        type="button"
+        class="small"
+        aria-label="Bring back {row.player.name}"
+        on.click={bring_back(index)}
+      >
+        "Bring back"
+      </button>
+    </p>
+  }
+}
+
+fn bring_back(player: PlayerIndex) {
+  session.change(game => game.plan.bring_back(player))
+  screens.close()
+  toasts.show("{session.plan.rows[player].player.name} can be given minutes again.")
+}

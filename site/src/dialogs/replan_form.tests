@@ -1,0 +1,101 @@
+import test_tabs { BrowserTab, css, open_tab }
+import ../reading { drawn, example_totals, row_of, stints_of, totals }
+
+with test_tabs
+
+fn mark_out(tab: BrowserTab, name: Str, from: Str) {
+  tab.click("Mark out")
+  tab.click(css("input[aria-label='{name}']"))
+  tab.type("Out from", from)
+  tab.click("Mark out and replan")
+}
+
+// Everyone's stints as they're drawn, cut off at a time.
+fn chart_until(tab: BrowserTab, time: Int) -> List<List<(Int, Int)>> {
+  tab.texts(css(".chart .name")).map(name => {
+    stints_of(tab, name).filter(stint => stint.0 < time).map(stint => (stint.0, min(stint.1, time)))
+  })
+}
+
+test "marking a player out redraws the rest of the game, and leaves the past alone" {
+  set_time_limit(120s)
+  tab = open_tab("/")
+  past = chart_until(tab, 13)
+  mark_out(tab, "Maya Reyes", "Q2 7:00")
+  tab.click("Done")
+  expect chart_until(tab, 13) == past
+  expect stints_of(tab, "Maya Reyes") == [(0, 7), (11, 13)]
+  expect drawn(tab, row_of("Maya Reyes", ".out")) == [(13, 40)]
+  expect drawn(tab, css(".gained")).all(span => span.0 >= 13) and tab.count(css(".gained")) > 0
+  expect tab.is_visible(css(".all-clear"))
+  tab.click("Undo")
+  expect totals(tab) == example_totals and tab.count(css(".gained, .out")) == 0
+}
+
+test "the card then starts at that moment, and says what's new" {
+  tab = open_tab("/")
+  mark_out(tab, "Ada Okafor", "Q4 2:00")
+  expect tab.texts(css(".sub-card hgroup p"))
+    == ["Harbor State vs. Northfield · Ada Okafor is out from Q4 2:00"]
+  expect tab.texts(css(".sub-card time"))[0] == "Q4 2:00"
+  expect tab.texts(css(".swap", showing: "Okafor"))
+    .all(text => text.ends_with("for #50 Okafor new"))
+  expect tab.texts(css(".change")).has("50 Okafor −2")
+}
+
+test "when the bench runs out of minutes, holes are marked and no limit is broken" {
+  set_time_limit(120s)
+  tab = open_tab("/")
+  for name in ["Maya Reyes", "Jo Whitaker", "Imani Cole"] {
+    mark_out(tab, name, "Q1 10:00")
+    if name == "Imani Cole" { expect tab.is_visible(css(".trouble")) }
+    tab.click("Done")
+  }
+
+  // The other seven have 170 minutes between them, of the 200 that a game takes. The 30 open
+  // places are spread out, so that the team is never down to three.
+  expect totals(tab) == "0 24 0 24 0 22 32 22 28 18"
+  expect drawn(tab, css(".mark.hole")).sum(span => span.1 - span.0) == 30
+}
+
+test "the form starts at the playhead, needs a player, and can be canceled" {
+  tab = open_tab("/")
+  tab.type("Game clock", "25")
+  tab.click("Mark out")
+  expect tab.value("Out from") == "25" and tab.is_disabled("Mark out and replan")
+  tab.click(css("input[aria-label='Sam Lind']"))
+  tab.click("Cancel")
+  expect tab.is_disabled("Undo")
+}
+
+test "a player who's out can't be dragged back in until they're brought back" {
+  tab = open_tab("/")
+  mark_out(tab, "Maya Reyes", "Q2 7:00")
+  tab.click("Done")
+  tab.press_in("Maya Reyes comes off at Q2 7:00", "right")
+  expect stints_of(tab, "Maya Reyes")[1] == (11, 13)
+  tab.click("Maya Reyes is out from Q2 7:00")
+  expect tab.count(css("input[aria-label='Maya Reyes']")) == 0
+  tab.click("Bring back Maya Reyes")
+  tab.press_in("Maya Reyes comes off at Q2 7:00", "right")
+  expect stints_of(tab, "Maya Reyes")[1] == (11, 14)
+}
+
+test "a replan mends the example, and a second one finds nothing to do" {
+  tab = open_tab("/")
+  tab.click("Replan")
+  tab.click("Redraw the plan")
+  tab.click("Done")
+  expect tab.is_visible(css(".all-clear"))
+  tab.click("Replan")
+  tab.click("Redraw the plan")
+  expect tab.is_visible("Nothing better was found, so the plan is unchanged.")
+}
+
+test "the form closes if another tab changes the game" {
+  (first, second) = (open_tab("/"), open_tab("/"))
+  first.click("Mark out")
+  expect first.is_visible("Mark out and replan")
+  second.press_in("Maya Reyes comes off at Q1 3:00", "right")
+  expect not first.is_visible("Mark out and replan")
+}
