@@ -9,9 +9,14 @@ data Change { before: Plan, after: Plan }
 var latest: Change? = none
 
 // The plan as it was before a replan, for as long as the game is as that replan left it.
-pub live earlier_plan = if @latest is some(change) and change.after == session.plan { some(change.before) } else { none }
+pub live earlier_plan = if @latest is some(change) and change.after == session.plan {
+  some(change.before)
+} else {
+  none
+}
 
-// Redraws the game from a minute on, without `absent` if that's someone. Returns whether anything changed.
+// Redraws the game from a minute on, without `absent` if that's someone. Returns whether anything
+// changed.
 pub fn redraw(from: Minute, absent: PlayerIndex?) -> Bool {
   (before, needs) = (session.game.plan, session.game.needs)
   after = match absent {

@@ -23,7 +23,15 @@ pub view Toolbar() {
       <Icon name={icons.redo_2}/>
     </button>
     <button on.click={screens.open(:card)}><Icon name={icons.clipboard_list}/>"Sub card"</button>
-    <button disabled={session.plan.rows.is_empty()} on.click={screens.open(:replan)}><Icon name={icons.wand_sparkles}/>"Replan"</button>
-    <button class="primary" disabled={session.plan.rows.is_empty()} on.click={screens.open(:mark_out)}><Icon name={icons.user_x}/>"Mark out"</button>
+    <button disabled={session.plan.rows.is_empty()} on.click={screens.open(:replan)}>
+      <Icon name={icons.wand_sparkles}/>"Replan"
+    </button>
+    <button
+      class="primary"
+      disabled={session.plan.rows.is_empty()}
+      on.click={screens.open(:mark_out)}
+    >
+      <Icon name={icons.user_x}/>"Mark out"
+    </button>
   </div>
 }

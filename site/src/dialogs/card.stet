@@ -55,7 +55,9 @@ view CallLine(call: Call) {
   <li>
     <time>{session.periods.start_text(call.minute)}</time>
     <div class="swaps">
-      for swap in call.swaps key swap { <SwapLine swap={swap} is_new={is_new(swap, call.minute)}/> }
+      for swap in call.swaps key swap {
+        <SwapLine swap={swap} is_new={is_new(swap, call.minute)}/>
+      }
       if call.swaps.is_empty() { <span class="muted">{no_swaps_text(call)}</span> }
     </div>
     <span class="floor">{floor_text(call)}</span>
@@ -71,7 +73,10 @@ fn is_new(swap: Swap, minute: Minute) -> Bool {
 view SwapLine(swap: Swap, is_new: Bool) {
   <div class="swap">
     <b class.nobody={swap.entering is none}>{name_of(swap.entering)}</b>
-    <span><span class="sr-only">" for "</span>{name_of(swap.leaving)} if is_new { " " <mark>"new"</mark> }</span>
+    <span>
+      <span class="sr-only">" for "</span>
+      {name_of(swap.leaving)} if is_new { " " <mark>"new"</mark> }
+    </span>
   </div>
 }
 

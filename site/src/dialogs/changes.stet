@@ -5,7 +5,8 @@ import ../session
 
 // What a replan has done to each player's minutes, and whether it left anything wrong.
 pub view Changes(before: Plan) {
-  live troubles = alerts(session.plan, session.game.needs).count(alert => alert.lasts_past(session.plan, session.playhead))
+  live troubles = alerts(session.plan, session.game.needs)
+    .count(alert => alert.lasts_past(session.plan, session.playhead))
 
   <div class="changes">
     for index, row in session.plan.rows key index {
@@ -13,11 +14,15 @@ pub view Changes(before: Plan) {
       if gained == 0 { continue }
       <span class="change">
         <PlayerName player={row.player}/>" "
-        <b>if gained > 0 { "+{gained}" } else { "−{-gained}" }</b>
+        <b>
+          if gained > 0 { "+{gained}" } else { "−{-gained}" }
+        </b>
       </span>
     }
   </div>
   if @troubles > 0 {
-    <p class="trouble">"The rest of the game still has {@troubles.with_noun("problem", "problems")}. See “Needs attention”."</p>
+    <p class="trouble">
+      "The rest of the game still has {@troubles.with_noun("problem", "problems")}. See “Needs attention”."
+    </p>
   }
 }

@@ -12,7 +12,8 @@ const tired_cost = 80
 const changed_cost = 3
 
 // Each of these is for a substitution that the coach hadn't planned.
-const new_edge_cost = 6
+const new_edge_cost = 4
+const new_stoppage_cost = 8
 const one_minute_stint_cost = 30
 const two_minute_stint_cost = 8
 
@@ -24,6 +25,8 @@ pub type Draft {
   planned: List<Row>,
   from: Minute,
   needs: List<Role>,
+  // For each minute, whether the bench would be making changes then anyway.
+  stoppages: List<Bool>,
   over_limit_cost: Int = 0,
   lineups: List<Bits>,
   row_costs: List<Int> = [],
@@ -37,6 +40,9 @@ pub fn Draft.new(plan: Plan, from: Minute, needs: [Role]) -> Draft {
     planned: plan.rows,
     from,
     needs,
+    stoppages: List.filled_by(game_minutes, minute => {
+      minute <= from or minute == halftime or plan.lineup(minute) != plan.lineup(minute - 1)
+    }),
     lineups: List.filled_by(game_minutes, minute => plan.lineup(minute).sum(player => bit(player))),
     lineup_costs: List.filled(1 << plan.rows.size, none),
   }
@@ -47,6 +53,10 @@ fn bit(player: PlayerIndex?) -> Bits { 1 << (player else return 0) }
 pub fn Draft.set_over_limit_cost(edit self, cost: Int) {
   @over_limit_cost = cost
   @row_costs = List.filled_by(@rows.size, player => @row_cost(player))
+}
+
+pub fn Draft.total_cost(edit self) -> Int {
+  @floor_cost(Span { start: @from, end: game_minutes }) + @row_costs.sum()
 }
 
 // The player who's in this place, counting down the chart, or none if the place is open.
@@ -136,6 +146,7 @@ fn Draft.row_cost(self, player: PlayerIndex) -> Int {
     if minute > 0 and is_on != row.is_on[minute - 1] {
       is_new = is_on != planned.is_on[minute] or is_on == planned.is_on[minute - 1]
       if is_new { cost += new_edge_cost }
+      if not @stoppages[minute] { cost += new_stoppage_cost }
       if is_new or was_last_edge_new { cost += choppiness(minute - last_edge) }
       (last_edge, was_last_edge_new) = (minute, is_new)
     }

@@ -17,8 +17,8 @@ table Round | heat: F64 | over_limit_cost: Int {
   cool      | 6.0       | 1000
   cold      | 2.0       | 2000
   // Here an open place is cheaper than going over a limit, but two at once are dearer.
-  tight | 2.0 | 10_000
-  last | 0.1       | 1_000_000
+  tight     | 2.0       | 10_000
+  last      | 0.1       | 1_000_000
 }
 
 const longest_swap = 8
@@ -42,7 +42,10 @@ pub fn propose(
     }
   }
 
-  var rows = draft.rows
+  // The search may wander off and not find its way back, and then it's better to change nothing.
+  var unchanged = Draft(plan, from, needs)
+  unchanged.set_over_limit_cost(Round.last.over_limit_cost)
+  var rows = if draft.total_cost() < unchanged.total_cost() { draft.rows } else { plan.rows }
   close_holes(edit rows, from)
   rows
 }

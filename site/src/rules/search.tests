@@ -32,3 +32,10 @@ test "the substitute is the one who can fill the role, and nobody else is distur
   expect stints(next.rows[6]) == [(30, 40)]
   expect next.rows[..4] == plan.rows[..4] and stints(next.rows[5]).is_empty()
 }
+
+test "a plan with no flaws is left alone, however little the search looks" {
+  mended = replan(example_game().plan, 0, Role.all)
+  for tries in [10, 100, 1000] {
+    expect propose(mended, 5, Role.all, tries_per_round: tries) == mended.rows
+  }
+}
