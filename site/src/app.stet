@@ -2,7 +2,7 @@ import widgets/shortcuts
 import widgets/toasts
 import widgets/tooltips
 import ./attention { Attention }
-import ./chart/chart { Chart }
+import ./chart/rotation { Rotation }
 import ./court { Court }
 import ./dialogs/dialogs { Dialogs }
 import ./reports/reports { Reports }
@@ -39,7 +39,7 @@ view Page() {
       <Toolbar/>
     </header>
     <main>
-      <section class="panel rotation" aria-label="Rotation"><Chart/></section>
+      <Rotation/>
       <aside><Court/><Attention/></aside>
       <div class="reports"><Reports/></div>
     </main>

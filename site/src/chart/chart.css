@@ -68,3 +68,6 @@
   .who :global(.tags) { display: none }
   .name { font-size: 0.8rem }
 }
+
+.edit { display: flex; flex: 1; align-items: center; gap: 0.4rem; min-width: 0; min-height: 0; height: 100%; padding: 0; text-align: left }
+.edit:hover .name { color: var(--primary-text); text-decoration: underline }

@@ -1,6 +1,7 @@
 // The chart: the clock along the top, a row for each player, and the lineups' state underneath.
 import browser
 import ../badges { JerseyBadge, RoleTags }
+import ../dialogs/screens
 import ../rules/clock { Span }
 import ../rules/player { Row }
 import ../session
@@ -29,8 +30,10 @@ pub view Chart() {
         for index, row in session.plan.rows key index {
           <div class="line" role="group" aria-label={row.player.name}>
             <div class="who">
-              <JerseyBadge player={row.player}/>
-              <span class="name">{row.player.name}</span>
+              <button class="plain edit" aria-label="Edit {row.player.name}" on.click={screens.open(:player(index))}>
+                <JerseyBadge player={row.player}/>
+                <span class="name">{row.player.name}</span>
+              </button>
               <RoleTags roles={row.player.roles}/>
             </div>
             <Track player={index} row={row}/>

@@ -1,4 +1,5 @@
 import ./card { CardDialog }
+import ./player_form { PlayerDialog }
 import ./replan_form { MarkOutDialog, ReplanDialog }
 import ./screens
 
@@ -9,5 +10,6 @@ pub view Dialogs() {
     :card => <CardDialog/>
     :mark_out => <MarkOutDialog/>
     :replan => <ReplanDialog/>
+    :player(index) => <PlayerDialog index={index}/>
   }
 }

@@ -1,7 +1,8 @@
 // Which dialog is open.
+import ../rules/plan { PlayerIndex }
 import ../session
 
-pub type Screen = card | mark_out | replan
+pub type Screen = card | mark_out | replan | player(PlayerIndex?)
 
 pub var current: Screen? = none
 
