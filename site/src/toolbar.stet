@@ -1,5 +1,6 @@
 import icons { Icon }
 import ./dialogs/screens
+import ./more_menu { MoreMenu }
 import ./session
 
 pub view Toolbar() {
@@ -22,6 +23,8 @@ pub view Toolbar() {
     >
       <Icon name={icons.redo_2}/>
     </button>
+    <MoreMenu/>
+    <button on.click={screens.open(:setup)}><Icon name={icons.settings_2}/>"Setup"</button>
     <button on.click={screens.open(:card)}><Icon name={icons.clipboard_list}/>"Sub card"</button>
     <button disabled={session.plan.rows.is_empty()} on.click={screens.open(:replan)}>
       <Icon name={icons.wand_sparkles}/>"Replan"

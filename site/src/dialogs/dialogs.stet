@@ -1,7 +1,9 @@
 import ./card { CardDialog }
+import ./order { OrderDialog }
 import ./player_form { PlayerDialog }
 import ./replan_form { MarkOutDialog, ReplanDialog }
 import ./screens
+import ./setup_form { SetupDialog }
 
 pub view Dialogs() {
   screen = screens.current else return
@@ -10,6 +12,8 @@ pub view Dialogs() {
     :card => <CardDialog/>
     :mark_out => <MarkOutDialog/>
     :replan => <ReplanDialog/>
+    :setup => <SetupDialog/>
+    :order => <OrderDialog/>
     :player(index) => <PlayerDialog index={index}/>
   }
 }

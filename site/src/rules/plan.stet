@@ -45,6 +45,11 @@ pub fn Plan.update_player(edit self, index: PlayerIndex, take player: Player) { 
 // The player's minutes become holes.
 pub fn Plan.remove_player(edit self, index: PlayerIndex) { _ = @rows.remove(index) }
 
+pub fn Plan.move_row(edit self, from: PlayerIndex, to: PlayerIndex) {
+  row = @rows.remove(from)
+  @rows.insert(to, row)
+}
+
 pub fn Plan.wearer_of(self, jersey: Str) -> PlayerIndex? { @rows.find_where(row => row.player.jersey == jersey) }
 
 // Takes the player off the floor for the rest of the game, and keeps them off.
@@ -120,6 +125,13 @@ pub Plan is StandIn {
       if rows.any(row => row.is_on[minute] and not row.is_available(minute)) { return none }
     }
 
-    Plan { rows }
+    plan = Plan { rows }
+
+    // The page tells players apart by their jerseys.
+    for index, row in plan.rows {
+      if plan.wearer_of(row.player.jersey) != index { return none }
+    }
+
+    plan
   }
 }

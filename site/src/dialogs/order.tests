@@ -1,0 +1,13 @@
+import test_tabs { css, open_tab }
+import ../reading { totals }
+
+test "a player's minutes move with their row" with test_tabs {
+  tab = open_tab("/")
+  tab.click("More")
+  tab.click("Reorder players")
+  tab.focus(css("dialog li:first-child button"))
+  for key in ["space", "down", "down", "space"] { tab.press(key) }
+  tab.click("Done")
+  expect tab.texts(css(".chart .name"))[..3] == ["Priya Nair", "Jo Whitaker", "Maya Reyes"]
+  expect totals(tab) == "11 26 29 11 31 12 29 13 26 12"
+}
