@@ -37,6 +37,12 @@ pub fn change(make_change: fn(edit Game)) {
   if next != @game { @saved.set(next) }
 }
 
+// Opens another game in place of this one.
+pub fn start(next: Game) {
+  change(game => game = next)
+  @playhead = 0
+}
+
 pub fn go_back() {
   var next = copy @game
   if @history.undo(edit next) { @saved.set(next) }

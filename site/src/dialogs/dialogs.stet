@@ -1,4 +1,5 @@
 import ./card { CardDialog }
+import ./files { FilesDialog }
 import ./order { OrderDialog }
 import ./player_form { PlayerDialog }
 import ./replan_form { MarkOutDialog, ReplanDialog }
@@ -12,6 +13,7 @@ pub view Dialogs() {
     :card => <CardDialog/>
     :mark_out => <MarkOutDialog/>
     :replan => <ReplanDialog/>
+    :files => <FilesDialog/>
     :setup => <SetupDialog/>
     :order => <OrderDialog/>
     :player(index) => <PlayerDialog index={index}/>

@@ -2,7 +2,7 @@
 import ../rules/plan { PlayerIndex }
 import ../session
 
-pub type Screen = card | mark_out | replan | setup | order | player(PlayerIndex?)
+pub type Screen = card | mark_out | replan | setup | order | files | player(PlayerIndex?)
 
 pub var current: Screen? = none
 

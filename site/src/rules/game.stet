@@ -17,6 +17,13 @@ pub fn blank_game() -> Game {
   }
 }
 
+// The same team, with everyone available and no minutes planned.
+pub fn Game.next_game(self) -> Game {
+  var plan = Plan()
+  for row in @plan.rows { plan.add_player(row.player) }
+  Game { ..self, title: "New game", plan }
+}
+
 // A first visit shows this plan. It has two flaws on purpose, so that there's something to mend:
 // Reyes is for a while both the only ball handler and the only shooter, and Cole ends the game
 // tired.

@@ -1,0 +1,51 @@
+import test_tabs { BrowserTab, css, open_tab, role }
+import ./reading { example_totals, totals }
+
+with test_tabs
+
+fn choose(tab: BrowserTab, item: Str) {
+  tab.click("More")
+  tab.click(item)
+}
+
+test "a new game keeps the team, and a replan drafts all of it" {
+  set_time_limit(120s)
+  tab = open_tab("/")
+  choose(tab, "New game, same team")
+  tab.click("Replace")
+  expect totals(tab) == "0 0 0 0 0 0 0 0 0 0"
+  expect tab.texts(css(".attention li")) == ["5 players short Q1 10:00–Q4 0:00"]
+  tab.click("Replan")
+  tab.click("Redraw the plan")
+  tab.click("Done")
+  expect tab.is_visible(css(".all-clear"))
+}
+
+test "every part of the page copes with no players, and the example can be brought back" {
+  tab = open_tab("/")
+  choose(tab, "New team")
+  tab.click("Replace")
+  expect tab.is_visible("Start with your team") and tab.is_disabled("Mark out")
+  for report in ["Players", "Pairs"] {
+    tab.click(role(:tab, report))
+    expect tab.is_visible("There are no players yet.")
+  }
+
+  tab.click("Sub card")
+  expect tab.texts(css(".sub-card .floor")) == ["? ? ? ? ?"]
+  tab.click("Done")
+  choose(tab, "Load the example")
+  tab.click("Replace")
+  expect totals(tab) == example_totals
+}
+
+test "nothing is replaced if the coach declines, or if another tab has changed the game" {
+  (first, second) = (open_tab("/"), open_tab("/"))
+  choose(first, "New team")
+  first.click("Cancel")
+  expect totals(first) == example_totals
+  choose(first, "New team")
+  second.press_in("Maya Reyes comes off at Q1 3:00", "right")
+  first.click("Replace")
+  expect totals(first) == "30 10 26 11 31 12 29 13 26 12"
+}
