@@ -30,7 +30,11 @@ pub view Chart() {
         for index, row in session.plan.rows key index {
           <div class="line" role="group" aria-label={row.player.name}>
             <div class="who">
-              <button class="plain edit" aria-label="Edit {row.player.name}" on.click={screens.open(:player(index))}>
+              <button
+                class="plain edit"
+                aria-label="Edit {row.player.name}"
+                on.click={screens.open(:player(index))}
+              >
                 <JerseyBadge player={row.player}/>
                 <span class="name">{row.player.name}</span>
               </button>

@@ -39,6 +39,8 @@ view Legend() {
     <li><i class="key-tired"></i>"Overdue for rest"</li>
     <li><i class="key-lacking"></i>"Role missing"</li>
     <li><i class="key-hole"></i>"Fewer than five"</li>
-    if replanning.earlier_plan is not none { <li><i class="key-gained"></i>"Added by the replan"</li> }
+    if replanning.earlier_plan is not none {
+      <li><i class="key-gained"></i>"Added by the replan"</li>
+    }
   </ul>
 }

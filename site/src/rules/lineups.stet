@@ -1,7 +1,7 @@
 // The lineups that a plan puts on the floor, and what each of them lacks.
 import ./clock { Minute, Span, game_minutes }
 import ./plan { Plan, PlayerIndex }
-import ./roles { Role, cast, floor_size }
+import ./roles { Role, cast, filled, floor_size }
 import ./runs { runs }
 
 // A role that a lineup needs, and who fills it.
@@ -20,6 +20,10 @@ pub fn Lineup.of(plan: Plan, players: [PlayerIndex], needs: [Role]) -> Lineup {
         players.has(player) and plan.rows[player].player.roles.has(job.role)
       }
   }
+
+  // As many jobs are held as the best casting fills.
+  claim result.jobs.count(job => job.holder is not none)
+    == filled(cast(needs, players.map(player => plan.rows[player].player.roles)))
 
   casting = cast(needs, players.map(player => plan.rows[player].player.roles))
   jobs = List.filled_by(needs.size, i => Job {

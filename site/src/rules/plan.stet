@@ -40,7 +40,9 @@ pub fn Plan.add_player(edit self, take player: Player) {
   @rows.push(Row { player })
 }
 
-pub fn Plan.update_player(edit self, index: PlayerIndex, take player: Player) { @rows[index].player = player }
+pub fn Plan.update_player(edit self, index: PlayerIndex, take player: Player) {
+  @rows[index].player = player
+}
 
 // The player's minutes become holes.
 pub fn Plan.remove_player(edit self, index: PlayerIndex) { _ = @rows.remove(index) }
@@ -50,7 +52,9 @@ pub fn Plan.move_row(edit self, from: PlayerIndex, to: PlayerIndex) {
   @rows.insert(to, row)
 }
 
-pub fn Plan.wearer_of(self, jersey: Str) -> PlayerIndex? { @rows.find_where(row => row.player.jersey == jersey) }
+pub fn Plan.wearer_of(self, jersey: Str) -> PlayerIndex? {
+  @rows.find_where(row => row.player.jersey == jersey)
+}
 
 // Takes the player off the floor for the rest of the game, and keeps them off.
 pub fn Plan.rule_out(edit self, player: PlayerIndex, from: Minute) {

@@ -123,6 +123,26 @@ pub fn move(edit plan: Plan, substitution: Substitution, target: Time) -> ignora
     every minute in 0..game_minutes { plan.head_count(minute) == (old plan).head_count(minute) }
   }
 
+  // Both players' edges end up at the time that's returned, and their other minutes are as they
+  // were.
+  claim every minute in 0..game_minutes {
+    spec is_passed = substitution.time <= minute < result or result <= minute < substitution.time
+    every player in 0..plan.rows.size {
+      spec is_involved = swap.leaving == some(player) or swap.entering == some(player)
+      plan.rows[player].is_on[minute]
+        == if is_passed and is_involved {
+          (swap.leaving == some(player)) == (minute < result)
+        } else {
+          old plan.rows[player].is_on[minute]
+        }
+    }
+  }
+
+  // It only stops short if it can't go another minute.
+  claim min(substitution.time, target) <= result <= max(substitution.time, target)
+  claim if result < target { not plan.can_swap(swap.reversed(), result) }
+  claim if result > target { not plan.can_swap(swap, result - 1) }
+
   // Nobody else's minutes change.
   claim plan.rows.size == old plan.rows.size
   claim every player in 0..plan.rows.size {
