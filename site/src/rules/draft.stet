@@ -10,6 +10,7 @@ const open_place_cost = 5000
 const missing_role_cost = 200
 const tired_cost = 80
 const changed_cost = 3
+const sharing_cost = 12
 
 // Each of these is for a substitution that the coach hadn't planned.
 const new_edge_cost = 4
@@ -154,8 +155,8 @@ fn Draft.row_cost(self, player: PlayerIndex) -> Int {
 
   if was_last_edge_new { cost += choppiness(game_minutes - last_edge) }
 
-  // Extra minutes are squared, so that they're shared out.
-  cost + gained * gained / 4 + max(0, played - row.player.limit) * @over_limit_cost
+  // Extra minutes are squared, so that they're shared out in proportion to players' limits.
+  cost + gained * gained * sharing_cost / max(1, row.player.limit) + max(0, played - row.player.limit) * @over_limit_cost
 }
 
 // A very short rest is as awkward as a very short stint.

@@ -19,7 +19,10 @@ pub data Player {
 }
 
 // What a player is called where there's little room.
-pub fn Player.surname(self) -> Text { @name.words().list().last() else "#{@jersey}" }
+pub fn Player.surname(self) -> Text {
+  words = @name.words().list()
+  words.last_where(word => word is not "Jr." | "Jr" | "Sr." | "II" | "III" | "IV") else @name
+}
 
 // One row of the chart. `out_from` is the first minute that the player can't play.
 pub data Row {

@@ -29,3 +29,9 @@ test "a player who's out isn't resting" {
   row = Row { ..row_of([(0, 6)]), out_from: 9 }
   expect row.rests() == [Span { start: 6, end: 9 }]
 }
+
+test "a suffix isn't taken for a surname" {
+  player = row_of([]).player
+  expect Player { ..player, name: "Marcus Lee Jr." }.surname() == "Lee"
+  expect Player { ..player, name: "Nene" }.surname() == "Nene"
+}

@@ -39,3 +39,9 @@ test "a plan with no flaws is left alone, however little the search looks" {
     expect propose(mended, 5, Role.all, tries_per_round: tries) == mended.rows
   }
 }
+
+test "a first draft gives more minutes to those with higher limits" {
+  rows = replan(example_game().next_game().plan, 0, Role.all).rows
+  minutes_of_starters = rows.filter(row => row.player.limit >= 28).sum(row => row.minutes())
+  expect minutes_of_starters > 105
+}
