@@ -9,7 +9,7 @@ header {
 }
 
 header img { width: 2.1rem }
-hgroup { flex: 1 1 12rem; display: block; min-width: 0 }
+hgroup { flex: 1 1 6rem; display: block; min-width: 0 }
 h1 { margin: 0; overflow: hidden; font-size: 1.15rem; line-height: 1.25; text-overflow: ellipsis; white-space: nowrap }
 
 hgroup p {
@@ -25,7 +25,6 @@ main {
   display: grid;
   grid-template-columns: minmax(0, 1fr) 18rem;
   gap: 0.85rem;
-  align-items: start;
   max-width: 100rem;
   margin: 0 auto;
   padding: 0.85rem 1rem 3rem;
@@ -35,10 +34,10 @@ main {
   main { grid-template-columns: minmax(0, 1fr) }
 }
 
-aside { display: grid; gap: 0.85rem }
+aside { display: grid; grid-template-rows: auto 1fr; gap: 0.85rem; outline: none }
 
 @media (min-width: 701px) and (max-width: 1240px) {
-  aside { grid-template-columns: 20rem minmax(0, 1fr) }
+  aside { grid-template: auto / 20rem minmax(0, 1fr) }
 }
 
-.reports { grid-column: 1 / -1 }
+.across { margin: 0; grid-column: 1 / -1 }

@@ -40,9 +40,14 @@ view Page() {
       <Toolbar/>
     </header>
     <main>
+      if session.is_unreadable {
+        <p class="alert warning across" role="alert">
+          "The game that this browser had saved couldn't be read, so this is the example."
+        </p>
+      }
       <Rotation/>
-      <aside><Court/><Attention/></aside>
-      <div class="reports"><Reports/></div>
+      <aside id="beside-chart" tabindex="-1"><Court/><Attention/></aside>
+      <div class="across"><Reports/></div>
     </main>
     <Dialogs/>
     <dialog.ConfirmDialog/>

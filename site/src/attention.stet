@@ -25,7 +25,7 @@ pub view Attention() {
           <button
             class="plain"
             class.serious={alert is :hole(_) | :over_limit(_)}
-            on.click={session.look_at(alert.minute(session.plan))}
+            on.click={session.jump_to(alert.minute(session.plan))}
           >
             <b>{title}</b>" " <small>{detail}</small>
           </button>

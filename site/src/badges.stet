@@ -13,7 +13,7 @@ pub view PlayerName(player: Player) {
 
 pub view RoleTags(roles: [Role]) {
   <span class="tags">
-    for role in roles key role {
+    for i, role in roles key i {
       <abbr class="tag" data-role={role.name} title={role.label}>{role.short}</abbr>
     }
   </span>

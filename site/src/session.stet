@@ -19,6 +19,7 @@ pub var playhead: Minute = 0
 var preview: Plan? = none
 
 pub live game = @saved.value
+pub live is_unreadable = @saved.is_unreadable
 pub live can_undo = @history.can_undo()
 pub live can_redo = @history.can_redo()
 pub live plan = @preview else @game.plan
@@ -27,6 +28,12 @@ pub live shifts = lineups.shifts(@plan, @game.needs)
 pub live holes = lineups.holes(@plan)
 
 pub fn look_at(minute: Minute) { @playhead = minute }
+
+// Moves the playhead from some other part of the page, from which the chart may not be in view.
+pub fn jump_to(minute: Minute) {
+  @playhead = minute
+  Window.scroll_into_view("playhead")
+}
 
 pub fn show_preview(take plan: Plan?) { @preview = plan }
 

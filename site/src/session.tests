@@ -59,5 +59,16 @@ test "a saved plan with six on the floor isn't loaded" {
   expect tab.is_visible("Tampered")
   tab.store(:local, "game", text.replace("[false", "[true"))
   tab.reload()
+  expect tab.is_visible(
+    "The game that this browser had saved couldn't be read, so this is the example."
+  )
   expect not tab.is_visible("Tampered") and totals(tab) == example_totals
+}
+
+test "planning goes on when the browser can't save" {
+  tab = open_tab("/")
+  tab.set_storage_full(true)
+  tab.press_in("Maya Reyes comes off at Q1 3:00", "right")
+  tab.press("right")
+  expect totals(tab) == moved_totals
 }

@@ -4,7 +4,9 @@ import ./more_menu { MoreMenu }
 import ./session
 
 pub view Toolbar() {
-  <div class="row">
+  live has_players = not session.plan.rows.is_empty()
+
+  <div class="tools">
     <button
       class="ghost icon"
       aria-label="Undo"
@@ -24,16 +26,14 @@ pub view Toolbar() {
       <Icon name={icons.redo_2}/>
     </button>
     <MoreMenu/>
+  </div>
+  <div class="actions">
     <button on.click={screens.open(:setup)}><Icon name={icons.settings_2}/>"Setup"</button>
     <button on.click={screens.open(:card)}><Icon name={icons.clipboard_list}/>"Sub card"</button>
-    <button disabled={session.plan.rows.is_empty()} on.click={screens.open(:replan)}>
+    <button disabled={not @has_players} on.click={screens.open(:replan)}>
       <Icon name={icons.wand_sparkles}/>"Replan"
     </button>
-    <button
-      class="primary"
-      disabled={session.plan.rows.is_empty()}
-      on.click={screens.open(:mark_out)}
-    >
+    <button class="primary" disabled={not @has_players} on.click={screens.open(:mark_out)}>
       <Icon name={icons.user_x}/>"Mark out"
     </button>
   </div>

@@ -71,3 +71,20 @@
 
 .edit { display: flex; flex: 1; align-items: center; gap: 0.4rem; min-width: 0; min-height: 0; height: 100%; padding: 0; text-align: left }
 .edit:hover .name { color: var(--primary-text); text-decoration: underline }
+
+/* Halftime cuts a notch in each bar that crosses it, since a run starts over there. */
+.halftime {
+  position: absolute;
+  inset: 0 auto 0 calc(50% - 1.5px);
+  z-index: 1;
+  width: 3px;
+  background: linear-gradient(#0000 5px, var(--panel) 0 11px, #0000 0 calc(100% - 12px), var(--panel) 0 calc(100% - 6px), #0000 0) 0 0 / 100% 2.25rem;
+  pointer-events: none;
+}
+
+.playhead { scroll-margin: 5rem 3rem 3rem calc(var(--who) + 3rem) }
+.who :global(.tags) { flex-wrap: wrap; justify-content: end; max-width: 4.9rem }
+
+@media (pointer: coarse) {
+  .chart { min-width: 62rem }
+}

@@ -64,7 +64,12 @@ view Backdrop() {
       if not shift.lineup.missing().is_empty() { <Placed span={shift.span} class="lacking"/> }
     }
     for hole in session.holes key hole.span.start { <Placed span={hole.span} class="gap"/> }
-    <Placed span={Span { start: session.playhead, end: session.playhead + 1 }} class="playhead"/>
+    <Placed
+      span={Span { start: session.playhead, end: session.playhead + 1 }}
+      id="playhead"
+      class="playhead"
+    />
+    <div class="halftime"></div>
     if gestures.link is some(substitution) { <Link substitution={substitution}/> }
   </div>
 }

@@ -18,6 +18,5 @@
   color: var(--panel);
   font-size: 0.75rem;
   font-weight: 600;
-  translate: -50%;
   white-space: nowrap;
 }

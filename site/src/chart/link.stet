@@ -16,7 +16,8 @@ pub view Link(substitution: Substitution) {
     style.top="{F64(top) * row_height}%"
     style.height="{F64(bottom - top + 1) * row_height}%"
   >
-    <span class="link-label">
+    // The label slides along its line, so that it stays inside the chart at either end.
+    <span class="link-label" style.translate="{-percent(substitution.time)}%">
       "{words.swap_text(session.plan, substitution.swap)} · {session.periods.start_text(substitution.time)}"
     </span>
   </div>

@@ -10,3 +10,7 @@ footer { display: flex; flex-wrap: wrap; align-items: center; justify-content: s
 .key-lacking { background: var(--caution-fill) }
 .key-hole { background: var(--bad-fill) }
 .legend .key-gained { height: 3px; background: #f08330 }
+
+/* The chart has many tab stops, so the keyboard gets a way past it. */
+.skip { justify-self: start }
+.skip:not(:focus) { position: absolute; clip-path: inset(50%) }

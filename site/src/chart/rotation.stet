@@ -19,6 +19,7 @@ pub view Rotation() {
         <b>"Drag the edge of a stint,"</b>
         " and the substitute's edge moves with it. Click a stint to hand it over, or a gap to add one."
       </p>
+      <button class="skip" on.click={Window.focus("beside-chart")}>"Skip the chart"</button>
       <Chart/>
       <footer><AddPlayer/><Legend/></footer>
     }

@@ -1,4 +1,4 @@
-.ruler { position: relative; border-radius: 6px 6px 0 0; background: var(--ink); color: #fff }
+.ruler { position: relative; container-type: inline-size; border-radius: 6px 6px 0 0; background: var(--ink); color: #fff }
 .ruler:has(:focus-visible) { outline: 2px solid var(--ring); outline-offset: -2px }
 .periods { position: relative; height: 1.3rem }
 
@@ -10,6 +10,7 @@
   font-weight: 700;
 }
 
+.period small { margin-left: 0.3rem; color: #c3c9d9; font-size: inherit; font-weight: 400 }
 .period + .period { border-left: 1px solid #fff5 }
 .minutes { display: grid; grid-template-columns: repeat(40, minmax(0, 1fr)) }
 .minutes span { color: #c3c9d9; font-size: 0.62rem; line-height: 1.2rem; text-align: center }
@@ -27,7 +28,7 @@ input {
 }
 
 /* With a thumb that's one minute wide, the slider's steps line up with the minutes. */
-.ruler { container-type: inline-size }
+
 input { appearance: none }
 input::-webkit-slider-thumb { width: 2.5cqw; height: 2.5rem; appearance: none }
 input::-moz-range-thumb { width: 2.5cqw; height: 2.5rem; border: 0 }

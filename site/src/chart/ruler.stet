@@ -1,4 +1,4 @@
-import ../rules/clock { Minute, game_minutes }
+import ../rules/clock { Minute, game_minutes, halftime }
 import ../session
 import ./placed { Placed }
 
@@ -7,7 +7,11 @@ pub view Ruler() {
   <div class="ruler">
     <div class="periods" aria-hidden="true">
       for period in session.periods.spans() key period.start {
-        <Placed span={period} class="period">{session.periods.name_at(period.start)}</Placed>
+        <Placed span={period} class="period">
+          {session.periods.name_at(period.start)} if period.start == halftime {
+            <small>" after halftime's rest"</small>
+          }
+        </Placed>
       }
     </div>
     <div class="minutes" aria-hidden="true">

@@ -4,3 +4,7 @@
 .lacking { color: var(--caution); font-weight: 700 }
 .times { display: flex; flex-wrap: wrap; gap: 0 0.9rem }
 .times button { white-space: nowrap }
+
+@media (max-width: 700px) {
+  .five { display: flex; flex-wrap: wrap; gap: 0.3rem 0.7rem; width: auto }
+}

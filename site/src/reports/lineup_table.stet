@@ -70,7 +70,7 @@ view Verdict(unit: Unit) {
 view Times(unit: Unit) {
   <span class="times">
     for span in unit.spans key span.start {
-      <button class="link" on.click={session.look_at(span.start)}>
+      <button class="link" on.click={session.jump_to(span.start)}>
         {session.periods.span_text(span)}
       </button>" "
     }

@@ -156,7 +156,9 @@ fn Draft.row_cost(self, player: PlayerIndex) -> Int {
   if was_last_edge_new { cost += choppiness(game_minutes - last_edge) }
 
   // Extra minutes are squared, so that they're shared out in proportion to players' limits.
-  cost + gained * gained * sharing_cost / max(1, row.player.limit) + max(0, played - row.player.limit) * @over_limit_cost
+  cost
+    + gained * gained * sharing_cost / max(1, row.player.limit)
+    + max(0, played - row.player.limit) * @over_limit_cost
 }
 
 // A very short rest is as awkward as a very short stint.

@@ -1,0 +1,57 @@
+import json
+import test_tabs { css, open_blank_tab, open_tab }
+import ./rules/clock { Span }
+import ./rules/game { blank_game }
+import ./rules/plan { Swap }
+import ./rules/player { Player }
+import ./rules/roles { Role }
+
+with test_tabs
+
+test "the page fits a phone, where an alert scrolls the chart to its minute" {
+  tab = open_tab("/")
+  tab.resize(360, 740)
+  expect not tab.overflows_horizontally(css("html"))
+  tab.click(css(".attention li:last-child button"))
+  playhead = tab.bounding_box(css(".playhead"))
+  expect 120.0 < playhead.x < 340.0
+}
+
+test "the busiest game there can be, with 15 players and 40 lineups, is listed in full and replanned" {
+  set_time_limit(120s)
+  var game = blank_game()
+  game.needs = Role.all
+  for index in 0..15 {
+    game.plan.add_player(Player {
+      jersey: "{index}",
+      name: "P{index}",
+      roles: Role.all,
+      limit: 14,
+      longest_run: 4,
+    })
+  }
+
+  // The first three places go round 4, 5 and 3 players, so no lineup comes back within the game.
+  for minute in 0..40 {
+    for player in [minute % 4, 4 + minute % 5, 9 + minute % 3, 12, 13] {
+      game.plan.swap_during(
+        Swap { leaving: none, entering: player },
+        Span { start: minute, end: minute + 1 },
+      )
+    }
+  }
+
+  tab = open_blank_tab()
+  tab.store(:local, "game", json.encode(game))
+  tab.visit("/")
+  expect tab.count(css("tbody tr")) == 40
+  tab.click("Replan")
+  tab.click("Redraw the plan")
+  tab.click("Done")
+  expect tab.count(css(".total.over, .mark.hole")) == 0
+}
+
+test "random use never breaks the page" {
+  set_time_limit(180s)
+  open_tab("/").run_random_steps(60)
+}
