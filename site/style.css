@@ -17,7 +17,12 @@
   --bad-fill: #d63434;
 }
 
-html, body { background: var(--paper) }
+@media screen {
+  html, body { background: var(--paper) }
+}
+
+/* The bars and jerseys are backgrounds, which a printer would otherwise leave out. */
+body { print-color-adjust: exact }
 
 /* Each role has a color, which whatever has that role can use as --role. */
 [data-role] { --role: #64708a }

@@ -47,3 +47,4 @@ li :global(.jersey) { box-shadow: 0 0 0 2px #fff, 0 2px 5px #0006 }
 b { max-width: 5.2rem; margin-top: 2px; overflow: hidden; font-size: 0.8rem; text-overflow: ellipsis }
 small { max-width: 5.2rem; color: inherit; font-size: 0.68rem; text-align: center; white-space: normal; width: max-content }
 .lacking { max-width: 4.3rem; padding: 0 4px; border-radius: 4px; background: var(--caution-fill); color: var(--ink); font-weight: 700 }
+p { margin: 0; font-size: 0.78rem }

@@ -7,7 +7,7 @@ import ./session
 
 // Where each spot is, as percentages of the court. They're in the order of the roles that stand
 // there.
-const spots = [(50, 76), (17, 58), (83, 58), (23, 17), (77, 17)]
+const spots = [(50, 70), (17, 53), (83, 53), (23, 15), (77, 15)]
 
 data Spot { role: Role? = none, player: PlayerIndex? = none, is_filled: Bool = false }
 
@@ -47,6 +47,7 @@ pub view Court() {
         }
       </ul>
     </div>
+    <p class="muted">"Click the chart's clock to see another minute."</p>
   </section>
 }
 
@@ -69,7 +70,7 @@ view Token(spot: Spot) {
 
 // Half a college court, in feet.
 view Markings() {
-  <svg viewBox="0 0 50 38" aria-hidden="true">
+  <svg viewBox="0 0 50 43" aria-hidden="true">
     <path class="paint" d="M19 0V19H31V0"/>
     <path d="M19 19a6 6 0 0 0 12 0M3.3 0V9.9a22.15 22.15 0 0 0 43.4 0V0M22 4h6M21 5.25a4 4 0 0 0 8 0"/>
     <circle cx="25" cy="5.25" r="0.9"/>

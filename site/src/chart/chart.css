@@ -85,6 +85,10 @@
 .playhead { scroll-margin: 5rem 3rem 3rem calc(var(--who) + 3rem) }
 .who :global(.tags) { flex-wrap: wrap; justify-content: end; max-width: 4.9rem }
 
+@media (min-width: 1400px) {
+  .chart { --who: 13.5rem }
+}
+
 @media (pointer: coarse) {
   .chart { min-width: 62rem }
 }

@@ -61,7 +61,9 @@ view Backdrop() {
       <Placed span={period} class="period"/>
     }
     for shift in session.shifts key shift.span.start {
-      if not shift.lineup.missing().is_empty() { <Placed span={shift.span} class="lacking"/> }
+      if shift.lineup.open_places() == 0 and not shift.lineup.missing().is_empty() {
+        <Placed span={shift.span} class="lacking"/>
+      }
     }
     for hole in session.holes key hole.span.start { <Placed span={hole.span} class="gap"/> }
     <Placed

@@ -8,9 +8,8 @@ pub view Ruler() {
     <div class="periods" aria-hidden="true">
       for period in session.periods.spans() key period.start {
         <Placed span={period} class="period">
-          {session.periods.name_at(period.start)} if period.start == halftime {
-            <small>" after halftime's rest"</small>
-          }
+          <span>{session.periods.name_at(period.start)}</span>
+          if period.start == halftime { <small>" after halftime's rest"</small> }
         </Placed>
       }
     </div>

@@ -5,6 +5,10 @@
 .times { display: flex; flex-wrap: wrap; gap: 0 0.9rem }
 .times button { white-space: nowrap }
 
+@media (min-width: 1000px) {
+  .verdict { min-width: 10rem }
+}
+
 @media (max-width: 700px) {
   .five { display: flex; flex-wrap: wrap; gap: 0.3rem 0.7rem; width: auto }
 }
