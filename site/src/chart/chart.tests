@@ -31,3 +31,9 @@ test "a press on the clock or on a lineup moves the playhead there" {
     expect drawn(tab, css(".playhead")) == [(minute, minute + 1)]
   }
 }
+
+test "the clock counts each quarter down" {
+  tab = open_tab("/")
+  expect tab.texts(css(".ruler .minutes span"))[..12].join(" ") == "10 9 8 7 6 5 4 3 2 1 10 9"
+  expect drawn(tab, css(".ruler .period")) == [(0, 10), (10, 20), (20, 30), (30, 40)]
+}

@@ -93,3 +93,15 @@ test "a key that's held down stops when its stint is gone" {
   for _ in 0..6 { tab.press("right") }
   expect stints_of(tab, "Priya Nair") == [(18, 20), (27, 32)]
 }
+
+test "an edge keeps an unlikely partner as it passes a likelier one" {
+  tab = open_tab("/")
+  drag(tab, "Sam Lind", 13.5, 16.5)
+  tab.click(css("[role=menuitem]", showing: "Imani Cole"))
+
+  // Whitaker, who is a shooter as Lind is, comes off at Q2 6:00.
+  tab.focus("Sam Lind goes in at Q2 7:00")
+  for _ in 0..2 { tab.press("right") }
+  expect stints_of(tab, "Imani Cole")[1] == (12, 15)
+  expect stints_of(tab, "Jo Whitaker")[1] == (9, 14)
+}

@@ -99,3 +99,19 @@ test "the form closes if another tab changes the game" {
   second.press_in("Maya Reyes comes off at Q1 3:00", "right")
   expect not first.is_visible("Mark out and replan")
 }
+
+test "only what a replan changed is marked, and flaws in the past aren't held against it" {
+  set_time_limit(120s)
+  tab = open_tab("/")
+
+  // Haddad's last stint is Q4 6:00–4:00. The missing shooter was in the second quarter.
+  mark_out(tab, "Noor Haddad", "Q4 7:00")
+  expect tab.count(css(".trouble")) == 0
+  expect tab.count(css(".swap mark")) > 0
+  tab.click("Whole game")
+  expect tab.count(css(".sub-card li:nth-child(-n + 15) mark")) == 0
+  tab.click("Done")
+  expect tab.texts(css(".attention b")) == ["Needs a shooter"]
+  expect tab.count(row_of("Noor Haddad", ".gained")) == 0
+  expect drawn(tab, css(".gained")).any(span => span.0 <= 34 < span.1)
+}
