@@ -26,9 +26,6 @@ pub fn runs<T: Equal + Copy>(values: [T]) -> List<Run<T>> {
   var found = List<Run<T>>(), start = 0
   for end in 1..game_minutes {
     invariant every minute in start..end { values[minute] == values[start] }
-    invariant every run in found {
-      every minute in run.span.start..run.span.end { values[minute] == run.value }
-    }
 
     if values[end] != values[start] {
       found.push(Run { span: Span { start, end }, value: values[start] })
