@@ -15,7 +15,9 @@ pub type Plan { pub readonly rows: List<Row> } where rows.size <= max_players
   claim every minute in 0..game_minutes { @rows.count(row => row.is_on[minute]) <= floor_size }
   // Nobody plays after they're out.
   claim every row in @rows {
-    every minute in 0..game_minutes { row.is_available(minute) or not row.is_on[minute] }
+    if row.out_from is some(from) {
+      every minute in from..game_minutes { not row.is_on[minute] }
+    }
   }
 
 pub fn Plan.new() -> Plan { Plan { rows: [] } }
