@@ -42,3 +42,11 @@ pub fn drag(tab: BrowserTab, name: Str, from: F64, to: F64) {
   hold(tab, name, from, to)
   tab.pointer_up()
 }
+
+// This leaves the card open.
+pub fn mark_out(tab: BrowserTab, name: Str, from: Str) {
+  tab.click("Mark out")
+  tab.click(css("input[aria-label='{name}']"))
+  tab.type("Out from", from)
+  tab.click("Mark out and replan")
+}

@@ -1,14 +1,7 @@
 import test_tabs { BrowserTab, css, open_tab }
-import ../reading { drawn, example_totals, row_of, stints_of, totals }
+import ../reading { drawn, example_totals, mark_out, row_of, stints_of, totals }
 
 with test_tabs
-
-fn mark_out(tab: BrowserTab, name: Str, from: Str) {
-  tab.click("Mark out")
-  tab.click(css("input[aria-label='{name}']"))
-  tab.type("Out from", from)
-  tab.click("Mark out and replan")
-}
 
 // Everyone's stints as they're drawn, cut off at a time.
 fn chart_until(tab: BrowserTab, time: Int) -> List<List<(Int, Int)>> {

@@ -1,5 +1,5 @@
 import test_tabs { BrowserTab, css, open_tab, role }
-import ../reading { drag }
+import ../reading { drag, mark_out }
 
 with test_tabs
 
@@ -46,4 +46,17 @@ test "each pair's shared minutes are totaled" {
   tab = open_report("Pairs")
   expect tab.texts(css("tbody tr", showing: "Reyes")) == ["3 Reyes – 0 20 6 26 6 26 5 20 7"]
   expect numbers(tab, 2) == "– 0 20 6 26 6 26 5 20 7"
+}
+
+test "a player who's marked out keeps the minutes that she played, in both tables" {
+  tab = open_report("Pairs")
+
+  // She has played from 0 to 7 and from 11 to 13.
+  mark_out(tab, "Maya Reyes", "Q2 7:00")
+  tab.click("Done")
+  expect tab.texts(css("tbody tr", showing: "Reyes")) == ["3 Reyes – 0 7 2 8 1 9 0 7 2"]
+  expect numbers(tab, 2) == "– 0 7 2 8 1 9 0 7 2"
+  tab.click(role(:tab, "Players"))
+  expect tab.texts(css("tbody tr", showing: "Maya Reyes"))
+    == ["Maya Reyes 9 32 9 0 2 7 Out from Q2 7:00"]
 }

@@ -1,7 +1,7 @@
 // A player, and the minutes that are planned for them.
 import ./clock { Minute, Span, Time, game_minutes, halftime }
 import ./roles { Role }
-import ./runs { spans_of }
+import ./runs { is_whole, spans_of }
 
 // A jersey's number is text, since 0 and 00 are different jerseys.
 pub type Jersey = Text where 1 <= it.size <= 2 and it.bytes.all(c => c.is_digit())
@@ -31,15 +31,38 @@ pub data Row {
   out_from: Minute? = none,
 }
 
-pub fn Row.is_available(self, minute: Int) -> Bool { minute < (@out_from else game_minutes) }
+pub fn Row.is_available(self, minute: Int) -> Bool {
+  claim result == (minute < game_minutes and if @out_from is some(from) { minute < from })
 
-pub fn Row.minutes(self) -> Size { @is_on.count(is_on => is_on) }
+  minute < (@out_from else game_minutes)
+}
 
-pub fn Row.minutes_over(self) -> Int { max(0, @minutes() - @player.limit) }
+// A minute that was played counts in every total, even if the player has since been marked out.
+pub fn Row.minutes(self) -> Size {
+  claim result == range_list(0, game_minutes).count(minute => @is_on[minute])
 
-pub fn Row.minutes_before(self, time: Time) -> Size { @is_on[..time].count(is_on => is_on) }
+  @is_on.count(is_on => is_on)
+}
+
+pub fn Row.minutes_over(self) -> Int {
+  claim result == if @minutes() > @player.limit { @minutes() - @player.limit } else { 0 }
+
+  max(0, @minutes() - @player.limit)
+}
+
+pub fn Row.minutes_before(self, time: Time) -> Size {
+  claim result == range_list(0, time).count(minute => @is_on[minute])
+
+  @is_on[..time].count(is_on => is_on)
+}
 
 pub fn Row.minutes_with(self, other: Row) -> Size {
+  claim result
+    == range_list(0, game_minutes).count(minute => @is_on[minute] and other.is_on[minute])
+
+  // A pair never has more minutes than either of its players.
+  claim result <= min(@minutes(), other.minutes())
+
   var together = 0
   for minute in 0..game_minutes {
     if @is_on[minute] and other.is_on[minute] { together += 1 }
@@ -48,7 +71,13 @@ pub fn Row.minutes_with(self, other: Row) -> Size {
   together
 }
 
-pub fn Row.stints(self) -> List<Span> { spans_of(@is_on) }
+pub fn Row.stints(self) -> List<Span> {
+  claim every minute in 0..game_minutes { @is_on[minute] == result.any(span => span.has(minute)) }
+  claim every span in result { is_whole(span, @is_on) }
+  claim result.sum(span => span.minutes()) == @minutes()
+
+  spans_of(@is_on)
+}
 
 // The stretches that the player has now, and didn't have in an earlier plan.
 pub fn Row.gained_since(self, earlier: Row) -> List<Span> {
@@ -60,9 +89,18 @@ pub fn Row.rests(self) -> List<Span> {
   spans_of(List.filled_by(game_minutes, minute => @is_available(minute) and not @is_on[minute]))
 }
 
+// The player is on the floor from `first` to `last`, and halftime doesn't come in between.
+spec fn Row.plays_through(self, first: Int, last: Int) -> Bool {
+  not (first < halftime <= last) and every minute in first..=last { @is_on[minute] }
+}
+
 // How long the player has gone without a rest by the end of this minute. Halftime is a rest, but
 // the short break between quarters isn't.
 pub fn Row.run_at(self, minute: Minute) -> Int {
+  claim result >= 0
+  claim every start in 0..=minute { @plays_through(start, minute) == (minute - start < result) }
+  claim result <= minute + 1
+
   last_break = if minute < halftime { 0 } else { halftime }
   var start = minute + 1
   while start > last_break and @is_on[start - 1] { start -= 1 }
@@ -70,6 +108,9 @@ pub fn Row.run_at(self, minute: Minute) -> Int {
 }
 
 pub fn Row.longest_run(self) -> Int {
+  claim every minute in 0..game_minutes { @run_at(minute) <= result }
+  claim any minute in 0..game_minutes { @run_at(minute) == result }
+
   List.filled_by(game_minutes, minute => @run_at(minute)).max() else 0
 }
 
@@ -93,4 +134,8 @@ pub fn Row.tired_spans(self) -> List<Span> {
   spans_of(List.filled_by(game_minutes, minute => @is_tired(minute)))
 }
 
-pub fn Row.tired_minutes(self) -> Int { @tired_spans().sum(span => span.minutes()) }
+pub fn Row.tired_minutes(self) -> Int {
+  claim result == range_list(0, game_minutes).count(minute => @is_tired(minute))
+
+  @tired_spans().sum(span => span.minutes())
+}

@@ -14,6 +14,12 @@ test "minutes are totaled for a player and for a pair" {
   expect row.minutes_with(row_of([(4, 11), (39, 40)])) == 4
 }
 
+test "a player who's out keeps the minutes that she played, alone and in a pair" {
+  (row, partner) = (Row { ..row_of([(0, 6), (10, 13)]), out_from: 13 }, row_of([(4, 20)]))
+  expect row.minutes() == 9
+  expect row.minutes_with(partner) == 5 and partner.minutes_with(row) == 5
+}
+
 test "only the minutes beyond the longest run are tired" {
   expect row_of([(0, 6), (7, 13)]).tired_spans().is_empty()
   expect row_of([(2, 11)]).tired_spans() == [Span { start: 8, end: 11 }]
