@@ -1,4 +1,5 @@
 // Plans for the rules' tests to start from.
+import random
 import ./clock { Span }
 import ./plan { Plan, Swap }
 import ./player { Limit, LongestRun, Player, Row }
@@ -28,4 +29,27 @@ pub fn four_regulars() -> Plan {
 
 pub fn stints(row: Row) -> List<(Int, Int)> {
   row.stints().map(span => (Int(span.start), Int(span.end)))
+}
+
+// A game such as a coach might have half planned. Most minutes have five on the floor, and there
+// may be holes, several swaps at once, tight limits and players who are out.
+pub fn drawn_plan(seed: u32) -> Plan {
+  var rng = random.new(seed), plan = Plan()
+  for _ in 0..5 + rng.below(8) {
+    roles = Role.all.filter(_ => rng.below(5) < 2)
+    add(edit plan, [(0, 40)], roles, limit: 10 + rng.below(31), longest_run: 4 + rng.below(17))
+  }
+
+  for _ in 0..rng.below(60) {
+    start = rng.below(40)
+    swap = Swap {
+      leaving: rng.below(plan.rows.size),
+      entering: if rng.below(12) == 0 { none } else { rng.below(plan.rows.size) },
+    }
+
+    plan.swap_during(swap, Span { start, end: min(40, start + 1 + rng.below(12)) })
+  }
+
+  if rng.below(3) == 0 { plan.rule_out(rng.below(plan.rows.size), rng.below(40)) }
+  plan
 }

@@ -41,6 +41,7 @@ spec fn avoids(casting: [Size?], busy: [Size]) -> Bool {
 // most players in their first role.
 pub fn cast(needs: [Role], skills: [List<Role>]) -> Casting {
   claim is_fair(result, needs, skills)
+  claim terminates
 
   // A role is never reported missing because the players were matched up badly.
   claim every other: Casting {
