@@ -27,3 +27,26 @@ test "holes and limits come first, and each alert leads to where its trouble sta
 
   expect times == ["Q1 10:00", "Q4 1:00", "Q2 6:00", "Q2 2:00", "Q4 3:00"]
 }
+
+test "a lineup that lacks two roles is listed with both" {
+  tab = open_tab("/")
+  tab.click("Edit Maya Reyes")
+  for role in ["Ball handler", "Shooter"] { tab.click(css("input[aria-label='{role}']")) }
+  tab.click("Save")
+  expect listed(tab).has("Needs a ball handler and a shooter Q2 6:00–3:00")
+}
+
+test "the all-clear shows once the last flaw is mended, and goes with the next one" {
+  tab = open_tab("/")
+  expect not tab.is_visible(css(".all-clear"))
+  tab.click("Edit Dani Brooks")
+  tab.click(css("input[aria-label='Shooter']"))
+  tab.click("Save")
+  expect listed(tab).size == 1 and not tab.is_visible(css(".all-clear"))
+  tab.click("Edit Imani Cole")
+  tab.type("Longest run", "11")
+  tab.click("Save")
+  expect listed(tab).is_empty() and tab.is_visible(css(".all-clear"))
+  tab.press_in("Tess Novak comes off at Q4 0:00", "left")
+  expect listed(tab) == ["1 player short Q4 1:00–0:00"] and not tab.is_visible(css(".all-clear"))
+}

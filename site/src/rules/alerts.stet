@@ -1,7 +1,8 @@
 // Everything about a plan that the coach should look at.
 import ./clock { Minute, Span, game_minutes }
-import ./lineups { Hole, Job, Lineup, holes, lineup_at }
+import ./lineups { Hole, Job, Lineup, can_fill_roles, holes, lineup_at }
 import ./plan { Plan, PlayerIndex }
+import ./player { Row }
 import ./roles { Role }
 import ./runs { runs }
 
@@ -25,21 +26,142 @@ pub fn shortage_of(plan: Plan, lineup: Lineup) -> Shortage {
   Shortage { missing, tied_up }
 }
 
+// What the page promises when it shows the all-clear.
+spec fn is_flawless(plan: Plan, needs: [Role]) -> Bool {
+  is_floor_right = every minute in 0..game_minutes {
+    plan.head_count(minute) == 5 and can_fill_roles(plan, minute, needs)
+  }
+
+  is_floor_right and every row in plan.rows {
+    row.minutes() <= row.player.limit
+      and every minute in 0..game_minutes { not row.is_tired(minute) }
+  }
+}
+
+spec fn lacks_a_role(plan: Plan, minute: Minute, needs: [Role]) -> Bool {
+  plan.head_count(minute) == 5 and not can_fill_roles(plan, minute, needs)
+}
+
+// The plan has the flaw that the alert describes, in every minute that it names.
+spec fn is_true_of(alert: Alert, plan: Plan, needs: [Role]) -> Bool {
+  match alert {
+    :hole(hole) => hole.open_places > 0 and every minute in hole.span.start..hole.span.end {
+      plan.head_count(minute) + hole.open_places == 5
+    }
+    :over_limit(player) =>
+      player < plan.rows.size and plan.rows[player].minutes() > plan.rows[player].player.limit
+    :shortage(span, shortage) => every minute in span.start..span.end {
+      lacks_a_role(plan, minute, needs)
+        and shortage.missing == lineup_at(plan, minute, needs).missing()
+    }
+    :tired(player, run) => player < plan.rows.size and is_too_long(run, plan.rows[player])
+  }
+}
+
+// The player is overdue for rest from when their longest run is up until the span ends.
+spec fn is_too_long(run: Span, row: Row) -> Bool {
+  run.start + row.player.longest_run < run.end
+    and every minute in run.start + row.player.longest_run..run.end { row.is_tired(minute) }
+}
+
+spec fn reports_hole(found: [Alert], minute: Minute) -> Bool {
+  found.any(alert => alert is :hole(hole) and hole.span.has(minute))
+}
+
+spec fn reports_shortage(found: [Alert], minute: Minute) -> Bool {
+  found.any(alert => alert is :shortage(span, _) and span.has(minute))
+}
+
+spec fn reports_tired(found: [Alert], player: PlayerIndex, minute: Minute) -> Bool {
+  found.any(alert => alert is :tired(who, run) and who == player and run.has(minute))
+}
+
 // The most serious kinds come first.
 pub fn alerts(plan: Plan, needs: [Role]) -> List<Alert> {
-  var found = holes(plan).map(hole => Alert.hole(hole))
+  claim result.is_empty() == is_flawless(plan, needs)
+
+  // There's no false alarm, and each flaw has an alert of its own kind.
+  claim every alert in result { is_true_of(alert, plan, needs) }
+  claim every minute in 0..game_minutes {
+    (plan.head_count(minute) == 5 or reports_hole(result, minute))
+      and if lacks_a_role(plan, minute, needs) { reports_shortage(result, minute) }
+  }
+
+  claim every player, row in plan.rows {
+    (row.minutes() <= row.player.limit or result.has(:over_limit(player)))
+      and every minute in 0..game_minutes {
+        if row.is_tired(minute) { reports_tired(result, player, minute) }
+      }
+  }
+
+  found = hole_alerts(plan) + limit_alerts(plan) + shortage_alerts(plan, needs) + rest_alerts(plan)
+  prove every alert in found { is_true_of(alert, plan, needs) }
+  prove if found.size > 0 { not is_flawless(plan, needs) } by {
+    shows_a_flaw(found[0], plan, needs)
+  }
+
+  found
+}
+
+proof fn shows_a_flaw(alert: Alert, plan: Plan, needs: [Role]) {
+  require is_true_of(alert, plan, needs)
+  claim not is_flawless(plan, needs)
+
+  match alert {
+    :hole(hole) => { prove plan.head_count(hole.span.start) != 5 }
+    :shortage(span, _) => { prove lacks_a_role(plan, span.start, needs) }
+    :tired(player, run) => { prove plan.rows[player].is_tired(run.end - 1) }
+    :over_limit(_) => {}
+  }
+}
+
+fn hole_alerts(plan: Plan) -> List<Alert> {
+  claim every alert in result { alert is :hole(_) and is_true_of(alert, plan, []) }
+  claim every minute in 0..game_minutes {
+    plan.head_count(minute) == 5 or reports_hole(result, minute)
+  }
+
+  holes(plan).map(hole => Alert.hole(hole))
+}
+
+fn limit_alerts(plan: Plan) -> List<Alert> {
+  claim every alert in result { alert is :over_limit(_) and is_true_of(alert, plan, []) }
+  claim every player, row in plan.rows {
+    row.minutes() <= row.player.limit or result.has(:over_limit(player))
+  }
+
+  var found = List<Alert>()
   for player, row in plan.rows {
     if row.minutes_over() > 0 { found.push(:over_limit(player)) }
   }
 
-  for run in runs(List.filled_by(game_minutes, minute => shortage_at(plan, minute, needs))) {
-    if run.value is some(shortage) { found.push(:shortage(run.span, shortage)) }
+  found
+}
+
+fn shortage_alerts(plan: Plan, needs: [Role]) -> List<Alert> {
+  claim every alert in result { is_true_of(alert, plan, needs) }
+  claim every minute in 0..game_minutes {
+    if lacks_a_role(plan, minute, needs) { reports_shortage(result, minute) }
   }
 
-  for player, row in plan.rows {
-    for span in row.tired_spans() {
-      found.push(:tired(player, Span { start: span.start - row.player.longest_run, end: span.end }))
+  runs(List.filled_by(game_minutes, minute => shortage_at(plan, minute, needs)))
+    .filter_map(run => Alert.shortage(run.span, try run.value))
+}
+
+fn rest_alerts(plan: Plan) -> List<Alert> {
+  claim every alert in result { alert is :tired(_, _) and is_true_of(alert, plan, []) }
+  claim every player, row in plan.rows {
+    every minute in 0..game_minutes {
+      if row.is_tired(minute) { reports_tired(result, player, minute) }
     }
+  }
+
+  var found = List<Alert>()
+  for player, row in plan.rows {
+    found.append(row.tired_spans().map(span => Alert.tired(player, Span {
+      start: span.start - row.player.longest_run,
+      end: span.end,
+    })))
   }
 
   found
@@ -47,6 +169,9 @@ pub fn alerts(plan: Plan, needs: [Role]) -> List<Alert> {
 
 // A hole has an alert of its own, so the roles that it leaves unfilled aren't reported again.
 fn shortage_at(plan: Plan, minute: Minute, needs: [Role]) -> Shortage? {
+  claim (result is not none) == lacks_a_role(plan, minute, needs)
+  claim if result is some(shortage) { shortage.missing == lineup_at(plan, minute, needs).missing() }
+
   lineup = lineup_at(plan, minute, needs)
   if lineup.open_places() > 0 or lineup.missing().is_empty() { return none }
   shortage_of(plan, lineup)

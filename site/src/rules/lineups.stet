@@ -34,6 +34,16 @@ pub fn Lineup.of(plan: Plan, players: [PlayerIndex], needs: [Role]) -> Lineup {
   Lineup { players, jobs }
 }
 
+// There's some way to give every need to a different player on the floor who knows that role.
+pub spec fn can_fill_roles(plan: Plan, minute: Minute, needs: [Role]) -> Bool {
+  opaque
+
+  skills = plan.rows.filter(row => row.is_on[minute]).map(row => row.player.roles)
+  any casting: Casting {
+    is_fair(casting, needs, skills) and filled(casting) == needs.size
+  }
+}
+
 pub fn lineup_at(plan: Plan, minute: Minute, needs: [Role]) -> Lineup {
   claim result.players == plan.lineup(minute)
 
@@ -53,6 +63,8 @@ pub fn lineup_at(plan: Plan, minute: Minute, needs: [Role]) -> Lineup {
       filled(other) <= result.jobs.count(job => job.holder is not none)
     }
   }
+
+  claim result.missing().is_empty() == can_fill_roles(plan, minute, needs)
 
   // One player never holds two jobs.
   claim every i, job in result.jobs {

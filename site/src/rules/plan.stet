@@ -27,6 +27,12 @@ pub fn Plan.head_count(self, minute: Minute) -> Size { @rows.count(row => row.is
 pub fn Plan.lineup(self, minute: Minute) -> List<PlayerIndex> {
   claim result.size == @head_count(minute)
   claim every player in 0..@rows.size { result.has(player) == @rows[player].is_on[minute] }
+  claim every i, player in result {
+    player < @rows.size and every j in 0..i { result[j] < player }
+  }
+
+  claim result.map(player => @rows[player].player.roles)
+    == @rows.filter(row => row.is_on[minute]).map(row => row.player.roles)
 
   var lineup = List<PlayerIndex>()
   for player, row in @rows {
