@@ -92,13 +92,37 @@ pub fn Plan.cleared_from(self, from: Minute) -> Plan {
   plan
 }
 
+// The two plans differ in nothing but their minutes.
+pub spec fn has_same_team(before: Plan, after: Plan) -> Bool {
+  after.rows.size == before.rows.size and every i, row in after.rows {
+    row.player == before.rows[i].player and row.out_from == before.rows[i].out_from
+  }
+}
+
 // One player taking another's place. With nobody leaving it fills a hole, and with nobody entering
 // it makes one.
 pub data Swap { leaving: PlayerIndex?, entering: PlayerIndex? }
 
 pub fn Swap.reversed(self) -> Swap { Swap { leaving: @entering, entering: @leaving } }
 
+pub spec fn Swap.involves(self, player: Int) -> Bool {
+  @leaving == some(player) or @entering == some(player)
+}
+
 pub fn Plan.can_swap(self, swap: Swap, minute: Minute) -> Bool {
+  // A swap is only refused if it would take off someone who isn't on, put on someone who can't go
+  // in, or make six.
+  spec can_leave = if swap.leaving is some(player) {
+    player < @rows.size and @rows[player].is_on[minute]
+  }
+
+  spec can_enter = if swap.entering is some(player) {
+    player < @rows.size and not @rows[player].is_on[minute] and @rows[player].is_available(minute)
+  }
+
+  claim result
+    == (can_leave and can_enter and (swap.leaving is not none or @head_count(minute) < 5))
+
   has_room = match swap.leaving {
     some(player) => player < @rows.size and @rows[player].is_on[minute]
     none => @head_count(minute) < floor_size
@@ -121,6 +145,19 @@ pub fn Plan.swap(edit self, swap: Swap, minute: Minute) -> ignorable Bool {
 
 // Makes the swap in each minute of the span where it can be made.
 pub fn Plan.swap_during(edit self, swap: Swap, span: Span) {
+  claim has_same_team(old self, self)
+  claim every minute in 0..game_minutes {
+    spec is_made = span.has(minute) and old @can_swap(swap, minute)
+    every player, row in @rows {
+      row.is_on[minute]
+        == if is_made and swap.involves(player) {
+          swap.entering == some(player)
+        } else {
+          old @rows[player].is_on[minute]
+        }
+    }
+  }
+
   for minute in span.start..span.end { @swap(swap, minute) }
 }
 
