@@ -19,6 +19,10 @@ pub type Plan { pub readonly rows: List<Row> } where rows.size <= max_players
       every minute in from..game_minutes { not row.is_on[minute] }
     }
   }
+  // The page tells players apart by their jerseys.
+  claim every i, row in @rows {
+    every j in 0..i { @rows[j].player.jersey != row.player.jersey }
+  }
 
 pub fn Plan.new() -> Plan { Plan { rows: [] } }
 
@@ -43,12 +47,16 @@ pub fn Plan.lineup(self, minute: Minute) -> List<PlayerIndex> {
 }
 
 pub fn Plan.add_player(edit self, take player: Player) {
-  require @rows.size < max_players
+  require @rows.size < max_players, @wearer_of(player.jersey) is none
+  claim @rows == old @rows + [Row { player: old player }]
 
   @rows.push(Row { player })
 }
 
 pub fn Plan.update_player(edit self, index: PlayerIndex, take player: Player) {
+  require (@wearer_of(player.jersey) else index) == index
+  claim @rows == (old @rows).with_item_at(index, Row { ..old @rows[index], player: old player })
+
   @rows[index].player = player
 }
 
@@ -168,19 +176,21 @@ pub Plan is StandIn {
   fn from_stand_in(take rows: List<Row>) -> Plan? {
     claim if result is some(plan) { identical(plan.rows, old rows) }
 
+    // Whatever the page saves can be loaded again.
+    claim every saved: Plan {
+      if identical(saved.rows, old rows) { result is not none }
+    }
+
     if rows.size > max_players { return none }
     for minute in 0..game_minutes {
       if rows.count(row => row.is_on[minute]) > floor_size { return none }
       if rows.any(row => row.is_on[minute] and not row.is_available(minute)) { return none }
     }
 
-    plan = Plan { rows }
-
-    // The page tells players apart by their jerseys.
-    for index, row in plan.rows {
-      if plan.wearer_of(row.player.jersey) != index { return none }
+    for i, row in rows {
+      if rows[..i].any(other => other.player.jersey == row.player.jersey) { return none }
     }
 
-    plan
+    Plan { rows }
   }
 }
