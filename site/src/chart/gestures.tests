@@ -40,6 +40,14 @@ test "a whole stint slides, and takes both of its substitutions along" {
   expect stints_of(tab, "Maya Reyes")[..2] == [(0, 9), (13, 18)]
 }
 
+test "sliding a starter's stint, or one that ends the game, opens no hole" {
+  tab = open_tab("/")
+  drag(tab, "Maya Reyes", 3.5, 5.5)
+  tab.press_in("Maya Reyes plays Q4 8:00–0:00", "left")
+  expect stints_of(tab, "Maya Reyes") == [(0, 7), (11, 18), (20, 27), (32, 40)]
+  expect tab.count(css(".mark.hole")) == 0 and tab.is_disabled("Undo")
+}
+
 test "Escape abandons a drag" {
   tab = open_tab("/")
   hold(tab, "Maya Reyes", 7.0, 9.0)

@@ -2,6 +2,7 @@
 // substitution as one thing, so that dragging one player's edge brings the other's along.
 import ./clock { Span, Time, game_minutes }
 import ./plan { Plan, PlayerIndex, Swap }
+import ./roles { floor_size }
 
 pub data Substitution { time: Time, swap: Swap }
 
@@ -158,19 +159,16 @@ pub fn move(edit plan: Plan, substitution: Substitution, target: Time) -> ignora
 }
 
 // Slides a whole stint by up to `minutes`, by moving the substitutions at both of its ends. It
-// keeps its length, so it goes only as far as both of them can. Returns where it ends up.
+// keeps its length, so it goes only as far as both of them can, and it stops short of opening a
+// hole. Returns where it ends up.
 pub fn slide(edit plan: Plan, player: PlayerIndex, stint: Span, minutes: Int) -> ignorable Span {
   start = substitution_at(plan, Edge { player, side: :start, time: stint.start }) else return stint
   end = substitution_at(plan, Edge { player, side: :end, time: stint.end }) else return stint
 
-  // The leading edge goes first, so that the stint never shrinks to nothing on the way.
-  (leading, trailing) = if minutes > 0 { (end, start) } else { (start, end) }
   var distance: Int = minutes.clamp(-stint.start, game_minutes - stint.end)
   while distance != 0 {
-    var moved = plan
-    if [leading, trailing].all(
-      it => move(edit moved, it, it.time + distance) == it.time + distance
-    ) {
+    if with_both_moved(plan, start, end, distance) is some(moved)
+        and not opens_a_hole(plan, moved) {
       plan = moved
       break
     }
@@ -179,4 +177,27 @@ pub fn slide(edit plan: Plan, player: PlayerIndex, stint: Span, minutes: Int) ->
   }
 
   Span { start: stint.start + distance, end: stint.end + distance }
+}
+
+// Returns none unless both ends of a stint can go the whole distance.
+fn with_both_moved(plan: Plan, start: Substitution, end: Substitution, distance: Int) -> Plan? {
+  // The leading edge goes first, so that the stint never shrinks to nothing on the way.
+  (leading, trailing) = if distance > 0 { (end, start) } else { (start, end) }
+  var moved = plan
+  if move(edit moved, leading, leading.time + distance) != leading.time + distance { return none }
+  if move(edit moved, trailing, trailing.time + distance) != trailing.time + distance {
+    return none
+  }
+
+  moved
+}
+
+fn opens_a_hole(before: Plan, after: Plan) -> Bool {
+  for minute in 0..game_minutes {
+    if before.head_count(minute) == floor_size and after.head_count(minute) < floor_size {
+      return true
+    }
+  }
+
+  false
 }
