@@ -144,6 +144,11 @@ pub fn Plan.can_swap(self, swap: Swap, minute: Minute) -> Bool {
 // Makes the swap for one minute, or returns false if it can't be made.
 pub fn Plan.swap(edit self, swap: Swap, minute: Minute) -> ignorable Bool {
   claim result == old @can_swap(swap, minute)
+  claim every other in 0..game_minutes {
+    if other != minute or (swap.leaving is not none and swap.entering is not none) {
+      @head_count(other) == old @head_count(other)
+    }
+  }
 
   if not @can_swap(swap, minute) { return false }
   if swap.leaving is some(player) { @rows[player].is_on[minute] = false }

@@ -1,7 +1,8 @@
 // A plan only says who is on the floor. This file works out who goes in for whom, and moves a
 // substitution as one thing, so that dragging one player's edge brings the other's along.
 import ./clock { Span, Time, game_minutes }
-import ./plan { Plan, PlayerIndex, Swap }
+import ./plan { Plan, PlayerIndex, Swap, has_same_team }
+import ./player { Row }
 import ./roles { floor_size }
 
 pub data Substitution { time: Time, swap: Swap }
@@ -90,8 +91,21 @@ pub fn swaps_at(plan: Plan, time: Time) -> List<Swap> {
   side_by_side(leaving, entering)
 }
 
+spec fn has_edge(plan: Plan, edge: Edge) -> Bool {
+  is_playing(plan, edge.player, edge.time) == (edge.side == :start)
+    and is_playing(plan, edge.player, edge.time - 1) == (edge.side == :end)
+}
+
 // The substitution that an edge belongs to, or none if the plan has no such edge.
 pub fn substitution_at(plan: Plan, edge: Edge) -> Substitution? {
+  claim if edge.player < plan.rows.size { (result is not none) == has_edge(plan, edge) }
+  claim if result is some(found) {
+    found.time == edge.time
+      and (if edge.side == :start { found.swap.entering } else { found.swap.leaving })
+        == some(edge.player)
+      and swaps_at(plan, edge.time).has(found.swap)
+  }
+
   swap =
     try swaps_at(plan, edge.time).first_where(swap => player_on(swap, edge.side) == edge.player)
   Substitution { time: edge.time, swap }
@@ -139,13 +153,22 @@ pub fn move(edit plan: Plan, substitution: Substitution, target: Time) -> ignora
     }
   }
 
+  // In each minute that it passes, the two players really do change places.
+  claim every minute in min(substitution.time, result)..max(substitution.time, result) {
+    every player in 0..plan.rows.size {
+      if swap.involves(player) {
+        plan.rows[player].is_on[minute] != old plan.rows[player].is_on[minute]
+      }
+    }
+  }
+
   // It only stops short if it can't go another minute.
   claim min(substitution.time, target) <= result <= max(substitution.time, target)
   claim if result < target { not plan.can_swap(swap.reversed(), result) }
   claim if result > target { not plan.can_swap(swap, result - 1) }
 
   // Nobody else's minutes change.
-  claim plan.rows.size == old plan.rows.size
+  claim has_same_team(old plan, plan)
   claim every player in 0..plan.rows.size {
     if swap.leaving != some(player) and swap.entering != some(player) {
       identical(plan.rows[player], old plan.rows[player])
@@ -158,10 +181,53 @@ pub fn move(edit plan: Plan, substitution: Substitution, target: Time) -> ignora
   time
 }
 
+// If the player had all the minutes from `start` to `end`, those have moved by `distance`, and the
+// rest of their row is as it was.
+spec fn has_slid(before: Row, after: Row, start: Time, end: Time, distance: Int) -> Bool {
+  if every minute in start..end { before.is_on[minute] } {
+    every minute in 0..game_minutes {
+      after.is_on[minute]
+        == (start <= minute - distance < end
+          or (before.is_on[minute] and not (start <= minute < end)))
+    }
+  }
+}
+
 // Slides a whole stint by up to `minutes`, by moving the substitutions at both of its ends. It
 // keeps its length, so it goes only as far as both of them can, and it stops short of opening a
 // hole. Returns where it ends up.
 pub fn slide(edit plan: Plan, player: PlayerIndex, stint: Span, minutes: Int) -> ignorable Span {
+  spec going_in = substitution_at(old plan, Edge { player, side: :start, time: stint.start })
+  spec coming_off = substitution_at(old plan, Edge { player, side: :end, time: stint.end })
+
+  // Wherever there were five on the floor, there still are.
+  claim every minute in 0..game_minutes {
+    if (old plan).head_count(minute) == 5 { plan.head_count(minute) == 5 }
+  }
+
+  // Only the player and their substitutes at the two ends are affected.
+  claim has_same_team(old plan, plan)
+  claim every other in 0..plan.rows.size {
+    if other != player
+        and going_in?.swap.leaving != some(other)
+        and coming_off?.swap.entering != some(other) {
+      identical(plan.rows[other], old plan.rows[other])
+    }
+  }
+
+  // The stint keeps its length, goes no further than it's dragged, and ends up where it's said to.
+  claim result.minutes() == stint.minutes()
+  claim min(0, minutes) <= result.start - stint.start <= max(0, minutes)
+  claim if player < plan.rows.size {
+    has_slid(
+      old plan.rows[player],
+      plan.rows[player],
+      stint.start,
+      stint.end,
+      result.start - stint.start,
+    )
+  }
+
   start = substitution_at(plan, Edge { player, side: :start, time: stint.start }) else return stint
   end = substitution_at(plan, Edge { player, side: :end, time: stint.end }) else return stint
 
@@ -181,6 +247,22 @@ pub fn slide(edit plan: Plan, player: PlayerIndex, stint: Span, minutes: Int) ->
 
 // Returns none unless both ends of a stint can go the whole distance.
 fn with_both_moved(plan: Plan, start: Substitution, end: Substitution, distance: Int) -> Plan? {
+  claim if result is some(moved) {
+    has_same_team(plan, moved) and every other in 0..plan.rows.size {
+      if not start.swap.involves(other) and not end.swap.involves(other) {
+        identical(moved.rows[other], plan.rows[other])
+      }
+    }
+  }
+
+  claim if result is some(moved) and start.time < end.time {
+    every player, row in plan.rows {
+      if start.swap.entering == some(player) and end.swap.leaving == some(player) {
+        has_slid(row, moved.rows[player], start.time, end.time, distance)
+      }
+    }
+  }
+
   // The leading edge goes first, so that the stint never shrinks to nothing on the way.
   (leading, trailing) = if distance > 0 { (end, start) } else { (start, end) }
   var moved = plan

@@ -1,5 +1,4 @@
 import ./fixtures { add, drawn_plan, four_regulars, stints }
-import ./player { Row }
 
 // Players 4 and 5 share the fifth place.
 fn shared_place() -> Plan {
