@@ -1,4 +1,5 @@
 import test_tabs { css, open_tab }
+import ../reading { mark_out }
 
 with test_tabs
 
@@ -27,4 +28,28 @@ test "the card starts at the playhead, and can be copied" {
 
   tab.click("Whole game")
   expect tab.count(css(".sub-card li")) == 19
+}
+
+test "the bench can follow the card from its first line, which takes off the player who's out" {
+  tab = open_tab("/")
+  mark_out(tab, "Maya Reyes", "Q2 7:00")
+  expect tab.texts(css(".sub-card li:first-child .swap"))
+      .count(text => text.ends_with("for #3 Reyes new"))
+    == 1
+
+  tab.click("Copy")
+  lines = (tab.copied() else "").lines()[1..]
+  expect lines.size == tab.count(css(".sub-card li")) and lines[0].starts_with("Q2 7:00: ")
+
+  // These five play the minute before. A line names each substitute, and then who they replace.
+  var floor: List<Text> = ["3", "11", "24", "32", "50"]
+  for line in lines {
+    named = line.words().list().filter_map(word => Text(try word.strip_prefix("#")))
+    for pair in named.chunks(2) {
+      floor[floor.find(pair[1]) else panic("they weren't on")] = pair[0]
+    }
+
+    shown = (line.cut('(').1 else "").replace(")", "").words().list().map(word => Text(word))
+    expect shown.sorted() == floor.sorted() and not floor.has("3")
+  }
 }

@@ -6,11 +6,27 @@ import ./substitutions { swaps_at }
 // The swaps that are made as a minute begins, and who is then on the floor.
 pub data Call { minute: Minute, swaps: List<Swap>, floor: List<PlayerIndex> }
 
+// The swaps name each player who leaves or enters just once, and nobody else.
+spec fn has_right_swaps(call: Call, plan: Plan) -> Bool {
+  call.minute > 0 and every player: PlayerIndex {
+    was_on = player < plan.rows.size and plan.rows[player].is_on[call.minute - 1]
+    is_on = player < plan.rows.size and plan.rows[player].is_on[call.minute]
+    call.swaps.count(swap => swap.leaving == some(player)) == Int(was_on and not is_on)
+      and call.swaps.count(swap => swap.entering == some(player)) == Int(is_on and not was_on)
+  }
+}
+
 // The first call is at `from` even if nobody changes then, to say who should be on the floor.
 pub fn calls(plan: Plan, from: Minute) -> List<Call> {
   claim result.size > 0 and result[0].minute == from
   claim every i in 1..result.size { result[i - 1].minute < result[i].minute }
   claim every call in result { call.floor == plan.lineup(call.minute) }
+
+  // Making a call's swaps turns the minute before into its own. That goes for the first call too,
+  // which takes off a player who has just been marked out.
+  claim every call in result {
+    if call.minute == 0 { call.swaps.is_empty() } else { has_right_swaps(call, plan) }
+  }
 
   // No change of players is left off the card.
   claim every minute in from + 1..game_minutes {
@@ -31,6 +47,8 @@ pub fn calls(plan: Plan, from: Minute) -> List<Call> {
 
 // The starters aren't substituted for anyone.
 fn call_at(plan: Plan, minute: Minute) -> Call {
+  claim if minute > 0 { has_right_swaps(result, plan) }
+
   Call {
     minute,
     swaps: if minute == 0 { [] } else { swaps_at(plan, minute) },

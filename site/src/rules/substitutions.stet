@@ -1,6 +1,6 @@
 // A plan only says who is on the floor. This file works out who goes in for whom, and moves a
 // substitution as one thing, so that dragging one player's edge brings the other's along.
-import ./clock { Span, Time, game_minutes }
+import ./clock { Minute, Span, Time, game_minutes }
 import ./plan { Plan, PlayerIndex, Swap, has_same_team }
 import ./player { Row }
 import ./roles { floor_size }
@@ -21,6 +21,11 @@ fn only_in(plan: Plan, minute: Int, other: Int) -> List<PlayerIndex> {
   claim every player in result { player < plan.rows.size }
   claim every player in 0..plan.rows.size {
     result.has(player) == (is_playing(plan, player, minute) and not is_playing(plan, player, other))
+  }
+
+  claim every player: PlayerIndex { result.count(it => it == player) <= 1 }
+  claim if 0 <= minute < game_minutes and 0 <= other < game_minutes {
+    result.size == plan.rows.count(row => row.is_on[minute] and not row.is_on[other])
   }
 
   var players = List<PlayerIndex>()
@@ -72,6 +77,16 @@ fn side_by_side(leaving: [PlayerIndex], entering: [PlayerIndex]) -> List<Swap> {
       and result.any(swap => swap.entering == some(player)) == entering.has(player)
   }
 
+  claim every player: PlayerIndex {
+    result.count(swap => swap.leaving == some(player)) == leaving.count(it => it == player)
+      and result.count(swap => swap.entering == some(player)) == entering.count(it => it == player)
+  }
+
+  claim every swap in result {
+    (swap.leaving is not none or leaving.size < entering.size)
+      and (swap.entering is not none or entering.size < leaving.size)
+  }
+
   count = max(leaving.size, entering.size)
   List.filled_by(count, i => Swap { leaving: leaving.get(i), entering: entering.get(i) })
 }
@@ -86,9 +101,33 @@ pub fn swaps_at(plan: Plan, time: Time) -> List<Swap> {
       and result.any(swap => swap.entering == some(player)) == (after and not before)
   }
 
+  claim every player: PlayerIndex {
+    result.count(swap => swap.leaving == some(player)) <= Int(player < plan.rows.size)
+      and result.count(swap => swap.entering == some(player)) <= Int(player < plan.rows.size)
+  }
+
+  // Nobody goes without a substitute unless the number on the floor changes.
+  claim if 0 < time < game_minutes {
+    every swap in result {
+      (swap.leaving is not none or plan.head_count(time - 1) < plan.head_count(time))
+        and (swap.entering is not none or plan.head_count(time - 1) > plan.head_count(time))
+    }
+  }
+
   var leaving = only_in(plan, time - 1, time), entering = only_in(plan, time, time - 1)
+  prove if 0 < time < game_minutes {
+    plan.head_count(time - 1) - leaving.size == plan.head_count(time) - entering.size
+  } by {
+    the_rest_stay_on(plan.rows, time - 1, time)
+  }
+
   put_like_with_like(plan, edit leaving, edit entering)
   side_by_side(leaving, entering)
+}
+
+proof fn the_rest_stay_on(rows: [Row], a: Minute, b: Minute) {
+  claim rows.count(row => row.is_on[a]) - rows.count(row => row.is_on[a] and not row.is_on[b])
+    == rows.count(row => row.is_on[b]) - rows.count(row => row.is_on[b] and not row.is_on[a])
 }
 
 spec fn has_edge(plan: Plan, edge: Edge) -> Bool {
