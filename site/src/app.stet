@@ -6,9 +6,14 @@ import ./attention { Attention }
 import ./chart/rotation { Rotation }
 import ./court { Court }
 import ./dialogs/dialogs { Dialogs }
+import ./replanning
 import ./reports/reports { Reports }
+import ./rules/replan
 import ./session
 import ./toolbar { Toolbar }
+
+// However a replan is asked for, it goes through the function that's proved to keep its rules.
+claim never uses replan.replan except [replanning.redraw]
 
 type Command = undo | redo
 

@@ -1,7 +1,7 @@
 // Replans the open game, and remembers what that changed so that the page can point it out.
 import ./rules/clock { Minute }
 import ./rules/plan { Plan, PlayerIndex }
-import ./rules/replan
+import ./rules/replan { keeps_the_limits, keeps_the_past, leaves_nobody_idle }
 import ./session
 
 data Change { before: Plan, after: Plan }
@@ -18,6 +18,17 @@ pub live earlier_plan = if @latest is some(change) and change.after == session.p
 // Redraws the game from a minute on, without `absent` if that's someone. Returns whether anything
 // changed.
 pub fn redraw(from: Minute, absent: PlayerIndex?) -> Bool {
+  // The plan that takes the game's place keeps the rules from the minute that was asked for.
+  claim before adopt(change) {
+    keeps_the_past(session.game.plan, change.after, from)
+      and keeps_the_limits(change.after, from)
+      and leaves_nobody_idle(change.after, from)
+      and if absent is some(player) { change.after.rows[player].out_from == from }
+  }
+
+  claim result == (adopt called)
+  claim never uses session.change except [adopt]
+
   (before, needs) = (session.game.plan, session.game.needs)
   after = match absent {
     some(player) => replan.mark_out(before, player, from, needs)
@@ -25,8 +36,12 @@ pub fn redraw(from: Minute, absent: PlayerIndex?) -> Bool {
   }
 
   if after == before { return false }
-  @latest = Change { before, after }
-  session.change(game => game.plan = after)
+  adopt(Change { before, after })
   session.look_at(from)
   true
+}
+
+fn adopt(change: Change) {
+  @latest = change
+  session.change(game => game.plan = change.after)
 }

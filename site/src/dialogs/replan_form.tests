@@ -25,6 +25,26 @@ test "marking a player out redraws the rest of the game, and leaves the past alo
   expect totals(tab) == example_totals and tab.count(css(".gained, .out")) == 0
 }
 
+test "Replan leaves the past alone, even where it's flawed, and mends only what's to come" {
+  set_time_limit(120s)
+  tab = open_tab("/")
+
+  // Ahead of the missing shooter, there's now a hole at the tip as well.
+  tab.press_in("Maya Reyes goes in at Q1 10:00", "right")
+  past = chart_until(tab, 25)
+
+  // The minute in the form is the one that counts, and not the playhead's.
+  tab.type("Game clock", "3")
+  tab.click("Replan")
+  expect tab.value("Replan from") == "3"
+  tab.type("Replan from", "Q3 5:00")
+  tab.click("Redraw the plan")
+  expect tab.texts(css(".sub-card time"))[0] == "Q3 5:00"
+  tab.click("Done")
+  expect chart_until(tab, 25) == past
+  expect tab.texts(css(".attention b")) == ["1 player short", "Needs a shooter"]
+}
+
 test "the card then starts at that moment, and says what's new" {
   tab = open_tab("/")
   mark_out(tab, "Ada Okafor", "Q4 2:00")

@@ -7,7 +7,7 @@ import ./roles { Role, floor_size }
 import ./search
 
 // It's the same team, and nothing before `from` is different.
-spec fn keeps_the_past(before: Plan, after: Plan, from: Minute) -> Bool {
+pub spec fn keeps_the_past(before: Plan, after: Plan, from: Minute) -> Bool {
   after.rows.size == before.rows.size and every i, row in after.rows {
     row.player == before.rows[i].player
       and every minute in 0..from { row.is_on[minute] == before.rows[i].is_on[minute] }
@@ -15,7 +15,7 @@ spec fn keeps_the_past(before: Plan, after: Plan, from: Minute) -> Bool {
 }
 
 // Nobody is over their limit, unless they've passed it already, and then they play no more.
-spec fn keeps_the_limits(plan: Plan, from: Minute) -> Bool {
+pub spec fn keeps_the_limits(plan: Plan, from: Minute) -> Bool {
   every row in plan.rows {
     row.minutes() <= row.player.limit
       or every minute in from..game_minutes { not row.is_on[minute] }
@@ -23,7 +23,7 @@ spec fn keeps_the_limits(plan: Plan, from: Minute) -> Bool {
 }
 
 // A place is only open if everyone on the bench is out of the game or out of minutes.
-spec fn leaves_nobody_idle(plan: Plan, from: Minute) -> Bool {
+pub spec fn leaves_nobody_idle(plan: Plan, from: Minute) -> Bool {
   every row in plan.rows {
     every minute in from..game_minutes { is_settled(plan, row, minute) }
   }
