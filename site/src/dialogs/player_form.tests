@@ -75,3 +75,21 @@ test "a player who's removed leaves holes, and Undo brings them back" {
   tab.click("Undo")
   expect totals(tab) == example_totals
 }
+
+test "a form that's saved as it opened changes nothing" {
+  tab = open_tab("/")
+  tab.click("Edit Kit Mbeki")
+  expect tab.value("Minute limit") == "18" and tab.value("Longest run") == "5"
+  tab.click("Save")
+  expect tab.count(css(".player-form")) == 0 and tab.is_disabled("Undo")
+}
+
+test "Undo's key does nothing while a form is open, since it could change whose row the form has" {
+  tab = open_tab("/")
+  tab.click("Edit Maya Reyes")
+  tab.click("Remove player")
+  tab.click("Edit Sam Lind")
+  tab.press_in("Save", "ctrl+z")
+  tab.click("Remove player")
+  expect totals(tab) == "11 26 31 12 29 13 26 12"
+}

@@ -95,6 +95,21 @@ test "a player who's out can't be dragged back in until they're brought back" {
   expect stints_of(tab, "Maya Reyes")[1] == (11, 14)
 }
 
+test "bringing one player back leaves the others out, and gives nobody any minutes" {
+  set_time_limit(120s)
+  tab = open_tab("/")
+  for name in ["Maya Reyes", "Ada Okafor"] {
+    mark_out(tab, name, "Q4 2:00")
+    tab.click("Done")
+  }
+
+  before = totals(tab)
+  tab.click("Mark out")
+  tab.click("Bring back Ada Okafor")
+  expect tab.count(css(".out")) == 1 and tab.count(row_of("Maya Reyes", ".out")) == 1
+  expect totals(tab) == before
+}
+
 test "a replan mends the example, and a second one finds nothing to do" {
   tab = open_tab("/")
   tab.click("Replan")

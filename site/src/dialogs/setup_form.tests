@@ -26,3 +26,16 @@ test "lineups are checked against the roles that are asked for, of which there a
   expect tab.is_visible("Q1 10:00–5:00: Needs a rim protector")
   expect tab.is_visible("Q2 6:00–3:00: All roles filled")
 }
+
+test "the form opens on the game's own setup, so saving it again changes nothing" {
+  tab = open_tab("/")
+  tab.click("Setup")
+  tab.click("One shooter fewer")
+  tab.type("Periods", "Two 20-minute halves")
+  tab.click("Save")
+  tab.reload()
+  tab.click("Setup")
+  expect tab.texts(css(".stepper output")) == ["1", "0", "1", "1", "1"]
+  tab.click("Save")
+  expect tab.is_disabled("Undo")
+}

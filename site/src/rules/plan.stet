@@ -61,9 +61,15 @@ pub fn Plan.update_player(edit self, index: PlayerIndex, take player: Player) {
 }
 
 // The player's minutes become holes.
-pub fn Plan.remove_player(edit self, index: PlayerIndex) { _ = @rows.remove(index) }
+pub fn Plan.remove_player(edit self, index: PlayerIndex) {
+  claim @rows == old @rows[..index] + old @rows[index + 1..]
+
+  _ = @rows.remove(index)
+}
 
 pub fn Plan.move_row(edit self, from: PlayerIndex, to: PlayerIndex) {
+  claim is_permutation(@rows, old @rows) and @rows[to] == old @rows[from]
+
   row = @rows.remove(from)
   @rows.insert(to, row)
 }
@@ -79,7 +85,11 @@ pub fn Plan.rule_out(edit self, player: PlayerIndex, from: Minute) {
 }
 
 // Lets a player who was out be given minutes again.
-pub fn Plan.bring_back(edit self, player: PlayerIndex) { @rows[player].out_from = none }
+pub fn Plan.bring_back(edit self, player: PlayerIndex) {
+  claim @rows == (old @rows).with_item_at(player, Row { ..old @rows[player], out_from: none })
+
+  @rows[player].out_from = none
+}
 
 // Empties the floor for the rest of the game.
 pub fn Plan.cleared_from(self, from: Minute) -> Plan {
