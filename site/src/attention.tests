@@ -1,5 +1,6 @@
 import test_tabs { BrowserTab, css, open_tab }
-import ./reading { drag }
+import ./ragged { open_ragged_game }
+import ./reading { drag, hold }
 
 with test_tabs
 
@@ -49,4 +50,18 @@ test "the all-clear shows once the last flaw is mended, and goes with the next o
   expect listed(tab).is_empty() and tab.is_visible(css(".all-clear"))
   tab.press_in("Tess Novak comes off at Q4 0:00", "left")
   expect listed(tab) == ["1 player short Q4 1:00–0:00"] and not tab.is_visible(css(".all-clear"))
+}
+
+test "the list goes by the game's own needs, and only blames a player who's in another role" {
+  expect listed(open_ragged_game()) == [
+    "2 players short H2 4:00–0:00",
+    "Needs 2 shooters H1 10:00–0:00 · Ames is needed as ball handler",
+    "Needs a ball handler and a shooter H2 10:00–4:00",
+  ]
+}
+
+test "the list follows a drag before it's let go" {
+  tab = open_tab("/")
+  hold(tab, "Ada Okafor", 0.1, 2.1)
+  expect listed(tab)[0] == "1 player short Q1 10:00–8:00"
 }

@@ -1,4 +1,5 @@
 import test_tabs { css, open_tab }
+import ../ragged { open_ragged_game }
 import ../reading { drawn, example_totals, row_of, stints_of, totals }
 
 with test_tabs
@@ -36,4 +37,13 @@ test "the clock counts each quarter down" {
   tab = open_tab("/")
   expect tab.texts(css(".ruler .minutes span"))[..12].join(" ") == "10 9 8 7 6 5 4 3 2 1 10 9"
   expect drawn(tab, css(".ruler .period")) == [(0, 10), (10, 20), (20, 30), (30, 40)]
+}
+
+test "the chart marks lineups that lack two roles, and a hole for two" {
+  tab = open_ragged_game()
+  expect drawn(tab, css(".mark")) == [(0, 10), (10, 20), (20, 30), (30, 36), (36, 40)]
+  expect drawn(tab, css(".mark:has(svg)")) == [(0, 10), (20, 30)]
+  expect tab.texts(css(".mark.lacking, .mark.hole")) == ["!", "!", "−2"]
+  expect drawn(tab, css(".backdrop .lacking")) == [(10, 20), (30, 36)]
+  expect drawn(tab, css(".backdrop .gap")) == [(36, 40)]
 }

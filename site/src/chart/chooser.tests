@@ -1,4 +1,5 @@
 import test_tabs { BrowserTab, css, open_tab, role }
+import ../ragged { open_ragged_game }
 import ../reading { drag, drawn, example_totals, point, stints_of, totals }
 
 with test_tabs
@@ -74,4 +75,19 @@ test "the menu closes if another tab changes the plan" {
   first.click("Dani Brooks plays Q2 6:00–3:00")
   second.press_in("Dani Brooks plays Q2 6:00–3:00", "right")
   expect first.count(role(:menu)) == 0
+}
+
+test "a hole for two is filled a player at a time, by the game's own needs" {
+  tab = open_ragged_game()
+  tab.click("H2 4:00–0:00: 2 players short")
+  expect answers(tab) == [
+    "Ames: needs a shooter",
+    "Cruz: needs a ball handler",
+    "Ford: needs a ball handler and a shooter",
+    "Gray: needs a ball handler and a shooter",
+  ]
+
+  choose(tab, "Ames")
+  tab.click("H2 4:00–0:00: 1 player short")
+  expect answers(tab)[0] == "Cruz: fits"
 }

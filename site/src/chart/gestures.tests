@@ -57,6 +57,16 @@ test "Escape abandons a drag" {
   expect totals(tab) == example_totals
 }
 
+test "the arrow keys do nothing in the middle of a drag" {
+  tab = open_tab("/")
+  hold(tab, "Maya Reyes", 7.0, 9.0)
+  tab.press_in("Kit Mbeki plays Q3 5:00–0:00", "left")
+  tab.press_in("Tess Novak comes off at Q4 0:00", "left")
+  tab.pointer_up()
+  expect totals(tab) == "31 9 26 11 31 12 29 13 26 12"
+  expect stints_of(tab, "Kit Mbeki")[2] == (25, 30)
+}
+
 test "a finger drags an edge, and an interrupted touch changes nothing" {
   tab = open_tab("/")
   track = row_of("Maya Reyes", ".track")

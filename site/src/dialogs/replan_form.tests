@@ -1,4 +1,5 @@
 import test_tabs { BrowserTab, css, open_tab }
+import ../ragged { open_ragged_game }
 import ../reading { drawn, example_totals, mark_out, row_of, stints_of, totals }
 
 with test_tabs
@@ -143,4 +144,20 @@ test "only what a replan changed is marked, and flaws in the past aren't held ag
   expect tab.texts(css(".attention b")) == ["Needs a shooter"]
   expect tab.count(row_of("Noor Haddad", ".gained")) == 0
   expect drawn(tab, css(".gained")).any(span => span.0 <= 34 < span.1)
+}
+
+test "marking out goes by the game's own needs, and the card has each player's change" {
+  tab = open_ragged_game()
+
+  // Ames and Cruz are needed for the last ten minutes, and Ford's rebounding isn't.
+  mark_out(tab, "Gray", "H2 20:00")
+  expect tab.texts(css(".change")) == ["1 Ames +10", "3 Cruz +10", "6 Ford −6", "7 Gray −6"]
+  expect tab.count(css(".trouble")) == 0
+}
+
+test "the card warns of even one problem that a replan couldn't mend" {
+  tab = open_ragged_game()
+  mark_out(tab, "Ames", "H2 1:00")
+  expect tab.texts(css(".trouble"))
+    == ["The rest of the game still has 1 problem. See “Needs attention”."]
 }

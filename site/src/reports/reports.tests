@@ -1,4 +1,5 @@
 import test_tabs { BrowserTab, css, open_tab, role }
+import ../ragged { open_ragged_game }
 import ../reading { drag, mark_out }
 
 with test_tabs
@@ -32,6 +33,18 @@ test "a lineup with a hole in it says so" {
   drag(tab, "Maya Reyes", 0.1, 2.1)
   expect column(tab, 2)[0] == "1 player short Needs a ball handler"
   expect column(tab, 4)[0] == "2"
+}
+
+test "each lineup says all that it lacks" {
+  tab = open_ragged_game()
+  tab.resize(1280, 1600)
+  expect numbers(tab, 4) == "20 10 6 4"
+  expect column(tab, 2) == [
+    "All roles filled",
+    "Needs 2 shooters",
+    "Needs a ball handler and a shooter",
+    "2 players short Needs a ball handler and a shooter",
+  ]
 }
 
 test "each player's minutes are totaled, with the busiest first" {
