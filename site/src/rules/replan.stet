@@ -79,6 +79,8 @@ fn follow(plan: Plan, from: Minute, proposal: [Row]) -> Plan {
 
   // Anyone who still can then takes the places that are left.
   for player in 0..next.rows.size {
+    // This one keeps the proof quick.
+    invariant keeps_the_past(plan, next, from)
     invariant every done in 0..player {
       every minute in from..game_minutes { is_settled(next, next.rows[done], minute) }
     }
