@@ -26,32 +26,58 @@ The page opens on an example that has two flaws to mend. To enter your own playe
 
 ## The rules that it keeps
 
-These are proved, of the code in site/src/rules:
+These are proved, of the code in site/src/rules, for calls that return:
 
-- **Five on the floor, or a hole.** No plan has more than five in any minute, or plays someone after
-  they're out, even one that's read from a file. The list of holes covers just the minutes that have
-  fewer than five, and says how many are missing.
+- **Five on the floor, or a hole.** No plan has more than five in any minute, plays someone after
+  they're out, or has two players in one jersey, even one that's read from a file. The list of holes
+  covers just the minutes that have fewer than five, and says how many are missing.
 - **One player, one role.** Nobody is given two roles in a lineup, or one that they don't know. No
-  other way of matching players to roles would fill more of them.
+  other way of matching players to roles would fill more of them, and the rest are reported missing.
+- **Every minute has its own lineup, once,** both in the shifts that the lineup check is drawn from
+  and in the list of lineups. That list has no lineup twice.
+- **The totals** for a player and for a pair count just the minutes that they play, including those
+  of someone who's since been marked out.
+- **Rest.** A minute counts as overdue just when the player has played it and their whole longest run
+  before it, in the same half.
+- **The list of alerts is empty just when the plan has no flaw:** no hole, no lineup that can't fill
+  its roles, and nobody over their limit or overdue for rest. Each flaw has an alert, and no alert is
+  false. A hole's alert stands in for the roles that the hole leaves unfilled.
 - **A replan leaves elapsed time untouched,** and changes nobody's roles or limits.
 - **A replan never exceeds a minute limit.** A player who passed theirs before the replan's minute
   plays no more. It only leaves a place open if everyone on the bench is out or has no minutes left.
 - **Both edges move.** Moving a substitution puts both players' edges at the new time, and changes
-  nobody else's minutes. It opens no hole if it has two players, and only stops short where it can't go on.
-- **Rest.** A minute counts as overdue just when the player has played it and their whole longest run
-  before it, in the same half.
+  nobody else's minutes. It opens no hole if it has two players, and only stops short where it can't
+  go on. Between the tip and the horn, it has two unless the number on the floor changes there.
+- **Sliding a stint** keeps its length, and changes only that player and the substitutes at its ends.
+  A minute that had five still has five, because each slide is checked for that and cut short.
+- **Handing over a span** changes just those two players, in just the minutes where they can swap.
 - **The card** has a line, in order, for every minute from its start at which the players change, with
-  who is then on the floor.
+  who is then on the floor. Each line after the tip, the first included, names everyone who leaves or
+  enters then, once, and nobody else.
+- **The loader accepts the rows of every plan** that the page can make.
+
+One proof reaches into the page, and rests on Stet's experimental model of pages. Every replan goes
+through `redraw` in replanning.stet, and the plan that it adopts keeps both of the replan's rules
+above, for the open game and the minute that `redraw` was given.
 
 These are only tested:
 
+- That the forms give `redraw` the right minute and player, that it passes on the game's needs, and
+  that the plan it adopts is saved.
 - That a replan is a good one: that it fills roles, rests players and changes little. It's a search
   with a fixed seed, and may miss the best plan. Whatever it leaves wrong is listed under "Needs attention".
 - That a replan leaves no more open places than any plan must. That's compared with an exact bound on
   generated teams.
-- Who is paired with whom, that following the card's swaps gives the planned lineups, and sliding a whole stint.
-- The totals, the list of lineups, the alerts, and all that the page draws or does, including that it
-  passes the right player and minute to the rules.
+- That a stint slides as far as it can, and what its substitutes are left with. That, the menu's
+  forecasts, each lineup's total, and where an alert starts and ends are compared with plain versions
+  on generated plans.
+- Who is paired with whom, the order of the alerts, the reason given for a missing role, and that a
+  game's JSON reads back the same.
+- All that the page draws, and all else that it does, including that it passes the right player and
+  minute to the rules. Its tests read back the example, and a second game in ragged.tests.
+
+Adding or editing a player is checked at run time for a full team or a jersey that's taken. The page
+refuses both before that.
 
 ## Where the brief was silent
 
@@ -62,6 +88,9 @@ These are only tested:
   than leave a role unfilled.
 - "Elapsed" is whatever comes before the minute that a replan starts from. The chart can still be
   edited there by hand, to correct the record.
+- A stint doesn't slide if that would leave four where there were five, so a starter's usually stays
+  put. Its edges can still be dragged, which marks the hole. Where the floor is short already, as in
+  a draft, a stint with no substitute can slide.
 - When several players change at once, those with the most roles in common are paired.
 - If a versatile player could fill either of two missing roles, they take their main one, and the
   other is reported with the reason.
