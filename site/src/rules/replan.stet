@@ -73,14 +73,17 @@ fn follow(plan: Plan, from: Minute, proposal: [Row]) -> Plan {
   var next = plan.cleared_from(from)
   for player, row in proposal {
     for minute in from..game_minutes {
+      // This keeps the proof quick.
+      invariant keeps_the_limits(next, from)
+
       if row.is_on[minute] { send_on(edit next, player, minute) }
     }
   }
 
   // Anyone who still can then takes the places that are left.
   for player in 0..next.rows.size {
-    // This one keeps the proof quick.
-    invariant keeps_the_past(plan, next, from)
+    // So does this.
+    invariant keeps_the_past(plan, next, from) and keeps_the_limits(next, from)
     invariant every done in 0..player {
       every minute in from..game_minutes { is_settled(next, next.rows[done], minute) }
     }
