@@ -45,3 +45,11 @@ test "a first draft gives more minutes to those with higher limits" {
   minutes_of_starters = rows.filter(row => row.player.limit >= 28).sum(row => row.minutes())
   expect minutes_of_starters > 105
 }
+
+test "the only ball handler stays on, however tired, rather than leave her role unfilled" {
+  var plan = four_regulars()
+  add(edit plan, [(0, 40)], [:handler], longest_run: each(1, 8, 10, 15))
+  add(edit plan, [], [:shooter])
+  expect stints(replan(plan, 0, [:handler]).rows[4]) == [(0, 40)]
+  expect propose(plan, 0, [:handler]) == plan.rows
+}
