@@ -1,7 +1,9 @@
 // Replans the open game, and remembers what that changed so that the page can point it out.
 import ./rules/clock { Minute }
 import ./rules/plan { Plan, PlayerIndex }
-import ./rules/replan { keeps_the_limits, keeps_the_past, leaves_nobody_idle }
+import ./rules/replan {
+  keeps_the_limits, keeps_the_past, leaves_no_help_on_the_bench, leaves_nobody_idle,
+}
 import ./session
 
 data Change { before: Plan, after: Plan }
@@ -23,6 +25,7 @@ pub fn redraw(from: Minute, absent: PlayerIndex?) -> Bool {
     keeps_the_past(session.game.plan, change.after, from)
       and keeps_the_limits(change.after, from)
       and leaves_nobody_idle(change.after, from)
+      and leaves_no_help_on_the_bench(change.after, from, session.game.needs)
       and if absent is some(player) { change.after.rows[player].out_from == from }
   }
 

@@ -3,7 +3,7 @@
 import ./clock { Minute, game_minutes }
 import ./plan { Plan, PlayerIndex, Swap }
 import ./player { Row }
-import ./roles { Role, floor_size }
+import ./roles { Role, cast, filled, floor_size }
 import ./search
 
 // It's the same team, and nothing before `from` is different.
@@ -36,6 +36,21 @@ spec fn is_settled(plan: Plan, row: Row, minute: Minute) -> Bool {
     or row.minutes() >= row.player.limit
 }
 
+// A role is only left unfilled if everyone on the bench who could help is out of the game or out of
+// minutes. Someone could help if, with them as a sixth player to choose from, more roles are
+// filled.
+pub spec fn leaves_no_help_on_the_bench(plan: Plan, from: Minute, needs: [Role]) -> Bool {
+  every minute in from..game_minutes {
+    skills = plan.rows.filter(row => row.is_on[minute]).map(row => row.player.roles)
+    every row in plan.rows {
+      row.is_on[minute]
+        or not row.is_available(minute)
+        or row.minutes() >= row.player.limit
+        or filled(cast(needs, skills + [row.player.roles])) <= filled(cast(needs, skills))
+    }
+  }
+}
+
 spec fn has_same_absences(before: Plan, after: Plan) -> Bool {
   every i, row in after.rows { row.out_from == before.rows[i].out_from }
 }
@@ -44,6 +59,7 @@ pub fn replan(plan: Plan, from: Minute, needs: [Role]) -> Plan {
   claim keeps_the_past(plan, result, from) and has_same_absences(plan, result)
   claim keeps_the_limits(result, from)
   claim leaves_nobody_idle(result, from)
+  claim leaves_no_help_on_the_bench(result, from, needs)
 
   follow(plan, from, search.propose(plan, from, needs))
 }
@@ -53,6 +69,7 @@ pub fn mark_out(plan: Plan, player: PlayerIndex, from: Minute, needs: [Role]) ->
   claim keeps_the_past(plan, result, from)
   claim keeps_the_limits(result, from)
   claim leaves_nobody_idle(result, from)
+  claim leaves_no_help_on_the_bench(result, from, needs)
 
   // Neither this player nor anyone who was out already is sent back in.
   claim every minute in from..game_minutes { not result.rows[player].is_on[minute] }
