@@ -45,6 +45,8 @@ These are proved, of the code in site/src/rules, for calls that return:
 - **A replan leaves elapsed time untouched,** and changes nobody's roles or limits.
 - **A replan never exceeds a minute limit.** A player who passed theirs before the replan's minute
   plays no more. It only leaves a place open if everyone on the bench is out or has no minutes left.
+- **A replan leaves no help on the bench.** A lineup only lacks a role if every benched player who
+  could help fill it is out or has no minutes left. They may have spent those where they mattered less.
 - **Both edges move.** Moving a substitution puts both players' edges at the new time, and changes
   nobody else's minutes. It opens no hole if it has two players, and only stops short where it can't
   go on. Between the tip and the horn, it has two unless the number on the floor changes there.
@@ -57,15 +59,15 @@ These are proved, of the code in site/src/rules, for calls that return:
 - **The loader accepts the rows of every plan** that the page can make.
 
 One proof reaches into the page, and rests on Stet's experimental model of pages. Every replan goes
-through `redraw` in replanning.stet, and the plan that it adopts keeps both of the replan's rules
-above, for the open game and the minute that `redraw` was given.
+through `redraw` in replanning.stet, and the plan that it adopts keeps all of the replan's rules
+above, for the open game, its needs and the minute that `redraw` was given.
 
 These are only tested:
 
-- That the forms give `redraw` the right minute and player, that it passes on the game's needs, and
-  that the plan it adopts is saved.
-- That a replan is a good one: that it fills roles, rests players and changes little. It's a search
-  with a fixed seed, and may miss the best plan. Whatever it leaves wrong is listed under "Needs attention".
+- That the forms give `redraw` the right minute and player, and that the plan it adopts is saved.
+- That a replan is a good one: that it spends minutes where roles need them, rests players, changes
+  little and comes to an end. It's a search with a fixed seed, and may miss the best plan. Whatever it
+  leaves wrong is listed under "Needs attention".
 - That a replan leaves no more open places than any plan must. That's compared with an exact bound on
   generated teams.
 - That a stint slides as far as it can, and what its substitutes are left with. That, the menu's

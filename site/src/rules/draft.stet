@@ -5,9 +5,10 @@ import ./plan { Plan, PlayerIndex, Swap }
 import ./player { Row }
 import ./roles { Role, cast, filled, floor_size }
 
-// Each of these is for one minute.
+// Each of these is for one minute. A minute's rest can spare a player ten tired ones, and a missing
+// role has to cost more than that.
 const open_place_cost = 5000
-const missing_role_cost = 200
+const missing_role_cost = 1200
 const tired_cost = 80
 const changed_cost = 3
 const sharing_cost = 12

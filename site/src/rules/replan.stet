@@ -1,6 +1,7 @@
 // Redraws the rest of a game. A proposal says who should play when, and needn't be trusted: the
 // code here follows it only as far as the rules allow, and it's this code that's proved.
 import ./clock { Minute, game_minutes }
+import ./lineups { Lineup }
 import ./plan { Plan, PlayerIndex, Swap }
 import ./player { Row }
 import ./roles { Role, cast, filled, floor_size }
@@ -61,7 +62,8 @@ pub fn replan(plan: Plan, from: Minute, needs: [Role]) -> Plan {
   claim leaves_nobody_idle(result, from)
   claim leaves_no_help_on_the_bench(result, from, needs)
 
-  follow(plan, from, search.propose(plan, from, needs))
+  next = follow(plan, from, search.propose(plan, from, needs))
+  with_roles_filled(next, from, needs)
 }
 
 // Takes a player out of the game, and redraws the rest of it without them.
@@ -109,6 +111,53 @@ fn follow(plan: Plan, from: Minute, proposal: [Row]) -> Plan {
   }
 
   next
+}
+
+// The search goes by luck, and may have missed a swap that fills a role. Each turn fills one more.
+fn with_roles_filled(plan: Plan, from: Minute, needs: [Role]) -> Plan {
+  claim keeps_the_past(plan, result, from) and has_same_absences(plan, result)
+  claim if keeps_the_limits(plan, from) and leaves_nobody_idle(plan, from) {
+    keeps_the_limits(result, from) and leaves_nobody_idle(result, from)
+  }
+
+  claim leaves_no_help_on_the_bench(result, from, needs)
+
+  var next = plan
+  while find_help(next, from, needs) is some((player, minute)) {
+    // Of the six, the best casting has no use for at least one.
+    var six = next.lineup(minute)
+    six.push(player)
+    cast_of_six = Lineup.of(next, six, needs)
+    spare = six.first_where(other => cast_of_six.role_of(other) is none)
+    var proposal = copy next
+    if not proposal.swap(Swap { leaving: spare, entering: player }, minute) {
+      panic("someone who fills a role can always go in")
+    }
+
+    next = follow(plan, from, proposal.rows)
+  }
+
+  next
+}
+
+// A player with minutes left, and a minute in which they sit while they could fill a missing role.
+fn find_help(plan: Plan, from: Minute, needs: [Role]) -> (PlayerIndex, Minute)? {
+  claim if result is none { leaves_no_help_on_the_bench(plan, from, needs) }
+
+  for minute in from..game_minutes {
+    skills = plan.rows.filter(row => row.is_on[minute]).map(row => row.player.roles)
+    roles_filled = filled(cast(needs, skills))
+    if roles_filled == needs.size { continue }
+    for player, row in plan.rows {
+      if row.is_on[minute] or not row.is_available(minute) { continue }
+      if row.minutes() >= row.player.limit { continue }
+      var with_them = copy skills
+      with_them.push(row.player.roles)
+      if filled(cast(needs, with_them)) > roles_filled { return (player, minute) }
+    }
+  }
+
+  none
 }
 
 fn send_on_wherever_needed(edit plan: Plan, player: PlayerIndex, from: Minute) {

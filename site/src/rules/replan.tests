@@ -1,7 +1,8 @@
 import ./clock { Span }
-import ./fixtures { add, four_regulars, stints }
-import ./lineups { Hole, holes }
+import ./fixtures { add, drawn_plan, four_regulars, stints }
+import ./lineups { Hole, holes, lineup_at }
 import ./player { Limit }
+import ./roles { Needs }
 
 test "the bench takes over from a player who's out" {
   var plan = four_regulars()
@@ -49,6 +50,45 @@ test "a player whose time is short plays first, so that another is saved for the
   next = follow(plan, 0, search.propose(plan, 0, [], tries_per_round: 0))
   expect stints(next.rows[4]) == [(20, 40)]
   expect stints(next.rows[5]) == [(0, 20)]
+}
+
+test "a role that the search missed is filled, and the player who has no role makes way" {
+  var plan = Plan()
+  for _ in 0..4 { add(edit plan, [(0, 40)], [:shooter]) }
+  add(edit plan, [(0, 40)], [:rebounder])
+  add(edit plan, [], [:handler], limit: 6)
+  next = with_roles_filled(plan, 30, [:handler, :shooter, :shooter, :shooter, :shooter])
+  expect stints(next.rows[5]) == [(30, 36)]
+  expect stints(next.rows[4]) == [(0, 30), (36, 40)]
+}
+
+fn unfilled(plan: Plan, minute: Minute, needs: [Role]) -> Int {
+  lineup_at(plan, minute, needs).missing().size
+}
+
+test "filling roles always ends, costs no minute a player or a role, and leaves no swap that helps" (
+  seed: u32,
+  from: Minute,
+  needs: Needs,
+) {
+  set_time_limit(120s)
+  drawn = drawn_plan(seed)
+  plan = follow(drawn, from, drawn.rows)
+  next = with_roles_filled(plan, from, needs)
+  for minute in from..40 {
+    expect next.head_count(minute) >= plan.head_count(minute)
+    missing = unfilled(next, minute, needs)
+    expect missing <= unfilled(plan, minute, needs)
+    if missing == 0 { continue }
+    for entering, row in next.rows {
+      if row.minutes() >= row.player.limit { continue }
+      for leaving in next.lineup(minute) {
+        var swapped = copy next
+        swapped.swap(Swap { leaving, entering }, minute)
+        expect unfilled(swapped, minute, needs) >= missing
+      }
+    }
+  }
 }
 
 data Recruit { stint: Span, limit: Limit, out_from: Minute? }
