@@ -43,6 +43,19 @@ test "the plan outlasts a reload" {
   expect totals(tab) == moved_totals
 }
 
+test "the plan outlasts a crash, which can take the latest of a browser's ordinary storage" {
+  tab = open_tab("/")
+  tab.press_in("Maya Reyes comes off at Q1 3:00", "right")
+  on_disk = tab.stored(:local, "game")
+  tab.press("right")
+  tab.store(:local, "game", on_disk, is_heard: false)
+  tab.reload()
+  expect totals(tab) == moved_totals
+
+  // Only this area is put back after a crash.
+  expect tab.stored(:unsent, "game") is not none
+}
+
 test "two tabs share the plan, and one can't undo the other's work" {
   (first, second) = (open_tab("/"), open_tab("/"))
   first.press_in("Maya Reyes comes off at Q1 3:00", "right")
