@@ -97,7 +97,7 @@ refuses both before that.
 - If a versatile player could fill either of two missing roles, they take their main one, and the
   other is reported with the reason.
 - Bringing back a player who was out gives them no minutes until the coach or a replan does.
-- The browser keeps one game, which its tabs share. A change in one tab clears Undo and closes any
+- The browser keeps one game, which its tabs share and which outlasts a crash. A change in one tab clears Undo and closes any
   dialog in the others.
 
 ## The code

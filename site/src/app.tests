@@ -1,5 +1,5 @@
-import json
-import test_tabs { css, open_blank_tab, open_tab }
+import test_tabs { css, open_tab }
+import ./reading { open_game }
 import ./rules/clock { Span }
 import ./rules/game { blank_game }
 import ./rules/plan { Swap }
@@ -41,9 +41,7 @@ test "the busiest game there can be, with 15 players and 40 lineups, is listed i
     }
   }
 
-  tab = open_blank_tab()
-  tab.store(:local, "game", json.encode(game))
-  tab.visit("/")
+  tab = open_game(game)
   expect tab.count(css("tbody tr")) == 40
   tab.click("Replan")
   tab.click("Redraw the plan")

@@ -7,8 +7,8 @@
 //   20–30    Ames Bell Cruz Diaz Epps
 //   30–36    Bell Diaz Epps Ford Gray   no ball handler, and only one shooter
 //   36–40    Bell Diaz Epps             two players short
-import json
-import test_tabs { BrowserTab, open_blank_tab }
+import test_tabs { BrowserTab }
+import ./reading { open_game }
 import ./rules/clock { Span }
 import ./rules/game { Game }
 import ./rules/plan { Plan, Swap }
@@ -37,9 +37,4 @@ fn ragged_game() -> Game {
   Game { title: "Ragged", periods: :halves, needs: [:handler, :shooter, :shooter], plan }
 }
 
-pub fn open_ragged_game() -> BrowserTab {
-  tab = open_blank_tab()
-  tab.store(:local, "game", json.encode(ragged_game()))
-  tab.visit("/")
-  tab
-}
+pub fn open_ragged_game() -> BrowserTab { open_game(ragged_game()) }

@@ -1,5 +1,14 @@
-// Ways for the page's tests to read what it shows.
-import test_tabs { BrowserTab, css }
+// Ways for the page's tests to open a game, and to read what it shows.
+import json
+import test_tabs { BrowserTab, css, open_tab }
+import ./rules/game { Game }
+
+pub fn open_game(game: Game) -> BrowserTab {
+  tab = open_tab("/")
+  tab.store(:unsent, "game", json.encode(game))
+  tab.reload()
+  tab
+}
 
 pub fn row_of(name: Str, inner: Str) -> Text { css("[role=group][aria-label='{name}'] {inner}") }
 

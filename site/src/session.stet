@@ -6,7 +6,15 @@ import ./rules/game { Game, example_game }
 import ./rules/lineups
 import ./rules/plan { Plan }
 
-live saved = storage.slot("game", example_game(), on.outside_change: hear_other_tab())
+// The game is kept in the area that outlasts a crash. Until it's first saved there, the page shows
+// the one that an earlier version left in ordinary storage, if there is one.
+live inherited = storage.slot("game", example_game(), on.outside_change: hear_other_tab())
+
+live saved =
+  storage.slot("game", example_game(), area: :unsent, on.outside_change: hear_other_tab())
+
+live is_inherited = @saved.found is none and not @saved.is_unreadable
+
 var history = undo.History<Game>.new(max_steps: 200)
 
 // How many times another tab has changed the game.
@@ -18,8 +26,8 @@ pub var playhead: Minute = 0
 // While a drag is under way, the whole page shows what letting go would do.
 var preview: Plan? = none
 
-pub live game = @saved.value
-pub live is_unreadable = @saved.is_unreadable
+pub live game = if @is_inherited { @inherited.value } else { @saved.value }
+pub live is_unreadable = if @is_inherited { @inherited.is_unreadable } else { @saved.is_unreadable }
 pub live can_undo = @history.can_undo()
 pub live can_redo = @history.can_redo()
 pub live plan = @preview else @game.plan

@@ -1,5 +1,5 @@
 import json
-import test_tabs { open_blank_tab, open_tab }
+import test_tabs { TabStorageArea, open_blank_tab, open_tab }
 import ./reading { drag, example_totals, hold, point, totals }
 
 with test_tabs
@@ -65,17 +65,28 @@ test "two tabs share the plan, and one can't undo the other's work" {
 }
 
 test "a saved plan with six on the floor isn't loaded" {
-  tab = open_blank_tab()
+  area = each(TabStorageArea.unsent, TabStorageArea.local)
+  tab = open_tab("/")
   text = json.encode(Game { ..example_game(), title: "Tampered" })
-  tab.store(:local, "game", text)
-  tab.visit("/")
+  tab.store(area, "game", text)
+  tab.reload()
   expect tab.is_visible("Tampered")
-  tab.store(:local, "game", text.replace("[false", "[true"))
+  tab.store(area, "game", text.replace("[false", "[true"))
   tab.reload()
   expect tab.is_visible(
     "The game that this browser had saved couldn't be read, so this is the example."
   )
   expect not tab.is_visible("Tampered") and totals(tab) == example_totals
+}
+
+test "a game that an earlier version saved is opened, and gives way to the first change" {
+  tab = open_blank_tab()
+  tab.store(:local, "game", json.encode(Game { ..example_game(), title: "Last week" }))
+  tab.visit("/")
+  tab.press_in("Maya Reyes comes off at Q1 3:00", "right")
+  tab.press("right")
+  tab.reload()
+  expect tab.is_visible("Last week") and totals(tab) == moved_totals
 }
 
 test "planning goes on when the browser can't save" {
