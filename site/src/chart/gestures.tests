@@ -123,3 +123,30 @@ test "an edge keeps an unlikely partner as it passes a likelier one" {
   expect stints_of(tab, "Imani Cole")[1] == (12, 15)
   expect stints_of(tab, "Jo Whitaker")[1] == (9, 14)
 }
+
+test "a key that's held down stops when its stint joins another" {
+  tab = open_tab("/")
+  tab.focus("Priya Nair plays Q2 2:00–0:00")
+  for _ in 0..9 { tab.press("left") }
+  expect stints_of(tab, "Priya Nair") == [(7, 13), (27, 32)]
+}
+
+test "a stint that's slid by the keys keeps its substitutes as it passes likelier ones" {
+  tab = open_tab("/")
+  drag(tab, "Sam Lind", 13.5, 16.5)
+  tab.click(css("[role=menuitem]", showing: "Imani Cole"))
+  tab.focus("Sam Lind plays Q2 7:00–3:00")
+  for _ in 0..2 { tab.press("right") }
+  expect stints_of(tab, "Imani Cole")[1] == (12, 15)
+  expect stints_of(tab, "Jo Whitaker")[1] == (9, 14)
+}
+
+test "an edge with no substitute doesn't pick one up as it passes a substitution" {
+  tab = open_tab("/")
+
+  // Lind, who has the same roles, goes in for Whitaker at Q4 6:00.
+  tab.focus("Maya Reyes comes off at Q4 0:00")
+  for _ in 0..7 { tab.press("left") }
+  expect stints_of(tab, "Sam Lind")[2] == (34, 36)
+  expect drawn(tab, css(".mark.hole")) == [(33, 40)]
+}
