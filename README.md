@@ -15,7 +15,8 @@ It's written in Stet, whose pages are experimental, and has only been tried in C
 The page opens on an example that has two flaws to mend. To enter your own players, choose **⋯ → New team**.
 
 - **Drag the edge of a stint,** and the substitute's edge moves with it. Drag its middle to slide all
-  of it, as far as it can go without opening a hole. The arrow keys do the same, and Escape abandons a drag.
+  of it, as far as it can go without opening a hole. Escape abandons a drag. The arrow keys do the
+  same, and presses in a row add up to one drag, with the same substitutes.
 - **Click a stint** to hand it to someone else. **Click or drag in a gap** to add one, and **click a
   red hole** to fill it. The menu says what each choice would cost.
 - **Click the clock** to see who fills which role at that minute.

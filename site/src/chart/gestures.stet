@@ -3,9 +3,12 @@
 import browser
 import page
 import extra/sortable/dragging
-import ../rules/clock { Minute, Span, Time, game_minutes }
+import ../rules/clock { Minute, Span, game_minutes }
+import ../rules/nudging { Nudged, Target }
 import ../rules/plan { Plan, PlayerIndex }
-import ../rules/substitutions { Edge, Substitution, has_both_edges, move, slide, substitution_at }
+import ../rules/substitutions {
+  Edge, Substitution, has_both_edges, move_by, slide, substitution_at,
+}
 import ../session
 import ./chooser
 
@@ -25,6 +28,9 @@ pub var drawing: (PlayerIndex, Span)? = none
 
 // The substitution that was last pointed at or moved.
 var marked: Substitution? = none
+
+// What the arrow keys have done to the edge or stint that has the focus.
+var nudged: Nudged? = none
 
 live drag = dragging.drag<Grip>(
   on.lift: lift(value),
@@ -107,7 +113,7 @@ fn follow() {
     (clock_at(@drag.pointer.x) - @pressed_at).round().to_int_clamped(-game_minutes, game_minutes)
   var plan = session.game.plan
   match grip {
-    :edge(substitution) => @marked = moved(edit plan, substitution, minutes)
+    :edge(substitution) => @marked = move_by(edit plan, substitution, minutes)
     :stint(player, stint) => slide(edit plan, player, stint, minutes)
     :rest(player, rest) =>
       @drawing = (player, drawn_in(rest, @pressed_at, clock_at(@drag.pointer.x)))
@@ -130,11 +136,6 @@ pub fn click_rest(player: PlayerIndex, rest: Span, event: PointerEvent) {
   point = if event.click_count == 0 { F64(session.playhead) } else { clock_at(event.client_x) }
   start = minute_in(rest, point)
   chooser.ask(:on(player), Span { start, end: min(start + usual_stint, rest.end) }, event)
-}
-
-fn moved(edit plan: Plan, substitution: Substitution, minutes: Int) -> Substitution {
-  target: Time = (substitution.time + minutes).clamp(0, game_minutes)
-  Substitution { ..substitution, time: move(edit plan, substitution, target) }
 }
 
 fn drop() {
@@ -161,24 +162,21 @@ pub fn edge_id(edge: Edge) -> HtmlName { "edge-{edge.player}-{edge.side.name}-{e
 
 pub fn stint_id(player: PlayerIndex, stint: Span) -> HtmlName { "stint-{player}-{stint.start}" }
 
-pub fn nudge_edge(edge: Edge, minutes: Int) {
+pub fn nudge(target: Target, minutes: Int) {
   if @is_dragging { return }
-  var plan = session.game.plan
-  substitution = moved(edit plan, substitution_for(edge) else return, minutes)
-  session.change(game => game.plan = plan)
-  @marked = substitution
+  next = nudging.nudge(session.game.plan, target, minutes, @nudged) else return
+  session.change(game => game.plan = next.plan)
+  (@nudged, @marked) = (next, next.substitution)
 
-  // If the edge has gone, a key that's held down mustn't go on to move some other edge.
-  now = Edge { ..edge, time: substitution.time }
-  Window.focus(
-    if substitution_at(plan, now) is none { track_id(edge.player) } else { edge_id(now) }
-  )
+  // If the target has gone, a key that's held down mustn't go on to move whatever takes its place.
+  is_there = next.target.is_in(next.plan)
+  Window.focus(match next.target {
+    :edge(edge) => if is_there { edge_id(edge) } else { track_id(edge.player) }
+    :stint(player, stint) => if is_there { stint_id(player, stint) } else { track_id(player) }
+  })
 }
 
-pub fn nudge_stint(player: PlayerIndex, stint: Span, minutes: Int) {
-  if @is_dragging { return }
-  var plan = session.game.plan
-  slid = slide(edit plan, player, stint, minutes)
-  session.change(game => game.plan = plan)
-  Window.focus(stint_id(player, slid))
+pub fn lose_focus() {
+  @nudged = none
+  unmark()
 }

@@ -61,8 +61,9 @@ view Stint(player: PlayerIndex, row: Row, stint: Span) {
       aria-label="{row.player.name} plays {session.periods.span_text(stint)}"
       on.pointerdown={gestures.press(:stint(player, stint), event)}
       on.click={chooser.ask(:off(player), stint, event)}
-      on.keydown.left.prevent={gestures.nudge_stint(player, stint, -1)}
-      on.keydown.right.prevent={gestures.nudge_stint(player, stint, 1)}
+      on.blur={gestures.lose_focus()}
+      on.keydown.left.prevent={gestures.nudge(:stint(player, stint), -1)}
+      on.keydown.right.prevent={gestures.nudge(:stint(player, stint), 1)}
     >
       "{stint.minutes()}"
     </button>
@@ -91,8 +92,8 @@ view Handle(edge: Edge, name: Str) {
     on.pointerenter={gestures.mark(edge)}
     on.pointerleave={gestures.unmark()}
     on.focus={gestures.mark(edge)}
-    on.blur={gestures.unmark()}
-    on.keydown.left.prevent={gestures.nudge_edge(edge, -1)}
-    on.keydown.right.prevent={gestures.nudge_edge(edge, 1)}
+    on.blur={gestures.lose_focus()}
+    on.keydown.left.prevent={gestures.nudge(:edge(edge), -1)}
+    on.keydown.right.prevent={gestures.nudge(:edge(edge), 1)}
   ></div>
 }

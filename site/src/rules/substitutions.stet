@@ -220,6 +220,12 @@ pub fn move(edit plan: Plan, substitution: Substitution, target: Time) -> ignora
   time
 }
 
+// Moves a substitution by up to `minutes`, and returns it as it then is.
+pub fn move_by(edit plan: Plan, substitution: Substitution, minutes: Int) -> Substitution {
+  target: Time = (substitution.time + minutes).clamp(0, game_minutes)
+  Substitution { ..substitution, time: move(edit plan, substitution, target) }
+}
+
 // If the player had all the minutes from `start` to `end`, those have moved by `distance`, and the
 // rest of their row is as it was.
 spec fn has_slid(before: Row, after: Row, start: Time, end: Time, distance: Int) -> Bool {

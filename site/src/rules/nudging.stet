@@ -1,0 +1,51 @@
+// Presses of the arrow keys on one thing add up to one drag, from the plan as it was before the
+// first of them. So the thing keeps its substitutes, whatever other substitutions it passes.
+import ./clock { Span }
+import ./plan { Plan, PlayerIndex }
+import ./substitutions { Edge, Substitution, move_by, slide, substitution_at }
+
+pub type Target = edge(Edge) | stint(PlayerIndex, Span)
+
+// A stint is gone once it has joined another, and an edge once its stint or its rest is used up.
+pub fn Target.is_in(self, plan: Plan) -> Bool {
+  match self {
+    :edge(edge) => substitution_at(plan, edge) is not none
+    :stint(player, stint) => plan.rows[player].stints().has(stint)
+  }
+}
+
+data Drag { plan: Plan, target: Target, minutes: Int }
+
+// The presses so far, and where they've left things. `substitution` is the one that an edge moved.
+pub type Nudged {
+  drag: Drag,
+  pub readonly plan: Plan,
+  pub readonly target: Target,
+  pub readonly substitution: Substitution?,
+}
+
+// Moves the target by one more press, or returns none if it can't move. Where the earlier presses'
+// drag can go no further, a new one begins.
+pub fn nudge(plan: Plan, target: Target, minutes: Int, earlier: Nudged?) -> Nudged? {
+  if earlier is some(so_far) and so_far.plan == plan and so_far.target == target {
+    further = try outcome(Drag { ..so_far.drag, minutes: so_far.drag.minutes + minutes })
+    if further.target != target { return further }
+  }
+
+  first = try outcome(Drag { plan, target, minutes })
+  if first.target != target { first } else { none }
+}
+
+fn outcome(drag: Drag) -> Nudged? {
+  var plan = drag.plan
+  match drag.target {
+    :edge(edge) => {
+      substitution = move_by(edit plan, try substitution_at(plan, edge), drag.minutes)
+      Nudged { drag, plan, target: :edge(Edge { ..edge, time: substitution.time }), substitution }
+    }
+    :stint(player, stint) => {
+      slid = slide(edit plan, player, stint, drag.minutes)
+      Nudged { drag, plan, target: :stint(player, slid), substitution: none }
+    }
+  }
+}
