@@ -161,3 +161,21 @@ test "the card warns of even one problem that a replan couldn't mend" {
   expect tab.texts(css(".trouble"))
     == ["The rest of the game still has 1 problem. See “Needs attention”."]
 }
+
+test "after someone goes out, a replan spares what's been played, wherever the playhead is" {
+  set_time_limit(120s)
+  tab = open_tab("/")
+  mark_out(tab, "Maya Reyes", "Q3 5:00")
+  tab.click("Done")
+  past = chart_until(tab, 25)
+
+  // Either of these takes the playhead back into the first half.
+  if each(true, false) { tab.reload() } else { tab.click(css(".attention li:first-child button")) }
+  tab.click("Mark out")
+  opened_at = tab.value("Out from")
+  tab.click("Cancel")
+  tab.click("Replan")
+  tab.click("Redraw the plan")
+  expect chart_until(tab, 25) == past
+  expect opened_at == "25"
+}
