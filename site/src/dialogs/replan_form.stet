@@ -5,12 +5,13 @@ import ../badges { PlayerName }
 import ../replanning
 import ../rules/clock { Minute, game_minutes }
 import ../rules/plan { PlayerIndex }
+import ../rules/replan { usual_start }
 import ../session
 import ./screens
 
 pub view MarkOutDialog() {
   var absent: PlayerIndex? = none
-  var from: Minute = session.playhead
+  var from = usual_start(session.plan, session.playhead)
 
   <dialog.Dialog class="replan" aria-label="Mark a player out" on.close={screens.close()}>
     <form on.submit={if @absent is some(player) { redraw(@from, player) }}>
@@ -44,7 +45,7 @@ pub view MarkOutDialog() {
 }
 
 pub view ReplanDialog() {
-  var from: Minute = session.playhead
+  var from = usual_start(session.plan, session.playhead)
 
   <dialog.Dialog class="replan" aria-label="Replan the game" on.close={screens.close()}>
     <form on.submit={redraw(@from, none)}>
