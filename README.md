@@ -89,8 +89,9 @@ refuses both before that.
 - The coach may drag a player past their limit or their longest run, and the page flags it. Only a
   replan is bound by limits. It would rather leave a hole than break one, and rather tire a player
   than leave a role unfilled.
-- "Elapsed" is whatever comes before the minute that a replan starts from. The chart can still be
-  edited there by hand, to correct the record.
+- "Elapsed" is whatever comes before the minute that a replan starts from. The forms open at the
+  playhead or at the last time that someone went out, whichever is later, and warn if the coach picks
+  a minute before someone went out. The chart can still be edited there by hand, to correct the record.
 - A stint doesn't slide if that would leave four where there were five, so a starter's usually stays
   put. Its edges can still be dragged, which marks the hole. Where the floor is short already, as in
   a draft, a stint with no substitute can slide.

@@ -69,6 +69,8 @@ fn redraw(from: Minute, absent: PlayerIndex?) {
 }
 
 view FromField(label: Str, edit from: Minute) {
+  live reached = usual_start(session.plan, @from)
+
   <label>
     {label}
     <select
@@ -89,6 +91,11 @@ view FromField(label: Str, edit from: Minute) {
       "Nobody is given minutes beyond their limit."
     </small>
   </label>
+  if @from < @reached {
+    <p class="alert warning" role="alert">
+      "A player went out at {session.periods.start_text(@reached)}, so this may redraw minutes that have been played."
+    </p>
+  }
 }
 
 view AlreadyOut() {

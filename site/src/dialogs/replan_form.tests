@@ -179,3 +179,19 @@ test "after someone goes out, a replan spares what's been played, wherever the p
   expect chart_until(tab, 25) == past
   expect opened_at == "25"
 }
+
+test "the coach can still go back before someone went out, and is warned" {
+  set_time_limit(120s)
+  tab = open_tab("/")
+  mark_out(tab, "Maya Reyes", "Q3 5:00")
+  tab.click("Done")
+  tab.click("Replan")
+  expect tab.count(css(".replan .alert")) == 0
+  tab.type("Replan from", "Q3 6:00")
+  expect tab.texts(css(".replan .alert"))
+    == ["A player went out at Q3 5:00, so this may redraw minutes that have been played."]
+  tab.type("Replan from", "Q1 10:00")
+  tab.click("Redraw the plan")
+  tab.click("Done")
+  expect tab.is_visible(css(".all-clear"))
+}

@@ -62,7 +62,12 @@ pub fn usual_start(plan: Plan, playhead: Minute) -> Minute {
   claim result >= playhead and every row in plan.rows { result >= (row.out_from else 0) }
   claim result == playhead or any row in plan.rows { row.out_from == result }
 
-  playhead
+  var start = playhead
+  for row in plan.rows {
+    if row.out_from is some(minute) and minute > start { start = minute }
+  }
+
+  start
 }
 
 pub fn replan(plan: Plan, from: Minute, needs: [Role]) -> Plan {
