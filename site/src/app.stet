@@ -3,17 +3,24 @@ import widgets/shortcuts
 import widgets/toasts
 import widgets/tooltips
 import ./attention { Attention }
+import ./badges
 import ./chart/rotation { Rotation }
 import ./court { Court }
+import ./dialogs/card
 import ./dialogs/dialogs { Dialogs }
 import ./replanning
 import ./reports/reports { Reports }
+import ./rules/player { Player }
 import ./rules/replan
 import ./session
 import ./toolbar { Toolbar }
+import ./words
 
 // However a replan is asked for, it goes through the function that's proved to keep its rules.
 claim never uses replan.replan except [replanning.redraw]
+
+// Players can share a surname, so it's only shown by code that can put a jersey beside it.
+claim never uses Player.surname except [badges.PlayerName, card.name_of, court.Token, words.short_name]
 
 type Command = undo | redo
 

@@ -1,7 +1,16 @@
 // The phrases that several parts of the page share.
+import unicode
 import ./rules/alerts { Shortage }
-import ./rules/plan { Plan, Swap }
+import ./rules/plan { Plan, PlayerIndex, Swap }
 import ./rules/roles { Role }
+
+// A player's surname, with their jersey if a teammate has the same one.
+pub fn short_name(plan: Plan, index: PlayerIndex) -> Text {
+  player = plan.rows[index].player
+  key = unicode.name_key(player.surname())
+  is_shared = plan.rows.count(row => unicode.name_key(row.player.surname()) == key) > 1
+  if is_shared { "#{player.jersey} {player.surname()}" } else { player.surname() }
+}
 
 // As in "a, b and c".
 pub fn listed(items: [Text]) -> Text {
