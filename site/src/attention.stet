@@ -41,7 +41,7 @@ fn describe(alert: Alert) -> (Text, Text) {
     :over_limit(player) => {
       row = session.plan.rows[player]
       (
-        "{row.player.surname()} is {row.minutes_over()} min over the limit",
+        "{words.short_name(session.plan, player)} is {row.minutes_over()} min over the limit",
         "{row.minutes()} planned, {row.player.limit} allowed",
       )
     }
@@ -53,7 +53,7 @@ fn describe(alert: Alert) -> (Text, Text) {
     :tired(index, run) => {
       player = session.plan.rows[index].player
       (
-        "{player.surname()} goes {run.minutes()} min without rest",
+        "{words.short_name(session.plan, index)} goes {run.minutes()} min without rest",
         "{session.periods.span_text(run)} · should sit after {player.longest_run}",
       )
     }

@@ -33,15 +33,15 @@ pub fn roles_verdict(missing: [Role]) -> Text {
 // Says why the players who know a missing role can't fill it.
 pub fn tied_up_text(plan: Plan, shortage: Shortage) -> Text {
   listed(shortage.tied_up.filter_map(job => {
-    "{plan.rows[try job.holder].player.surname()} is needed as {job.role.noun}"
+    "{short_name(plan, try job.holder)} is needed as {job.role.noun}"
   }))
 }
 
 pub fn players_short(count: Int) -> Text { "{count.with_noun("player", "players")} short" }
 
 pub fn swap_text(plan: Plan, swap: Swap) -> Text {
-  entering = swap.entering.map(player => plan.rows[player].player.surname())
-  leaving = swap.leaving.map(player => plan.rows[player].player.surname())
+  entering = swap.entering.map(player => short_name(plan, player))
+  leaving = swap.leaving.map(player => short_name(plan, player))
   match (entering, leaving) {
     (some(name), some(other)) => "{name} for {other}"
     (some(name), none) => "{name} in"

@@ -23,7 +23,9 @@ test "players who share a surname are told apart wherever they're named" with te
   expect tab.texts(css(".question b")) == ["Who takes over from #21 Cole?"]
 }
 
-const names: List<Text> = ["Jo Cole", "Al cole Jr.", "Cole", "Al Lee", "Jo Lee, III", "Jo Nair", "Jr."]
+const names: List<Text> = [
+  "Jo Cole", "Al cole Jr.", "Cole", "Al Lee", "Jo Lee, III", "Jo Nair", "Jr.",
+]
 
 type Pick = Int where 0 <= it < 7
 type Team = List<Pick> where it.size <= 15
@@ -31,7 +33,13 @@ type Team = List<Pick> where it.size <= 15
 test "no two players have the same short name" (team: Team) {
   var plan = Plan()
   for i, pick in team {
-    plan.add_player(Player { jersey: "{i}", name: names[pick], roles: [], limit: 40, longest_run: 8 })
+    plan.add_player(Player {
+      jersey: "{i}",
+      name: names[pick],
+      roles: [],
+      limit: 40,
+      longest_run: 8,
+    })
   }
 
   expect Set.of(List.filled_by(team.size, i => short_name(plan, i).lower_ascii())).size == team.size

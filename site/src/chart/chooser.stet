@@ -5,6 +5,7 @@ import widgets/menus
 import ../badges { JerseyBadge }
 import ../rules/clock { Span }
 import ../rules/options { Option, Wish, options }
+import ../rules/plan { PlayerIndex }
 import ../session
 import ../words
 
@@ -48,10 +49,15 @@ pub view Chooser() {
 
 fn title_of(wish: Wish) -> Text? {
   match wish {
-    :off(player) => "Who takes over from {(try session.plan.rows.get(player)).player.surname()}?"
-    :on(player) => "Who comes off for {(try session.plan.rows.get(player)).player.surname()}?"
+    :off(player) => "Who takes over from {try name_of(player)}?"
+    :on(player) => "Who comes off for {try name_of(player)}?"
     :fill => "Who fills the hole?"
   }
+}
+
+// The game may have just lost the player that a question names.
+fn name_of(player: PlayerIndex) -> Text? {
+  if player < session.plan.rows.size { words.short_name(session.plan, player) } else { none }
 }
 
 view Answer(option: Option, wish: Wish, span: Span) {

@@ -5,6 +5,7 @@ import ../badges { PlayerName }
 import ../rules/clock { game_minutes }
 import ../rules/plan { max_players }
 import ../session
+import ../words
 
 data Entry { index: Size }
 Entry is fields.Fields
@@ -13,7 +14,8 @@ pub view PairTable() {
   live rows = session.plan.rows
   live columns = [data_table.column("player", "Minutes together", has_data: false)]
     + List.filled_by(@rows.size, index => {
-      data_table.column("{index}", @rows[index].player.surname(), numeric: true, has_data: false)
+      name = words.short_name(session.plan, index)
+      data_table.column("{index}", name, numeric: true, has_data: false)
     })
 
   live table = data_table.table(

@@ -20,7 +20,7 @@ pub data Player {
 
 // What a player is called where there's little room.
 pub fn Player.surname(self) -> Text {
-  words = @name.words().list()
+  words = @name.words().list().map(word => word.strip_suffix(",") else word)
   words.last_where(word => word is not "Jr." | "Jr" | "Sr." | "II" | "III" | "IV") else @name
 }
 

@@ -39,5 +39,6 @@ test "a player who's out isn't resting" {
 test "a suffix isn't taken for a surname" {
   player = row_of([]).player
   expect Player { ..player, name: "Marcus Lee Jr." }.surname() == "Lee"
+  expect Player { ..player, name: "Marcus Lee, Jr." }.surname() == "Lee"
   expect Player { ..player, name: "Nene" }.surname() == "Nene"
 }
