@@ -42,3 +42,11 @@ body { print-color-adjust: exact }
 
 .panel h2 { margin: 0; font-size: 1.05rem }
 .panel tr { --row-background: var(--panel) }
+
+/* Paper can't be scrolled, so the chart and the tables have to fit across the sheet. */
+@media print {
+  :root { --font-size: 12px; font-size: 12px }
+  .panel tr { break-inside: avoid }
+  .panel :is(th, td) { padding-inline: 0.3rem; white-space: normal }
+  .panel .pin-first thead th:not(:first-child) { height: auto; writing-mode: vertical-rl }
+}

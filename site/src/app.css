@@ -41,3 +41,8 @@ aside { display: grid; grid-template-rows: auto 1fr; gap: 0.85rem; outline: none
 }
 
 .across { margin: 0; grid-column: 1 / -1 }
+
+/* A dialog is printed in place of the page, which would still take up its sheets. */
+@media print {
+  .app:has(:global(dialog[open])) > :is(header, main) { display: none }
+}

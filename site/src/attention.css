@@ -1,5 +1,9 @@
 .attention { display: flex; flex-direction: column; gap: 0.5rem; min-height: 0 }
-ul { display: grid; align-content: start; gap: 0.35rem; max-height: 16rem; margin: 0; padding: 0; overflow-y: auto; list-style: none }
+ul { display: grid; align-content: start; gap: 0.35rem; margin: 0; padding: 0; list-style: none }
+
+@media screen {
+  ul { max-height: 16rem; overflow-y: auto }
+}
 
 button {
   display: grid;

@@ -3,9 +3,13 @@
 .chart {
   --who: 11.5rem;
   --total: 4.4rem;
-  min-width: 54rem;
   user-select: none;
   -webkit-user-select: none;
+}
+
+/* On paper, the chart shrinks to fit. */
+@media screen {
+  .chart { min-width: 54rem }
 }
 
 .line { display: grid; grid-template-columns: var(--who) minmax(0, 1fr) var(--total) }
@@ -89,6 +93,10 @@
   .chart { --who: 13.5rem }
 }
 
-@media (pointer: coarse) {
+@media screen and (pointer: coarse) {
   .chart { min-width: 62rem }
+}
+
+@media print {
+  .name { font-size: 0.85rem }
 }

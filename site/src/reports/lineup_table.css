@@ -9,6 +9,6 @@
   .verdict { min-width: 10rem }
 }
 
-@media (max-width: 700px) {
+@media print, (max-width: 700px) {
   .five { display: flex; flex-wrap: wrap; gap: 0.3rem 0.7rem; width: auto }
 }
