@@ -20,7 +20,12 @@ import ./words
 claim never uses replan.replan except [replanning.redraw]
 
 // Players can share a surname, so it's only shown by code that can put a jersey beside it.
-claim never uses Player.surname except [badges.PlayerName, card.name_of, court.Token, words.short_name]
+claim never uses Player.surname except [
+  badges.PlayerName,
+  card.name_of,
+  court.Token,
+  words.short_name,
+]
 
 type Command = undo | redo
 
@@ -53,8 +58,9 @@ view Page() {
     </header>
     <main>
       if session.is_unreadable {
+        shown = if session.has_older_game { "an older one" } else { "the example" }
         <p class="alert warning across" role="alert">
-          "The game that this browser had saved couldn't be read, so this is the example."
+          "The game that this browser had saved couldn't be read, so this is {shown}."
         </p>
       }
       <Rotation/>

@@ -11,9 +11,7 @@ import ./rules/plan { Plan }
 live inherited = storage.slot("game", example_game(), on.outside_change: hear_other_tab())
 
 live saved =
-  storage.slot("game", example_game(), area: :unsent, on.outside_change: hear_other_tab())
-
-live is_inherited = @saved.found is none and not @saved.is_unreadable
+  storage.slot("game", @inherited.value, area: :unsent, on.outside_change: hear_other_tab())
 
 var history = undo.History<Game>.new(max_steps: 200)
 
@@ -26,8 +24,9 @@ pub var playhead: Minute = 0
 // While a drag is under way, the whole page shows what letting go would do.
 var preview: Plan? = none
 
-pub live game = if @is_inherited { @inherited.value } else { @saved.value }
-pub live is_unreadable = if @is_inherited { @inherited.is_unreadable } else { @saved.is_unreadable }
+pub live game = @saved.value
+pub live is_unreadable = @saved.is_unreadable or (@saved.found is none and @inherited.is_unreadable)
+pub live has_older_game = @inherited.found is not none
 pub live can_undo = @history.can_undo()
 pub live can_redo = @history.can_redo()
 pub live plan = @preview else @game.plan

@@ -87,6 +87,12 @@ test "a game that an earlier version saved is opened, and gives way to the first
   tab.press("right")
   tab.reload()
   expect tab.is_visible("Last week") and totals(tab) == moved_totals
+  tab.store(:unsent, "game", "damaged")
+  tab.reload()
+  expect tab.is_visible("Last week")
+    and tab.is_visible(
+      "The game that this browser had saved couldn't be read, so this is an older one."
+    )
 }
 
 test "planning goes on when the browser can't save" {
