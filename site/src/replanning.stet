@@ -17,8 +17,8 @@ pub live earlier_plan = if @latest is some(change) and change.after == session.p
   none
 }
 
-// Redraws the game from a minute on, without `absent` if that's someone. Returns whether anything
-// changed.
+// Redraws the game from a minute on, without `absent` if that's someone. Returns false if
+// nobody went out and nothing changed.
 pub fn redraw(from: Minute, absent: PlayerIndex?) -> Bool {
   // The plan that takes the game's place keeps the rules from the minute that was asked for.
   claim before adopt(change) {
@@ -29,6 +29,16 @@ pub fn redraw(from: Minute, absent: PlayerIndex?) -> Bool {
       and if absent is some(player) { change.after.rows[player].out_from == from }
   }
 
+  // Nobody else goes out, or comes back.
+  claim before adopt(change) {
+    every player, row in change.after.rows {
+      absent == some(player) or row.out_from == session.game.plan.rows[player].out_from
+    }
+  }
+
+  // Marking someone out is never ignored.
+  claim if absent is not none { result }
+
   claim result == (adopt called)
   claim never uses session.change except [adopt]
 
@@ -38,7 +48,7 @@ pub fn redraw(from: Minute, absent: PlayerIndex?) -> Bool {
     none => replan.replan(before, from, needs)
   }
 
-  if after == before { return false }
+  if absent is none and after == before { return false }
   adopt(Change { before, after })
   session.look_at(from)
   true

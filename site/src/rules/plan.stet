@@ -70,6 +70,9 @@ pub fn Plan.remove_player(edit self, index: PlayerIndex) {
 pub fn Plan.move_row(edit self, from: PlayerIndex, to: PlayerIndex) {
   claim is_permutation(@rows, old @rows) and @rows[to] == old @rows[from]
 
+  // The others stay in their order.
+  claim @rows[..to] + @rows[to + 1..] == old @rows[..from] + old @rows[from + 1..]
+
   row = @rows.remove(from)
   @rows.insert(to, row)
 }
