@@ -95,7 +95,7 @@ pub fn press(grip: Grip, event: PointerEvent, on_handle: Bool = false) {
 }
 
 fn clock_at(client_x: F64) -> F64 {
-  ruler = page.rect(".ruler") else return 0.0
+  ruler = page.rect(".ruler") else panic("the chart is drawn while it's pressed")
   (client_x - ruler.x) / max(ruler.width, 1.0) * F64(game_minutes)
 }
 
