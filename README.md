@@ -10,6 +10,20 @@ It's written in Stet, whose pages are experimental, and has only been tried in C
     stet prove          # proves the claims
     stet test           # runs the tests, some of them in Chromium
 
+## Questions for the owner
+
+- **Should the page know how much of the game has been played?** It only knows when someone went out.
+  So a Replan at halftime with nobody out isn't remembered, and after a reload the form opens at the
+  tip. A saved "played until" mark could lock the past, but the coach would have to keep it current.
+- **Are whole minutes and 40 of them enough?** A foul-out at 7:23 has to be rounded, and there's no
+  way to plan overtime.
+- **Should a role always come before rest?** A replan keeps the only ball handler on for a whole half
+  if her limit allows, and flags it. It could go without the role for a minute to rest her.
+- **Is one minute on the bench a rest?** It starts a run afresh, and replans make use of that. There
+  could be a shortest rest for each player.
+- **Should the page remember who goes in for whom?** When several change at once, it pairs them by
+  their roles. So the card, or a later drag, may not use the pair that the coach chose.
+
 ## Using it
 
 The page opens on an example that has two flaws to mend. To enter your own players, choose **⋯ → New team**.
@@ -43,11 +57,13 @@ These are proved, of the code in site/src/rules, for calls that return:
 - **The list of alerts is empty just when the plan has no flaw:** no hole, no lineup that can't fill
   its roles, and nobody over their limit or overdue for rest. Each flaw has an alert, and no alert is
   false. A hole's alert stands in for the roles that the hole leaves unfilled.
-- **A replan leaves elapsed time untouched,** and changes nobody's roles or limits.
+- **A replan leaves the time before its minute untouched,** and changes nobody's roles or limits.
+  The minute that's offered for it is never before the playhead, or before anyone went out.
 - **A replan never exceeds a minute limit.** A player who passed theirs before the replan's minute
   plays no more. It only leaves a place open if everyone on the bench is out or has no minutes left.
-- **A replan leaves no help on the bench.** A lineup only lacks a role if every benched player who
-  could help fill it is out or has no minutes left. They may have spent those where they mattered less.
+- **A replan leaves no help on the bench.** From its minute on, a lineup only lacks a role if every
+  benched player who could help fill it is out or has no minutes left. Whether their minutes are spent
+  in the best places is only tested.
 - **Both edges move.** Moving a substitution puts both players' edges at the new time, and changes
   nobody else's minutes. It opens no hole if it has two players, and only stops short where it can't
   go on. Between the tip and the horn, it has two unless the number on the floor changes there.
@@ -61,11 +77,13 @@ These are proved, of the code in site/src/rules, for calls that return:
 
 One proof reaches into the page, and rests on Stet's experimental model of pages. Every replan goes
 through `redraw` in replanning.stet, and the plan that it adopts keeps all of the replan's rules
-above, for the open game, its needs and the minute that `redraw` was given.
+above, for the open game, its needs and the minute that `redraw` was given. It marks out the player
+that it's given, and changes nobody else's absence.
 
 These are only tested:
 
-- That the forms give `redraw` the right minute and player, and that the plan it adopts is saved.
+- That the forms open at the minute that's offered, that they give `redraw` the right minute and
+  player, and that the plan it adopts is saved.
 - That a replan is a good one: that it spends minutes where roles need them, rests players, changes
   little and comes to an end. It's a search with a fixed seed, and may miss the best plan. Whatever it
   leaves wrong is listed under "Needs attention".
@@ -74,6 +92,7 @@ These are only tested:
 - That a stint slides as far as it can, and what its substitutes are left with. That, the menu's
   forecasts, each lineup's total, and where an alert starts and ends are compared with plain versions
   on generated plans.
+- That presses of the arrow keys end where one drag would, and that no two players get one short name.
 - Who is paired with whom, the order of the alerts, the reason given for a missing role, and that a
   game's JSON reads back the same.
 - All that the page draws, and all else that it does, including that it passes the right player and
@@ -95,12 +114,14 @@ refuses both before that.
 - A stint doesn't slide if that would leave four where there were five, so a starter's usually stays
   put. Its edges can still be dragged, which marks the hole. Where the floor is short already, as in
   a draft, a stint with no substitute can slide.
-- When several players change at once, those with the most roles in common are paired.
+- When several players change at once, those with the most roles in common are paired. Having the same
+  main role counts as one more.
+- Players who share a surname have their jerseys put before it.
 - If a versatile player could fill either of two missing roles, they take their main one, and the
   other is reported with the reason.
 - Bringing back a player who was out gives them no minutes until the coach or a replan does.
-- The browser keeps one game, which its tabs share and which outlasts a crash. A change in one tab clears Undo and closes any
-  dialog in the others.
+- The browser keeps one game, which its tabs share and which outlasts a crash. A change in one tab
+  clears Undo and closes any dialog in the others, along with whatever was typed in it.
 
 ## The code
 
