@@ -1,3 +1,4 @@
+import ./alerts { alerts }
 import ./fixtures { drawn_plan }
 import ./lineups { holes }
 
@@ -17,4 +18,28 @@ test "the next game has the same team, with no minutes and nobody out" (seed: u3
   rows = game.next_game().plan.rows
   expect rows.map(row => row.player) == game.plan.rows.map(row => row.player)
   expect rows.all(row => row.minutes() == 0 and row.out_from is none)
+}
+
+// Whatever a file holds, a game that's read from it can be checked and saved again.
+fn open_file(text: Str) -> Game? {
+  game = try json.try_decode<Game>(text)
+  _ = alerts(game.plan, game.needs)
+  if json.try_decode<Game>(json.encode(game)) != game { panic("it wouldn't open a second time") }
+  game
+}
+
+test "a file that was downloaded earlier still opens" {
+  game = open_file("""
+    \{"title":"At Lakeside","periods":"halves","needs":["handler","shooter"],"plan":[
+    \{"player":\{"jersey":"00","name":"Jo Lee","roles":["shooter"],"limit":32,"longest_run":8},
+      "is_on":[true,true,true,false,false,false,false,false,false,false,false,false,false,false,
+      false,false,false,false,false,false,false,false,false,false,false,false,false,false,
+      false,false,false,false,false,false,false,false,false,false,false,false],"out_from":3}]}
+    """)
+    else panic("it didn't open")
+
+  expect game.title == "At Lakeside" and game.needs == [Role.handler, Role.shooter]
+  row = game.plan.rows[0]
+  expect row.player.jersey == "00" and row.player.limit == 32 and row.player.longest_run == 8
+  expect row.minutes_before(3) == 3 and row.minutes() == 3 and row.out_from == 3
 }
