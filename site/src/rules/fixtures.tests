@@ -1,6 +1,8 @@
 // Plans for the rules' tests to start from.
+import json
 import random
 import ./clock { Span }
+import ./game { Game }
 import ./plan { Plan, Swap }
 import ./player { Limit, LongestRun, Player, Row }
 import ./roles { Role }
@@ -52,4 +54,12 @@ pub fn drawn_plan(seed: u32) -> Plan {
 
   if rng.below(3) == 0 { plan.rule_out(rng.below(plan.rows.size), rng.below(40)) }
   plan
+}
+
+// A game as the page saved it before it had a "played until" mark.
+pub fn saved_with_no_mark(game: Game) -> Text {
+  text = json.encode(game)
+  before =
+    text.strip_suffix(",\"played_until\":{game.played_until}}") else panic("the mark is last")
+  "{before}}"
 }

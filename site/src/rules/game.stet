@@ -1,12 +1,58 @@
 // Everything that the page saves about one game.
 import json { Json }
-import ./clock { Periods, Span }
+import ./clock { Minute, Periods, Span }
 import ./plan { Plan, Swap }
 import ./player { Player }
 import ./roles { Needs, Role }
 
-pub data Game { title: Text, periods: Periods, needs: Needs, plan: Plan }
-pub Game is Json
+pub data Game {
+  title: Text,
+  periods: Periods,
+  needs: Needs,
+  plan: Plan,
+  // The mark: the minutes before this one have been played.
+  played_until: Minute = 0,
+}
+
+// A game as it's saved. Earlier versions of the page saved no mark.
+data SavedGame { title: Text, periods: Periods, needs: Needs, plan: Plan, played_until: Minute? }
+pub SavedGame is Json
+
+pub Game is StandIn {
+  fn stand_in(self) -> SavedGame {
+    SavedGame {
+      title: @title,
+      periods: @periods,
+      needs: @needs,
+      plan: @plan,
+      played_until: @played_until,
+    }
+  }
+
+  fn from_stand_in(take saved: SavedGame) -> Game? {
+    // A game opens with the plan that was saved, whether or not it has a mark.
+    claim result is some(game) and identical(game.plan, old saved.plan)
+    claim if result is some(game) {
+      game.played_until == (old saved.played_until else last_time_out(game.plan))
+    }
+
+    SavedGame { title, periods, needs, plan, played_until } = take saved
+    Game { title, periods, needs, played_until: played_until else last_time_out(plan), plan }
+  }
+}
+
+// The last time that someone went out, or else the tip.
+fn last_time_out(plan: Plan) -> Minute {
+  claim every row in plan.rows { result >= (row.out_from else 0) }
+  claim result == 0 or any row in plan.rows { row.out_from == result }
+
+  var latest: Minute = 0
+  for row in plan.rows {
+    if row.out_from is some(minute) and minute > latest { latest = minute }
+  }
+
+  latest
+}
 
 pub fn blank_game() -> Game {
   Game {
@@ -17,11 +63,11 @@ pub fn blank_game() -> Game {
   }
 }
 
-// The same team, with everyone available and no minutes planned.
+// The same team, with everyone available and no minutes planned or played.
 pub fn Game.next_game(self) -> Game {
   var plan = Plan()
   for row in @plan.rows { plan.add_player(row.player) }
-  Game { ..self, title: "New game", plan }
+  Game { ..self, title: "New game", plan, played_until: 0 }
 }
 
 // A first visit shows this plan. It has two flaws on purpose, so that there's something to mend:

@@ -1,5 +1,5 @@
 import ./alerts { alerts }
-import ./fixtures { drawn_plan }
+import ./fixtures { drawn_plan, saved_with_no_mark }
 import ./lineups { holes }
 
 test "the example has five on the floor throughout" {
@@ -8,13 +8,38 @@ test "the example has five on the floor throughout" {
   expect plan.rows.map(row => Int(row.minutes())) == [29, 11, 26, 11, 31, 12, 29, 13, 26, 12]
 }
 
-test "a saved game reads back the same" (seed: u32, title: Text, periods: Periods, needs: Needs) {
-  game = Game { title, periods, needs, plan: drawn_plan(seed) }
+test "a saved game reads back the same" (
+  seed: u32,
+  title: Text,
+  periods: Periods,
+  needs: Needs,
+  played_until: Minute,
+) {
+  game = Game { title, periods, needs, plan: drawn_plan(seed), played_until }
   expect json.try_decode<Game>(json.encode(game)) == game
 }
 
-test "the next game has the same team, with no minutes and nobody out" (seed: u32) {
-  game = Game { ..example_game(), plan: drawn_plan(seed) }
+test "a game saved with no mark is the same, with the mark where someone last went out" (
+  seed: u32,
+  from: Minute?,
+) {
+  var game = Game { ..example_game(), plan: drawn_plan(seed) }
+  if from is some(minute) { game.plan.rule_out(0, minute) }
+  played_until = game.plan.rows.filter_map(row => row.out_from).max() else 0
+  expect json.try_decode<Game>(saved_with_no_mark(game)) == Game { ..game, played_until }
+}
+
+test "a mark is only read where a replan could start" {
+  with_mark = saved_with_no_mark(example_game()).replace(`{"title"`, `{"played_until":MARK,"title"`)
+  expect json.try_decode<Game>(with_mark.replace("MARK", "39"))?.played_until == 39
+  for mark in ["-1", "40", "41", "20.5", `"20"`] {
+    expect json.try_decode<Game>(with_mark.replace("MARK", mark)) is none
+  }
+}
+
+test "the next game has the same team, with no minutes, nobody out and nothing played" (seed: u32) {
+  game = Game { ..example_game(), plan: drawn_plan(seed), played_until: 25 }
+  expect game.next_game().played_until == 0
   rows = game.next_game().plan.rows
   expect rows.map(row => row.player) == game.plan.rows.map(row => row.player)
   expect rows.all(row => row.minutes() == 0 and row.out_from is none)
@@ -42,4 +67,5 @@ test "a file that was downloaded earlier still opens" {
   row = game.plan.rows[0]
   expect row.player.jersey == "00" and row.player.limit == 32 and row.player.longest_run == 8
   expect row.minutes_before(3) == 3 and row.minutes() == 3 and row.out_from == 3
+  expect game.played_until == 3
 }
