@@ -34,6 +34,9 @@ pub fn totals(tab: BrowserTab) -> Text { tab.texts(css(".chart .total b")).join(
 
 pub const example_totals = "29 11 26 11 31 12 29 13 26 12"
 
+// The time that the "played until" mark shows.
+pub fn played_until(tab: BrowserTab) -> Text { tab.texts(css(".flag")).join(" ") }
+
 // Moves the pointer to a time on the clock, in a player's row.
 pub fn point(tab: BrowserTab, name: Str, time: F64) {
   track = row_of(name, ".track")

@@ -1,6 +1,7 @@
 import json
 import test_tabs { TabStorageArea, open_blank_tab, open_tab }
-import ./reading { drag, example_totals, hold, point, totals }
+import ./reading { drag, example_totals, hold, played_until, point, totals }
+import ./rules/fixtures { saved_with_no_mark }
 
 with test_tabs
 
@@ -93,6 +94,15 @@ test "a game that an earlier version saved is opened, and gives way to the first
     and tab.is_visible(
       "The game that this browser had saved couldn't be read, so this is an older one."
     )
+}
+
+test "a game that the browser saved with no mark opens with it where someone last went out" {
+  var earlier = example_game()
+  earlier.plan.rule_out(8, 38)
+  tab = open_tab("/")
+  tab.store(each(TabStorageArea.unsent, TabStorageArea.local), "game", saved_with_no_mark(earlier))
+  tab.reload()
+  expect totals(tab) == "29 11 26 11 31 12 29 13 24 12" and played_until(tab) == "Q4 2:00"
 }
 
 test "planning goes on when the browser can't save" {

@@ -55,7 +55,8 @@
   background: linear-gradient(to right, color-mix(in srgb, var(--line) 50%, transparent) 1px, transparent 0) 0 / 2.5%;
 }
 
-.period, .lacking, .gap, .playhead { height: 100% }
+.played, .period, .lacking, .gap, .playhead { height: 100% }
+.played { border-right: 2px dashed var(--foreground); background: var(--played) }
 .period { border-left: 1px solid color-mix(in srgb, var(--foreground) 30%, transparent) }
 .lacking { background: color-mix(in srgb, var(--caution-fill) 22%, transparent) }
 .gap { background: color-mix(in srgb, var(--bad-fill) 16%, transparent) }

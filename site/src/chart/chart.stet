@@ -10,6 +10,7 @@ import ./floor { FloorStrip }
 import ./gestures
 import ./link { Link }
 import ./placed { Placed }
+import ./played { PlayedLane }
 import ./ruler { Ruler }
 import ./track { Track }
 
@@ -20,6 +21,10 @@ pub view Chart() {
     on.touchmove={if gestures.is_dragging { event.prevent_default() }}
   >
     <div class="chart">
+      <div class="line">
+        <div class="who heading">"Played until"</div>
+        <PlayedLane/>
+      </div>
       <div class="line">
         <div class="who heading">"Player"</div>
         <Ruler/>
@@ -57,6 +62,9 @@ pub view Chart() {
 // What runs down behind every row.
 view Backdrop() {
   <div class="backdrop" aria-hidden="true">
+    if session.game.played_until > 0 {
+      <Placed span={Span { start: 0, end: session.game.played_until }} class="played"/>
+    }
     for period in session.periods.spans() key period.start {
       <Placed span={period} class="period"/>
     }

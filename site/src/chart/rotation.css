@@ -9,6 +9,7 @@ footer { display: flex; flex-wrap: wrap; align-items: center; justify-content: s
 .key-tired { background: repeating-linear-gradient(135deg, var(--caution-fill) 0 3px, #64708a 3px 7px) }
 .key-lacking { background: var(--caution-fill) }
 .key-hole { background: var(--bad-fill) }
+.key-played { background: var(--played) }
 .legend .key-gained { height: 3px; background: #f08330 }
 
 /* The chart has many tab stops, so the keyboard gets a way past it. */

@@ -40,6 +40,7 @@ view Legend() {
     <li><i class="key-tired"></i>"Overdue for rest"</li>
     <li><i class="key-lacking"></i>"Role missing"</li>
     <li><i class="key-hole"></i>"Fewer than five"</li>
+    if session.game.played_until > 0 { <li><i class="key-played"></i>"Played"</li> }
     if replanning.earlier_plan is not none {
       <li><i class="key-gained"></i>"Added by the replan"</li>
     }

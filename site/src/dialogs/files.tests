@@ -1,5 +1,6 @@
 import test_tabs { BrowserTab, open_tab, css }
-import ../reading { example_totals, totals }
+import ../reading { example_totals, played_until, totals }
+import ../rules/fixtures { saved_with_no_mark }
 import ../rules/game { example_game }
 
 with test_tabs
@@ -7,6 +8,12 @@ with test_tabs
 fn open_files(tab: BrowserTab) {
   tab.click("More")
   tab.click("Save or open a file")
+}
+
+fn open_file(tab: BrowserTab, body: [u8]) {
+  tab.add_file("game.json", "application/json", body)
+  open_files(tab)
+  tab.drop_files(css(".drop-zone"), ["game.json"])
 }
 
 test "a downloaded game opens in another browser" {
@@ -18,9 +25,7 @@ test "a downloaded game opens in another browser" {
   expect file.name == "Harbor State vs. Northfield.json"
 
   away = open_tab("/", browser: "away")
-  away.add_file("game.json", "application/json", file.body)
-  open_files(away)
-  away.drop_files(css(".drop-zone"), ["game.json"])
+  open_file(away, file.body)
   expect totals(away) == "30 10 26 11 31 12 29 13 26 12"
 }
 
@@ -31,13 +36,30 @@ test "a file that isn't a valid game is refused" {
     game.replace(`"jersey":"14"`, `"jersey":"3"`),
     game.replace(`"limit":32`, `"limit":41`),
     game.replace(`"is_on":[true`, `"out_from":0,"is_on":[true`),
+    game.replace(`"played_until":0`, `"played_until":41`),
   ] {
     tab = open_tab("/")
-    tab.add_file("bad.json", "application/json", text.bytes)
-    open_files(tab)
-    tab.drop_files(css(".drop-zone"), ["bad.json"])
+    open_file(tab, text.bytes)
     expect tab.is_visible("That isn't a game from this planner, so nothing was changed.")
-    expect totals(tab) == example_totals
+    expect totals(tab) == example_totals and played_until(tab) == "Q1 10:00"
     tab.close()
   }
+}
+
+test "a file with no mark opens with it at the last time that someone went out, or at the tip" {
+  var game = example_game()
+  game.plan.rule_out(0, 13)
+  game.plan.rule_out(8, 38)
+  tab = open_tab("/")
+  open_file(tab, saved_with_no_mark(game).bytes)
+  expect totals(tab) == "9 11 26 11 31 12 29 13 24 12" and played_until(tab) == "Q4 2:00"
+
+  // From then on the mark is the game's own, and doesn't follow who is out.
+  tab.click("Mark out")
+  tab.click("Bring back Ada Okafor")
+  tab.reload()
+  expect played_until(tab) == "Q4 2:00"
+
+  open_file(tab, saved_with_no_mark(example_game()).bytes)
+  expect totals(tab) == example_totals and played_until(tab) == "Q1 10:00"
 }
