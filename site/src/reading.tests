@@ -37,6 +37,13 @@ pub const example_totals = "29 11 26 11 31 12 29 13 26 12"
 // The time that the "played until" mark shows.
 pub fn played_until(tab: BrowserTab) -> Text { tab.texts(css(".flag")).join(" ") }
 
+// Moves the mark from the keyboard, in a game of quarters.
+pub fn move_mark(tab: BrowserTab, minute: Int) {
+  tab.press_in(css(".flag"), "home")
+  for _ in 0..minute / 10 { tab.press("pageup") }
+  for _ in 0..minute % 10 { tab.press("right") }
+}
+
 // Moves the pointer to a time on the clock, in a player's row.
 pub fn point(tab: BrowserTab, name: Str, time: F64) {
   track = row_of(name, ".track")

@@ -51,6 +51,9 @@ pub fn change(make_change: fn(edit Game)) {
   if next != @game { @saved.set(next) }
 }
 
+// Moves the "played until" mark, and changes nothing else.
+pub fn move_mark(minute: Minute) { change(game => game.played_until = minute) }
+
 // Opens another game in place of this one.
 pub fn start(next: Game) {
   change(game => game = next)

@@ -12,8 +12,9 @@ import ../rules/substitutions {
 import ../session
 import ./chooser
 
-// What's being dragged. A drag along a rest draws a new stint in it.
-pub type Grip = edge(Substitution) | stint(PlayerIndex, Span) | rest(PlayerIndex, Span)
+// What's being dragged. A drag along a rest draws a new stint in it, and the flag is the
+// "played until" mark.
+pub type Grip = edge(Substitution) | stint(PlayerIndex, Span) | rest(PlayerIndex, Span) | flag
 
 // How long a new stint is, if it's made by a click.
 const usual_stint = 3
@@ -25,6 +26,9 @@ var held: Grip? = none
 var pressed_at = 0.0
 
 pub var drawing: (PlayerIndex, Span)? = none
+
+// Where the flag has been dragged to.
+var carried_to: Minute? = none
 
 // The substitution that was last pointed at or moved.
 var marked: Substitution? = none
@@ -40,6 +44,7 @@ live drag = dragging.drag<Grip>(
 )
 
 pub live is_dragging = @held is not none
+pub live played_until = @carried_to else session.game.played_until
 
 // The substitution whose two edges are shown joined.
 pub live link = if @marked is some(it) and is_drawn(session.plan, it) { some(it) } else { none }
@@ -117,6 +122,7 @@ fn follow() {
     :stint(player, stint) => slide(edit plan, player, stint, minutes)
     :rest(player, rest) =>
       @drawing = (player, drawn_in(rest, @pressed_at, clock_at(@drag.pointer.x)))
+    :flag => @carried_to = nearest_minute(F64(session.game.played_until + minutes))
   }
 
   session.show_preview(plan)
@@ -131,6 +137,8 @@ fn minute_in(span: Span, point: F64) -> Minute {
   point.floor().to_int_clamped(span.start, span.end - 1)
 }
 
+fn nearest_minute(point: F64) -> Minute { point.round().to_int_clamped(0, game_minutes - 1) }
+
 // A click starts a stint where it lands. A key starts one at the playhead, or as near as it can.
 pub fn click_rest(player: PlayerIndex, rest: Span, event: PointerEvent) {
   point = if event.click_count == 0 { F64(session.playhead) } else { clock_at(event.client_x) }
@@ -141,6 +149,8 @@ pub fn click_rest(player: PlayerIndex, rest: Span, event: PointerEvent) {
 fn drop() {
   if @drawing is some((player, span)) {
     chooser.ask_at(:on(player), span, @drag.pointer.x, @drag.pointer.y)
+  } else if @carried_to is some(minute) {
+    session.move_mark(minute)
   } else {
     plan = session.plan
     session.change(game => game.plan = plan)
@@ -153,8 +163,11 @@ fn let_go() {
   if @is_dragging { @marked = none }
   @held = none
   @drawing = none
+  @carried_to = none
   session.show_preview(none)
 }
+
+pub const flag_id: HtmlName = "played-until"
 
 pub fn track_id(player: PlayerIndex) -> HtmlName { "track-{player}" }
 
@@ -179,4 +192,30 @@ pub fn nudge(target: Target, minutes: Int) {
 pub fn lose_focus() {
   @nudged = none
   unmark()
+}
+
+pub fn click_lane(event: PointerEvent) { put_flag_at(nearest_minute(clock_at(event.client_x))) }
+
+// The keys are those of any slider. Page Up and Page Down go by a period.
+pub fn press_key_on_flag(event: KeyEvent) {
+  if event.alt or event.ctrl or event.meta { return }
+  (minute, last) = (session.game.played_until, game_minutes - 1)
+  wanted = match event.key {
+    "ArrowLeft" | "ArrowDown" => minute - 1
+    "ArrowRight" | "ArrowUp" => minute + 1
+    "PageDown" => minute - session.periods.minutes
+    "PageUp" => minute + session.periods.minutes
+    "Home" => 0
+    "End" => last
+    else => return
+  }
+
+  event.prevent_default()
+  if not @is_dragging { put_flag_at(wanted.clamp(0, last)) }
+}
+
+fn put_flag_at(minute: Minute) {
+  session.move_mark(minute)
+  Window.focus(flag_id)
+  Window.scroll_into_view(flag_id)
 }

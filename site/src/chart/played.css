@@ -1,5 +1,12 @@
 .lane { position: relative; height: 1.9rem }
 
+.rail {
+  position: absolute;
+  inset: 0;
+  background: linear-gradient(var(--played) 0 0) 0 0.75rem / 100% 0.1rem no-repeat;
+  cursor: pointer;
+}
+
 /* The trail ends in the flag's pole, which stands on the clock. */
 .trail {
   position: absolute;
@@ -13,7 +20,9 @@
 .flag {
   position: absolute;
   top: 0.1rem;
-  padding: 0 0.5rem;
+  display: flex;
+  align-items: center;
+  padding: 0 0.5rem 0 0.2rem;
   border-radius: 3px;
   background: var(--foreground);
   color: var(--panel);
@@ -22,4 +31,9 @@
   font-weight: 700;
   line-height: 1.35rem;
   white-space: nowrap;
+  cursor: ew-resize;
+  touch-action: none;
+  scroll-margin-inline: calc(var(--who) + 1rem) 1rem;
 }
+
+.flag:focus-visible { outline: 2px solid var(--ring); outline-offset: 1px }

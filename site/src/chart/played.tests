@@ -1,5 +1,6 @@
+import json
 import test_tabs { BrowserTab, css, open_tab }
-import ../reading { drawn, open_game, played_until }
+import ../reading { drag, drawn, example_totals, move_mark, open_game, played_until, totals }
 import ../rules/clock { Minute }
 import ../rules/game { Game, example_game }
 
@@ -35,4 +36,106 @@ test "a new game, a new team and the example start at the tip" {
   tab.click(each("New game, same team", "New team", "Load the example"))
   tab.click("Replace")
   expect tab.stored(:unsent, "game")?.ends_with(`"played_until":0}`) == true
+}
+
+// Moves the pointer to a time on the clock, in the mark's lane.
+fn point(tab: BrowserTab, time: F64) {
+  tab.point_at(css(".lane"), tab.bounding_box(css(".lane")).width * time / 40.0, 12.0)
+}
+
+fn hold(tab: BrowserTab, from: F64, to: F64) {
+  point(tab, from)
+  tab.pointer_down()
+  point(tab, to)
+}
+
+test "the keys move the mark either way, as far as the tip and the last minute" {
+  tab = open_tab("/")
+  tab.focus(css(".flag"))
+  for (key, time) in [
+    ("left", "Q1 10:00"),
+    ("pageup", "Q2 10:00"),
+    ("right", "Q2 9:00"),
+    ("up", "Q2 8:00"),
+    ("ctrl+left", "Q2 8:00"),
+    ("end", "Q4 1:00"),
+    ("right", "Q4 1:00"),
+    ("pagedown", "Q3 1:00"),
+    ("left", "Q3 2:00"),
+    ("down", "Q3 3:00"),
+    ("home", "Q1 10:00"),
+    ("ctrl+z", "Q3 3:00"),
+  ] {
+    tab.press(key)
+    expect played_until(tab) == time and tab.attribute(css(":focus"), "aria-valuetext") == time
+  }
+
+  expect totals(tab) == example_totals and tab.value("Game clock") == "0"
+}
+
+test "a drag of the mark shows as it goes, stops at either end, and is one step to undo" {
+  tab = open_played_until(20)
+  hold(tab, 20.6, 41.5)
+  expect played_until(tab) == "Q4 1:00"
+  point(tab, -2.0)
+  expect played_until(tab) == "Q1 10:00"
+  point(tab, 13.6)
+  expect drawn(tab, css(".played")) == [(0, 13)]
+  tab.pointer_up()
+  expect played_until(tab) == "Q2 7:00" and totals(tab) == example_totals
+  tab.click("Undo")
+  expect played_until(tab) == "Q3 10:00" and tab.is_disabled("Undo")
+}
+
+test "a click on the mark, or a drag of it that's abandoned, changes nothing" {
+  tab = open_played_until(20)
+  hold(tab, 21.0, 21.0)
+  tab.pointer_up()
+  hold(tab, 20.0, 30.0)
+  tab.press("right")
+  tab.press("escape")
+  tab.pointer_up()
+  expect played_until(tab) == "Q3 10:00" and tab.is_disabled("Undo")
+}
+
+test "a click in the lane puts the mark at the nearest minute, and a finger can drag it" {
+  tab = open_tab("/")
+  hold(tab, 24.7, 24.7)
+  tab.pointer_up()
+  expect played_until(tab) == "Q3 5:00"
+  minute = tab.bounding_box(css(".lane")).width / 40.0
+  tab.finger_down(css(".lane"), minute * 25.0, 12.0)
+  tab.finger_move(css(".lane"), minute * 22.0, 12.0)
+  tab.finger_up()
+  expect played_until(tab) == "Q3 8:00"
+}
+
+test "on a phone, the chart scrolls to keep up with the mark" {
+  tab = open_tab("/")
+  tab.resize(360, 740)
+  for key in ["end", "pagedown", "pagedown", "home"] {
+    tab.press_in(css(".flag"), key)
+    flag = tab.bounding_box(css(".flag"))
+    expect 120.0 < flag.x and flag.x + flag.width < 360.0
+  }
+}
+
+test "moving the mark changes nothing else in the game, even past someone who went out" {
+  var game = Game { ..example_game(), played_until: 25 }
+  game.plan.rule_out(0, 25)
+  tab = open_game(game)
+  minute: Minute = each(0, 24, 26, 39)
+  move_mark(tab, minute)
+  expect tab.stored(:unsent, "game") == json.encode(Game { ..game, played_until: minute })
+}
+
+test "the played part can be edited by hand, and neither that nor Setup moves the mark" {
+  tab = open_tab("/")
+  move_mark(tab, 20)
+  drag(tab, "Maya Reyes", 7.0, 8.0)
+  expect totals(tab) == "30 10 26 11 31 12 29 13 26 12" and played_until(tab) == "Q3 10:00"
+  tab.click("Setup")
+  tab.type("Periods", "Two 20-minute halves")
+  tab.click("Save")
+  expect played_until(tab) == "H2 20:00"
 }

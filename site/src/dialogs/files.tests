@@ -1,7 +1,7 @@
 import test_tabs { BrowserTab, open_tab, css }
-import ../reading { example_totals, played_until, totals }
+import ../reading { example_totals, open_game, played_until, totals }
 import ../rules/fixtures { saved_with_no_mark }
-import ../rules/game { example_game }
+import ../rules/game { Game, example_game }
 
 with test_tabs
 
@@ -62,4 +62,21 @@ test "a file with no mark opens with it at the last time that someone went out, 
 
   open_file(tab, saved_with_no_mark(example_game()).bytes)
   expect totals(tab) == example_totals and played_until(tab) == "Q1 10:00"
+}
+
+test "a game's file has its mark, and a new team starts at the tip" {
+  tab = open_game(Game { ..example_game(), periods: :halves, played_until: 20 })
+  open_files(tab)
+  tab.click("Download this game")
+  tab.click("Close")
+  tab.click("More")
+  tab.click("New team")
+  tab.click("Replace")
+  tab.click("Add player")
+  tab.type("Name", "Jo Lee")
+  tab.type("Number", "5")
+  tab.click("Save")
+  expect played_until(tab) == "H1 20:00"
+  open_file(tab, tab.downloads()[0].body)
+  expect played_until(tab) == "H2 20:00" and totals(tab) == example_totals
 }
