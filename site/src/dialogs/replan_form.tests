@@ -195,3 +195,23 @@ test "the coach can still go back before someone went out, and is warned" {
   tab.click("Done")
   expect tab.is_visible(css(".all-clear"))
 }
+
+fn replan_from(tab: BrowserTab, from: Str) {
+  tab.click("Replan")
+  tab.type("Replan from", from)
+  tab.click("Redraw the plan")
+}
+
+test "after a replan at halftime and a reload, a second replan spares the first half" {
+  set_time_limit(120s)
+  tab = open_tab("/")
+  past = chart_until(tab, 20)
+  replan_from(tab, "Q3 10:00")
+  tab.reload()
+  tab.click("Replan")
+  tab.click("Redraw the plan")
+  expect stints_of(tab, "Dani Brooks").has((14, 17))
+  expect chart_until(tab, 20) == past
+  expect tab.texts(css(".attention li"))
+    == ["Needs a shooter Q2 6:00–3:00 · Reyes is needed as ball handler"]
+}
