@@ -29,6 +29,11 @@ pub fn redraw(from: Minute, absent: PlayerIndex?) -> Bool {
       and if absent is some(player) { change.after.rows[player].out_from == from }
   }
 
+  // Whichever minute that was, the minutes that have been played stay as they are.
+  claim before adopt(change) {
+    keeps_the_past(session.game.plan, change.after, session.game.played_until)
+  }
+
   // Nobody else goes out, or comes back.
   claim before adopt(change) {
     every player, row in change.after.rows {

@@ -1,6 +1,8 @@
+import json
 import test_tabs { BrowserTab, css, open_tab }
 import ../ragged { open_ragged_game }
-import ../reading { drawn, example_totals, mark_out, row_of, stints_of, totals }
+import ../reading { drawn, example_totals, mark_out, played_until, row_of, stints_of, totals }
+import ../rules/game { Game, example_game }
 
 with test_tabs
 
@@ -214,4 +216,46 @@ test "after a replan at halftime and a reload, a second replan spares the first 
   expect chart_until(tab, 20) == past
   expect tab.texts(css(".attention li"))
     == ["Needs a shooter Q2 6:00–3:00 · Reyes is needed as ball handler"]
+}
+
+// Opens either form, and returns the name of its field for the minute.
+fn open_form(tab: BrowserTab, is_mark_out: Bool) -> Text {
+  tab.click(if is_mark_out { "Mark out" } else { "Replan" })
+  if is_mark_out { tab.click(css("input[aria-label='Sam Lind']")) }
+  if is_mark_out { "Out from" } else { "Replan from" }
+}
+
+fn offered(tab: BrowserTab) -> List<Text> { tab.texts(css(".replan option")) }
+
+fn submit(tab: BrowserTab) { tab.click(css(".replan .primary")) }
+
+type Lapse = playhead_moved | reloaded | second_tab
+
+test "either form moves the mark, and neither can get behind it, however the playhead is lost" {
+  set_time_limit(120s)
+  (lapse, is_mark_out) = (each(Lapse.playhead_moved, :reloaded, :second_tab), each(true, false))
+  (first, second) = (open_tab("/"), open_tab("/"))
+  past = chart_until(first, 20)
+  first.type(open_form(first, is_mark_out), "Q3 10:00")
+  submit(first)
+  first.click("Done")
+  if lapse == :playhead_moved { first.type("Game clock", "0") }
+  if lapse == :reloaded { first.reload() }
+
+  tab = if lapse == :second_tab { second } else { first }
+  expect played_until(tab) == "Q3 10:00"
+  field = open_form(tab, not is_mark_out)
+  expect tab.value(field) == "20" and offered(tab)[0] == "Q3 10:00"
+  submit(tab)
+  expect chart_until(tab, 20) == past
+}
+
+test "neither form redraws a game that another tab has changed, even if that hasn't been heard yet" {
+  tab = open_tab("/")
+  _ = open_form(tab, each(true, false))
+  newer = json.encode(Game { ..example_game(), played_until: 20 })
+  tab.store(:unsent, "game", newer, is_heard: false)
+  submit(tab)
+  expect tab.stored(:unsent, "game") == newer and played_until(tab) == "Q3 10:00"
+  expect tab.is_visible("This game has just changed, so it wasn't replanned.")
 }
