@@ -17,11 +17,13 @@ pub live earlier_plan = if @latest is some(change) and change.after == session.p
   none
 }
 
-// Redraws the game from a minute on, without `absent` if that's someone. Returns false if
-// nobody went out and nothing changed.
+// Redraws the game from a minute on, without `absent` if that's someone, and moves the
+// "played until" mark there. Returns false if nobody went out and the plan is the same.
 pub fn redraw(from: Minute, absent: PlayerIndex?) -> Bool {
+  proved require from >= session.game.played_until
+
   // The plan that takes the game's place keeps the rules from the minute that was asked for.
-  claim before adopt(change) {
+  claim before adopt(change, _) {
     keeps_the_past(session.game.plan, change.after, from)
       and keeps_the_limits(change.after, from)
       and leaves_nobody_idle(change.after, from)
@@ -30,12 +32,12 @@ pub fn redraw(from: Minute, absent: PlayerIndex?) -> Bool {
   }
 
   // Whichever minute that was, the minutes that have been played stay as they are.
-  claim before adopt(change) {
+  claim before adopt(change, _) {
     keeps_the_past(session.game.plan, change.after, session.game.played_until)
   }
 
   // Nobody else goes out, or comes back.
-  claim before adopt(change) {
+  claim before adopt(change, _) {
     every player, row in change.after.rows {
       absent == some(player) or row.out_from == session.game.plan.rows[player].out_from
     }
@@ -45,7 +47,12 @@ pub fn redraw(from: Minute, absent: PlayerIndex?) -> Bool {
   claim if absent is not none { result }
 
   claim result == (adopt called)
-  claim never uses session.change except [adopt]
+  claim never uses session.change except [adopt, session.move_mark]
+
+  // The mark goes to that minute, with the new plan or else by itself.
+  claim before adopt(_, mark) { mark == from }
+  claim before session.move_mark(mark) { mark == from }
+  claim result == (session.move_mark never called)
 
   (before, needs) = (session.game.plan, session.game.needs)
   after = match absent {
@@ -53,13 +60,18 @@ pub fn redraw(from: Minute, absent: PlayerIndex?) -> Bool {
     none => replan.replan(before, from, needs)
   }
 
-  if absent is none and after == before { return false }
-  adopt(Change { before, after })
+  if absent is none and after == before {
+    session.move_mark(from)
+    return false
+  }
+
+  adopt(Change { before, after }, from)
   session.look_at(from)
   true
 }
 
-fn adopt(change: Change) {
+// The plan and the mark change in one step, so that one Undo takes back both.
+fn adopt(change: Change, mark: Minute) {
   @latest = change
-  session.change(game => game.plan = change.after)
+  session.change(game => (game.plan, game.played_until) = (change.after, mark))
 }

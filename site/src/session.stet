@@ -70,6 +70,14 @@ pub fn go_forward() {
   if @history.redo(edit next) { @saved.set(next) }
 }
 
+// Takes in any change that another tab has saved, and that this one hasn't heard of yet. Returns
+// whether there was one.
+pub fn catch_up() -> Bool {
+  changes_seen = @outside_changes
+  @saved.read_again()
+  @outside_changes != changes_seen
+}
+
 // Undo would otherwise erase the other tab's work.
 fn hear_other_tab() {
   @history.clear()

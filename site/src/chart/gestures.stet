@@ -150,7 +150,7 @@ fn drop() {
   if @drawing is some((player, span)) {
     chooser.ask_at(:on(player), span, @drag.pointer.x, @drag.pointer.y)
   } else if @carried_to is some(minute) {
-    session.move_mark(minute)
+    put_flag_at(minute)
   } else {
     plan = session.plan
     session.change(game => game.plan = plan)
@@ -215,6 +215,8 @@ pub fn press_key_on_flag(event: KeyEvent) {
 }
 
 fn put_flag_at(minute: Minute) {
+  // The plan is saved with the mark, and mustn't take the place of another tab's newer one.
+  _ = session.catch_up()
   session.move_mark(minute)
   Window.focus(flag_id)
   Window.scroll_into_view(flag_id)

@@ -129,6 +129,15 @@ test "moving the mark changes nothing else in the game, even past someone who we
   expect tab.stored(:unsent, "game") == json.encode(Game { ..game, played_until: minute })
 }
 
+test "moving the mark keeps the minutes that another tab has saved, even if they haven't been heard" {
+  tab = open_tab("/")
+  var newer = example_game()
+  newer.plan.rule_out(0, 25)
+  tab.store(:unsent, "game", json.encode(newer), is_heard: false)
+  tab.press_in(css(".flag"), "right")
+  expect tab.stored(:unsent, "game") == json.encode(Game { ..newer, played_until: 1 })
+}
+
 test "the played part can be edited by hand, and neither that nor Setup moves the mark" {
   tab = open_tab("/")
   move_mark(tab, 20)

@@ -16,3 +16,4 @@ h2, p { margin: 0 }
 .choice input { flex: none; margin: 0 }
 .choice:has(:checked) { border-color: var(--primary); background: #f083301f }
 .absence { display: flex; align-items: center; justify-content: space-between; gap: 1rem }
+.played-until { padding: 0.5rem 0.7rem; border-radius: var(--radius); background: var(--played); font-size: 0.9rem }

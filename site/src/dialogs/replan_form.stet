@@ -5,13 +5,12 @@ import ../badges { PlayerName }
 import ../replanning
 import ../rules/clock { Minute, game_minutes }
 import ../rules/plan { PlayerIndex }
-import ../rules/replan { usual_start }
 import ../session
 import ./screens
 
 pub view MarkOutDialog() {
   var absent: PlayerIndex? = none
-  var from = usual_start(session.plan, session.playhead)
+  var from = session.game.usual_start(session.playhead)
 
   <dialog.Dialog class="replan" aria-label="Mark a player out" on.close={screens.close()}>
     <form on.submit={if @absent is some(player) { redraw(@from, player) }}>
@@ -45,7 +44,7 @@ pub view MarkOutDialog() {
 }
 
 pub view ReplanDialog() {
-  var from = usual_start(session.plan, session.playhead)
+  var from = session.game.usual_start(session.playhead)
 
   <dialog.Dialog class="replan" aria-label="Replan the game" on.close={screens.close()}>
     <form on.submit={redraw(@from, none)}>
@@ -63,13 +62,19 @@ pub view ReplanDialog() {
 }
 
 fn redraw(from: Minute, absent: PlayerIndex?) {
+  // What the form says may not fit a game that has changed since it opened.
+  if session.catch_up() or from < session.game.played_until {
+    screens.close()
+    return toasts.show("This game has just changed, so it wasn't replanned.", kind: :warning)
+  }
+
   if replanning.redraw(from, absent) { return screens.open(:card) }
   screens.close()
   toasts.show("Nothing better was found, so the plan is unchanged.")
 }
 
 view FromField(label: Str, edit from: Minute) {
-  live reached = usual_start(session.plan, @from)
+  live mark = session.game.played_until
 
   <label>
     {label}
@@ -78,7 +83,7 @@ view FromField(label: Str, edit from: Minute) {
       value={Int(@from)}
       on.change={if Minute.of(value) is some(minute) { @from = minute }}
     >
-      for minute in 0..game_minutes {
+      for minute in @mark..game_minutes {
         <option value={minute}>{session.periods.start_text(minute)}</option>
       }
     </select>
@@ -91,11 +96,10 @@ view FromField(label: Str, edit from: Minute) {
       "Nobody is given minutes beyond their limit."
     </small>
   </label>
-  if @from < @reached {
-    <p class="alert warning" role="alert">
-      "A player went out at {session.periods.start_text(@reached)}, so this may redraw minutes that have been played."
-    </p>
-  }
+  <p class="played-until">
+    <b>"The “Played until” mark is at {session.periods.start_text(@mark)}."</b>
+    " It will move to the minute that you choose. To move it yourself, cancel and drag its flag above the chart's clock, or Tab to the flag and use the arrow keys."
+  </p>
 }
 
 view AlreadyOut() {

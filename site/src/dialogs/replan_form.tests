@@ -1,7 +1,9 @@
 import json
 import test_tabs { BrowserTab, css, open_tab }
 import ../ragged { open_ragged_game }
-import ../reading { drawn, example_totals, mark_out, played_until, row_of, stints_of, totals }
+import ../reading {
+  drawn, example_totals, mark_out, move_mark, played_until, row_of, stints_of, totals,
+}
 import ../rules/game { Game, example_game }
 
 with test_tabs
@@ -182,22 +184,6 @@ test "after someone goes out, a replan spares what's been played, wherever the p
   expect opened_at == "25"
 }
 
-test "the coach can still go back before someone went out, and is warned" {
-  set_time_limit(120s)
-  tab = open_tab("/")
-  mark_out(tab, "Maya Reyes", "Q3 5:00")
-  tab.click("Done")
-  tab.click("Replan")
-  expect tab.count(css(".replan .alert")) == 0
-  tab.type("Replan from", "Q3 6:00")
-  expect tab.texts(css(".replan .alert"))
-    == ["A player went out at Q3 5:00, so this may redraw minutes that have been played."]
-  tab.type("Replan from", "Q1 10:00")
-  tab.click("Redraw the plan")
-  tab.click("Done")
-  expect tab.is_visible(css(".all-clear"))
-}
-
 fn replan_from(tab: BrowserTab, from: Str) {
   tab.click("Replan")
   tab.type("Replan from", from)
@@ -258,4 +244,89 @@ test "neither form redraws a game that another tab has changed, even if that has
   submit(tab)
   expect tab.stored(:unsent, "game") == newer and played_until(tab) == "Q3 10:00"
   expect tab.is_visible("This game has just changed, so it wasn't replanned.")
+}
+
+test "both forms open at the mark or the playhead, offer nothing before the mark, and say where it is" {
+  tab = open_tab("/")
+  move_mark(tab, 17)
+  expect totals(tab) == example_totals
+  for (playhead, opened_at) in [("14", "17"), ("35", "35")] {
+    tab.type("Game clock", playhead)
+    for is_mark_out in [true, false] {
+      field = open_form(tab, is_mark_out)
+      expect tab.value(field) == opened_at
+      expect offered(tab)[0] == "Q2 3:00" and offered(tab).size == 23
+      expect tab.texts(css(".played-until b")) == ["The “Played until” mark is at Q2 3:00."]
+      expect tab.has_text(css(".played-until"), "drag its flag")
+      tab.click("Cancel")
+    }
+  }
+
+  expect played_until(tab) == "Q2 3:00"
+}
+
+test "bringing someone back leaves the mark, and one Undo takes back a mark-out and its mark" {
+  set_time_limit(120s)
+  tab = open_tab("/")
+  mark_out(tab, "Maya Reyes", "Q3 5:00")
+  tab.click("Done")
+  expect played_until(tab) == "Q3 5:00"
+  tab.click("Mark out")
+  tab.click("Bring back Maya Reyes")
+  expect played_until(tab) == "Q3 5:00"
+  for _ in 0..2 { tab.click("Undo") }
+  expect played_until(tab) == "Q1 10:00" and totals(tab) == example_totals
+  expect tab.is_disabled("Undo")
+}
+
+test "a replan that finds nothing better still moves the mark, in every tab" {
+  set_time_limit(120s)
+  (tab, other) = (open_tab("/"), open_tab("/"))
+  replan_from(tab, "Q1 10:00")
+  tab.click("Done")
+  expect tab.is_visible(css(".all-clear")) and played_until(tab) == "Q1 10:00"
+  before = chart_until(tab, 40)
+  replan_from(tab, "Q4 10:00")
+  expect tab.is_visible("Nothing better was found, so the plan is unchanged.")
+  expect chart_until(tab, 40) == before
+  expect played_until(tab) == "Q4 10:00" and played_until(other) == "Q4 10:00"
+  tab.click("Undo")
+  expect played_until(tab) == "Q1 10:00" and chart_until(tab, 40) == before
+}
+
+test "the coach goes back before someone went out by moving the mark, and isn't warned" {
+  set_time_limit(120s)
+  tab = open_tab("/")
+  mark_out(tab, "Ada Okafor", "Q4 2:00")
+  tab.click("Done")
+  move_mark(tab, 0)
+  tab.type("Game clock", "0")
+  tab.click("Replan")
+  expect tab.value("Replan from") == "0" and tab.count(css(".replan .alert")) == 0
+  tab.click("Redraw the plan")
+  tab.click("Done")
+  expect tab.is_visible(css(".all-clear"))
+  expect drawn(tab, row_of("Ada Okafor", ".out")) == [(38, 40)]
+}
+
+test "when the browser can't save, a replan still goes by the changes and the mark on the page" {
+  set_time_limit(120s)
+  tab = open_tab("/")
+  move_mark(tab, 1)
+  tab.set_storage_full(true)
+  move_mark(tab, 20)
+  tab.press_in("Maya Reyes comes off at Q1 3:00", "right")
+  past = chart_until(tab, 20)
+  tab.click("Replan")
+  tab.click("Redraw the plan")
+  tab.click("Done")
+  expect chart_until(tab, 20) == past and played_until(tab) == "Q3 10:00"
+}
+
+test "a saved game that can't be read isn't taken for another tab's change" {
+  tab = open_tab("/")
+  tab.store(:unsent, "game", "damaged")
+  tab.reload()
+  replan_from(tab, "Q4 2:00")
+  expect played_until(tab) == "Q4 2:00"
 }

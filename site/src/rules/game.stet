@@ -54,6 +54,14 @@ fn last_time_out(plan: Plan) -> Minute {
   latest
 }
 
+// Where a replan starts unless the coach says otherwise.
+pub fn Game.usual_start(self, playhead: Minute) -> Minute {
+  claim result >= @played_until and result >= playhead
+  claim result == @played_until or result == playhead
+
+  max(@played_until, playhead)
+}
+
 pub fn blank_game() -> Game {
   Game {
     title: "New game",

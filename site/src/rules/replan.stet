@@ -56,20 +56,6 @@ spec fn has_same_absences(before: Plan, after: Plan) -> Bool {
   every i, row in after.rows { row.out_from == before.rows[i].out_from }
 }
 
-// Where a replan starts unless the coach says otherwise. The page has no running clock, but a game
-// has got at least as far as the last time that someone went out.
-pub fn usual_start(plan: Plan, playhead: Minute) -> Minute {
-  claim result >= playhead and every row in plan.rows { result >= (row.out_from else 0) }
-  claim result == playhead or any row in plan.rows { row.out_from == result }
-
-  var start = playhead
-  for row in plan.rows {
-    if row.out_from is some(minute) and minute > start { start = minute }
-  }
-
-  start
-}
-
 pub fn replan(plan: Plan, from: Minute, needs: [Role]) -> Plan {
   claim keeps_the_past(plan, result, from) and has_same_absences(plan, result)
   claim keeps_the_limits(result, from)
