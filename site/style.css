@@ -8,7 +8,7 @@
   --paper: light-dark(#f6f2ec, #12141a);
   --panel: light-dark(#fff, #1c1f28);
   --line: light-dark(#e6e0d6, #2f3440);
-  --played: light-dark(#64708a33, #9aa6c033);
+  --played: light-dark(#64708a33, #9aa6c021);
   --ink: #151b2b;
   --glow: #ffb25e;
   --good: light-dark(#1e7a4c, #62cf96);

@@ -1,16 +1,16 @@
-.lane { position: relative; height: 1.9rem }
+.lane { position: relative; height: 2.05rem }
 
 .rail {
   position: absolute;
   inset: 0;
-  background: linear-gradient(var(--played) 0 0) 0 0.75rem / 100% 0.1rem no-repeat;
+  background: linear-gradient(var(--played) 0 0) 0 0.9rem / 100% 0.1rem no-repeat;
   cursor: pointer;
 }
 
 /* The trail ends in the flag's pole, which stands on the clock. */
 .trail {
   position: absolute;
-  inset: 0.6rem auto 0 0;
+  inset: 0.75rem auto 0 0;
   box-sizing: content-box;
   margin-left: -1px;
   border-right: 2px solid var(--foreground);
@@ -19,7 +19,7 @@
 
 .flag {
   position: absolute;
-  top: 0.1rem;
+  top: 0.25rem;
   display: flex;
   align-items: center;
   padding: 0 0.5rem 0 0.2rem;
