@@ -91,3 +91,15 @@ test "a hole for two is filled a player at a time, by the game's own needs" {
   tab.click("H2 4:00–0:00: 1 player short")
   expect answers(tab)[0] == "Cruz: fits"
 }
+
+fn choose_by_key(tab: BrowserTab, control: Str, name: Str) {
+  tab.press_in(control, "enter")
+  tab.press_in(css("[role=menuitem]", showing: name), "enter")
+}
+
+test "filling a hole from the keyboard puts the focus on the stint that fills it" {
+  tab = open_tab("/")
+  choose_by_key(tab, "Kit Mbeki plays Q1 5:00–1:00", "Nobody")
+  choose_by_key(tab, "Q1 5:00–1:00: 1 player short", "Jo Whitaker")
+  expect tab.is_focused("Jo Whitaker plays Q1 10:00–Q2 6:00")
+}
