@@ -25,7 +25,7 @@ const team: List<(Text, List<Role>, List<(Int, Int)>)> = [
   ("Gray", [], [(10, 20), (30, 36)]),
 ]
 
-fn ragged_game() -> Game {
+pub fn ragged_game() -> Game {
   var plan = Plan()
   for index, (name, roles, stints) in team {
     plan.add_player(Player { jersey: "{index + 1}", name, roles, limit: 40, longest_run: 20 })

@@ -1,0 +1,65 @@
+// Opens the menu from every control of a game that has one, and sees where an answer leaves the
+// focus.
+import json
+import test_tabs { css, open_tab }
+import ../ragged { ragged_game }
+import ../rules/game { Game }
+import ../rules/lineups { holes }
+import ../words
+
+with test_tabs
+
+fn controls(game: Game) -> List<Text> {
+  rows = game.plan.rows.flat_map(row => {
+    row.stints().map(span => "{row.player.name} plays {game.periods.span_text(span)}")
+      + row.rests().map(span => "{row.player.name} rests {game.periods.span_text(span)}")
+  })
+
+  rows + holes(game.plan).map(hole => hole_label(game, hole.span.start))
+}
+
+fn hole_label(game: Game, minute: Int) -> Text {
+  hole = holes(game.plan).first_where(it => it.span.has(minute)) else panic("there's no hole")
+  "{game.periods.span_text(hole.span)}: {words.players_short(hole.open_places)}"
+}
+
+// The stint that has gained the first minute that differs, or the hole if nobody has.
+fn first_change(before: Game, after: Game) -> Text {
+  for minute in 0..40 {
+    if before.plan.lineup(minute) == after.plan.lineup(minute) { continue }
+    for player, row in after.plan.rows {
+      if before.plan.rows[player].is_on[minute] { continue }
+      stint = row.stints().first_where(span => span.has(minute)) else continue
+      return "{row.player.name} plays {after.periods.span_text(stint)}"
+    }
+
+    return hole_label(after, minute)
+  }
+
+  panic("nothing changed")
+}
+
+test "after an answer in the menu, the focus is on what it put in the first minute that it changed" {
+  set_time_limit(240s)
+  answer = each("home", "end")
+  before = ragged_game()
+  tab = open_tab("/")
+  for control in controls(before) {
+    tab.store(:unsent, "game", json.encode(before))
+    tab.press_in(control, "enter")
+    tab.press(answer)
+    tab.press("enter")
+    after = json.decode<Game>(tab.stored(:unsent, "game") else "")
+    expect tab.is_focused(first_change(before, after))
+  }
+}
+
+test "the focus stays in the chart when a hole or a player that has it goes" {
+  tab = open_tab("/")
+  tab.press_in("Maya Reyes goes in at Q1 10:00", "right")
+  tab.press_in("Q1 10:00–9:00: 1 player short", "ctrl+z")
+  expect tab.count(css(".chart :focus")) == 1
+  tab.press_in("Edit Kit Mbeki", "enter")
+  tab.press_in("Remove player", "enter")
+  expect tab.count(css(".chart :focus")) == 1
+}
