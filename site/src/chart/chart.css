@@ -13,7 +13,7 @@
 }
 
 .line { display: grid; grid-template-columns: var(--who) minmax(0, 1fr) var(--total) }
-.players { position: relative; border-top: 1px solid var(--line) }
+.players { position: relative; border-top: 1px solid var(--line); outline: none }
 .players .line { height: 2.25rem; border-bottom: 1px solid var(--line) }
 
 .who {

@@ -30,7 +30,7 @@ pub view Chart() {
         <Ruler/>
         <div class="total heading">"Min / limit"</div>
       </div>
-      <div class="players">
+      <div class="players" tabindex="-1">
         <Backdrop/>
         for index, row in session.plan.rows key index {
           <div class="line" role="group" aria-label={row.player.name}>

@@ -3,11 +3,13 @@ import page
 import widgets/floating
 import widgets/menus
 import ../badges { JerseyBadge }
-import ../rules/clock { Span }
+import ../rules/clock { Minute, Span }
 import ../rules/options { Option, Wish, options }
 import ../rules/plan { PlayerIndex }
 import ../session
 import ../words
+import ./floor { hole_id }
+import ./gestures { stint_id }
 
 pub data Question { wish: Wish, span: Span, anchor: floating.Anchor }
 
@@ -63,7 +65,7 @@ fn name_of(player: PlayerIndex) -> Text? {
 view Answer(option: Option, wish: Wish, span: Span) {
   live other = if wish is :on(_) { option.swap.leaving } else { option.swap.entering }
 
-  <menus.MenuItem on.click={session.change(game => game.plan.swap_during(option.swap, span))}>
+  <menus.MenuItem on.click={accept(option, span)}>
     <span class="answer">
       if @other is some(player) {
         <JerseyBadge player={session.plan.rows[player].player}/>
@@ -76,6 +78,19 @@ view Answer(option: Option, wish: Wish, span: Span) {
       <small class.caution={option.drawbacks() > 0}>{remarks(option, span)}</small>
     </span>
   </menus.MenuItem>
+}
+
+// The stint, rest or hole that opened the menu may not outlast the answer, so the focus goes to
+// what has taken its first minute.
+fn accept(option: Option, span: Span) {
+  session.change(game => game.plan.swap_during(option.swap, span))
+  Window.focus(id_at(option.swap.entering, option.first) else panic("the swap was made then"))
+}
+
+// A player's stint that covers a minute, or with no player, the hole that does.
+fn id_at(player: PlayerIndex?, minute: Minute) -> HtmlName? {
+  index = player else return hole_id(try session.holes.first_where(it => it.span.has(minute)))
+  stint_id(index, try session.plan.rows[index].stints().first_where(it => it.has(minute)))
 }
 
 fn remarks(option: Option, span: Span) -> Text {

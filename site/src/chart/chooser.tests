@@ -93,7 +93,7 @@ test "a hole for two is filled a player at a time, by the game's own needs" {
 }
 
 fn choose_by_key(tab: BrowserTab, control: Str, name: Str) {
-  tab.press_in(control, "enter")
+  tab.press_in(role(:button, control), "enter")
   tab.press_in(css("[role=menuitem]", showing: name), "enter")
 }
 
@@ -102,4 +102,11 @@ test "filling a hole from the keyboard puts the focus on the stint that fills it
   choose_by_key(tab, "Kit Mbeki plays Q1 5:00–1:00", "Nobody")
   choose_by_key(tab, "Q1 5:00–1:00: 1 player short", "Jo Whitaker")
   expect tab.is_focused("Jo Whitaker plays Q1 10:00–Q2 6:00")
+}
+
+test "if she's already on when the hole begins, the focus is on the stint that she extends" {
+  tab = open_tab("/")
+  choose_by_key(tab, "Kit Mbeki plays Q3 5:00–0:00", "Nobody")
+  choose_by_key(tab, "Q3 5:00–0:00: 1 player short", "Tess Novak")
+  expect tab.is_focused("Tess Novak plays Q2 3:00–Q3 0:00")
 }

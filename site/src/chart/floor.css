@@ -1,4 +1,4 @@
-.strip { position: relative; height: 2.1rem }
+.strip { position: relative; height: 2.1rem; outline: none }
 .cell { top: 6px; bottom: 3px; padding: 0 1px }
 
 .mark {

@@ -7,7 +7,7 @@ import ./chooser
 import ./placed { Placed }
 
 pub view FloorStrip() {
-  <div class="strip">
+  <div class="strip" tabindex="-1">
     for shift in session.shifts key shift.span.start {
       if shift.lineup.open_places() == 0 { <ShiftMark shift={shift}/> }
     }
@@ -37,12 +37,15 @@ view ShiftMark(shift: Shift) {
   </Placed>
 }
 
+pub fn hole_id(hole: Hole) -> HtmlName { "hole-{hole.span.start}" }
+
 view HoleMark(hole: Hole) {
   live label = "{session.periods.span_text(hole.span)}: {words.players_short(hole.open_places)}"
 
   <Placed span={hole.span} class="cell">
     <button
       class="plain mark hole"
+      id={hole_id(hole)}
       aria-label={@label}
       data-tip={@label}
       on.click={chooser.ask(:fill, hole.span, event)}

@@ -1,7 +1,7 @@
 // Opens the menu from every control of a game that has one, and sees where an answer leaves the
 // focus.
 import json
-import test_tabs { css, open_tab }
+import test_tabs { css, open_tab, role }
 import ../ragged { ragged_game }
 import ../rules/game { Game }
 import ../rules/lineups { holes }
@@ -46,11 +46,11 @@ test "after an answer in the menu, the focus is on what it put in the first minu
   tab = open_tab("/")
   for control in controls(before) {
     tab.store(:unsent, "game", json.encode(before))
-    tab.press_in(control, "enter")
+    tab.press_in(role(:button, control), "enter")
     tab.press(answer)
     tab.press("enter")
     after = json.decode<Game>(tab.stored(:unsent, "game") else "")
-    expect tab.is_focused(first_change(before, after))
+    expect tab.is_focused(role(:button, first_change(before, after)))
   }
 }
 

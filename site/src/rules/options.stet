@@ -1,5 +1,5 @@
 // The ways to change who plays a span, each with what it would cost, so that the coach can choose.
-import ./clock { Span }
+import ./clock { Minute, Span }
 import ./lineups { lineup_at }
 import ./plan { Plan, PlayerIndex, Swap }
 import ./roles { Role }
@@ -7,11 +7,13 @@ import ./roles { Role }
 // The coach wants to take a player off, to put one on, or to fill a hole.
 pub type Wish = off(PlayerIndex) | on(PlayerIndex) | fill
 
-// `minutes` is how much of the span the swap can be made for. The rest is how things would stand:
-// the roles that those minutes would lack, and the state of the player who goes in.
+// `minutes` is how much of the span the swap can be made for, and `first` is where that starts. The
+// rest is how things would stand: the roles that those minutes would lack, and the state of the
+// player who goes in.
 pub data Option {
   swap: Swap,
   minutes: Size,
+  first: Minute,
   missing: List<Role>,
   is_over_limit: Bool,
   is_tiring: Bool,
@@ -50,17 +52,19 @@ fn swap_for(wish: Wish, other: PlayerIndex?) -> Swap {
 // Returns none if the swap can't be made in any minute of the span.
 fn weigh(plan: Plan, needs: [Role], swap: Swap, span: Span) -> Option? {
   var after = copy plan, minutes = 0, missing = Set<Role>()
+  var first: Minute? = none
   for minute in span.start..span.end {
     if not after.swap(swap, minute) { continue }
     minutes += 1
+    first = first else minute
     for role in lineup_at(after, minute, needs).missing() { missing.add(role) }
   }
 
-  if minutes == 0 { return none }
   entering = swap.entering
   Option {
     swap,
     minutes,
+    first: try first,
     missing: Role.all.filter(role => missing.has(role)),
     is_over_limit: entering is some(player) and after.rows[player].minutes_over() > 0,
     is_tiring: entering is some(player)

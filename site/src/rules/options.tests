@@ -31,7 +31,7 @@ test "the menu offers every swap that would change something, and says just what
     changed = List.filled_by(40, minute => minute).filter(it => after.lineup(it) != plan.lineup(it))
     expect offered.count(option => option.swap == swap) == Int(not changed.is_empty())
     option = offered.first_where(it => it.swap == swap) else continue
-    expect option.minutes == changed.size
+    expect option.minutes == changed.size and option.first == changed[0]
     expect option.missing
       == Role.all.filter(role => changed.any(it => lineup_at(after, it, needs).missing().has(role)))
 
