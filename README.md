@@ -10,20 +10,6 @@ It's written in Stet, whose pages are experimental, and has only been tried in C
     stet prove          # proves the claims
     stet test           # runs the tests, some of them in Chromium
 
-## Questions for the owner
-
-- **Should the page know how much of the game has been played?** It only knows when someone went out.
-  So a Replan at halftime with nobody out isn't remembered, and after a reload the form opens at the
-  tip. A saved "played until" mark could lock the past, but the coach would have to keep it current.
-- **Are whole minutes and 40 of them enough?** A foul-out at 7:23 has to be rounded, and there's no
-  way to plan overtime.
-- **Should a role always come before rest?** A replan keeps the only ball handler on for a whole half
-  if her limit allows, and flags it. It could go without the role for a minute to rest her.
-- **Is one minute on the bench a rest?** It starts a run afresh, and replans make use of that. There
-  could be a shortest rest for each player.
-- **Should the page remember who goes in for whom?** When several change at once, it pairs them by
-  their roles. So the card, or a later drag, may not use the pair that the coach chose.
-
 ## Using it
 
 The page opens on an example that has two flaws to mend. To enter your own players, choose **⋯ → New team**.
@@ -32,12 +18,33 @@ The page opens on an example that has two flaws to mend. To enter your own playe
   of it, as far as it can go without opening a hole. Escape abandons a drag. The arrow keys do the
   same, and presses in a row add up to one drag, with the same substitutes.
 - **Click a stint** to hand it to someone else. **Click or drag in a gap** to add one, and **click a
-  red hole** to fill it. The menu says what each choice would cost.
+  red hole** to fill it. The menu says what each choice would cost. The focus then goes to the stint
+  that has taken the first minute, or to the hole if nobody has.
 - **Click the clock** to see who fills which role at that minute.
 - **Mark out** takes a player out from a given minute, redraws the rest of the game, and opens the
   substitution card to print or copy. **Replan** does that with nobody out, and can draft a whole game.
+- **The "Played until" flag** above the clock marks how much of the game has been played. That part is
+  shaded, and no replan touches it. Drag the flag or click its lane to move it. The arrow keys, Home
+  and End move it too, and Page Up and Page Down go by a period.
 - **Click a name** to set that player's roles, minute limit and longest run. **Setup** has the required
   roles, and halves or quarters. Ctrl+Z undoes any change until the page is reloaded.
+
+## The "played until" mark
+
+**The page knows only what the mark says, and has no running clock.** Minutes that have been played
+since the mark last moved can still be redrawn, unless the coach moves it or starts the replan later.
+
+- Each game has one mark, which can stand at any minute from the tip to the last, Q4 1:00. A new game
+  or a new team starts with it at the tip.
+- Replan and Mark out open at the mark or the playhead, whichever is later, and offer nothing before
+  the mark. They move it to the minute that they start from, even if nothing better is found. One Undo
+  takes back the plan and the mark together.
+- The coach can move it either way, and undo that. It changes nobody's minutes or absence.
+- The played part can still be edited by hand, to correct the record. Hand edits, the playhead, Setup
+  and "Bring back" never move the mark.
+- It's saved with the game, in the browser and in its file. A game that was saved without one opens
+  with it at the last time that someone went out, or else at the tip. A file whose mark is at no
+  minute of the game is refused.
 
 ## The rules that it keeps
 
@@ -58,7 +65,7 @@ These are proved, of the code in site/src/rules, for calls that return:
   its roles, and nobody over their limit or overdue for rest. Each flaw has an alert, and no alert is
   false. A hole's alert stands in for the roles that the hole leaves unfilled.
 - **A replan leaves the time before its minute untouched,** and changes nobody's roles or limits.
-  The minute that's offered for it is never before the playhead, or before anyone went out.
+  The minute that's offered for it is the later of the mark and the playhead.
 - **A replan never exceeds a minute limit.** A player who passed theirs before the replan's minute
   plays no more. It only leaves a place open if everyone on the bench is out or has no minutes left.
 - **A replan leaves no help on the bench.** From its minute on, a lineup only lacks a role if every
@@ -73,17 +80,21 @@ These are proved, of the code in site/src/rules, for calls that return:
 - **The card** has a line, in order, for every minute from its start at which the players change, with
   who is then on the floor. Each line after the tip, the first included, names everyone who leaves or
   enters then, once, and nobody else.
-- **The loader accepts the rows of every plan** that the page can make.
+- **The loader accepts the rows of every plan** that the page can make. Once a game's fields have been
+  read, it opens with the plan and the mark that were saved, or with no mark, as above.
 
 One proof reaches into the page, and rests on Stet's experimental model of pages. Every replan goes
 through `redraw` in replanning.stet, and the plan that it adopts keeps all of the replan's rules
 above, for the open game, its needs and the minute that `redraw` was given. It marks out the player
-that it's given, and changes nobody else's absence.
+that it's given, and changes nobody else's absence. **It changes no minute before the open game's
+mark,** and the mark that it hands on to be saved is the minute that it was given.
 
 These are only tested:
 
 - That the forms open at the minute that's offered, that they give `redraw` the right minute and
-  player, and that the plan it adopts is saved.
+  player, and that the plan and the mark that it adopts are saved.
+- That the open game's mark is the latest one, after a reload or another tab's change. That moving the
+  mark changes nothing else, and that other edits don't move it.
 - That a replan is a good one: that it spends minutes where roles need them, rests players, changes
   little and comes to an end. It's a search with a fixed seed, and may miss the best plan. Whatever it
   leaves wrong is listed under "Needs attention".
@@ -94,7 +105,7 @@ These are only tested:
   on generated plans.
 - That presses of the arrow keys end where one drag would, and that no two players get one short name.
 - Who is paired with whom, the order of the alerts, the reason given for a missing role, and that a
-  game's JSON reads back the same.
+  game's JSON reads back the same, also as earlier versions wrote it.
 - All that the page draws, and all else that it does, including that it passes the right player and
   minute to the rules. Its tests read back the example, and a second game in ragged.tests.
 
@@ -104,18 +115,18 @@ refuses both before that.
 ## Where the brief was silent
 
 - Time is in whole minutes, the game has 40 of them, and there's no overtime. A team has up to 15 players.
-- Halftime and any minute on the bench count as rest. The break between quarters doesn't.
+- Halftime counts as a rest, and so does even one minute on the bench. The break between quarters doesn't.
 - The coach may drag a player past their limit or their longest run, and the page flags it. Only a
-  replan is bound by limits. It would rather leave a hole than break one, and rather tire a player
-  than leave a role unfilled.
-- "Elapsed" is whatever comes before the minute that a replan starts from. The forms open at the
-  playhead or at the last time that someone went out, whichever is later, and warn if the coach picks
-  a minute before someone went out. The chart can still be edited there by hand, to correct the record.
+  replan is bound by limits. It would rather leave a hole than break one.
+- A role comes before rest. A replan keeps the only ball handler on for a whole half if her limit
+  allows, and flags it.
+- "Elapsed" is whatever comes before the minute that a replan starts from, which is never before the mark.
 - A stint doesn't slide if that would leave four where there were five, so a starter's usually stays
   put. Its edges can still be dragged, which marks the hole. Where the floor is short already, as in
   a draft, a stint with no substitute can slide.
 - When several players change at once, those with the most roles in common are paired. Having the same
-  main role counts as one more.
+  main role counts as one more. The coach's own pairings aren't remembered, so the card or a later
+  drag may not use the pair that she chose.
 - Players who share a surname have their jerseys put before it.
 - If a versatile player could fill either of two missing roles, they take their main one, and the
   other is reported with the reason.
@@ -133,6 +144,7 @@ The page uses Stet's look, data_table, sortable and its dragging, undo, uploads,
 tabs, toasts, tooltips and shortcuts. It leaves these parts:
 
 - **range_slider,** since a stint's edge is tied to an edge in another row, and stints merge and vanish as it moves.
+  The mark has one thumb, and is dragged as the stints are, so that Escape and Undo treat them alike.
 - **data_table for the chart and the card.** The chart is a drawing, and the card is a list to print,
   whose order mustn't be changed.
 - **panes,** since the chart always needs all the width that there is.
