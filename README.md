@@ -46,6 +46,27 @@ since the mark last moved can still be redrawn, unless the coach moves it or sta
   with it at the last time that someone went out, or else at the tip. A file whose mark is at no
   minute of the game is refused.
 
+## Locks
+
+A lock says that a player must **Play**, or must **Sit**, for a span of minutes. She has one at most
+in any minute, so a new lock replaces the old where they overlap.
+
+- **Locks** opens the form, which sets or clears a span for several players in one step that can be
+  undone. The menus of stints and rests open it too. It changes nobody's minutes.
+- A sixth Play lock in any minute is refused, as is any lock on a player after she's out. The form
+  names the first such minute, and changes nothing for anyone.
+- Hand edits stay free, and move no lock. The menu counts a broken lock among a choice's costs, and
+  "Needs attention" lists each one from the "played until" mark on.
+- Replan and Mark out keep the locks from their minute on. **A lock comes before rest, roles and a
+  full five, and a limit comes before a lock.** A replan saves a player's minutes for her Play locks.
+  If she has too few left, she spends them all on her latest locked minutes.
+- **For foul trouble,** give Mark out a "Back at" minute. She isn't out, but gets a Sit lock until
+  then. The game is replanned, her later stints change no more than they need to, and the card says
+  when she may return. One Undo takes it all back.
+- Marking someone out for the game drops her locks from that minute on. "Bring back" doesn't restore them.
+- Locks are saved with the game, and follow their player. Older games open with none, and a file with
+  locks that the form would refuse is refused. "New game, same team" keeps Play locks, and drops Sit locks.
+
 ## The rules that it keeps
 
 These are proved, of the code in site/src/rules, for calls that return:
