@@ -1,4 +1,4 @@
-import ./fixtures { add, four_regulars, stints }
+import ./fixtures { add, drawn_plan, four_regulars, stints }
 import ./game { example_game }
 import ./lineups { holes, shifts }
 import ./replan { mark_out, replan }
@@ -52,4 +52,29 @@ test "the only ball handler stays on, however tired, rather than leave her role 
   add(edit plan, [], [:shooter])
   expect stints(replan(plan, 0, [:handler]).rows[4]) == [(0, 40)]
   expect propose(plan, 0, [:handler]) == plan.rows
+}
+
+// A number that stands for everyone's minutes.
+fn fingerprint(plan: Plan) -> Int {
+  var sum = 0
+  for row in plan.rows {
+    for is_on in row.is_on { sum = (sum * 3 + Int(is_on)) % 999_983 }
+  }
+
+  sum
+}
+
+// The numbers were recorded before there were locks.
+test "a game without locks is replanned as it always was" {
+  set_time_limit(120s)
+  example = example_game()
+  expect [
+    replan(example.plan, 0, Role.all),
+    replan(example.next_game().plan, 0, Role.all),
+    mark_out(example.plan, 0, 13, Role.all),
+  ].map(plan => fingerprint(plan)) == [235113, 309705, 502690]
+
+  expect List.filled_by(12, i => fingerprint(replan(drawn_plan(u32(i)), i * 3, Role.all))) == [
+    926451, 893819, 315913, 643042, 581500, 972225, 230180, 243834, 988557, 365631, 455136, 513353,
+  ]
 }
