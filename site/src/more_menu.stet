@@ -18,7 +18,7 @@ pub view MoreMenu() {
     <menus.MenuItem
       on.click={replace_with(
         session.game.next_game(),
-        "The team is kept, and its minutes are cleared.",
+        "The team and its Play locks are kept. Its minutes and Sit locks are cleared.",
       )}
     >
       "New game, same team"

@@ -4,7 +4,7 @@ import random
 import ./clock { Span }
 import ./game { Game }
 import ./plan { Plan, Swap }
-import ./player { Limit, LongestRun, Player, Row }
+import ./player { Limit, Lock, LongestRun, Player, Row }
 import ./roles { Role }
 
 // Adds a player who plays the given stints, and whose jersey is their position.
@@ -56,9 +56,38 @@ pub fn drawn_plan(seed: u32) -> Plan {
   plan
 }
 
+pub fn lock(edit plan: Plan, players: [Size], kind: Lock?, start: Int, end: Int) {
+  plan = plan.with_locks(players, Span { start, end }, kind) catch _ { panic("it was refused") }
+}
+
+pub fn locked(row: Row, kind: Lock) -> List<(Int, Int)> {
+  row.locked_spans(kind).map(span => (Int(span.start), Int(span.end)))
+}
+
+// A drawn plan with anything from no locks to a great many, which it may well break.
+pub fn locked_plan(seed: u32) -> Plan {
+  var rng = random.new(Int(seed) + 1), plan = drawn_plan(seed)
+  for _ in 0..rng.below(25) {
+    players = List.filled_by(1 + rng.below(4), _ => Size(rng.below(plan.rows.size)))
+    start = rng.below(40)
+    span = Span { start, end: min(40, start + 1 + rng.below(15)) }
+    kind: Lock = if rng.below(3) == 0 { :sit } else { :play }
+    plan = plan.with_locks(players, span, kind) catch _ { continue }
+  }
+
+  plan
+}
+
+// A game as the page saved it before it had locks.
+pub fn saved_with_no_locks(game: Game) -> Text {
+  text = json.encode(game).replace(",\"locks\":[{"null,".repeat(39)}null]", "")
+  if text.contains("locks") { panic("the game has locks") }
+  text
+}
+
 // A game as the page saved it before it had a "played until" mark.
 pub fn saved_with_no_mark(game: Game) -> Text {
-  text = json.encode(game)
+  text = saved_with_no_locks(game)
   before =
     text.strip_suffix(",\"played_until\":{game.played_until}}") else panic("the mark is last")
   "{before}}"

@@ -71,11 +71,9 @@ pub fn blank_game() -> Game {
   }
 }
 
-// The same team, with everyone available and no minutes planned or played.
+// The same team, with its Play locks, everyone available and no minutes planned or played.
 pub fn Game.next_game(self) -> Game {
-  var plan = Plan()
-  for row in @plan.rows { plan.add_player(row.player) }
-  Game { ..self, title: "New game", plan, played_until: 0 }
+  Game { ..self, title: "New game", plan: @plan.for_next_game(), played_until: 0 }
 }
 
 // A first visit shows this plan. It has two flaws on purpose, so that there's something to mend:

@@ -1,7 +1,7 @@
 // Who is on the floor in each minute. Only this file can change a plan, and every change has to
 // keep the claims on its type.
 import ./clock { Minute, Span, game_minutes }
-import ./player { Player, Row }
+import ./player { Lock, Player, Row }
 import ./roles { floor_size }
 
 // A college team may dress 15 players.
@@ -17,6 +17,15 @@ pub type Plan { pub readonly rows: List<Row> } where rows.size <= max_players
   claim every row in @rows {
     if row.out_from is some(from) {
       every minute in from..game_minutes { not row.is_on[minute] }
+    }
+  }
+  // No minute has more than five Play locks, and nobody has a lock after they're out.
+  claim every minute in 0..game_minutes {
+    @rows.count(row => row.locks[minute] == :play) <= floor_size
+  }
+  claim every row in @rows {
+    if row.out_from is some(from) {
+      every minute in from..game_minutes { row.locks[minute] is none }
     }
   }
   // The page tells players apart by their jerseys.
@@ -81,9 +90,14 @@ pub fn Plan.wearer_of(self, jersey: Str) -> PlayerIndex? {
   @rows.find_where(row => row.player.jersey == jersey)
 }
 
-// Takes the player off the floor for the rest of the game, and keeps them off.
+// Takes the player off the floor for the rest of the game, drops those minutes' locks, and keeps
+// them off.
 pub fn Plan.rule_out(edit self, player: PlayerIndex, from: Minute) {
-  for minute in from..game_minutes { @rows[player].is_on[minute] = false }
+  for minute in from..game_minutes {
+    @rows[player].is_on[minute] = false
+    @rows[player].locks[minute] = none
+  }
+
   @rows[player].out_from = from
 }
 
@@ -92,6 +106,57 @@ pub fn Plan.bring_back(edit self, player: PlayerIndex) {
   claim @rows == (old @rows).with_item_at(player, Row { ..old @rows[player], out_from: none })
 
   @rows[player].out_from = none
+}
+
+// Why some locks can't be had, and the first minute at which they can't.
+pub type Refusal = sixth_to_play(Minute) | already_out(PlayerIndex, Minute)
+
+fn refusal_of(rows: [Row]) -> Refusal? {
+  for minute in 0..game_minutes {
+    absent = rows.find_where(row => row.locks[minute] is not none and not row.is_available(minute))
+    if absent is some(player) { return :already_out(player, minute) }
+    if rows.count(row => row.locks[minute] == :play) > floor_size { return :sixth_to_play(minute) }
+  }
+
+  none
+}
+
+// Gives each of the players this lock for the span, or with none, clears it.
+pub fn Plan.with_locks(self, players: [PlayerIndex], span: Span, lock: Lock?) -> Plan {
+  // Nothing else changes, and least of all anyone's minutes.
+  claim if succeeds {
+    result.rows.size == @rows.size and every i, row in result.rows {
+      row.player == @rows[i].player
+        and row.out_from == @rows[i].out_from
+        and every minute in 0..game_minutes {
+          row.is_on[minute] == @rows[i].is_on[minute]
+            and row.locks[minute]
+              == if players.has(i) and span.has(minute) { lock } else { @rows[i].locks[minute] }
+        }
+    }
+  }
+
+  var rows = @rows
+  for player in players {
+    for minute in span.start..span.end { rows[player].locks[minute] = lock }
+  }
+
+  if refusal_of(rows) is some(refusal) { fail refusal }
+  Plan { rows }
+}
+
+// The same team, with everyone available, no minutes, and only its Play locks.
+pub fn Plan.for_next_game(self) -> Plan {
+  claim result.rows.size == @rows.size
+  claim every i, row in result.rows {
+    row.player == @rows[i].player and row.out_from is none and every minute in 0..game_minutes {
+      not row.is_on[minute]
+        and row.locks[minute] != :sit
+        and (row.locks[minute] == :play) == (@rows[i].locks[minute] == :play)
+    }
+  }
+
+  Plan { rows: @rows.map(row => row.for_next_game()) }
 }
 
 // Empties the floor for the rest of the game.
@@ -113,10 +178,12 @@ pub fn Plan.cleared_from(self, from: Minute) -> Plan {
   plan
 }
 
-// The two plans differ in nothing but their minutes.
+// The two plans differ in nothing but their minutes, so they have the same locks too.
 pub spec fn has_same_team(before: Plan, after: Plan) -> Bool {
   after.rows.size == before.rows.size and every i, row in after.rows {
-    row.player == before.rows[i].player and row.out_from == before.rows[i].out_from
+    row.player == before.rows[i].player
+      and row.out_from == before.rows[i].out_from
+      and row.locks == before.rows[i].locks
   }
 }
 
@@ -199,7 +266,7 @@ pub Plan is StandIn {
       if identical(saved.rows, old rows) { result is not none }
     }
 
-    if rows.size > max_players { return none }
+    if rows.size > max_players or refusal_of(rows) is not none { return none }
     for minute in 0..game_minutes {
       if rows.count(row => row.is_on[minute]) > floor_size { return none }
       if rows.any(row => row.is_on[minute] and not row.is_available(minute)) { return none }

@@ -24,11 +24,18 @@ pub fn Player.surname(self) -> Text {
   words.last_where(word => word is not "Jr." | "Jr" | "Sr." | "II" | "III" | "IV") else @name
 }
 
+// What the coach has already decided about a player's minute.
+pub table Lock | label: Str {
+  play | "Play"
+  sit | "Sit"
+}
+
 // One row of the chart. `out_from` is the first minute that the player can't play.
 pub data Row {
   player: Player,
   is_on: [Bool; game_minutes] = [false; game_minutes],
   out_from: Minute? = none,
+  locks: [Lock?; game_minutes] = [none; game_minutes],
 }
 
 pub fn Row.is_available(self, minute: Int) -> Bool {
@@ -87,6 +94,23 @@ pub fn Row.gained_since(self, earlier: Row) -> List<Span> {
 // The stretches on the bench in which the player could go in.
 pub fn Row.rests(self) -> List<Span> {
   spans_of(List.filled_by(game_minutes, minute => @is_available(minute) and not @is_on[minute]))
+}
+
+pub fn Row.locked_spans(self, lock: Lock) -> List<Span> {
+  claim every minute in 0..game_minutes {
+    (@locks[minute] == lock) == result.any(span => span.has(minute))
+  }
+
+  spans_of(List.filled_by(game_minutes, minute => @locks[minute] == lock))
+}
+
+pub fn Row.for_next_game(self) -> Row {
+  var next = Row { player: @player }
+  for minute, lock in @locks {
+    if lock == :play { next.locks[minute] = lock }
+  }
+
+  next
 }
 
 // The player is on the floor from `first` to `last`, and halftime doesn't come in between.
