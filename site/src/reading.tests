@@ -29,6 +29,15 @@ pub fn stints_of(tab: BrowserTab, name: Str) -> List<(Int, Int)> {
   drawn(tab, row_of(name, ".stint"))
 }
 
+// Every lock on the chart, as a screen reader says it.
+pub fn locks_on(tab: BrowserTab) -> List<Text> {
+  tab.texts(css(".chart .name")).flat_map(name => {
+    List.filled_by(tab.count(row_of(name, ".lock")), i => {
+      tab.name_of(row_of(name, ":nth-child({i + 1} of .lock)"))
+    })
+  })
+}
+
 // Each player's minutes, in the chart's order.
 pub fn totals(tab: BrowserTab) -> Text { tab.texts(css(".chart .total b")).join(" ") }
 

@@ -30,6 +30,7 @@ pub live has_older_game = @inherited.found is not none
 pub live can_undo = @history.can_undo()
 pub live can_redo = @history.can_redo()
 pub live plan = @preview else @game.plan
+pub live has_locks = @game.plan.rows.any(row => row.has_locks())
 pub live periods = @game.periods
 pub live shifts = lineups.shifts(@plan, @game.needs)
 pub live holes = lineups.holes(@plan)

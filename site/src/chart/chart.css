@@ -3,9 +3,13 @@
 .chart {
   --who: 11.5rem;
   --total: 4.4rem;
+  --lock-lane: 0rem;
+  --row: calc(2.25rem + var(--lock-lane));
   user-select: none;
   -webkit-user-select: none;
 }
+
+.chart.with-locks { --lock-lane: 0.9rem }
 
 /* On paper, the chart shrinks to fit. */
 @media screen {
@@ -14,7 +18,7 @@
 
 .line { display: grid; grid-template-columns: var(--who) minmax(0, 1fr) var(--total) }
 .players { position: relative; border-top: 1px solid var(--line); outline: none }
-.players .line { height: 2.25rem; border-bottom: 1px solid var(--line) }
+.players .line { height: var(--row); border-bottom: 1px solid var(--line) }
 
 .who {
   position: sticky;
@@ -83,7 +87,7 @@
   inset: 0 auto 0 calc(50% - 1.5px);
   z-index: 1;
   width: 3px;
-  background: linear-gradient(#0000 5px, var(--panel) 0 11px, #0000 0 calc(100% - 12px), var(--panel) 0 calc(100% - 6px), #0000 0) 0 0 / 100% 2.25rem;
+  background: linear-gradient(#0000 5px, var(--panel) 0 11px, #0000 0 calc(2.25rem - 12px), var(--panel) 0 calc(2.25rem - 6px), #0000 0) 0 0 / 100% var(--row);
   pointer-events: none;
 }
 

@@ -20,7 +20,7 @@ pub view Chart() {
     on.mount={gestures.attach(element)}
     on.touchmove={if gestures.is_dragging { event.prevent_default() }}
   >
-    <div class="chart">
+    <div class="chart" class.with-locks={session.has_locks}>
       <div class="line">
         <div class="who heading">"Played until"</div>
         <PlayedLane/>

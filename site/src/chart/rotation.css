@@ -6,6 +6,7 @@ footer { display: flex; flex-wrap: wrap; align-items: center; justify-content: s
 .legend { display: flex; flex-wrap: wrap; gap: 0.25rem 1rem; margin: 0; padding: 0; color: var(--muted-foreground); font-size: 0.78rem }
 .legend li { display: flex; align-items: center; gap: 0.35rem; margin: 0 }
 .legend i { width: 1.1rem; height: 0.7rem; border-radius: 3px }
+.legend :global(.lock-bar) { width: 1.5rem }
 .key-tired { background: repeating-linear-gradient(135deg, var(--caution-fill) 0 3px, #64708a 3px 7px) }
 .key-lacking { background: var(--caution-fill) }
 .key-hole { background: var(--bad-fill) }

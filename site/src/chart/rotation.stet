@@ -3,8 +3,10 @@ import icons { Icon }
 import ../dialogs/screens
 import ../replanning
 import ../rules/plan { max_players }
+import ../rules/player { Lock }
 import ../session
 import ./chart { Chart }
+import ./locks { LockBar }
 
 pub view Rotation() {
   <section class="panel rotation" aria-label="Rotation">
@@ -40,6 +42,9 @@ view Legend() {
     <li><i class="key-tired"></i>"Overdue for rest"</li>
     <li><i class="key-lacking"></i>"Role missing"</li>
     <li><i class="key-hole"></i>"Fewer than five"</li>
+    if session.has_locks {
+      for lock in Lock.all key lock { <li><LockBar lock={lock}/>"Must {lock.name}"</li> }
+    }
     if session.game.played_until > 0 { <li><i class="key-played"></i>"Played"</li> }
     if replanning.earlier_plan is not none {
       <li><i class="key-gained"></i>"Added by the replan"</li>

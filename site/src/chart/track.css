@@ -1,4 +1,4 @@
-.track { position: relative }
+.track { position: relative; margin-bottom: var(--lock-lane) }
 .stint, .tired, .out { top: 5px; bottom: 5px }
 
 .bar {

@@ -9,6 +9,7 @@ import ../rules/substitutions { Edge }
 import ../session
 import ./chooser
 import ./gestures
+import ./locks { Locks }
 import ./placed { Placed }
 
 pub view Track(player: PlayerIndex, row: Row) {
@@ -20,6 +21,7 @@ pub view Track(player: PlayerIndex, row: Row) {
       for span in row.gained_since(earlier) key span.start { <Placed span={span} class="gained"/> }
     }
     if span_in_question(player) is some(span) { <Placed span={span} class="proposed"/> }
+    <Locks row={row}/>
     if row.out_from is some(start) {
       <Placed span={Span { start, end: game_minutes }} class="out">
         <button

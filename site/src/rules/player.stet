@@ -104,6 +104,8 @@ pub fn Row.locked_spans(self, lock: Lock) -> List<Span> {
   spans_of(List.filled_by(game_minutes, minute => @locks[minute] == lock))
 }
 
+pub fn Row.has_locks(self) -> Bool { @locks.any(lock => lock is not none) }
+
 pub fn Row.for_next_game(self) -> Row {
   var next = Row { player: @player }
   for minute, lock in @locks {
