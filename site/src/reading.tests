@@ -78,3 +78,14 @@ pub fn mark_out(tab: BrowserTab, name: Str, from: Str) {
   tab.type("Out from", from)
   tab.click("Mark out and replan")
 }
+
+pub const starters: List<Text> = ["Maya Reyes", "Jo Whitaker", "Imani Cole", "Tess Novak", "Ada Okafor"]
+
+// `kind` is "Play", "Sit" or "No lock". The form stays open if it refuses.
+pub fn set_lock(tab: BrowserTab, names: [Text], kind: Str, from: Str, until: Str) {
+  tab.click("Locks")
+  for name in names + [Text(kind)] { tab.click(css("input[aria-label='{name}']")) }
+  tab.type("From", from)
+  tab.type("Until", until)
+  tab.click(css(".lock-form .primary"))
+}

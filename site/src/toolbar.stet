@@ -1,4 +1,5 @@
 import icons { Icon }
+import ./dialogs/lock_form
 import ./dialogs/screens
 import ./more_menu { MoreMenu }
 import ./session
@@ -30,6 +31,9 @@ pub view Toolbar() {
   <div class="actions">
     <button on.click={screens.open(:setup)}><Icon name={icons.settings_2}/>"Setup"</button>
     <button on.click={screens.open(:card)}><Icon name={icons.clipboard_list}/>"Sub card"</button>
+    <button disabled={not @has_players} on.click={lock_form.open_blank()}>
+      <Icon name={icons.lock}/>"Locks"
+    </button>
     <button disabled={not @has_players} on.click={screens.open(:replan)}>
       <Icon name={icons.wand_sparkles}/>"Replan"
     </button>

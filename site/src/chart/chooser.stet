@@ -1,8 +1,10 @@
 // The menu that asks who should play a span.
+import icons { Icon }
 import page
 import widgets/floating
 import widgets/menus
 import ../badges { JerseyBadge }
+import ../dialogs/screens { LockRequest }
 import ../rules/clock { Minute, Span }
 import ../rules/options { Option, Wish, options }
 import ../rules/plan { PlayerIndex }
@@ -46,7 +48,22 @@ pub view Chooser() {
       <Answer option={option} wish={asked.wish} span={asked.span}/>
     }
     if found.is_empty() { <p class="question">"Nobody is left on the bench."</p> }
+    if lock_for(asked) is some(request) {
+      <hr/>
+      <menus.MenuItem on.click={screens.open(:locks(request))}>
+        <Icon name={icons.lock}/>"Lock or unlock these minutes…"
+      </menus.MenuItem>
+    }
   </menus.ContextMenu>
+}
+
+// The lock that would keep a stint or a rest as it is.
+fn lock_for(asked: Question) -> LockRequest? {
+  match asked.wish {
+    :off(player) => LockRequest { players: [player], span: asked.span, lock: :play }
+    :on(player) => LockRequest { players: [player], span: asked.span, lock: :sit }
+    :fill => none
+  }
 }
 
 fn title_of(wish: Wish) -> Text? {

@@ -48,6 +48,9 @@ test "after an answer in the menu, the focus is on what it put in the first minu
     tab.store(:unsent, "game", json.encode(before))
     tab.press_in(role(:button, control), "enter")
     tab.press(answer)
+
+    // The item that opens the form for locks comes after the last answer.
+    if answer == "end" and not control.ends_with("short") { tab.press("up") }
     tab.press("enter")
     after = json.decode<Game>(tab.stored(:unsent, "game") else "")
     expect tab.is_focused(role(:button, first_change(before, after)))

@@ -1,5 +1,6 @@
 import ./card { CardDialog }
 import ./files { FilesDialog }
+import ./lock_form { LockDialog }
 import ./order { OrderDialog }
 import ./player_form { PlayerDialog }
 import ./replan_form { MarkOutDialog, ReplanDialog }
@@ -17,5 +18,6 @@ pub view Dialogs() {
     :setup => <SetupDialog/>
     :order => <OrderDialog/>
     :player(index) => <PlayerDialog index={index}/>
+    :locks(request) => <LockDialog suggested={request}/>
   }
 }

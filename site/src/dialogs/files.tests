@@ -1,6 +1,6 @@
 import test_tabs { BrowserTab, open_tab, css }
-import ../reading { example_totals, open_game, played_until, totals }
-import ../rules/fixtures { saved_with_no_mark }
+import ../reading { example_totals, locks_on, open_game, played_until, set_lock, totals }
+import ../rules/fixtures { lock, saved_with_no_locks, saved_with_no_mark }
 import ../rules/game { Game, example_game }
 
 with test_tabs
@@ -79,4 +79,54 @@ test "a game's file has its mark, and a new team starts at the tip" {
   expect played_until(tab) == "H1 20:00"
   open_file(tab, tab.downloads()[0].body)
   expect played_until(tab) == "H2 20:00" and totals(tab) == example_totals
+}
+
+test "locks follow their player through edits to the team, a reload and a file" {
+  tab = open_tab("/")
+  set_lock(tab, ["Imani Cole"], "Play", "Q4 4:00", "Q4 0:00")
+  set_lock(tab, ["Sam Lind"], "Sit", "Q1 5:00", "Q1 1:00")
+  tab.click("More")
+  tab.click("Reorder players")
+  tab.focus(css("dialog li:nth-child(5) button"))
+  for key in ["space", "up", "up", "up", "up", "space"] { tab.press(key) }
+  tab.click("Done")
+  tab.click("Edit Priya Nair")
+  tab.click("Remove player")
+  tab.click("Edit Sam Lind")
+  tab.type("Number", "2")
+  tab.click("Save")
+  tab.click("Setup")
+  tab.type("Periods", "Two 20-minute halves")
+  tab.click("Save")
+  tab.reload()
+  expected: List<Text> = ["Imani Cole must play H2 4:00–0:00", "Sam Lind must sit H1 15:00–11:00"]
+  expect locks_on(tab) == expected
+
+  open_files(tab)
+  tab.click("Download this game")
+  tab.click("Close")
+  tab.click("More")
+  tab.click("New team")
+  tab.click("Replace")
+  expect locks_on(tab).is_empty()
+  open_file(tab, tab.downloads()[0].body)
+  expect locks_on(tab) == expected
+}
+
+test "a file from before locks opens with none, and one with six Play locks at once is refused" {
+  tab = open_tab("/")
+  set_lock(tab, ["Imani Cole"], "Play", "Q4 4:00", "Q4 0:00")
+  var game = Game { ..example_game(), played_until: 17 }
+  game.plan.remove_player(9)
+  open_file(tab, saved_with_no_locks(game).bytes)
+  expect totals(tab) == "29 11 26 11 31 12 29 13 26" and played_until(tab) == "Q2 3:00"
+  expect locks_on(tab).is_empty()
+
+  before = tab.stored(:unsent, "game")
+  var six = example_game()
+  lock(edit six.plan, [0, 1, 2, 3, 4], :play, 7, 8)
+  lock(edit six.plan, [5], :sit, 7, 8)
+  open_file(tab, json.encode(six).replace(`"sit"`, `"play"`).bytes)
+  expect tab.is_visible("That isn't a game from this planner, so nothing was changed.")
+  expect tab.stored(:unsent, "game") == before and locks_on(tab).is_empty()
 }

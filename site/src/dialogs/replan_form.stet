@@ -1,11 +1,11 @@
 // The forms that mark a player out, and that replan with nobody out.
 import widgets/dialog
 import widgets/toasts
-import ../badges { PlayerName }
 import ../replanning
 import ../rules/clock { Minute, game_minutes }
 import ../rules/plan { PlayerIndex }
 import ../session
+import ./choices { Choice, Choices }
 import ./screens
 
 pub view MarkOutDialog() {
@@ -15,24 +15,20 @@ pub view MarkOutDialog() {
   <dialog.Dialog class="replan" aria-label="Mark a player out" on.close={screens.close()}>
     <form on.submit={if @absent is some(player) { redraw(@from, player) }}>
       <h2>"Mark a player out"</h2>
-      <fieldset>
-        <legend>"Who is out?"</legend>
-        <div class="choices">
-          for index, row in session.plan.rows key index {
-            if row.out_from is not none { continue }
-            <label class="choice">
-              <input
-                type="radio"
-                name="absent"
-                aria-label={row.player.name}
-                checked={@absent == index}
-                on.change={@absent = index}
-              />
-              <PlayerName player={row.player}/>
-            </label>
-          }
-        </div>
-      </fieldset>
+      <Choices legend="Who is out?">
+        for index, row in session.plan.rows key index {
+          if row.out_from is not none { continue }
+          <Choice player={row.player}>
+            <input
+              type="radio"
+              name="absent"
+              aria-label={row.player.name}
+              checked={@absent == index}
+              on.change={@absent = index}
+            />
+          </Choice>
+        }
+      </Choices>
       <FromField label="Out from" from={edit @from}/>
       <AlreadyOut/>
       <footer>

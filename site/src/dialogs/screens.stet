@@ -1,8 +1,13 @@
 // Which dialog is open.
+import ../rules/clock { Span }
 import ../rules/plan { PlayerIndex }
+import ../rules/player { Lock }
 import ../session
 
-pub type Screen = card | mark_out | replan | setup | order | files | player(PlayerIndex?)
+// What the form for locks says. With no lock, it clears the span.
+pub data LockRequest { players: List<PlayerIndex>, span: Span, lock: Lock? }
+
+pub type Screen = card | mark_out | replan | setup | order | files | player(PlayerIndex?) | locks(LockRequest)
 
 pub var current: Screen? = none
 
