@@ -1,11 +1,12 @@
 // The list of what's wrong with the plan.
 import icons { Icon }
+import ./chart/gestures
 import ./rules/alerts { Alert, alerts }
 import ./session
 import ./words
 
 pub view Attention() {
-  live found = alerts(session.plan, session.game.needs)
+  live found = alerts(session.plan, session.game.needs, gestures.played_until)
 
   <section class="panel attention">
     <h2>
@@ -24,7 +25,7 @@ pub view Attention() {
         <li>
           <button
             class="plain"
-            class.serious={alert is :hole(_) | :over_limit(_)}
+            class.serious={alert is :hole(_) | :over_limit(_) | :broken_lock(_, _, _)}
             on.click={session.jump_to(alert.minute(session.plan))}
           >
             <b>{title}</b>" " <small>{detail}</small>
@@ -45,6 +46,8 @@ fn describe(alert: Alert) -> (Text, Text) {
         "{row.minutes()} planned, {row.player.limit} allowed",
       )
     }
+    :broken_lock(player, lock, span) =>
+      ("{words.lock_text(session.plan, player, lock)} is broken", session.periods.span_text(span))
     :shortage(span, shortage) => {
       why = words.tied_up_text(session.plan, shortage)
       when = session.periods.span_text(span)

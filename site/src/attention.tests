@@ -1,6 +1,6 @@
 import test_tabs { BrowserTab, css, open_tab }
 import ./ragged { open_ragged_game }
-import ./reading { drag, hold }
+import ./reading { broken_locks, drag, hold, locks_on, move_mark, set_lock, totals }
 
 with test_tabs
 
@@ -64,4 +64,29 @@ test "the list follows a drag before it's let go" {
   tab = open_tab("/")
   hold(tab, "Ada Okafor", 0.1, 2.1)
   expect listed(tab)[0] == "1 player short Q1 10:00–8:00"
+}
+
+test "a hand edit moves no lock, and one that it breaks is listed from the mark on" {
+  tab = open_tab("/")
+  set_lock(tab, ["Maya Reyes"], "Play", "Q1 10:00", "Q1 3:00")
+  expect listed(tab).size == 2
+  drag(tab, "Maya Reyes", 7.0, 5.0)
+  expect totals(tab).starts_with("27 13 ")
+    and locks_on(tab) == ["Maya Reyes must play Q1 10:00–3:00"]
+  expect broken_locks(tab) == ["Reyes's Play lock is broken Q1 5:00–3:00"]
+  move_mark(tab, 6)
+  expect broken_locks(tab) == ["Reyes's Play lock is broken Q1 4:00–3:00"]
+  move_mark(tab, 7)
+  expect broken_locks(tab).is_empty()
+
+  set_lock(tab, ["Maya Reyes"], "Sit", "Q1 6:00", "Q1 4:00")
+  expect locks_on(tab) == [
+    "Maya Reyes must play Q1 10:00–6:00",
+    "Maya Reyes must play Q1 4:00–3:00",
+    "Maya Reyes must sit Q1 6:00–4:00",
+  ]
+
+  move_mark(tab, 0)
+  expect broken_locks(tab)
+    == ["Reyes's Play lock is broken Q1 4:00–3:00", "Reyes's Sit lock is broken Q1 6:00–5:00"]
 }

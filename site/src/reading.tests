@@ -38,6 +38,10 @@ pub fn locks_on(tab: BrowserTab) -> List<Text> {
   })
 }
 
+pub fn broken_locks(tab: BrowserTab) -> List<Text> {
+  tab.texts(css(".attention li")).filter(text => text.contains("lock is broken"))
+}
+
 // Each player's minutes, in the chart's order.
 pub fn totals(tab: BrowserTab) -> Text { tab.texts(css(".chart .total b")).join(" ") }
 

@@ -2,6 +2,7 @@
 import unicode
 import ./rules/alerts { Shortage }
 import ./rules/plan { Plan, PlayerIndex, Swap }
+import ./rules/player { Lock }
 import ./rules/roles { Role }
 
 // A player's surname, with their jersey if a teammate has the same one.
@@ -38,6 +39,10 @@ pub fn tied_up_text(plan: Plan, shortage: Shortage) -> Text {
 }
 
 pub fn players_short(count: Int) -> Text { "{count.with_noun("player", "players")} short" }
+
+pub fn lock_text(plan: Plan, player: PlayerIndex, lock: Lock) -> Text {
+  "{short_name(plan, player)}'s {lock.label} lock"
+}
 
 pub fn swap_text(plan: Plan, swap: Swap) -> Text {
   entering = swap.entering.map(player => short_name(plan, player))

@@ -113,6 +113,10 @@ fn id_at(player: PlayerIndex?, minute: Minute) -> HtmlName? {
 fn remarks(option: Option, span: Span) -> Text {
   var parts = List<Text>()
   if option.minutes < span.minutes() { parts.push("{option.minutes} of {span.minutes()} min") }
+  for (player, lock) in option.broken_locks {
+    parts.push("breaks {words.lock_text(session.plan, player, lock)}")
+  }
+
   if not option.missing.is_empty() { parts.push("needs {words.counted_roles(option.missing)}") }
   if option.is_over_limit { parts.push("over the limit") }
   if option.is_tiring { parts.push("too long without rest") }

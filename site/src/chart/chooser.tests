@@ -1,6 +1,6 @@
 import test_tabs { BrowserTab, css, open_tab, role }
 import ../ragged { open_ragged_game }
-import ../reading { drag, drawn, example_totals, point, stints_of, totals }
+import ../reading { drag, drawn, example_totals, locks_on, point, set_lock, stints_of, totals }
 
 with test_tabs
 
@@ -109,4 +109,23 @@ test "if she's already on when the hole begins, the focus is on the stint that s
   choose_by_key(tab, "Kit Mbeki plays Q3 5:00–0:00", "Nobody")
   choose_by_key(tab, "Q3 5:00–0:00: 1 player short", "Tess Novak")
   expect tab.is_focused("Tess Novak plays Q2 3:00–Q3 0:00")
+}
+
+test "a broken lock is among a choice's costs, and the choice is still free" {
+  tab = open_tab("/")
+  set_lock(tab, ["Priya Nair"], "Sit", "Q2 4:00", "Q2 3:00")
+  tab.click("Dani Brooks plays Q2 6:00–3:00")
+  expect answers(tab)[..2] == ["Sam Lind: fits", "Priya Nair: breaks Nair's Sit lock"]
+  tab.press("escape")
+
+  set_lock(tab, ["Dani Brooks"], "Play", "Q2 6:00", "Q2 5:00")
+  before = locks_on(tab)
+  tab.click("Dani Brooks plays Q2 6:00–3:00")
+  expect answers(tab)[..2] == [
+    "Sam Lind: breaks Brooks's Play lock",
+    "Priya Nair: breaks Brooks's Play lock · breaks Nair's Sit lock",
+  ]
+
+  choose(tab, "Priya Nair")
+  expect stints_of(tab, "Priya Nair")[1] == (14, 17) and locks_on(tab) == before
 }

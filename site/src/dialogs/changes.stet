@@ -5,7 +5,7 @@ import ../session
 
 // What a replan has done to each player's minutes, and whether it left anything wrong.
 pub view Changes(before: Plan) {
-  live troubles = alerts(session.plan, session.game.needs)
+  live troubles = alerts(session.plan, session.game.needs, session.game.played_until)
     .count(alert => alert.lasts_past(session.plan, session.playhead))
 
   <div class="changes">

@@ -2,7 +2,7 @@
 import ./clock { Minute, Span, game_minutes }
 import ./lineups { Hole, Job, Lineup, can_fill_roles, holes, lineup_at }
 import ./plan { Plan, PlayerIndex }
-import ./player { Row }
+import ./player { Lock, Row }
 import ./roles { Role }
 import ./runs { runs }
 
@@ -12,6 +12,7 @@ pub data Shortage { missing: List<Role>, tied_up: List<Job> }
 pub type Alert =
   | hole(Hole)
   | over_limit(PlayerIndex)
+  | broken_lock(PlayerIndex, Lock, Span)
   | shortage(Span, Shortage)
   // The span is the whole of a run that's too long.
   | tired(PlayerIndex, Span)
@@ -27,7 +28,7 @@ pub fn shortage_of(plan: Plan, lineup: Lineup) -> Shortage {
 }
 
 // What the page promises when it shows the all-clear.
-spec fn is_flawless(plan: Plan, needs: [Role]) -> Bool {
+spec fn is_flawless(plan: Plan, needs: [Role], mark: Minute) -> Bool {
   is_floor_right = every minute in 0..game_minutes {
     plan.head_count(minute) == 5 and can_fill_roles(plan, minute, needs)
   }
@@ -35,6 +36,9 @@ spec fn is_flawless(plan: Plan, needs: [Role]) -> Bool {
   is_floor_right and every row in plan.rows {
     row.minutes() <= row.player.limit
       and every minute in 0..game_minutes { not row.is_tired(minute) }
+      and every minute in mark..game_minutes {
+        not row.breaks(:play, minute) and not row.breaks(:sit, minute)
+      }
   }
 }
 
@@ -43,13 +47,16 @@ spec fn lacks_a_role(plan: Plan, minute: Minute, needs: [Role]) -> Bool {
 }
 
 // The plan has the flaw that the alert describes, in every minute that it names.
-spec fn is_true_of(alert: Alert, plan: Plan, needs: [Role]) -> Bool {
+spec fn is_true_of(alert: Alert, plan: Plan, needs: [Role], mark: Minute) -> Bool {
   match alert {
     :hole(hole) => hole.open_places > 0 and every minute in hole.span.start..hole.span.end {
       plan.head_count(minute) + hole.open_places == 5
     }
     :over_limit(player) =>
       player < plan.rows.size and plan.rows[player].minutes() > plan.rows[player].player.limit
+    :broken_lock(player, lock, span) => player < plan.rows.size
+      and span.start >= mark
+      and every minute in span.start..span.end { plan.rows[player].breaks(lock, minute) }
     :shortage(span, shortage) => every minute in span.start..span.end {
       lacks_a_role(plan, minute, needs)
         and shortage.missing == lineup_at(plan, minute, needs).missing()
@@ -76,12 +83,28 @@ spec fn reports_tired(found: [Alert], player: PlayerIndex, minute: Minute) -> Bo
   found.any(alert => alert is :tired(who, run) and who == player and run.has(minute))
 }
 
-// The most serious kinds come first.
-pub fn alerts(plan: Plan, needs: [Role]) -> List<Alert> {
-  claim result.is_empty() == is_flawless(plan, needs)
+spec fn reports_lock(found: [Alert], player: PlayerIndex, lock: Lock, minute: Minute) -> Bool {
+  found.any(
+    alert => alert is :broken_lock(who, kind, span)
+      and who == player
+      and kind == lock
+      and span.has(minute)
+  )
+}
+
+spec fn reports_locks(found: [Alert], player: PlayerIndex, row: Row, mark: Minute) -> Bool {
+  every minute in mark..game_minutes {
+    (not row.breaks(:play, minute) or reports_lock(found, player, :play, minute))
+      and (not row.breaks(:sit, minute) or reports_lock(found, player, :sit, minute))
+  }
+}
+
+// The most serious kinds come first. A lock only counts from the "played until" mark on.
+pub fn alerts(plan: Plan, needs: [Role], mark: Minute) -> List<Alert> {
+  claim result.is_empty() == is_flawless(plan, needs, mark)
 
   // There's no false alarm, and each flaw has an alert of its own kind.
-  claim every alert in result { is_true_of(alert, plan, needs) }
+  claim every alert in result { is_true_of(alert, plan, needs, mark) }
   claim every minute in 0..game_minutes {
     (plan.head_count(minute) == 5 or reports_hole(result, minute))
       and if lacks_a_role(plan, minute, needs) { reports_shortage(result, minute) }
@@ -94,28 +117,35 @@ pub fn alerts(plan: Plan, needs: [Role]) -> List<Alert> {
       }
   }
 
-  found = hole_alerts(plan) + limit_alerts(plan) + shortage_alerts(plan, needs) + rest_alerts(plan)
-  prove if found.size > 0 { not is_flawless(plan, needs) } by {
-    shows_a_flaw(found[0], plan, needs)
+  claim every player, row in plan.rows { reports_locks(result, player, row, mark) }
+
+  found = hole_alerts(plan)
+    + limit_alerts(plan)
+    + lock_alerts(plan, mark)
+    + shortage_alerts(plan, needs)
+    + rest_alerts(plan)
+  prove if found.size > 0 { not is_flawless(plan, needs, mark) } by {
+    shows_a_flaw(found[0], plan, needs, mark)
   }
 
   found
 }
 
-proof fn shows_a_flaw(alert: Alert, plan: Plan, needs: [Role]) {
-  require is_true_of(alert, plan, needs)
-  claim not is_flawless(plan, needs)
+proof fn shows_a_flaw(alert: Alert, plan: Plan, needs: [Role], mark: Minute) {
+  require is_true_of(alert, plan, needs, mark)
+  claim not is_flawless(plan, needs, mark)
 
   match alert {
     :hole(hole) => { prove plan.head_count(hole.span.start) != 5 }
     :shortage(span, _) => { prove lacks_a_role(plan, span.start, needs) }
     :tired(player, run) => { prove plan.rows[player].is_tired(run.end - 1) }
+    :broken_lock(player, lock, span) => { prove plan.rows[player].breaks(lock, span.start) }
     :over_limit(_) => {}
   }
 }
 
 fn hole_alerts(plan: Plan) -> List<Alert> {
-  claim every alert in result { alert is :hole(_) and is_true_of(alert, plan, []) }
+  claim every alert in result { alert is :hole(_) and is_true_of(alert, plan, [], 0) }
   claim every minute in 0..game_minutes {
     plan.head_count(minute) == 5 or reports_hole(result, minute)
   }
@@ -124,7 +154,7 @@ fn hole_alerts(plan: Plan) -> List<Alert> {
 }
 
 fn limit_alerts(plan: Plan) -> List<Alert> {
-  claim every alert in result { alert is :over_limit(_) and is_true_of(alert, plan, []) }
+  claim every alert in result { alert is :over_limit(_) and is_true_of(alert, plan, [], 0) }
   claim every player, row in plan.rows {
     row.minutes() <= row.player.limit or result.has(:over_limit(player))
   }
@@ -137,8 +167,27 @@ fn limit_alerts(plan: Plan) -> List<Alert> {
   found
 }
 
+fn lock_alerts(plan: Plan, mark: Minute) -> List<Alert> {
+  claim every alert in result {
+    alert is :broken_lock(_, _, _) and is_true_of(alert, plan, [], mark)
+  }
+
+  claim every player, row in plan.rows { reports_locks(result, player, row, mark) }
+
+  var found = List<Alert>()
+  for player, row in plan.rows {
+    found.append(row.broken_spans(:play, mark).map(span => Alert.broken_lock(player, :play, span)))
+    found.append(row.broken_spans(:sit, mark).map(span => Alert.broken_lock(player, :sit, span)))
+  }
+
+  found
+}
+
 fn shortage_alerts(plan: Plan, needs: [Role]) -> List<Alert> {
-  claim every alert in result { is_true_of(alert, plan, needs) }
+  claim every alert in result {
+    alert is :shortage(_, _) and is_true_of(alert, plan, needs, 0)
+  }
+
   claim every minute in 0..game_minutes {
     if lacks_a_role(plan, minute, needs) { reports_shortage(result, minute) }
   }
@@ -148,7 +197,7 @@ fn shortage_alerts(plan: Plan, needs: [Role]) -> List<Alert> {
 }
 
 fn rest_alerts(plan: Plan) -> List<Alert> {
-  claim every alert in result { alert is :tired(_, _) and is_true_of(alert, plan, []) }
+  claim every alert in result { alert is :tired(_, _) and is_true_of(alert, plan, [], 0) }
   claim every player, row in plan.rows {
     every minute in 0..game_minutes {
       if row.is_tired(minute) { reports_tired(result, player, minute) }
@@ -184,7 +233,7 @@ fn shortage_at(plan: Plan, minute: Minute, needs: [Role]) -> Shortage? {
 pub fn Alert.minute(self, plan: Plan) -> Minute {
   match self {
     :hole(hole) => hole.span.start
-    :shortage(span, _) => span.start
+    :broken_lock(_, _, span) | :shortage(span, _) => span.start
     :tired(player, run) => run.start + plan.rows[player].player.longest_run
     :over_limit(player) => {
       row = plan.rows[player]
@@ -199,7 +248,7 @@ pub fn Alert.minute(self, plan: Plan) -> Minute {
 pub fn Alert.lasts_past(self, plan: Plan, minute: Minute) -> Bool {
   match self {
     :hole(hole) => hole.span.end > minute
-    :shortage(span, _) | :tired(_, span) => span.end > minute
+    :broken_lock(_, _, span) | :shortage(span, _) | :tired(_, span) => span.end > minute
     :over_limit(player) => plan.rows[player].minutes() > plan.rows[player].minutes_before(minute)
   }
 }

@@ -1,16 +1,16 @@
-import ./fixtures { add, drawn_plan, four_regulars }
+import ./fixtures { add, four_regulars, locked_plan }
 import ./roles { Needs }
 
 test "a lineup raises one alert, however many roles it lacks" {
   var plan = four_regulars()
   add(edit plan, [(0, 40)])
   needs = Role.all[..each(1..=5)]
-  expect alerts(plan, needs)
+  expect alerts(plan, needs, 0)
     == [Alert.shortage(Span { start: 0, end: 40 }, Shortage { missing: needs, tied_up: [] })]
 }
 
 test "the roles that a hole leaves unfilled aren't reported again" {
-  expect alerts(four_regulars(), [:handler])
+  expect alerts(four_regulars(), [:handler], 0)
     == [Alert.hole(Hole { span: Span { start: 0, end: 40 }, open_places: 1 })]
 }
 
@@ -30,12 +30,22 @@ fn bad_minutes(row: Row) -> (List<Int>, List<Int>) {
   (over, tired)
 }
 
-test "an alert leads to its first bad minute, and lasts until its last" (seed: u32, needs: Needs) {
-  plan = drawn_plan(seed)
-  for alert in alerts(plan, needs) {
+test "an alert leads to its first bad minute, and lasts until its last" (
+  seed: u32,
+  needs: Needs,
+  mark: Minute,
+) {
+  plan = locked_plan(seed)
+  for alert in alerts(plan, needs, mark) {
     (first, last): (Int, Int) = match alert {
       :hole(hole) => (hole.span.start, hole.span.end - 1)
       :shortage(span, _) => (span.start, span.end - 1)
+      :broken_lock(player, lock, span) => {
+        // The alert has the whole of the stretch that's broken, from the mark on.
+        expect span.start == mark or not plan.rows[player].breaks(lock, span.start - 1)
+        expect span.end == 40 or not plan.rows[player].breaks(lock, span.end)
+        (span.start, span.end - 1)
+      }
       :over_limit(player) => {
         (over, _) = bad_minutes(plan.rows[player])
         (over[0], over[over.size - 1])

@@ -76,7 +76,7 @@ test "the next game keeps the Play locks, and drops the Sit locks" (seed: u32) {
 // Whatever a file holds, a game that's read from it can be checked and saved again.
 fn open_file(text: Str) -> Game? {
   game = try json.try_decode<Game>(text)
-  _ = alerts(game.plan, game.needs)
+  _ = alerts(game.plan, game.needs, game.played_until)
   if json.try_decode<Game>(json.encode(game)) != game { panic("it wouldn't open a second time") }
   game
 }

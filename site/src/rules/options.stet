@@ -2,25 +2,29 @@
 import ./clock { Minute, Span }
 import ./lineups { lineup_at }
 import ./plan { Plan, PlayerIndex, Swap }
+import ./player { Lock }
 import ./roles { Role }
 
 // The coach wants to take a player off, to put one on, or to fill a hole.
 pub type Wish = off(PlayerIndex) | on(PlayerIndex) | fill
 
 // `minutes` is how much of the span the swap can be made for, and `first` is where that starts. The
-// rest is how things would stand: the roles that those minutes would lack, and the state of the
-// player who goes in.
+// rest is how things would stand: the roles that those minutes would lack, the locks that they'd
+// break, and the state of the player who goes in.
 pub data Option {
   swap: Swap,
   minutes: Size,
   first: Minute,
   missing: List<Role>,
+  broken_locks: List<(PlayerIndex, Lock)>,
   is_over_limit: Bool,
   is_tiring: Bool,
 }
 
 pub fn Option.drawbacks(self) -> Int {
-  @missing.size + [@is_over_limit, @is_tiring, @swap.entering is none].count(is_so => is_so)
+  @missing.size
+    + @broken_locks.size
+    + [@is_over_limit, @is_tiring, @swap.entering is none].count(is_so => is_so)
 }
 
 // Those that cover the most of the span with the fewest drawbacks come first.
@@ -66,6 +70,14 @@ fn weigh(plan: Plan, needs: [Role], swap: Swap, span: Span) -> Option? {
     minutes,
     first: try first,
     missing: Role.all.filter(role => missing.has(role)),
+    broken_locks: [(swap.leaving, Lock.play), (swap.entering, Lock.sit)].filter_map(
+      ((side, lock)) => {
+        player = try side
+        is_broken =
+          after.rows[player].broken_spans(lock, 0) != plan.rows[player].broken_spans(lock, 0)
+        if is_broken { (player, lock) } else { none }
+      }
+    ),
     is_over_limit: entering is some(player) and after.rows[player].minutes_over() > 0,
     is_tiring: entering is some(player)
       and after.rows[player].tired_minutes() > plan.rows[player].tired_minutes(),

@@ -1,4 +1,4 @@
-import ./fixtures { drawn_plan }
+import ./fixtures { locked_plan }
 import ./roles { Needs }
 
 type Kind = off | on | fill
@@ -10,7 +10,7 @@ test "the menu offers every swap that would change something, and says just what
   pick: u8,
   span: Span,
 ) {
-  plan = drawn_plan(seed)
+  plan = locked_plan(seed)
   player = Size(Int(pick) % plan.rows.size)
   wish: Wish = match kind {
     :off => :off(player)
@@ -35,6 +35,16 @@ test "the menu offers every swap that would change something, and says just what
     expect option.missing
       == Role.all.filter(role => changed.any(it => lineup_at(after, it, needs).missing().has(role)))
 
+    var broken = List<(PlayerIndex, Lock)>()
+    if swap.leaving is some(off) and changed.any(it => plan.rows[off].locks[it] == :play) {
+      broken.push((off, :play))
+    }
+
+    if swap.entering is some(on) and changed.any(it => plan.rows[on].locks[it] == :sit) {
+      broken.push((on, :sit))
+    }
+
+    expect option.broken_locks == broken
     if swap.entering is some(entering) {
       (was, row) = (plan.rows[entering], after.rows[entering])
       expect option.is_over_limit == (row.minutes() > row.player.limit)

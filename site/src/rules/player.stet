@@ -104,6 +104,25 @@ pub fn Row.locked_spans(self, lock: Lock) -> List<Span> {
   spans_of(List.filled_by(game_minutes, minute => @locks[minute] == lock))
 }
 
+pub fn Row.breaks(self, lock: Lock, minute: Minute) -> Bool {
+  claim result
+    == match lock {
+      :play => @locks[minute] == :play and not @is_on[minute]
+      :sit => @locks[minute] == :sit and @is_on[minute]
+    }
+
+  @locks[minute] == lock and @is_on[minute] != (lock == :play)
+}
+
+// The stretches, from a minute on, in which the plan breaks this kind of lock.
+pub fn Row.broken_spans(self, lock: Lock, from: Minute) -> List<Span> {
+  claim every minute in 0..game_minutes {
+    (minute >= from and @breaks(lock, minute)) == result.any(span => span.has(minute))
+  }
+
+  spans_of(List.filled_by(game_minutes, minute => minute >= from and @breaks(lock, minute)))
+}
+
 pub fn Row.has_locks(self) -> Bool { @locks.any(lock => lock is not none) }
 
 pub fn Row.for_next_game(self) -> Row {
