@@ -93,3 +93,10 @@ pub fn set_lock(tab: BrowserTab, names: [Text], kind: Str, from: Str, until: Str
   tab.type("Until", until)
   tab.click(css(".lock-form .primary"))
 }
+
+// This leaves the card open, if anything changes.
+pub fn replan_from(tab: BrowserTab, from: Str) {
+  tab.click("Replan")
+  tab.type("Replan from", from)
+  tab.click("Redraw the plan")
+}

@@ -2,7 +2,8 @@
 import ./rules/clock { Minute }
 import ./rules/plan { Plan, PlayerIndex }
 import ./rules/replan {
-  keeps_the_limits, keeps_the_past, leaves_no_help_on_the_bench, leaves_nobody_idle,
+  keeps_the_limits, keeps_the_locks, keeps_the_past, leaves_no_help_on_the_bench,
+  leaves_nobody_idle,
 }
 import ./session
 
@@ -26,6 +27,7 @@ pub fn redraw(from: Minute, absent: PlayerIndex?) -> Bool {
   claim before adopt(change, _) {
     keeps_the_past(session.game.plan, change.after, from)
       and keeps_the_limits(change.after, from)
+      and keeps_the_locks(change.after, change.after, from)
       and leaves_nobody_idle(change.after, from)
       and leaves_no_help_on_the_bench(change.after, from, session.game.needs)
       and if absent is some(player) { change.after.rows[player].out_from == from }

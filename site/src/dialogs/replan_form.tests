@@ -2,7 +2,7 @@ import json
 import test_tabs { BrowserTab, css, open_tab }
 import ../ragged { open_ragged_game }
 import ../reading {
-  drawn, example_totals, mark_out, move_mark, played_until, row_of, stints_of, totals,
+  drawn, example_totals, mark_out, move_mark, played_until, replan_from, row_of, stints_of, totals,
 }
 import ../rules/game { Game, example_game }
 
@@ -182,12 +182,6 @@ test "after someone goes out, a replan spares what's been played, wherever the p
   tab.click("Redraw the plan")
   expect chart_until(tab, 25) == past
   expect opened_at == "25"
-}
-
-fn replan_from(tab: BrowserTab, from: Str) {
-  tab.click("Replan")
-  tab.type("Replan from", from)
-  tab.click("Redraw the plan")
 }
 
 test "after a replan at halftime and a reload, a second replan spares the first half" {

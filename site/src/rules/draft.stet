@@ -1,5 +1,6 @@
 // A plan that the search is working on, and what it costs. The costs say what a coach minds, and
-// how much. A plan that has no flaws costs nothing until it's changed.
+// how much. A plan that has no flaws costs nothing until it's changed. Locks have no cost, since a
+// draft keeps them from the start, and no swap may break one.
 import ./clock { Minute, Span, game_minutes, halftime }
 import ./plan { Plan, PlayerIndex, Swap }
 import ./player { Row }
@@ -24,6 +25,8 @@ type Bits = Size
 
 pub type Draft {
   pub readonly rows: List<Row>,
+  // The minutes that Play locks hold each player to.
+  pub readonly held: List<Row>,
   planned: List<Row>,
   from: Minute,
   needs: List<Role>,
@@ -37,17 +40,34 @@ pub type Draft {
 }
 
 pub fn Draft.new(plan: Plan, from: Minute, needs: [Role]) -> Draft {
+  held = plan.cut_to_locks(from)
+  start = fitted_around(held, plan, from)
   Draft {
-    rows: plan.rows,
+    rows: start.rows,
+    held: held.rows,
     planned: plan.rows,
     from,
     needs,
     stoppages: List.filled_by(game_minutes, minute => {
       minute <= from or minute == halftime or plan.lineup(minute) != plan.lineup(minute - 1)
     }),
-    lineups: List.filled_by(game_minutes, minute => plan.lineup(minute).sum(player => bit(player))),
+    lineups: List.filled_by(game_minutes, minute => start.lineup(minute).sum(player => bit(player))),
     lineup_costs: List.filled(1 << plan.rows.size, none),
   }
+}
+
+// Adds as many of the planned minutes as the locks leave room for.
+fn fitted_around(held: Plan, planned: Plan, from: Minute) -> Plan {
+  var plan = held
+  for player, row in planned.rows {
+    for minute in from..game_minutes {
+      if row.is_on[minute] and row.may_play(minute) {
+        plan.swap(Swap { leaving: none, entering: player }, minute)
+      }
+    }
+  }
+
+  plan
 }
 
 fn bit(player: PlayerIndex?) -> Bits { 1 << (player else return 0) }
@@ -75,12 +95,12 @@ pub fn Draft.player_in_place(self, place: Size, minute: Minute) -> PlayerIndex? 
 
 pub fn Draft.can_swap(self, swap: Swap, minute: Minute) -> Bool {
   has_room = match swap.leaving {
-    some(player) => @rows[player].is_on[minute]
+    some(player) => @rows[player].is_on[minute] and not @held[player].is_on[minute]
     none => @lineups[minute].count_ones() < floor_size
   }
 
   row = @rows[swap.entering else return has_room]
-  has_room and row.is_available(minute) and not row.is_on[minute]
+  has_room and row.may_play(minute) and not row.is_on[minute]
 }
 
 // Makes the swap, unless that would add more than `allowance` to the cost.

@@ -159,23 +159,22 @@ pub fn Plan.for_next_game(self) -> Plan {
   Plan { rows: @rows.map(row => row.for_next_game()) }
 }
 
-// Empties the floor for the rest of the game.
-pub fn Plan.cleared_from(self, from: Minute) -> Plan {
-  claim result.rows.size == @rows.size
+// Empties the floor for the rest of the game, but for the Play locks that the limits can pay for.
+pub fn Plan.cut_to_locks(self, from: Minute) -> Plan {
+  claim has_same_team(self, result)
   claim every i, row in result.rows {
-    row.player == @rows[i].player
-      and row.out_from == @rows[i].out_from
-      and every minute in 0..game_minutes {
-        row.is_on[minute] == (minute < from and @rows[i].is_on[minute])
-      }
+    every minute in 0..game_minutes {
+      row.is_on[minute]
+        == if minute < from { @rows[i].is_on[minute] } else { @rows[i].can_pay_for(minute, from) }
+    }
   }
 
-  var plan = self
-  for player in 0..@rows.size {
-    for minute in from..game_minutes { plan.rows[player].is_on[minute] = false }
+  claim every row in result.rows {
+    row.minutes() <= row.player.limit
+      or every minute in from..game_minutes { not row.is_on[minute] }
   }
 
-  plan
+  Plan { rows: @rows.map(row => row.cut_to_locks(from)) }
 }
 
 // The two plans differ in nothing but their minutes, so they have the same locks too.

@@ -44,6 +44,11 @@ pub fn Row.is_available(self, minute: Int) -> Bool {
   minute < (@out_from else game_minutes)
 }
 
+// Whether a replan may put the player on the floor.
+pub fn Row.may_play(self, minute: Minute) -> Bool {
+  @is_available(minute) and @locks[minute] != :sit
+}
+
 // A minute that was played counts in every total, even if the player has since been marked out.
 pub fn Row.minutes(self) -> Size {
   claim result == range_list(0, game_minutes).count(minute => @is_on[minute])
@@ -121,6 +126,32 @@ pub fn Row.broken_spans(self, lock: Lock, from: Minute) -> List<Span> {
   }
 
   spans_of(List.filled_by(game_minutes, minute => minute >= from and @breaks(lock, minute)))
+}
+
+// The player has a Play lock in this minute, and what's left of her limit at `from` is enough for
+// it and for all of her later ones.
+pub spec fn Row.can_pay_for(self, minute: Minute, from: Minute) -> Bool {
+  @locks[minute] == :play
+    and @minutes_before(from) + @locks[minute..].count(lock => lock == :play) <= @player.limit
+}
+
+// Takes away the rest of the player's game, but for the Play locks that she can pay for.
+pub fn Row.cut_to_locks(self, from: Minute) -> Row {
+  claim result.player == @player and result.out_from == @out_from and result.locks == @locks
+  claim every minute in 0..game_minutes {
+    result.is_on[minute] == if minute < from { @is_on[minute] } else { @can_pay_for(minute, from) }
+  }
+
+  claim result.minutes() <= @player.limit
+    or every minute in from..game_minutes { not result.is_on[minute] }
+
+  var row = self
+  for minute in from..game_minutes { row.is_on[minute] = false }
+  for minute in reverse from..game_minutes {
+    if @locks[minute] == :play and row.minutes() < @player.limit { row.is_on[minute] = true }
+  }
+
+  row
 }
 
 pub fn Row.has_locks(self) -> Bool { @locks.any(lock => lock is not none) }

@@ -2,7 +2,7 @@
 // code here follows it only as far as the rules allow, and it's this code that's proved.
 import ./clock { Minute, game_minutes }
 import ./lineups { Lineup }
-import ./plan { Plan, PlayerIndex, Swap }
+import ./plan { Plan, PlayerIndex, Swap, has_same_team }
 import ./player { Row }
 import ./roles { Role, cast, filled, floor_size }
 import ./search
@@ -23,7 +23,21 @@ pub spec fn keeps_the_limits(plan: Plan, from: Minute) -> Bool {
   }
 }
 
-// A place is only open if everyone on the bench is out of the game or out of minutes.
+// Nobody plays in a Sit lock, and everyone plays the Play locks that her limit can pay for.
+pub spec fn keeps_the_locks(before: Plan, after: Plan, from: Minute) -> Bool {
+  every i, row in before.rows {
+    every minute in from..game_minutes {
+      if after.rows[i].is_on[minute] {
+        row.locks[minute] != :sit
+      } else {
+        not row.can_pay_for(minute, from)
+      }
+    }
+  }
+}
+
+// A place is only open if everyone on the bench is out of the game, out of minutes or locked to
+// sit.
 pub spec fn leaves_nobody_idle(plan: Plan, from: Minute) -> Bool {
   every row in plan.rows {
     every minute in from..game_minutes { is_settled(plan, row, minute) }
@@ -34,31 +48,40 @@ spec fn is_settled(plan: Plan, row: Row, minute: Minute) -> Bool {
   plan.head_count(minute) == floor_size
     or row.is_on[minute]
     or not row.is_available(minute)
+    or row.locks[minute] == :sit
     or row.minutes() >= row.player.limit
 }
 
-// A role is only left unfilled if everyone on the bench who could help is out of the game or out of
-// minutes. Someone could help if, with them as a sixth player to choose from, more roles are
-// filled.
+// A role is only left unfilled if everyone on the bench who could help is out of the game, out of
+// minutes or locked to sit, or if Play locks leave nobody to make way. Someone could help if, with
+// them as a sixth player to choose from, more roles are filled.
 pub spec fn leaves_no_help_on_the_bench(plan: Plan, from: Minute, needs: [Role]) -> Bool {
   every minute in from..game_minutes {
     skills = plan.rows.filter(row => row.is_on[minute]).map(row => row.player.roles)
-    every row in plan.rows {
+    is_locked_up(plan, minute, needs) or every row in plan.rows {
       row.is_on[minute]
         or not row.is_available(minute)
+        or row.locks[minute] == :sit
         or row.minutes() >= row.player.limit
         or filled(cast(needs, skills + [row.player.roles])) <= filled(cast(needs, skills))
     }
   }
 }
 
-spec fn has_same_absences(before: Plan, after: Plan) -> Bool {
-  every i, row in after.rows { row.out_from == before.rows[i].out_from }
+// Someone on the floor has a Play lock, and without any of those who don't, a role would be lost.
+spec fn is_locked_up(plan: Plan, minute: Minute, needs: [Role]) -> Bool {
+  floor = plan.rows.filter(row => row.is_on[minute])
+  skills = floor.map(row => row.player.roles)
+  floor.any(row => row.locks[minute] == :play) and every place, row in floor {
+    row.locks[minute] == :play
+      or filled(cast(needs, skills[..place] + skills[place + 1..])) < filled(cast(needs, skills))
+  }
 }
 
 pub fn replan(plan: Plan, from: Minute, needs: [Role]) -> Plan {
-  claim keeps_the_past(plan, result, from) and has_same_absences(plan, result)
+  claim keeps_the_past(plan, result, from) and has_same_team(plan, result)
   claim keeps_the_limits(result, from)
+  claim keeps_the_locks(plan, result, from)
   claim leaves_nobody_idle(result, from)
   claim leaves_no_help_on_the_bench(result, from, needs)
 
@@ -70,6 +93,7 @@ pub fn replan(plan: Plan, from: Minute, needs: [Role]) -> Plan {
 pub fn mark_out(plan: Plan, player: PlayerIndex, from: Minute, needs: [Role]) -> Plan {
   claim keeps_the_past(plan, result, from)
   claim keeps_the_limits(result, from)
+  claim keeps_the_locks(result, result, from)
   claim leaves_nobody_idle(result, from)
   claim leaves_no_help_on_the_bench(result, from, needs)
 
@@ -79,17 +103,27 @@ pub fn mark_out(plan: Plan, player: PlayerIndex, from: Minute, needs: [Role]) ->
     row.out_from == if i == player { some(from) } else { plan.rows[i].out_from }
   }
 
+  // She loses her locks from then on, and no other lock changes.
+  claim every i, row in result.rows {
+    every minute in 0..game_minutes {
+      row.locks[minute]
+        == if i == player and minute >= from { none } else { plan.rows[i].locks[minute] }
+    }
+  }
+
   var without = plan
   without.rule_out(player, from)
   replan(without, from, needs)
 }
 
 fn follow(plan: Plan, from: Minute, proposal: [Row]) -> Plan {
-  claim keeps_the_past(plan, result, from) and has_same_absences(plan, result)
+  claim keeps_the_past(plan, result, from) and has_same_team(plan, result)
   claim keeps_the_limits(result, from)
+  claim keeps_the_locks(plan, result, from)
   claim leaves_nobody_idle(result, from)
 
-  var next = plan.cleared_from(from)
+  // The Play locks come first, so that they have their places and their players' minutes.
+  var next = plan.cut_to_locks(from)
   for player, row in proposal {
     for minute in from..game_minutes {
       // This keeps the proof quick.
@@ -115,20 +149,23 @@ fn follow(plan: Plan, from: Minute, proposal: [Row]) -> Plan {
 
 // The search goes by luck, and may have missed a swap that fills a role. Each turn fills one more.
 fn with_roles_filled(plan: Plan, from: Minute, needs: [Role]) -> Plan {
-  claim keeps_the_past(plan, result, from) and has_same_absences(plan, result)
+  claim keeps_the_past(plan, result, from) and has_same_team(plan, result)
   claim if keeps_the_limits(plan, from) and leaves_nobody_idle(plan, from) {
     keeps_the_limits(result, from) and leaves_nobody_idle(result, from)
   }
 
+  claim if keeps_the_locks(plan, plan, from) { keeps_the_locks(plan, result, from) }
   claim leaves_no_help_on_the_bench(result, from, needs)
 
   var next = plan
   while find_help(next, from, needs) is some((player, minute)) {
-    // Of the six, the best casting has no use for at least one.
+    // Of the six, the best casting has no use for at least one. If that's only someone with a Play
+    // lock, she can take over the role of someone who has none.
     var six = next.lineup(minute)
     six.push(player)
     cast_of_six = Lineup.of(next, six, needs)
-    spare = six.first_where(other => cast_of_six.role_of(other) is none)
+    spares = spares_at(next, minute, needs)
+    spare = spares.first_where(other => cast_of_six.role_of(other) is none) else spares.first()
     var proposal = copy next
     if not proposal.swap(Swap { leaving: spare, entering: player }, minute) {
       panic("someone who fills a role can always go in")
@@ -140,6 +177,21 @@ fn with_roles_filled(plan: Plan, from: Minute, needs: [Role]) -> Plan {
   next
 }
 
+// Those on the floor who could make way, since they have no Play lock and no role would be lost.
+fn spares_at(plan: Plan, minute: Minute, needs: [Role]) -> List<PlayerIndex> {
+  floor = plan.rows.filter(row => row.is_on[minute])
+  skills = floor.map(row => row.player.roles)
+  var spares = List<PlayerIndex>()
+  for place, row in floor {
+    if row.locks[minute] == :play { continue }
+    if filled(cast(needs, skills[..place] + skills[place + 1..])) >= filled(cast(needs, skills)) {
+      spares.push(plan.lineup(minute)[place])
+    }
+  }
+
+  spares
+}
+
 // A player with minutes left, and a minute in which they sit while they could fill a missing role.
 fn find_help(plan: Plan, from: Minute, needs: [Role]) -> (PlayerIndex, Minute)? {
   claim if result is none { leaves_no_help_on_the_bench(plan, from, needs) }
@@ -148,8 +200,10 @@ fn find_help(plan: Plan, from: Minute, needs: [Role]) -> (PlayerIndex, Minute)? 
     skills = plan.rows.filter(row => row.is_on[minute]).map(row => row.player.roles)
     roles_filled = filled(cast(needs, skills))
     if roles_filled == needs.size { continue }
+    has_lock = plan.rows.any(row => row.is_on[minute] and row.locks[minute] == :play)
+    if has_lock and spares_at(plan, minute, needs).is_empty() { continue }
     for player, row in plan.rows {
-      if row.is_on[minute] or not row.is_available(minute) { continue }
+      if row.is_on[minute] or not row.may_play(minute) { continue }
       if row.minutes() >= row.player.limit { continue }
       var with_them = copy skills
       with_them.push(row.player.roles)
@@ -161,8 +215,14 @@ fn find_help(plan: Plan, from: Minute, needs: [Role]) -> (PlayerIndex, Minute)? 
 }
 
 fn send_on_wherever_needed(edit plan: Plan, player: PlayerIndex, from: Minute) {
-  claim keeps_the_past(old plan, plan, from) and has_same_absences(old plan, plan)
+  claim keeps_the_past(old plan, plan, from) and has_same_team(old plan, plan)
   claim if keeps_the_limits(old plan, from) { keeps_the_limits(plan, from) }
+  claim every before: Plan {
+    if has_same_team(before, old plan) and keeps_the_locks(before, old plan, from) {
+      keeps_the_locks(before, plan, from)
+    }
+  }
+
   claim every minute in from..game_minutes { is_settled(plan, plan.rows[player], minute) }
   claim every other, row in plan.rows { other == player or identical(row, old plan.rows[other]) }
   claim every minute in 0..game_minutes { plan.head_count(minute) >= (old plan).head_count(minute) }
@@ -174,10 +234,11 @@ fn send_on_wherever_needed(edit plan: Plan, player: PlayerIndex, from: Minute) {
   }
 }
 
-// Puts a player on the floor for one minute, if there's room and they have a minute to give.
+// Puts a player on the floor for one minute, if there's room, they have a minute to give, and
+// they aren't locked to sit.
 fn send_on(edit plan: Plan, player: PlayerIndex, minute: Minute) {
   row = plan.rows[player]
-  if row.minutes() < row.player.limit {
+  if row.minutes() < row.player.limit and row.may_play(minute) {
     plan.swap(Swap { leaving: none, entering: player }, minute)
   }
 }

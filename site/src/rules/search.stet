@@ -42,11 +42,12 @@ pub fn propose(
     }
   }
 
-  // The search may wander off and not find its way back, and then it's better to change nothing.
+  // The search may wander off and not find its way back, and then it's better to change only
+  // what the locks call for.
   var unchanged = Draft(plan, from, needs)
   unchanged.set_over_limit_cost(Round.last.over_limit_cost)
-  var rows = if draft.total_cost() < unchanged.total_cost() { draft.rows } else { plan.rows }
-  close_holes(edit rows, from)
+  var rows = if draft.total_cost() < unchanged.total_cost() { draft.rows } else { unchanged.rows }
+  close_holes(edit rows, draft.held, from)
   rows
 }
 
