@@ -1,11 +1,14 @@
 // Replans the open game, and remembers what that changed so that the page can point it out.
-import ./rules/clock { Minute }
+import ./rules/clock { Minute, Span, game_minutes }
 import ./rules/plan { Plan, PlayerIndex }
 import ./rules/replan {
   keeps_the_limits, keeps_the_locks, keeps_the_past, leaves_no_help_on_the_bench,
   leaves_nobody_idle,
 }
 import ./session
+
+// A player who leaves the floor until a later minute, or with none, for the rest of the game.
+pub data Absence { player: PlayerIndex, back_at: Minute? }
 
 data Change { before: Plan, after: Plan }
 
@@ -20,7 +23,7 @@ pub live earlier_plan = if @latest is some(change) and change.after == session.p
 
 // Redraws the game from a minute on, without `absent` if that's someone, and moves the
 // "played until" mark there. Returns false if nobody went out and the plan is the same.
-pub fn redraw(from: Minute, absent: PlayerIndex?) -> Bool {
+pub fn redraw(from: Minute, absent: Absence?) -> Bool {
   proved require from >= session.game.played_until
 
   // The plan that takes the game's place keeps the rules from the minute that was asked for.
@@ -30,7 +33,29 @@ pub fn redraw(from: Minute, absent: PlayerIndex?) -> Bool {
       and keeps_the_locks(change.after, change.after, from)
       and leaves_nobody_idle(change.after, from)
       and leaves_no_help_on_the_bench(change.after, from, session.game.needs)
-      and if absent is some(player) { change.after.rows[player].out_from == from }
+  }
+
+  // Whoever is absent is out from then, or else has a Sit lock until she's back.
+  claim before adopt(change, _) {
+    if absent is some(absence) {
+      row = change.after.rows[absence.player]
+      match absence.back_at {
+        none => row.out_from == from
+        some(back) => every minute in from..back { row.locks[minute] == :sit }
+      }
+    }
+  }
+
+  // No other lock changes.
+  claim before adopt(change, _) {
+    every player, row in change.after.rows {
+      every minute in 0..game_minutes {
+        (absent is some(absence)
+            and absence.player == player
+            and from <= minute < (absence.back_at else game_minutes))
+          or row.locks[minute] == session.game.plan.rows[player].locks[minute]
+      }
+    }
   }
 
   // Whichever minute that was, the minutes that have been played stay as they are.
@@ -41,7 +66,8 @@ pub fn redraw(from: Minute, absent: PlayerIndex?) -> Bool {
   // Nobody else goes out, or comes back.
   claim before adopt(change, _) {
     every player, row in change.after.rows {
-      absent == some(player) or row.out_from == session.game.plan.rows[player].out_from
+      (absent is some(absence) and absence.player == player and absence.back_at is none)
+        or row.out_from == session.game.plan.rows[player].out_from
     }
   }
 
@@ -58,7 +84,9 @@ pub fn redraw(from: Minute, absent: PlayerIndex?) -> Bool {
 
   (before, needs) = (session.game.plan, session.game.needs)
   after = match absent {
-    some(player) => replan.mark_out(before, player, from, needs)
+    some(Absence { player, back_at: none }) => replan.mark_out(before, player, from, needs)
+    some(Absence { player, back_at: some(end) }) =>
+      replan.sit_down(before, player, Span { start: from, end }, needs)
     none => replan.replan(before, from, needs)
   }
 

@@ -1,8 +1,8 @@
 // Replans of games that have locks, as the coach would make them.
 import test_tabs { BrowserTab, css, open_tab }
 import ./reading {
-  broken_locks, example_totals, locks_on, mark_out, move_mark, replan_from, set_lock, starters,
-  stints_of, totals,
+  broken_locks, played_until, example_totals, locks_on, mark_out, move_mark, replan_from, set_lock,
+  starters, stints_of, totals,
 }
 
 with test_tabs
@@ -116,4 +116,65 @@ test "a player who's out loses her later locks for good, and her place can be lo
   tab.click("Mark out")
   tab.click("Bring back Imani Cole")
   expect locks_on(tab).filter(lock => lock.contains("Cole")) == coles
+}
+
+fn sit_down(tab: BrowserTab, name: Str, from: Str, back_at: Str) {
+  tab.click("Mark out")
+  tab.click(css("input[aria-label='{name}']"))
+  tab.type("Out from", from)
+  tab.type("Back at", back_at)
+  tab.click("Mark out and replan")
+}
+
+fn card_heading(tab: BrowserTab) -> Text { tab.texts(css(".sub-card hgroup p")).join("") }
+
+test "a player in foul trouble sits until she's back, and one Undo takes it all back" {
+  set_time_limit(120s)
+  tab = open_tab("/")
+  sit_down(tab, "Maya Reyes", "Q2 7:00", "Q3 10:00")
+  heading = "Harbor State vs. Northfield · Maya Reyes may return at Q3 10:00"
+  expect card_heading(tab) == heading
+  tab.click("Copy")
+  expect (tab.copied() else "").starts_with(heading)
+  tab.click("Done")
+  expect locks_on(tab) == ["Maya Reyes must sit Q2 7:00–0:00"] and tab.count(css(".out")) == 0
+  expect stints_of(tab, "Maya Reyes") == [(0, 7), (11, 13), (20, 27), (32, 40)]
+  expect played_until(tab) == "Q2 7:00"
+  tab.click("Undo")
+  expect locks_on(tab).is_empty() and played_until(tab) == "Q1 10:00"
+  expect totals(tab) == example_totals and tab.is_disabled("Undo")
+}
+
+test "the card goes by all of her Sit lock, after a reload too, and only until that ends" {
+  set_time_limit(120s)
+  tab = open_tab("/")
+  set_lock(tab, ["Maya Reyes"], "Sit", "Q3 10:00", "Q3 8:00")
+  set_lock(tab, ["Kit Mbeki"], "Sit", "Q2 8:00", "Q4 0:00")
+  sit_down(tab, "Maya Reyes", "Q2 7:00", "Q3 10:00")
+  tab.reload()
+  tab.click("Sub card")
+  expect card_heading(tab)
+    .ends_with("· Maya Reyes may return at Q3 8:00 · Kit Mbeki sits for the rest of the game")
+  tab.click("Done")
+  move_mark(tab, 22)
+  tab.click("Sub card")
+  expect card_heading(tab)
+    == "Harbor State vs. Northfield · Kit Mbeki sits for the rest of the game"
+}
+
+test "Back at starts as not in this game, and only ever has a minute after Out from" {
+  tab = open_tab("/")
+  tab.click("Mark out")
+  tab.click(css("input[aria-label='Tess Novak']"))
+  not_back = tab.value("Back at")
+  expect tab.attribute(css("[aria-label='Back at'] option:first-child"), "value") == not_back
+  tab.type("Out from", "Q4 3:00")
+  expect tab.texts(css("[aria-label='Back at'] option"))
+    == ["Not in this game", "Q4 2:00", "Q4 1:00"]
+  tab.type("Back at", "Q4 2:00")
+  expect tab.value("Back at") == "38"
+  tab.type("Out from", "Q4 2:00")
+  expect tab.value("Back at") == not_back
+  tab.click("Mark out and replan")
+  expect card_heading(tab).ends_with("Tess Novak is out from Q4 2:00") and locks_on(tab).is_empty()
 }

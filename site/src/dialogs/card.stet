@@ -4,8 +4,9 @@ import widgets/dialog
 import widgets/toasts
 import ../replanning
 import ../rules/card { Call, calls }
-import ../rules/clock { Minute }
+import ../rules/clock { Minute, game_minutes }
 import ../rules/plan { PlayerIndex, Swap }
+import ../rules/player { Row }
 import ../rules/roles { floor_size }
 import ../rules/substitutions { swaps_at }
 import ../session
@@ -101,7 +102,17 @@ fn subtitle() -> Text {
     "{row.player.name} is out from {session.periods.start_text(try row.out_from)}"
   })
 
-  ([session.game.title] + absences).join(" · ")
+  returns = session.plan.rows.filter_map(row => return_text(row))
+  ([session.game.title] + absences + returns).join(" · ")
+}
+
+// For a player whom a lock has on the bench at this point of the game.
+fn return_text(row: Row) -> Text? {
+  now = session.game.usual_start(session.playhead)
+  end = (try row.locked_spans(:sit).first_where(span => span.has(now))).end
+  if end == game_minutes { return "{row.player.name} sits for the rest of the game" }
+  if not row.is_available(end) { return none }
+  "{row.player.name} may return at {session.periods.start_text(end)}"
 }
 
 fn card_text(found: [Call]) -> Text {

@@ -1,7 +1,7 @@
 // The forms that mark a player out, and that replan with nobody out.
 import widgets/dialog
 import widgets/toasts
-import ../replanning
+import ../replanning { Absence }
 import ../rules/clock { Minute, game_minutes }
 import ../rules/plan { PlayerIndex }
 import ../session
@@ -11,9 +11,21 @@ import ./screens
 pub view MarkOutDialog() {
   var absent: PlayerIndex? = none
   var from = session.game.usual_start(session.playhead)
+  var chosen_return: Minute? = none
+
+  // A minute stops counting if "Out from" is moved up to it.
+  live back_at: Minute? = if @chosen_return is some(minute) and minute > @from {
+    minute
+  } else {
+    none
+  }
 
   <dialog.Dialog class="replan" aria-label="Mark a player out" on.close={screens.close()}>
-    <form on.submit={if @absent is some(player) { redraw(@from, player) }}>
+    <form
+      on.submit={
+        if @absent is some(player) { redraw(@from, Absence { player, back_at: @back_at }) }
+      }
+    >
       <h2>"Mark a player out"</h2>
       <Choices legend="Who is out?">
         for index, row in session.plan.rows key index {
@@ -30,6 +42,8 @@ pub view MarkOutDialog() {
         }
       </Choices>
       <FromField label="Out from" from={edit @from}/>
+      <BackField from={@from} back_at={@back_at} on.choose={@chosen_return = value}/>
+      <MarkNote/>
       <AlreadyOut/>
       <footer>
         <button type="button" on.click={screens.close()}>"Cancel"</button>
@@ -49,6 +63,7 @@ pub view ReplanDialog() {
         "This tries to close holes, fill roles and rest tired players, with as few changes as it can find."
       </p>
       <FromField label="Replan from" from={edit @from}/>
+      <MarkNote/>
       <footer>
         <button type="button" on.click={screens.close()}>"Cancel"</button>
         <button class="primary">"Redraw the plan"</button>
@@ -57,7 +72,7 @@ pub view ReplanDialog() {
   </dialog.Dialog>
 }
 
-fn redraw(from: Minute, absent: PlayerIndex?) {
+fn redraw(from: Minute, absent: Absence?) {
   // What the form says may not fit a game that has changed since it opened.
   if session.catch_up() or from < session.game.played_until {
     screens.close()
@@ -70,8 +85,6 @@ fn redraw(from: Minute, absent: PlayerIndex?) {
 }
 
 view FromField(label: Str, edit from: Minute) {
-  live mark = session.game.played_until
-
   <label>
     {label}
     <select
@@ -79,7 +92,7 @@ view FromField(label: Str, edit from: Minute) {
       value={Int(@from)}
       on.change={if Minute.of(value) is some(minute) { @from = minute }}
     >
-      for minute in @mark..game_minutes {
+      for minute in session.game.played_until..game_minutes {
         <option value={minute}>{session.periods.start_text(minute)}</option>
       }
     </select>
@@ -92,8 +105,34 @@ view FromField(label: Str, edit from: Minute) {
       "Nobody is given minutes beyond their limit."
     </small>
   </label>
+}
+
+view BackField(from: Minute, back_at: Minute?, on.choose: Minute?) {
+  <label>
+    "Back at"
+    <select
+      aria-label="Back at"
+      value={Int(back_at else game_minutes)}
+      on.change={on.choose(Minute.of(value))}
+    >
+      <option value={game_minutes}>"Not in this game"</option>
+      for minute in from + 1..game_minutes {
+        <option value={minute}>{session.periods.start_text(minute)}</option>
+      }
+    </select>
+    <small>
+      if back_at is some(minute) {
+        "They aren't out, but are locked to sit until {session.periods.start_text(minute)}."
+      } else {
+        "For foul trouble, choose when they may return."
+      }
+    </small>
+  </label>
+}
+
+view MarkNote() {
   <p class="played-until">
-    <b>"The “Played until” mark is at {session.periods.start_text(@mark)}."</b>
+    <b>"The “Played until” mark is at {session.periods.start_text(session.game.played_until)}."</b>
     " It will move to the minute that you choose. To move it yourself, cancel and drag its flag above the chart's clock, or Tab to the flag and use the arrow keys."
   </p>
 }

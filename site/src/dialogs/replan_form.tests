@@ -205,7 +205,9 @@ fn open_form(tab: BrowserTab, is_mark_out: Bool) -> Text {
   if is_mark_out { "Out from" } else { "Replan from" }
 }
 
-fn offered(tab: BrowserTab) -> List<Text> { tab.texts(css(".replan option")) }
+fn offered(tab: BrowserTab) -> List<Text> {
+  tab.texts(css(".replan select[aria-label$=from] option"))
+}
 
 fn submit(tab: BrowserTab) { tab.click(css(".replan .primary")) }
 

@@ -14,6 +14,9 @@ const tired_cost = 80
 const changed_cost = 3
 const sharing_cost = 12
 
+// Changing a minute of the player who's spared is dear, but cheaper than a flaw.
+const spared_change_cost = 40
+
 // Each of these is for a substitution that the coach hadn't planned.
 const new_edge_cost = 4
 const new_stoppage_cost = 8
@@ -30,6 +33,8 @@ pub type Draft {
   planned: List<Row>,
   from: Minute,
   needs: List<Role>,
+  // Someone whose minutes should only change to mend a flaw.
+  spared: PlayerIndex?,
   // For each minute, whether the bench would be making changes then anyway.
   stoppages: List<Bool>,
   over_limit_cost: Int = 0,
@@ -39,7 +44,7 @@ pub type Draft {
   lineup_costs: List<Int?>,
 }
 
-pub fn Draft.new(plan: Plan, from: Minute, needs: [Role]) -> Draft {
+pub fn Draft.new(plan: Plan, from: Minute, needs: [Role], spared: PlayerIndex?) -> Draft {
   held = plan.cut_to_locks(from)
   start = fitted_around(held, plan, from)
   Draft {
@@ -48,6 +53,7 @@ pub fn Draft.new(plan: Plan, from: Minute, needs: [Role]) -> Draft {
     planned: plan.rows,
     from,
     needs,
+    spared,
     stoppages: List.filled_by(game_minutes, minute => {
       minute <= from or minute == halftime or plan.lineup(minute) != plan.lineup(minute - 1)
     }),
@@ -115,6 +121,29 @@ pub fn Draft.swap_if_cheaper(edit self, swap: Swap, span: Span, allowance: F64) 
   if swap.entering is some(player) { @row_costs[player] = entering_cost }
 }
 
+// Takes back each change to the spared player's minutes that mends no flaw, however untidy that is.
+pub fn Draft.restore_spared(edit self) {
+  player = @spared else return
+  for minute in @from..game_minutes {
+    span = Span { start: minute, end: minute + 1 }
+    for other in 0..@rows.size {
+      going_in = Swap { leaving: other, entering: player }
+      swap = if @planned[player].is_on[minute] { going_in } else { going_in.reversed() }
+      if not @can_swap(swap, minute) { continue }
+      before = @flaw_cost(span)
+      @flip(swap, span)
+      if @flaw_cost(span) > before { @flip(swap, span) }
+    }
+  }
+
+  @row_costs = List.filled_by(@rows.size, other => @row_cost(other))
+}
+
+fn Draft.flaw_cost(edit self, span: Span) -> Int {
+  tired = @rows.sum(row => row.tired_minutes())
+  @floor_cost(span) + tired * tired_cost + @rows.sum(row => row.minutes_over()) * @over_limit_cost
+}
+
 fn Draft.known_cost(self, player: PlayerIndex?) -> Int { @row_costs[player else return 0] }
 
 // Doing this twice puts everything back.
@@ -161,7 +190,7 @@ fn Draft.row_cost(self, player: PlayerIndex) -> Int {
 
     if minute >= @from and run > row.player.longest_run { cost += tired_cost }
     if is_on != planned.is_on[minute] {
-      cost += changed_cost
+      cost += if @spared == player { spared_change_cost } else { changed_cost }
       gained += if is_on { 1 } else { -1 }
     }
 
@@ -175,6 +204,9 @@ fn Draft.row_cost(self, player: PlayerIndex) -> Int {
   }
 
   if was_last_edge_new { cost += choppiness(game_minutes - last_edge) }
+
+  // The minutes that a spared player has lost aren't to be made up to her.
+  if @spared == player { gained = 0 }
 
   // Extra minutes are squared, so that they're shared out in proportion to players' limits.
   cost

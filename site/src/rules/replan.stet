@@ -1,9 +1,9 @@
 // Redraws the rest of a game. A proposal says who should play when, and needn't be trusted: the
 // code here follows it only as far as the rules allow, and it's this code that's proved.
-import ./clock { Minute, game_minutes }
+import ./clock { Minute, Span, game_minutes }
 import ./lineups { Lineup }
 import ./plan { Plan, PlayerIndex, Swap, has_same_team }
-import ./player { Row }
+import ./player { Lock, Row }
 import ./roles { Role, cast, filled, floor_size }
 import ./search
 
@@ -78,14 +78,15 @@ spec fn is_locked_up(plan: Plan, minute: Minute, needs: [Role]) -> Bool {
   }
 }
 
-pub fn replan(plan: Plan, from: Minute, needs: [Role]) -> Plan {
+// The search changes as little as it can of the minutes of `spared`, if that's someone.
+pub fn replan(plan: Plan, from: Minute, needs: [Role], spared: PlayerIndex? = none) -> Plan {
   claim keeps_the_past(plan, result, from) and has_same_team(plan, result)
   claim keeps_the_limits(result, from)
   claim keeps_the_locks(plan, result, from)
   claim leaves_nobody_idle(result, from)
   claim leaves_no_help_on_the_bench(result, from, needs)
 
-  next = follow(plan, from, search.propose(plan, from, needs))
+  next = follow(plan, from, search.propose(plan, from, needs, spared: spared))
   with_roles_filled(next, from, needs)
 }
 
@@ -114,6 +115,32 @@ pub fn mark_out(plan: Plan, player: PlayerIndex, from: Minute, needs: [Role]) ->
   var without = plan
   without.rule_out(player, from)
   replan(without, from, needs)
+}
+
+// Locks a player who's in the game to sit for a span, and redraws the game from its start.
+pub fn sit_down(plan: Plan, player: PlayerIndex, span: Span, needs: [Role]) -> Plan {
+  spec from = span.start
+  claim keeps_the_past(plan, result, from)
+  claim keeps_the_limits(result, from)
+  claim keeps_the_locks(result, result, from)
+  claim leaves_nobody_idle(result, from)
+  claim leaves_no_help_on_the_bench(result, from, needs)
+
+  // She sits until the span ends. Nobody goes out, and no other lock changes.
+  claim every minute in span.start..span.end { not result.rows[player].is_on[minute] }
+  claim every i, row in result.rows {
+    row.out_from == plan.rows[i].out_from and every minute in 0..game_minutes {
+      row.locks[minute]
+        == if i == player and span.has(minute) {
+          some(Lock.sit)
+        } else {
+          plan.rows[i].locks[minute]
+        }
+    }
+  }
+
+  seated = plan.with_locks([player], span, :sit) catch _ { panic("she's in the game") }
+  replan(seated, span.start, needs, spared: player)
 }
 
 fn follow(plan: Plan, from: Minute, proposal: [Row]) -> Plan {

@@ -29,9 +29,10 @@ pub fn propose(
   from: Minute,
   needs: [Role],
   tries_per_round: Size = 20_000,
+  spared: PlayerIndex? = none,
 ) -> List<Row> {
   if plan.rows.is_empty() { return [] }
-  var draft = Draft(plan, from, needs), rng = random.new(1)
+  var draft = Draft(plan, from, needs, spared), rng = random.new(1)
   for round in Round.all {
     draft.set_over_limit_cost(round.over_limit_cost)
     for _ in 0..tries_per_round {
@@ -42,9 +43,11 @@ pub fn propose(
     }
   }
 
+  draft.restore_spared()
+
   // The search may wander off and not find its way back, and then it's better to change only
   // what the locks call for.
-  var unchanged = Draft(plan, from, needs)
+  var unchanged = Draft(plan, from, needs, spared)
   unchanged.set_over_limit_cost(Round.last.over_limit_cost)
   var rows = if draft.total_cost() < unchanged.total_cost() { draft.rows } else { unchanged.rows }
   close_holes(edit rows, draft.held, from)

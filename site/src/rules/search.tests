@@ -1,7 +1,7 @@
 import ./fixtures { add, drawn_plan, four_regulars, stints }
 import ./game { example_game }
 import ./lineups { holes, shifts }
-import ./replan { mark_out, replan }
+import ./replan { mark_out, replan, sit_down }
 
 fn has_flaws(plan: Plan, from: Minute) -> Bool {
   not holes(plan).is_empty()
@@ -77,4 +77,19 @@ test "a game without locks is replanned as it always was" {
   expect List.filled_by(12, i => fingerprint(replan(drawn_plan(u32(i)), i * 3, Role.all))) == [
     926451, 893819, 315913, 643042, 581500, 972225, 230180, 243834, 988557, 365631, 455136, 513353,
   ]
+}
+
+test "a player who sits for a while keeps her later minutes, unless they have a flaw of their own" {
+  set_time_limit(120s)
+  (start, end) = each((13, 20), (2, 10), (23, 30), (25, 35))
+  plan = example_game().plan
+  for player, row in plan.rows {
+    next = sit_down(plan, player, Span { start, end }, Role.all)
+    later = List.filled_by(40 - end, i => end + i)
+    changed = later.count(minute => next.rows[player].is_on[minute] != row.is_on[minute])
+
+    // Unless she sits into it, Cole's last run is too long, and a minute's rest is enough to mend
+    // it.
+    expect changed == Int(player == 4 and end <= 30) and not has_flaws(next, start)
+  }
 }
