@@ -79,7 +79,9 @@ test "a locked five starts, even with no shooter" {
   tab.click("Cancel")
   expect locks_on(tab) == five.map(name => "{name} must play Q1 10:00–8:00")
 
-  replan_and_close(tab, "Q1 10:00")
+  replan_from(tab, "Q1 10:00")
+  expect tab.texts(css(".sub-card .floor"))[0] == "1 21 35 44 50"
+  tab.click("Done")
   expect floor_at(tab, 0) == five and floor_at(tab, 1) == five
   expect tab.texts(css(".attention li")) == ["Needs a shooter Q1 10:00–8:00"]
 }

@@ -15,6 +15,9 @@
   text-align: center;
 }
 
+/* The length lies over the overdue stripes, on a patch of its bar's color. */
+.bar span { position: relative; z-index: 1; padding: 1px 3px; border-radius: 3px; background: var(--role) }
+
 .tired {
   border-radius: 0 5px 5px 0;
   background: repeating-linear-gradient(135deg, var(--caution-fill) 0 3px, transparent 3px 7px);

@@ -67,7 +67,7 @@ view Stint(player: PlayerIndex, row: Row, stint: Span) {
       on.keydown.left.prevent={gestures.nudge(:stint(player, stint), -1)}
       on.keydown.right.prevent={gestures.nudge(:stint(player, stint), 1)}
     >
-      "{stint.minutes()}"
+      <span>"{stint.minutes()}"</span>
     </button>
     <Handle edge={Edge { player, side: :end, time: stint.end }} name={row.player.name}/>
   </Placed>

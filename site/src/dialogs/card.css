@@ -14,7 +14,25 @@ time { font-weight: 700; font-variant-numeric: tabular-nums }
 .swaps { grid-column: span 2 }
 .swap { display: grid; grid-template-columns: minmax(0, 1fr) minmax(0, 1fr); gap: 0.5rem; overflow-wrap: anywhere }
 .swap b { color: var(--good) }
-mark { padding: 0 4px; border-radius: 3px; background: var(--glow); color: var(--ink); font-size: 0.68rem; font-weight: 700 }
+
+/* The tag sits on the edge of a box that goes round both players. */
+.swap.new { position: relative; margin: 0.55rem -5px 2px; padding: 0.3rem 4px 0; border: 1px solid var(--glow); border-radius: 4px }
+
+mark {
+  position: absolute;
+  top: 0;
+  left: -1px;
+  translate: 0 -50%;
+  padding: 0 4px;
+  border-radius: 3px;
+  background: var(--glow);
+  color: var(--ink);
+  font-size: 0.68rem;
+  font-weight: 700;
+  line-height: 1.2;
+  white-space: nowrap;
+}
+
 .swap .nobody { color: var(--bad) }
 .floor { color: var(--muted-foreground); font-variant-numeric: tabular-nums; word-spacing: 0.3em }
 footer { display: flex; justify-content: end; gap: 0.5rem; padding-top: 0.85rem }

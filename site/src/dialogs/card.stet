@@ -72,11 +72,12 @@ fn is_new(swap: Swap, minute: Minute) -> Bool {
 }
 
 view SwapLine(swap: Swap, is_new: Bool) {
-  <div class="swap">
+  <div class="swap" class.new={is_new}>
+    if is_new { <mark>"New substitution"</mark>" " }
     <b class.nobody={swap.entering is none}>{name_of(swap.entering)}</b>
     <span>
       <span class="sr-only">" for "</span>
-      {name_of(swap.leaving)} if is_new { " " <mark>"new"</mark> }
+      {name_of(swap.leaving)}
     </span>
   </div>
 }
@@ -91,9 +92,11 @@ fn no_swaps_text(call: Call) -> Text {
   if call.minute == 0 { "Starters" } else { "No change" }
 }
 
-// An open place is shown as a question mark.
+// The jerseys are in order of number, and an open place is shown as a question mark.
 fn floor_text(call: Call) -> Text {
-  jerseys = call.floor.map(player => Text(session.plan.rows[player].player.jersey))
+  jerseys = call.floor
+    .map(player => Text(session.plan.rows[player].player.jersey))
+    .sorted_by(jersey => (jersey.to_int() else panic("a jersey is digits"), jersey.size))
   (jerseys + List.filled(floor_size - jerseys.size, Text("?"))).join(" ")
 }
 

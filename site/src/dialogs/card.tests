@@ -1,5 +1,7 @@
 import test_tabs { css, open_tab }
-import ../reading { mark_out }
+import ../reading { mark_out, open_game }
+import ../rules/game { example_game }
+import ../rules/player { Player }
 
 with test_tabs
 
@@ -34,7 +36,7 @@ test "the bench can follow the card from its first line, which takes off the pla
   tab = open_tab("/")
   mark_out(tab, "Maya Reyes", "Q2 7:00")
   expect tab.texts(css(".sub-card li:first-child .swap"))
-      .count(text => text.ends_with("for #3 Reyes new"))
+      .count(text => text.starts_with("New substitution #") and text.ends_with("for #3 Reyes"))
     == 1
 
   tab.click("Copy")
@@ -52,4 +54,15 @@ test "the bench can follow the card from its first line, which takes off the pla
     shown = (line.cut('(').1 else "").replace(")", "").words().list().map(word => Text(word))
     expect shown.sorted() == floor.sorted() and not floor.has("3")
   }
+}
+
+test "the floor is listed by jersey number, whatever the chart's order" {
+  var game = example_game()
+  for (index, jersey) in [(0, "00"), (2, "10"), (4, "9"), (8, "0")] {
+    game.plan.update_player(index, Player { ..game.plan.rows[index].player, jersey })
+  }
+
+  tab = open_game(game)
+  tab.click("Sub card")
+  expect tab.texts(css(".sub-card .floor"))[0] == "0 00 9 10 32"
 }

@@ -12,4 +12,4 @@
 }
 
 .choice :global(input) { flex: none; margin: 0 }
-.choice:has(:checked) { border-color: var(--primary); background: #f083301f }
+.choice:has(:global(:checked)) { border-color: var(--primary); background: #f083301f }

@@ -133,7 +133,7 @@ view BackField(from: Minute, back_at: Minute?, on.choose: Minute?) {
 view MarkNote() {
   <p class="played-until">
     <b>"The “Played until” mark is at {session.periods.start_text(session.game.played_until)}."</b>
-    " It will move to the minute that you choose. To move it yourself, cancel and drag its flag above the chart's clock, or Tab to the flag and use the arrow keys."
+    " It will move to the minute that the replan starts from. To move it yourself, cancel and drag its flag above the chart's clock, or Tab to the flag and use the arrow keys."
   </p>
 }
 

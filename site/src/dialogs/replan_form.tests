@@ -58,7 +58,7 @@ test "the card then starts at that moment, and says what's new" {
   expect tab.texts(css(".sub-card time"))[0] == "Q4 2:00"
   expect tab.count(css(".swap", showing: "Okafor")) == 1
   expect tab.texts(css(".swap", showing: "Okafor"))
-    .all(text => text.ends_with("for #50 Okafor new"))
+    .all(text => text.starts_with("New substitution #") and text.ends_with("for #50 Okafor"))
   expect tab.texts(css(".change")).has("50 Okafor −2")
 }
 
