@@ -11,6 +11,7 @@ import ../rules/substitutions {
 }
 import ../session
 import ./chooser
+import ./obstacles
 
 // What's being dragged. A drag along a rest draws a new stint in it, and the flag is the
 // "played until" mark.
@@ -114,8 +115,7 @@ fn lift(grip: Grip) {
 
 fn follow() {
   grip = @held else return
-  minutes =
-    (clock_at(@drag.pointer.x) - @pressed_at).round().to_int_clamped(-game_minutes, game_minutes)
+  minutes = minutes_dragged()
   var plan = session.game.plan
   match grip {
     :edge(substitution) => @marked = move_by(edit plan, substitution, minutes)
@@ -126,6 +126,10 @@ fn follow() {
   }
 
   session.show_preview(plan)
+}
+
+fn minutes_dragged() -> Int {
+  (clock_at(@drag.pointer.x) - @pressed_at).round().to_int_clamped(-game_minutes, game_minutes)
 }
 
 // The minutes of a rest that a drag between two points of the clock touches.
@@ -152,6 +156,7 @@ fn drop() {
   } else if @carried_to is some(minute) {
     put_flag_at(minute)
   } else {
+    if @held is some(:stint(player, stint)) { obstacles.explain(player, stint, minutes_dragged()) }
     plan = session.plan
     session.change(game => game.plan = plan)
   }
@@ -177,7 +182,11 @@ pub fn stint_id(player: PlayerIndex, stint: Span) -> HtmlName { "stint-{player}-
 
 pub fn nudge(target: Target, minutes: Int) {
   if @is_dragging { return }
-  next = nudging.nudge(session.game.plan, target, minutes, @nudged) else return
+  next = nudging.nudge(session.game.plan, target, minutes, @nudged) else {
+    if target is :stint(player, stint) { obstacles.explain(player, stint, minutes) }
+    return
+  }
+
   session.change(game => game.plan = next.plan)
   (@nudged, @marked) = (next, next.substitution)
 

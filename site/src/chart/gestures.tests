@@ -1,4 +1,4 @@
-import test_tabs { css, open_tab }
+import test_tabs { BrowserTab, css, open_tab, wait }
 import ../reading { drag, drawn, example_totals, hold, point, row_of, stints_of, totals }
 
 with test_tabs
@@ -46,6 +46,31 @@ test "sliding a starter's stint, or one that ends the game, opens no hole" {
   tab.press_in("Maya Reyes plays Q4 8:00–0:00", "left")
   expect stints_of(tab, "Maya Reyes") == [(0, 7), (11, 18), (20, 27), (32, 40)]
   expect tab.count(css(".mark.hole")) == 0 and tab.is_disabled("Undo")
+}
+
+fn said(tab: BrowserTab, text: Str) -> Int { tab.count(css(".toast", showing: text)) }
+
+test "a stint that can't slide says why, once for a key that's held down, and again later" {
+  why = "Reyes's stint can't slide later: that would leave four on the floor at Q1 10:00."
+  tab = open_tab("/")
+  tab.focus("Maya Reyes plays Q1 10:00–3:00")
+  for _ in 0..3 { tab.press("right") }
+  expect said(tab, why) == 1 and totals(tab) == example_totals and tab.is_disabled("Undo")
+  wait(10s)
+  expect said(tab, why) == 0
+  tab.press("right")
+  tab.press("left")
+  expect said(tab, why) == 1
+  expect said(tab, "Reyes's stint can't slide earlier: it starts at the tip.") == 1
+}
+
+test "a drag says why its stint stayed put, and says nothing if it slid" {
+  tab = open_tab("/")
+  drag(tab, "Priya Nair", 9.0, 11.0)
+  tab.press_in("Kit Mbeki plays Q3 5:00–0:00", "left")
+  expect said(tab, "can't slide") == 0
+  drag(tab, "Maya Reyes", 35.0, 37.0)
+  expect said(tab, "Reyes's stint can't slide later: it ends at the final horn.") == 1
 }
 
 test "Escape abandons a drag" {

@@ -290,6 +290,37 @@ pub fn slide(edit plan: Plan, player: PlayerIndex, stint: Span, minutes: Int) ->
   Span { start: stint.start + distance, end: stint.end + distance }
 }
 
+// What stops a stint from sliding: an end of the game, a player who's out, or a minute that would
+// be left with four.
+pub type Obstacle = tip | horn | out(PlayerIndex) | hole(Minute)
+
+// Returns none if the stint can slide at least a minute the way that it's pushed.
+pub fn obstacle_to(plan: Plan, player: PlayerIndex, stint: Span, minutes: Int) -> Obstacle? {
+  if minutes == 0 { return none }
+  if minutes < 0 and stint.start == 0 { return :tip }
+  if minutes > 0 and stint.end == game_minutes { return :horn }
+  if minutes > 0 and not plan.rows[player].is_available(stint.end) { return :out(player) }
+
+  // The substitute at the trailing end has to take the minute that's given up.
+  (minute, substitute): (Minute, PlayerIndex?) = if minutes > 0 {
+    (
+      stint.start,
+      substitution_at(plan, Edge { player, side: :start, time: stint.start })?.swap.leaving,
+    )
+  } else {
+    (
+      stint.end - 1,
+      substitution_at(plan, Edge { player, side: :end, time: stint.end })?.swap.entering,
+    )
+  }
+
+  match substitute {
+    some(other) if not plan.rows[other].is_available(minute) => :out(other)
+    none if plan.head_count(minute) == floor_size => :hole(minute)
+    else => none
+  }
+}
+
 // Returns none unless both ends of a stint can go the whole distance.
 fn with_both_moved(plan: Plan, start: Substitution, end: Substitution, distance: Int) -> Plan? {
   claim if result is some(moved) {

@@ -125,3 +125,22 @@ test "every stint slides as far as it can toward where it's dragged" (seed: u32,
     }
   }
 }
+
+test "a stint has an obstacle just when it stays put" (seed: u32, minutes: Drag) {
+  plan = drawn_plan(seed)
+  for player, row in plan.rows {
+    for stint in row.stints() {
+      var slid = copy plan
+      is_stuck = minutes != 0 and slide(edit slid, player, stint, minutes) == stint
+      expect (obstacle_to(plan, player, stint, minutes) is not none) == is_stuck
+    }
+  }
+}
+
+test "the obstacle names whoever is out, whether it's the player or her substitute" {
+  var plan = shared_place()
+  plan.rule_out(4, 10)
+  expect obstacle_to(plan, 4, Span { start: 0, end: 10 }, 1) == :out(4)
+  expect obstacle_to(plan, 5, Span { start: 10, end: 16 }, 1) == :out(4)
+  expect obstacle_to(plan, 5, Span { start: 10, end: 16 }, -1) == :hole(15)
+}
