@@ -83,7 +83,9 @@ pub fn mark_out(tab: BrowserTab, name: Str, from: Str) {
   tab.click("Mark out and replan")
 }
 
-pub const starters: List<Text> = ["Maya Reyes", "Jo Whitaker", "Imani Cole", "Tess Novak", "Ada Okafor"]
+pub const starters: List<Text> = [
+  "Maya Reyes", "Jo Whitaker", "Imani Cole", "Tess Novak", "Ada Okafor",
+]
 
 // `kind` is "Play", "Sit" or "No lock". The form stays open if it refuses.
 pub fn set_lock(tab: BrowserTab, names: [Text], kind: Str, from: Str, until: Str) {

@@ -33,7 +33,6 @@ fn reason(obstacle: Obstacle) -> Text {
     :tip => "it starts at the tip."
     :horn => "it ends at the final horn."
     :out(player) => "{words.short_name(session.game.plan, player)} is out by then."
-    :hole(minute) =>
-      "that would leave four on the floor at {session.periods.start_text(minute)}. Move one of its edges instead."
+    :hole(minute) => "that would leave four on the floor at {session.periods.start_text(minute)}. Move one of its edges instead."
   }
 }

@@ -7,7 +7,15 @@ import ../session
 // What the form for locks says. With no lock, it clears the span.
 pub data LockRequest { players: List<PlayerIndex>, span: Span, lock: Lock? }
 
-pub type Screen = card | mark_out | replan | setup | order | files | player(PlayerIndex?) | locks(LockRequest)
+pub type Screen =
+  | card
+  | mark_out
+  | replan
+  | setup
+  | order
+  | files
+  | player(PlayerIndex?)
+  | locks(LockRequest)
 
 pub var current: Screen? = none
 

@@ -175,12 +175,30 @@ fn lock_alerts(plan: Plan, mark: Minute) -> List<Alert> {
   claim every player, row in plan.rows { reports_locks(result, player, row, mark) }
 
   var found = List<Alert>()
-  for player, row in plan.rows {
-    found.append(row.broken_spans(:play, mark).map(span => Alert.broken_lock(player, :play, span)))
-    found.append(row.broken_spans(:sit, mark).map(span => Alert.broken_lock(player, :sit, span)))
+  for player in 0..plan.rows.size {
+    invariant every alert in found {
+      alert is :broken_lock(_, _, _) and is_true_of(alert, plan, [], mark)
+    }
+
+    invariant every done in 0..player { reports_locks(found, done, plan.rows[done], mark) }
+
+    found.append(alerts_for_lock(plan, player, :play, mark))
+    found.append(alerts_for_lock(plan, player, :sit, mark))
   }
 
   found
+}
+
+fn alerts_for_lock(plan: Plan, player: PlayerIndex, lock: Lock, mark: Minute) -> List<Alert> {
+  claim every alert in result {
+    alert is :broken_lock(_, _, _) and is_true_of(alert, plan, [], mark)
+  }
+
+  claim every minute in mark..game_minutes {
+    if plan.rows[player].breaks(lock, minute) { reports_lock(result, player, lock, minute) }
+  }
+
+  plan.rows[player].broken_spans(lock, mark).map(span => Alert.broken_lock(player, lock, span))
 }
 
 fn shortage_alerts(plan: Plan, needs: [Role]) -> List<Alert> {

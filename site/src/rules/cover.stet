@@ -23,11 +23,15 @@ pub fn close_holes(edit rows: List<Row>, held: [Row], from: Minute) {
 
 // Adds a player to this minute. One who has no minutes left can still come, by giving another of
 // their minutes to someone else.
-fn add_someone(edit rows: List<Row>, held: [Row], minute: Minute, from: Minute, edit asked: List<Bool>) -> Bool {
+fn add_someone(
+  edit rows: List<Row>,
+  held: [Row],
+  minute: Minute,
+  from: Minute,
+  edit asked: List<Bool>,
+) -> Bool {
   for player in 0..rows.size {
-    if asked[player] or rows[player].is_on[minute] or not rows[player].may_play(minute) {
-      continue
-    }
+    if asked[player] or rows[player].is_on[minute] or not rows[player].may_play(minute) { continue }
 
     asked[player] = true
     has_minute = rows[player].minutes() < rows[player].player.limit

@@ -57,7 +57,10 @@ pub fn Draft.new(plan: Plan, from: Minute, needs: [Role], spared: PlayerIndex?) 
     stoppages: List.filled_by(game_minutes, minute => {
       minute <= from or minute == halftime or plan.lineup(minute) != plan.lineup(minute - 1)
     }),
-    lineups: List.filled_by(game_minutes, minute => start.lineup(minute).sum(player => bit(player))),
+    lineups: List.filled_by(
+      game_minutes,
+      minute => start.lineup(minute).sum(player => bit(player)),
+    ),
     lineup_costs: List.filled(1 << plan.rows.size, none),
   }
 }

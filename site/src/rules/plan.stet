@@ -174,7 +174,31 @@ pub fn Plan.cut_to_locks(self, from: Minute) -> Plan {
       or every minute in from..game_minutes { not row.is_on[minute] }
   }
 
-  Plan { rows: @rows.map(row => row.cut_to_locks(from)) }
+  rows = @rows.map(row => row.cut_to_locks(from))
+  prove every minute in 0..game_minutes { rows.count(row => row.is_on[minute]) <= floor_size } by {
+    has_room_for_locks(@rows, rows, from, minute)
+  }
+
+  Plan { rows }
+}
+
+// Before `from` it's the same players, and from then on it's only those who have a Play lock.
+proof fn has_room_for_locks(before: [Row], after: [Row], from: Minute, minute: Minute) {
+  require before.size == after.size
+  require every i, row in after {
+    if row.is_on[minute] {
+      if minute < from { before[i].is_on[minute] } else { before[i].locks[minute] == :play }
+    }
+  }
+
+  claim after.count(row => row.is_on[minute])
+    <= if minute < from {
+      before.count(row => row.is_on[minute])
+    } else {
+      before.count(row => row.locks[minute] == :play)
+    }
+
+  if after.size > 0 { has_room_for_locks(before[1..], after[1..], from, minute) }
 }
 
 // The two plans differ in nothing but their minutes, so they have the same locks too.

@@ -26,8 +26,8 @@ pub fn Player.surname(self) -> Text {
 
 // What the coach has already decided about a player's minute.
 pub table Lock | label: Str {
-  play | "Play"
-  sit | "Sit"
+  play         | "Play"
+  sit          | "Sit"
 }
 
 // One row of the chart. `out_from` is the first minute that the player can't play.
@@ -110,11 +110,10 @@ pub fn Row.locked_spans(self, lock: Lock) -> List<Span> {
 }
 
 pub fn Row.breaks(self, lock: Lock, minute: Minute) -> Bool {
-  claim result
-    == match lock {
-      :play => @locks[minute] == :play and not @is_on[minute]
-      :sit => @locks[minute] == :sit and @is_on[minute]
-    }
+  claim result == match lock {
+    :play => @locks[minute] == :play and not @is_on[minute]
+    :sit => @locks[minute] == :sit and @is_on[minute]
+  }
 
   @locks[minute] == lock and @is_on[minute] != (lock == :play)
 }
@@ -123,6 +122,10 @@ pub fn Row.breaks(self, lock: Lock, minute: Minute) -> Bool {
 pub fn Row.broken_spans(self, lock: Lock, from: Minute) -> List<Span> {
   claim every minute in 0..game_minutes {
     (minute >= from and @breaks(lock, minute)) == result.any(span => span.has(minute))
+  }
+
+  claim every span in result {
+    span.start >= from and every minute in span.start..span.end { @breaks(lock, minute) }
   }
 
   spans_of(List.filled_by(game_minutes, minute => minute >= from and @breaks(lock, minute)))
@@ -145,9 +148,27 @@ pub fn Row.cut_to_locks(self, from: Minute) -> Row {
   claim result.minutes() <= @player.limit
     or every minute in from..game_minutes { not result.is_on[minute] }
 
+  // A Play lock is only left out once she has no minutes left.
+  claim every minute in from..game_minutes {
+    if result.breaks(:play, minute) { result.minutes() >= @player.limit }
+  }
+
   var row = self
   for minute in from..game_minutes { row.is_on[minute] = false }
+  prove row.is_on[..from] == @is_on[..from]
+  prove row.is_on[from..].count(is_on => is_on) == 0
+  prove row.minutes() == @minutes_before(from)
   for minute in reverse from..game_minutes {
+    invariant every other in 0..game_minutes {
+      row.is_on[other]
+        == if other < from { @is_on[other] } else { other >= minute and @can_pay_for(other, from) }
+    }
+
+    invariant row.minutes() == max(
+      @minutes_before(from),
+      min(@player.limit, @minutes_before(from) + @locks[minute..].count(lock => lock == :play)),
+    )
+
     if @locks[minute] == :play and row.minutes() < @player.limit { row.is_on[minute] = true }
   }
 

@@ -70,6 +70,8 @@ pub spec fn leaves_no_help_on_the_bench(plan: Plan, from: Minute, needs: [Role])
 
 // Someone on the floor has a Play lock, and without any of those who don't, a role would be lost.
 spec fn is_locked_up(plan: Plan, minute: Minute, needs: [Role]) -> Bool {
+  opaque
+
   floor = plan.rows.filter(row => row.is_on[minute])
   skills = floor.map(row => row.player.roles)
   floor.any(row => row.locks[minute] == :play) and every place, row in floor {
@@ -88,6 +90,39 @@ pub fn replan(plan: Plan, from: Minute, needs: [Role], spared: PlayerIndex? = no
 
   next = follow(plan, from, search.propose(plan, from, needs, spared: spared))
   with_roles_filled(next, from, needs)
+}
+
+// The coach is never overruled for nothing: if a replan leaves a lock broken, it's a Play lock, and
+// that player has had every minute that she's allowed.
+pub proof fn only_a_limit_breaks_a_lock(
+  plan: Plan,
+  from: Minute,
+  needs: [Role],
+  spared: PlayerIndex?,
+  player: PlayerIndex,
+  minute: Minute,
+) {
+  require player < plan.rows.size, minute >= from
+  require replan(plan, from, needs, spared: spared) returns _
+
+  spec row = replan(plan, from, needs, spared: spared).rows[player]
+  claim not row.breaks(:sit, minute)
+  claim if row.breaks(:play, minute) { row.minutes() >= row.player.limit }
+
+  spec least = plan.rows[player].cut_to_locks(from)
+  prove every other in 0..game_minutes {
+    if least.is_on[other] { row.is_on[other] }
+  }
+
+  prove least.minutes() <= row.minutes() by { has_no_fewer(least.is_on, row.is_on) }
+  prove if row.breaks(:play, minute) { least.breaks(:play, minute) }
+}
+
+proof fn has_no_fewer(some_of: [Bool], all_of: [Bool]) {
+  require some_of.size == all_of.size and every i, is_on in some_of { not is_on or all_of[i] }
+  claim some_of.count(is_on => is_on) <= all_of.count(is_on => is_on)
+
+  if some_of.size > 0 { has_no_fewer(some_of[1..], all_of[1..]) }
 }
 
 // Takes a player out of the game, and redraws the rest of it without them.
@@ -125,6 +160,8 @@ pub fn sit_down(plan: Plan, player: PlayerIndex, span: Span, needs: [Role]) -> P
   claim keeps_the_locks(result, result, from)
   claim leaves_nobody_idle(result, from)
   claim leaves_no_help_on_the_bench(result, from, needs)
+
+  claim player < plan.rows.size
 
   // She sits until the span ends. Nobody goes out, and no other lock changes.
   claim every minute in span.start..span.end { not result.rows[player].is_on[minute] }
@@ -206,6 +243,11 @@ fn with_roles_filled(plan: Plan, from: Minute, needs: [Role]) -> Plan {
 
 // Those on the floor who could make way, since they have no Play lock and no role would be lost.
 fn spares_at(plan: Plan, minute: Minute, needs: [Role]) -> List<PlayerIndex> {
+  claim if result.is_empty()
+      and plan.rows.any(row => row.is_on[minute] and row.locks[minute] == :play) {
+    is_locked_up(plan, minute, needs)
+  }
+
   floor = plan.rows.filter(row => row.is_on[minute])
   skills = floor.map(row => row.player.roles)
   var spares = List<PlayerIndex>()
