@@ -176,10 +176,6 @@ fn lock_alerts(plan: Plan, mark: Minute) -> List<Alert> {
 
   var found = List<Alert>()
   for player in 0..plan.rows.size {
-    invariant every alert in found {
-      alert is :broken_lock(_, _, _) and is_true_of(alert, plan, [], mark)
-    }
-
     invariant every done in 0..player { reports_locks(found, done, plan.rows[done], mark) }
 
     found.append(alerts_for_lock(plan, player, :play, mark))

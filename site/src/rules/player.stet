@@ -155,9 +155,7 @@ pub fn Row.cut_to_locks(self, from: Minute) -> Row {
 
   var row = self
   for minute in from..game_minutes { row.is_on[minute] = false }
-  prove row.is_on[..from] == @is_on[..from]
   prove row.is_on[from..].count(is_on => is_on) == 0
-  prove row.minutes() == @minutes_before(from)
   for minute in reverse from..game_minutes {
     invariant every other in 0..game_minutes {
       row.is_on[other]

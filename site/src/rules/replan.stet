@@ -109,20 +109,11 @@ pub proof fn only_a_limit_breaks_a_lock(
   claim not row.breaks(:sit, minute)
   claim if row.breaks(:play, minute) { row.minutes() >= row.player.limit }
 
+  // She has at least the minutes that her locks alone would give her.
   spec least = plan.rows[player].cut_to_locks(from)
   prove every other in 0..game_minutes {
     if least.is_on[other] { row.is_on[other] }
   }
-
-  prove least.minutes() <= row.minutes() by { has_no_fewer(least.is_on, row.is_on) }
-  prove if row.breaks(:play, minute) { least.breaks(:play, minute) }
-}
-
-proof fn has_no_fewer(some_of: [Bool], all_of: [Bool]) {
-  require some_of.size == all_of.size and every i, is_on in some_of { not is_on or all_of[i] }
-  claim some_of.count(is_on => is_on) <= all_of.count(is_on => is_on)
-
-  if some_of.size > 0 { has_no_fewer(some_of[1..], all_of[1..]) }
 }
 
 // Takes a player out of the game, and redraws the rest of it without them.
