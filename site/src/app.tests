@@ -1,6 +1,7 @@
 import test_tabs { css, open_tab }
-import ./reading { open_game }
+import ./reading { broken_locks, open_game }
 import ./rules/clock { Span }
+import ./rules/fixtures { lock }
 import ./rules/game { blank_game }
 import ./rules/plan { Swap }
 import ./rules/player { Player }
@@ -41,12 +42,26 @@ test "the busiest game there can be, with 15 players and 40 lineups, is listed i
     }
   }
 
+  // With locks, everyone has one in every minute, and five different players must play each.
+  has_locks = each(false, true)
+  for minute in 0..if has_locks { 40 } else { 0 } {
+    for player in 0..15 {
+      lock(
+        edit game.plan,
+        [player],
+        if (player + minute) % 3 == 0 { :play } else { :sit },
+        minute,
+        minute + 1,
+      )
+    }
+  }
+
   tab = open_game(game)
-  expect tab.count(css("tbody tr")) == 40
+  expect tab.count(css("tbody tr")) == 40 and broken_locks(tab).is_empty() != has_locks
   tab.click("Replan")
   tab.click("Redraw the plan")
   tab.click("Done")
-  expect tab.count(css(".total.over, .mark.hole")) == 0
+  expect tab.count(css(".total.over, .mark.hole")) == 0 and broken_locks(tab).is_empty()
 }
 
 test "random use never breaks the page" {
