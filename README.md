@@ -16,13 +16,16 @@ The page opens on an example that has two flaws to mend. To enter your own playe
 
 - **Drag the edge of a stint,** and the substitute's edge moves with it. Drag its middle to slide all
   of it, as far as it can go without opening a hole. Escape abandons a drag. The arrow keys do the
-  same, and presses in a row add up to one drag, with the same substitutes.
+  same, and presses in a row add up to one drag, with the same substitutes. If a stint can't slide,
+  the page says why.
 - **Click a stint** to hand it to someone else. **Click or drag in a gap** to add one, and **click a
   red hole** to fill it. The menu says what each choice would cost. The focus then goes to the stint
   that has taken the first minute, or to the hole if nobody has.
 - **Click the clock** to see who fills which role at that minute.
 - **Mark out** takes a player out from a given minute, redraws the rest of the game, and opens the
   substitution card to print or copy. **Replan** does that with nobody out, and can draft a whole game.
+  The card lists the floor by jersey number, and boxes each substitution that the replan brought in.
+- **Locks** tells a replan who must play or sit, and when.
 - **The "Played until" flag** above the clock marks how much of the game has been played. That part is
   shaded, and no replan touches it. Drag the flag or click its lane to move it. The arrow keys, Home
   and End move it too, and Page Up and Page Down go by a period.
@@ -55,6 +58,7 @@ in any minute, so a new lock replaces the old where they overlap.
   undone. The menus of stints and rests open it too. It changes nobody's minutes.
 - A sixth Play lock in any minute is refused, as is any lock on a player after she's out. The form
   names the first such minute, and changes nothing for anyone.
+- The chart shows locks in a lane under each player's stints. Play is solid, and Sit is hollow and dashed.
 - Hand edits stay free, and move no lock. The menu counts a broken lock among a choice's costs, and
   "Needs attention" lists each one from the "played until" mark on.
 - Replan and Mark out keep the locks from their minute on. **A lock comes before rest, roles and a
@@ -82,16 +86,25 @@ These are proved, of the code in site/src/rules, for calls that return:
   of someone who's since been marked out.
 - **Rest.** A minute counts as overdue just when the player has played it and their whole longest run
   before it, in the same half.
+- **No plan has a sixth Play lock in a minute, or a lock on a player after she's out,** even one that's
+  read from a file. Setting or clearing locks changes just those players' locks in that span, and
+  nobody's minutes. Moving a substitution, sliding a stint and handing over a span move no lock.
 - **The list of alerts is empty just when the plan has no flaw:** no hole, no lineup that can't fill
-  its roles, and nobody over their limit or overdue for rest. Each flaw has an alert, and no alert is
-  false. A hole's alert stands in for the roles that the hole leaves unfilled.
+  its roles, nobody over their limit or overdue for rest, and no lock broken from the mark on. Each
+  flaw has an alert, and no alert is false. A hole's alert stands in for the roles that the hole
+  leaves unfilled.
 - **A replan leaves the time before its minute untouched,** and changes nobody's roles or limits.
   The minute that's offered for it is the later of the mark and the playhead.
 - **A replan never exceeds a minute limit.** A player who passed theirs before the replan's minute
-  plays no more. It only leaves a place open if everyone on the bench is out or has no minutes left.
+  plays no more. It only leaves a place open if everyone on the bench is out, has no minutes left or
+  is locked to sit.
+- **A replan keeps the locks.** From its minute on, nobody plays in a Sit lock. A player plays each
+  minute of a Play lock if what's left of her limit covers it and all her later ones. So a Play lock
+  is only left broken if she has no minutes left.
 - **A replan leaves no help on the bench.** From its minute on, a lineup only lacks a role if every
-  benched player who could help fill it is out or has no minutes left. Whether their minutes are spent
-  in the best places is only tested.
+  benched player who could help fill it is out, has no minutes left or is locked to sit, or if
+  someone on the floor has a Play lock and all of those who don't are needed for other roles. Whether
+  their minutes are spent in the best places is only tested.
 - **Both edges move.** Moving a substitution puts both players' edges at the new time, and changes
   nobody else's minutes. It opens no hole if it has two players, and only stops short where it can't
   go on. Between the tip and the horn, it has two unless the number on the floor changes there.
@@ -107,23 +120,28 @@ These are proved, of the code in site/src/rules, for calls that return:
 One proof reaches into the page, and rests on Stet's experimental model of pages. Every replan goes
 through `redraw` in replanning.stet, and the plan that it adopts keeps all of the replan's rules
 above, for the open game, its needs and the minute that `redraw` was given. It marks out the player
-that it's given, and changes nobody else's absence. **It changes no minute before the open game's
-mark,** and the mark that it hands on to be saved is the minute that it was given.
+that it's given and drops her later locks, or gives her a Sit lock until she's back. It changes no
+other absence or lock. **It changes no minute before the open game's mark,** and the mark that it hands on to be saved is the minute that it was given.
 
 These are only tested:
 
-- That the forms open at the minute that's offered, that they give `redraw` the right minute and
+- That the forms open at the minute that's offered, that they give `redraw` the right minutes and
   player, and that the plan and the mark that it adopts are saved.
 - That the open game's mark is the latest one, after a reload or another tab's change. That moving the
   mark changes nothing else, and that other edits don't move it.
 - That a replan is a good one: that it spends minutes where roles need them, rests players, changes
   little and comes to an end. It's a search with a fixed seed, and may miss the best plan. Whatever it
   leaves wrong is listed under "Needs attention".
-- That a replan leaves no more open places than any plan must. That's compared with an exact bound on
-  generated teams.
-- That a stint slides as far as it can, and what its substitutes are left with. That, the menu's
-  forecasts, each lineup's total, and where an alert starts and ends are compared with plain versions
-  on generated plans.
+- That a replan leaves no more open places than any plan must that keeps the locks. That's compared
+  with an exact bound on generated teams.
+- That a game without locks is replanned as it was before there were any, on 15 recorded games.
+- That a player in foul trouble keeps her later stints, on the example's team.
+- That a lock is only refused when it has to be, and that the first such minute is named. That a player
+  with too few minutes spends none outside her locks. That locks follow their player, are saved, and
+  go into the next game as they should.
+- That a stint slides as far as it can, what its substitutes are left with, and that one that stays
+  put has a reason. That, the menu's forecasts, each lineup's total, and where an alert starts and ends
+  are compared with plain versions on generated plans.
 - That presses of the arrow keys end where one drag would, and that no two players get one short name.
 - Who is paired with whom, the order of the alerts, the reason given for a missing role, and that a
   game's JSON reads back the same, also as earlier versions wrote it.
@@ -152,6 +170,14 @@ refuses both before that.
 - If a versatile player could fill either of two missing roles, they take their main one, and the
   other is reported with the reason.
 - Bringing back a player who was out gives them no minutes until the coach or a replan does.
+- Locks can be set in the played part, where a broken one isn't listed. The menu counts it there all
+  the same, as it does every other cost. Clearing is never refused.
+- A player in foul trouble keeps her later minutes as they were planned, and isn't given back those
+  that she lost. They only change to keep a lock or mend a flaw, such as a run that's too long. That
+  goes for the replan that sits her down, and a later one treats her like anyone else.
+- "Back at" reads "Not in this game" whenever "Out from" has been moved to it or past it.
+- The card says when a player may return if a Sit lock has her on the bench at the mark or the
+  playhead, whichever is later. That's when the whole of the lock ends, however it was set.
 - The browser keeps one game, which its tabs share and which outlasts a crash. A change in one tab
   clears Undo and closes any dialog in the others, along with whatever was typed in it.
 
@@ -168,4 +194,6 @@ tabs, toasts, tooltips and shortcuts. It leaves these parts:
   The mark has one thumb, and is dragged as the stints are, so that Escape and Undo treat them alike.
 - **data_table for the chart and the card.** The chart is a drawing, and the card is a list to print,
   whose order mustn't be changed.
+- **combobox's MultiSelect,** since a team has 15 players at most. The form for locks shows them all as
+  tiles to tick, as Mark out does, and nobody has to type a name.
 - **panes,** since the chart always needs all the width that there is.

@@ -60,7 +60,7 @@ pub view ReplanDialog() {
     <form on.submit={redraw(@from, none)}>
       <h2>"Replan the game"</h2>
       <p>
-        "This tries to close holes, fill roles and rest tired players, with as few changes as it can find."
+        "This keeps to your locks, and tries to close holes, fill roles and rest tired players, with as few changes as it can find."
       </p>
       <FromField label="Replan from" from={edit @from}/>
       <MarkNote/>
