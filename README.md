@@ -139,8 +139,8 @@ These are only tested:
 - That a lock is only refused when it has to be, and that the first such minute is named. That a player
   with too few minutes spends none outside her locks. That locks follow their player, are saved, and
   go into the next game as they should.
-- That a stint slides as far as it can, what its substitutes are left with, and that one that stays
-  put has a reason. That, the menu's forecasts, each lineup's total, and where an alert starts and ends
+- That a stint slides as far as it can, what its substitutes are left with, and whether anything is
+  in its way. That, the menu's forecasts, each lineup's total, and where an alert starts and ends
   are compared with plain versions on generated plans.
 - That presses of the arrow keys end where one drag would, and that no two players get one short name.
 - Who is paired with whom, the order of the alerts, the reason given for a missing role, and that a

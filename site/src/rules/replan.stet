@@ -181,8 +181,9 @@ fn follow(plan: Plan, from: Minute, proposal: [Row]) -> Plan {
   var next = plan.cut_to_locks(from)
   for player, row in proposal {
     for minute in from..game_minutes {
-      // This keeps the proof quick.
-      invariant keeps_the_limits(next, from)
+      // These keep the proof quick.
+      invariant keeps_the_past(plan, next, from) and keeps_the_limits(next, from)
+      invariant has_same_team(plan, next) and keeps_the_locks(plan, next, from)
 
       if row.is_on[minute] { send_on(edit next, player, minute) }
     }
@@ -190,7 +191,8 @@ fn follow(plan: Plan, from: Minute, proposal: [Row]) -> Plan {
 
   // Anyone who still can then takes the places that are left.
   for player in 0..next.rows.size {
-    // So does this.
+    // So do these.
+    invariant has_same_team(plan, next) and keeps_the_locks(plan, next, from)
     invariant keeps_the_past(plan, next, from) and keeps_the_limits(next, from)
     invariant every done in 0..player {
       every minute in from..game_minutes { is_settled(next, next.rows[done], minute) }
@@ -297,6 +299,8 @@ fn send_on_wherever_needed(edit plan: Plan, player: PlayerIndex, from: Minute) {
 // Puts a player on the floor for one minute, if there's room, they have a minute to give, and
 // they aren't locked to sit.
 fn send_on(edit plan: Plan, player: PlayerIndex, minute: Minute) {
+  claim has_same_team(old plan, plan) and keeps_the_past(old plan, plan, minute)
+
   row = plan.rows[player]
   if row.minutes() < row.player.limit and row.may_play(minute) {
     plan.swap(Swap { leaving: none, entering: player }, minute)
