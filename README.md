@@ -25,6 +25,7 @@ The page opens on an example that has two flaws to mend. To enter your own playe
 - **Mark out** takes a player out from a given minute, redraws the rest of the game, and opens the
   substitution card to print or copy. **Replan** does that with nobody out, and can draft a whole game.
   The card lists the floor by jersey number, and boxes each substitution that the replan brought in.
+- **Repeat the first half,** in the Replan form, runs the first half's rotation again in the second.
 - **Locks** tells a replan who must play or sit, and when.
 - **The "Played until" flag** above the clock marks how much of the game has been played. That part is
   shaded, and no replan touches it. Drag the flag or click its lane to move it. The arrow keys, Home
@@ -41,7 +42,7 @@ since the mark last moved can still be redrawn, unless the coach moves it or sta
   or a new team starts with it at the tip.
 - Replan and Mark out open at the mark or the playhead, whichever is later, and offer nothing before
   the mark. They move it to the minute that they start from, even if nothing better is found. One Undo
-  takes back the plan and the mark together.
+  takes back the plan and the mark together. "Repeat the first half" is the one replan that doesn't move it.
 - The coach can move it either way, and undo that. It changes nobody's minutes or absence.
 - The played part can still be edited by hand, to correct the record. Hand edits, the playhead, Setup
   and "Bring back" never move the mark.
@@ -59,6 +60,7 @@ in any minute, so a new lock replaces the old where they overlap.
 - A sixth Play lock in any minute is refused, as is any lock on a player after she's out. The form
   names the first such minute, and changes nothing for anyone.
 - The chart shows locks in a lane under each player's stints. Play is solid, and Sit is hollow and dashed.
+  The minutes that "Needs attention" lists as broken are striped, and have a cross in place of the padlock.
 - Hand edits stay free, and move no lock. The menu counts a broken lock among a choice's costs, and
   "Needs attention" lists each one from the "played until" mark on.
 - Replan and Mark out keep the locks from their minute on. **A lock comes before rest, roles and a
@@ -70,6 +72,22 @@ in any minute, so a new lock replaces the old where they overlap.
 - Marking someone out for the game drops her locks from that minute on. "Bring back" doesn't restore them.
 - Locks are saved with the game, and follow their player. Older games open with none, and a file with
   locks that the form would refuse is refused. "New game, same team" keeps Play locks, and drops Sit locks.
+
+## Repeating the first half
+
+"Repeat the first half" gives each minute of the second half the five who played 20 minutes earlier.
+
+- It never changes the first half, and repeating twice gives the same plan as repeating once.
+- It doesn't hunt for improvements, so a missing role or a long run comes back, and is listed.
+- If the first half has a hole, the form names its first minute, and nothing changes.
+- It doesn't use "Replan from", and moves neither the mark nor the playhead. It repeats stints and not
+  locks, and later edits to one half don't carry over to the other.
+- The card opens and the changes are pointed out, and one Undo takes it back. If there's nothing to
+  change, the page says so, and adds no step to Undo.
+- **It's a replan, so the mark, limits, locks and absences come before the pattern.** If the mark is
+  in the second half, it starts there. A player sits out her Sit locks, and stops when she's out or has
+  no minutes left. Her minutes go to her Play locks first, then to her own stints from the earliest
+  on, and only then to standing in for someone else.
 
 ## The rules that it keeps
 
