@@ -1,8 +1,9 @@
 .attention { display: flex; flex-direction: column; gap: 0.5rem; min-height: 0 }
 ul { display: grid; align-content: start; gap: 0.35rem; margin: 0; padding: 0; list-style: none }
 
+/* The list asks for enough height for seven alerts, and takes any more that the panel has. */
 @media screen {
-  ul { max-height: 16rem; overflow-y: auto }
+  ul { flex: 1 1 30rem; max-height: max-content; overflow-y: auto }
 }
 
 button {

@@ -1,6 +1,9 @@
 import test_tabs { BrowserTab, css, open_tab }
 import ./ragged { open_ragged_game }
-import ./reading { broken_locks, drag, hold, locks_on, move_mark, set_lock, totals }
+import ./reading { broken_locks, drag, hold, locks_on, move_mark, open_game, set_lock, totals }
+import ./rules/fixtures { lock }
+import ./rules/game { example_game }
+import ./rules/player { Player }
 
 with test_tabs
 
@@ -89,4 +92,41 @@ test "a hand edit moves no lock, and one that it breaks is listed from the mark 
   move_mark(tab, 0)
   expect broken_locks(tab)
     == ["Reyes's Play lock is broken Q1 4:00–3:00", "Reyes's Sit lock is broken Q1 6:00–5:00"]
+}
+
+fn bottom_of(tab: BrowserTab, target: Str) -> F64 {
+  box = tab.bounding_box(target)
+  box.y + box.height
+}
+
+test "seven alerts are all shown whole, on any screen" {
+  var game = example_game()
+  lock(edit game.plan, [1, 3, 5, 7, 9], :play, 0, 2)
+  tab = open_game(game)
+  for width in [1440, 1100, 390] {
+    tab.resize(width, 900)
+    expect listed(tab).size == 7
+    expect bottom_of(tab, css(".attention li:last-child"))
+      <= bottom_of(tab, css(".attention ul")) + 1.0
+  }
+}
+
+test "a list that's too long for its panel fills it, and doesn't stretch a tall chart's row" {
+  var game = example_game()
+  for index in 0..5 {
+    game.plan.add_player(Player { ..game.plan.rows[0].player, jersey: "9{index}" })
+  }
+
+  for minute in 0..20 by 2 {
+    lock(edit game.plan, [10, 11, 12], :play, minute, minute + 1)
+  }
+
+  tab = open_game(game)
+  tab.resize(1440, 900)
+  list_end = bottom_of(tab, css(".attention ul"))
+  expect bottom_of(tab, css(".attention li:last-child")) > list_end
+
+  // Below each is only its panel's padding.
+  expect bottom_of(tab, css(".attention")) - list_end < 20.0
+  expect bottom_of(tab, css(".rotation")) - bottom_of(tab, css(".rotation footer")) < 20.0
 }
