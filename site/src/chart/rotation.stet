@@ -44,6 +44,7 @@ view Legend() {
     <li><i class="key-hole"></i>"Fewer than five"</li>
     if session.has_locks {
       for lock in Lock.all key lock { <li><LockBar lock={lock}/>"Must {lock.name}"</li> }
+      <li><LockBar lock={:sit} is_broken={true}/>"Lock broken"</li>
     }
     if session.game.played_until > 0 { <li><i class="key-played"></i>"Played"</li> }
     if replanning.earlier_plan is not none {
