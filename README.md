@@ -88,6 +88,9 @@ in any minute, so a new lock replaces the old where they overlap.
   in the second half, it starts there. A player sits out her Sit locks, and stops when she's out or has
   no minutes left. Her minutes go to her Play locks first, then to her own stints from the earliest
   on, and only then to standing in for someone else.
+- A place that this leaves open goes to whoever on the bench fills the most roles, and then to someone
+  who isn't due for a rest. A Play lock displaces the player who's needed least, by the same measure.
+  Other minutes are only moved if that closes a hole.
 
 ## The rules that it keeps
 

@@ -171,7 +171,7 @@ pub fn sit_down(plan: Plan, player: PlayerIndex, span: Span, needs: [Role]) -> P
   replan(seated, span.start, needs, spared: player)
 }
 
-fn follow(plan: Plan, from: Minute, proposal: [Row]) -> Plan {
+pub fn follow(plan: Plan, from: Minute, proposal: [Row]) -> Plan {
   claim keeps_the_past(plan, result, from) and has_same_team(plan, result)
   claim keeps_the_limits(result, from)
   claim keeps_the_locks(plan, result, from)

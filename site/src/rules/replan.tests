@@ -165,7 +165,7 @@ type Squad = List<Recruit> where it.size <= 8
 // By the max-flow min-cut theorem, the most places that can be filled is the least of these bounds:
 // some players use up their limits, and the rest play whenever they can, five at a time. The
 // minutes that Play locks hold are given out first.
-fn most_places(plan: Plan, from: Minute) -> Int {
+pub fn most_places(plan: Plan, from: Minute) -> Int {
   held = plan.rows.map(row => owed(row, from))
   var least = 200
   for bits in 0..1 << plan.rows.size {
