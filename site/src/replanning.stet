@@ -1,6 +1,7 @@
 // Replans the open game, and remembers what that changed so that the page can point it out.
 import ./rules/clock { Minute, Span, game_minutes }
 import ./rules/plan { Plan, PlayerIndex }
+import ./rules/repeat
 import ./rules/replan {
   keeps_the_limits, keeps_the_locks, keeps_the_past, leaves_no_help_on_the_bench,
   leaves_nobody_idle,
@@ -97,6 +98,16 @@ pub fn redraw(from: Minute, absent: Absence?) -> Bool {
 
   adopt(Change { before, after }, from)
   session.look_at(from)
+  true
+}
+
+// Replans the second half on the pattern of the first, and leaves the mark and the playhead where
+// they are. Returns false if the plan is the same.
+pub fn repeat_first_half() -> Bool {
+  (before, mark) = (session.game.plan, session.game.played_until)
+  after = repeat.repeat_first_half(before, mark, session.game.needs)
+  if after == before { return false }
+  adopt(Change { before, after }, mark)
   true
 }
 

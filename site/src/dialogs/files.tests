@@ -10,7 +10,7 @@ fn open_files(tab: BrowserTab) {
   tab.click("Save or open a file")
 }
 
-fn open_file(tab: BrowserTab, body: [u8]) {
+pub fn open_file(tab: BrowserTab, body: [u8]) {
   tab.add_file("game.json", "application/json", body)
   open_files(tab)
   tab.drop_files(css(".drop-zone"), ["game.json"])

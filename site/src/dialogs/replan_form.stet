@@ -1,8 +1,8 @@
-// The forms that mark a player out, and that replan with nobody out.
+// The forms that mark a player out, and that replan with nobody out or repeat the first half.
 import widgets/dialog
 import widgets/toasts
 import ../replanning { Absence }
-import ../rules/clock { Minute, game_minutes }
+import ../rules/clock { Minute, game_minutes, halftime }
 import ../rules/plan { PlayerIndex }
 import ../session
 import ./choices { Choice, Choices }
@@ -69,19 +69,53 @@ pub view ReplanDialog() {
         <button class="primary">"Redraw the plan"</button>
       </footer>
     </form>
+    <RepeatSection/>
   </dialog.Dialog>
+}
+
+view RepeatSection() {
+  var first_hole: Minute? = none
+  live mark = session.game.played_until
+
+  <section class="repeat" aria-labelledby="repeat-heading">
+    <h3 id="repeat-heading">"Or run the same rotation twice"</h3>
+    <p>
+      "The second half follows the first, as far as limits, locks and absences allow. "
+      <b>"This doesn't use “Replan from”,"</b>
+      " and the mark stays where it is."
+      if @mark > halftime {
+        " Everything before {session.periods.start_text(@mark)} has been played, and won't change."
+      }
+    </p>
+    if @first_hole is some(minute) {
+      <p class="alert danger" role="alert">
+        "The first half has a hole at {session.periods.start_text(minute)}, so it can't be repeated. Nothing was changed."
+      </p>
+    }
+    <button type="button" on.click={_ = repeat_first_half() catch hole { @first_hole = hole.minute }}>
+      "Repeat the first half"
+    </button>
+  </section>
 }
 
 fn redraw(from: Minute, absent: Absence?) {
   // What the form says may not fit a game that has changed since it opened.
-  if session.catch_up() or from < session.game.played_until {
-    screens.close()
-    return toasts.show("This game has just changed, so it wasn't replanned.", kind: :warning)
-  }
-
+  if session.catch_up() or from < session.game.played_until { return close_as_outdated() }
   if replanning.redraw(from, absent) { return screens.open(:card) }
   screens.close()
   toasts.show("Nothing better was found, so the plan is unchanged.")
+}
+
+fn repeat_first_half() {
+  if session.catch_up() { return close_as_outdated() }
+  if replanning.repeat_first_half() { return screens.open(:card) }
+  screens.close()
+  toasts.show("There's nothing to change.")
+}
+
+fn close_as_outdated() {
+  screens.close()
+  toasts.show("This game has just changed, so it wasn't replanned.", kind: :warning)
 }
 
 view FromField(label: Str, edit from: Minute) {

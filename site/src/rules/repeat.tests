@@ -119,7 +119,8 @@ test "a repeat keeps the first half, leaves no hole that it needn't, and is the 
   has_locks: Bool,
 ) {
   set_time_limit(120s)
-  plan = with_first_half_filled(if has_locks { locked_plan(seed) } else { drawn_plan(seed) })
+  drawn = if has_locks { locked_plan(seed) } else { drawn_plan(seed) }
+  plan = if seed % 4 == 3 { drawn } else { with_first_half_filled(drawn) }
   next = repeat_first_half(plan, mark, needs) catch hole {
     expect hole.minute == holes(plan)[0].span.start
     return

@@ -1,0 +1,150 @@
+// Repeats the first half, as the coach would.
+import json
+import test_tabs { BrowserTab, css, open_tab }
+import ./dialogs/files { open_file }
+import ./reading {
+  broken_locks, drag, drawn, example_totals, locks_on, move_mark, open_game, played_until, row_of,
+  set_lock, stints_of, totals,
+}
+import ./rules/fixtures { lock }
+import ./rules/game { Game, example_game }
+
+with test_tabs
+
+const repeated_totals = "28 12 26 8 30 16 28 12 26 14"
+
+// This leaves the card open if anything changes, and the form if it refuses.
+fn repeat(tab: BrowserTab) {
+  tab.click("Replan")
+  tab.click("Repeat the first half")
+}
+
+fn repeat_and_close(tab: BrowserTab) {
+  repeat(tab)
+  tab.click("Done")
+}
+
+fn playhead(tab: BrowserTab) -> Text { tab.texts(css(".clock")).join("") }
+
+fn expect_repeated_example(tab: BrowserTab) {
+  expect totals(tab) == repeated_totals
+  expect stints_of(tab, "Maya Reyes") == [(0, 7), (11, 18), (20, 27), (31, 38)]
+  expect stints_of(tab, "Priya Nair") == [(7, 11), (18, 20), (27, 31), (38, 40)]
+  expect tab.texts(css(".attention li")) == [
+    "Needs a shooter Q2 6:00–3:00 · Reyes is needed as ball handler",
+    "Needs a shooter Q4 6:00–3:00 · Reyes is needed as ball handler",
+  ]
+}
+
+test "the second half follows the first, flaws and all, and the changes are pointed out" {
+  tab = open_tab("/")
+  repeat(tab)
+  expect tab.texts(css(".change")) == [
+    "3 Reyes −1", "1 Nair +1", "14 Lind −3", "24 Cole −1", "21 Brooks +4", "32 Novak −1",
+    "35 Haddad −1", "44 Mbeki +2",
+  ]
+
+  expect tab.count(css(".swap mark")) > 0
+  tab.click("Done")
+  expect_repeated_example(tab)
+  expect drawn(tab, row_of("Maya Reyes", ".gained")) == [(31, 32)]
+  expect played_until(tab) == "Q1 10:00" and playhead(tab) == "Q1 10:00"
+}
+
+test "a second repeat has nothing to change, and adds no step to Undo" {
+  tab = open_tab("/")
+  repeat_and_close(tab)
+  repeat(tab)
+  expect tab.is_visible("There's nothing to change.") and tab.count(css(".sub-card")) == 0
+  tab.click("Undo")
+  expect totals(tab) == example_totals and tab.is_disabled("Undo")
+}
+
+test "a repeat pays no heed to Replan from, and brings back a run that's too long" {
+  tab = open_tab("/")
+  tab.click("Setup")
+  tab.type("Periods", "Two 20-minute halves")
+  tab.click("Save")
+  tab.click("Edit Kit Mbeki")
+  tab.type("Longest run", "3")
+  tab.click("Save")
+  tab.click("Replan")
+  expect tab.has_text(css(".repeat"), "This doesn't use “Replan from”")
+  tab.type("Replan from", "H2 5:00")
+  tab.click("Repeat the first half")
+  tab.click("Done")
+  expect totals(tab) == repeated_totals and played_until(tab) == "H1 20:00"
+  expect stints_of(tab, "Sam Lind") == [(5, 9), (25, 29)]
+  expect tab.texts(css(".attention li", showing: "Mbeki")) == [
+    "Mbeki goes 4 min without rest H1 15:00–11:00 · should sit after 3",
+    "Mbeki goes 4 min without rest H2 15:00–11:00 · should sit after 3",
+  ]
+}
+
+fn expect_refusal(tab: BrowserTab, time: Str) {
+  before = tab.stored(:unsent, "game")
+  repeat(tab)
+  expect tab.texts(css(".replan [role=alert]"))
+    == ["The first half has a hole at {time}, so it can't be repeated. Nothing was changed."]
+  tab.click("Cancel")
+  expect tab.stored(:unsent, "game") == before
+}
+
+test "a first half with a hole is refused, and its first minute is named" {
+  tab = open_tab("/")
+  tab.click("Edit Kit Mbeki")
+  tab.click("Remove player")
+  expect_refusal(tab, "Q1 5:00")
+  expect totals(tab) == "29 11 26 11 31 12 29 13 26"
+  tab.click("More")
+  tab.click("New game, same team")
+  tab.click("Replace")
+  expect_refusal(tab, "Q1 10:00")
+}
+
+test "an empty second half is filled, and that's saved" {
+  var game = example_game()
+  game.plan = game.plan.cut_to_locks(20)
+  tab = open_tab("/")
+  open_file(tab, json.encode(game).bytes)
+  expect totals(tab) == "14 6 13 4 15 8 14 6 13 7"
+  repeat_and_close(tab)
+  expect_repeated_example(tab)
+  tab.reload()
+  expect_repeated_example(tab)
+}
+
+test "locks aren't repeated, the mark stays, and a later edit is to one half only" {
+  tab = open_tab("/")
+  set_lock(tab, ["Maya Reyes"], "Play", "Q1 10:00", "Q1 6:00")
+  move_mark(tab, 13)
+  repeat_and_close(tab)
+  expect totals(tab) == repeated_totals and played_until(tab) == "Q2 7:00"
+  expect locks_on(tab) == ["Maya Reyes must play Q1 10:00–6:00"]
+  drag(tab, "Maya Reyes", 7.0, 6.0)
+  expect totals(tab).starts_with("27 13 ") and stints_of(tab, "Maya Reyes").has((20, 27))
+}
+
+test "a repeat keeps the played part of the second half, and its locks" {
+  var game = Game { ..example_game(), played_until: 30 }
+  lock(edit game.plan, [0], :sit, 36, 40)
+  tab = open_game(game)
+  tab.click("Replan")
+  expect tab.has_text(css(".repeat"), "Everything before Q4 10:00 has been played")
+  tab.click("Repeat the first half")
+  tab.click("Done")
+  expect stints_of(tab, "Maya Reyes") == [(0, 7), (11, 18), (20, 27), (31, 36)]
+  expect stints_of(tab, "Kit Mbeki") == [(5, 9), (14, 17), (25, 30), (34, 37)]
+  expect played_until(tab) == "Q4 10:00" and broken_locks(tab).is_empty()
+  expect tab.count(css(".mark.hole")) == 0
+}
+
+test "a game that another tab has changed isn't repeated, even if that hasn't been heard yet" {
+  tab = open_tab("/")
+  tab.click("Replan")
+  newer = json.encode(Game { ..example_game(), played_until: 30 })
+  tab.store(:unsent, "game", newer, is_heard: false)
+  tab.click("Repeat the first half")
+  expect tab.stored(:unsent, "game") == newer
+  expect tab.is_visible("This game has just changed, so it wasn't replanned.")
+}
