@@ -62,6 +62,13 @@ test "the busiest game there can be, with 15 players and 40 lineups, is listed i
   tab.click("Redraw the plan")
   tab.click("Done")
   expect tab.count(css(".total.over, .mark.hole")) == 0 and broken_locks(tab).is_empty()
+
+  // Two players are over their limits by halftime, and so have stand-ins for all of a repeat.
+  tab.click("Undo")
+  tab.click("Replan")
+  tab.click("Repeat the first half")
+  tab.click("Done")
+  expect tab.texts(css(".total.over b")) == ["20", "20"]
 }
 
 test "random use never breaks the page" {

@@ -44,7 +44,7 @@ test "the second half follows the first, flaws and all, and the changes are poin
     "35 Haddad −1", "44 Mbeki +2",
   ]
 
-  expect tab.count(css(".swap mark")) > 0
+  expect tab.count(css(".swap mark")) > 0 and not tab.has_text(css("body"), "second half differ")
   tab.click("Done")
   expect_repeated_example(tab)
   expect drawn(tab, row_of("Maya Reyes", ".gained")) == [(31, 32)]
@@ -132,11 +132,23 @@ test "a repeat keeps the played part of the second half, and its locks" {
   tab.click("Replan")
   expect tab.has_text(css(".repeat"), "Everything before Q4 10:00 has been played")
   tab.click("Repeat the first half")
+  expect tab.is_visible("Limits, locks or absences make the second half differ, first at Q4 4:00.")
   tab.click("Done")
   expect stints_of(tab, "Maya Reyes") == [(0, 7), (11, 18), (20, 27), (31, 36)]
   expect stints_of(tab, "Kit Mbeki") == [(5, 9), (14, 17), (25, 30), (34, 37)]
   expect played_until(tab) == "Q4 10:00" and broken_locks(tab).is_empty()
   expect tab.count(css(".mark.hole")) == 0
+}
+
+test "the card has all of the changes and their problems, though the playhead is past them" {
+  tab = open_tab("/")
+  tab.type("Game clock", "38")
+  repeat(tab)
+  expect tab.texts(css(".sub-card time"))[0] == "Q3 10:00"
+  expect tab.texts(css(".trouble"))
+    == ["The rest of the game still has 1 problem. See “Needs attention”."]
+  tab.click("Done")
+  expect totals(tab) == repeated_totals and playhead(tab) == "Q4 2:00"
 }
 
 test "a game that another tab has changed isn't repeated, even if that hasn't been heard yet" {

@@ -13,9 +13,9 @@ import ../session
 import ./changes { Changes }
 import ./screens
 
-pub view CardDialog() {
+pub view CardDialog(start: Minute) {
   var is_whole_game = false
-  live from: Minute = if @is_whole_game { 0 } else { session.playhead }
+  live from: Minute = if @is_whole_game { 0 } else { start }
   live found = calls(session.plan, @from)
 
   <dialog.Dialog class="sub-card" aria-label="Substitution card" on.close={screens.close()}>
@@ -24,10 +24,10 @@ pub view CardDialog() {
         <h2>"Substitution card"</h2>
         <p>{subtitle()}</p>
       </hgroup>
-      if session.playhead > 0 {
+      if start > 0 {
         <div class="segmented" role="group" aria-label="Part of the game">
           <button aria-pressed={not @is_whole_game} on.click={@is_whole_game = false}>
-            "From {session.periods.start_text(session.playhead)}"
+            "From {session.periods.start_text(start)}"
           </button>
           <button aria-pressed={@is_whole_game} on.click={@is_whole_game = true}>
             "Whole game"
@@ -35,7 +35,7 @@ pub view CardDialog() {
         </div>
       }
     </header>
-    if replanning.earlier_plan is some(before) { <Changes before={before}/> }
+    if replanning.earlier_plan is some(before) { <Changes before={before} from={start}/> }
     <div class="legend" aria-hidden="true">
       <span>"Clock"</span><span>"In"</span><span>"Off"</span><span>"On the floor"</span>
     </div>

@@ -1,12 +1,13 @@
 import ../badges { PlayerName }
 import ../rules/alerts { alerts }
+import ../rules/clock { Minute }
 import ../rules/plan { Plan }
 import ../session
 
-// What a replan has done to each player's minutes, and whether it left anything wrong.
-pub view Changes(before: Plan) {
+// What a replan has done to each player's minutes, and whether it left anything wrong after `from`.
+pub view Changes(before: Plan, from: Minute) {
   live troubles = alerts(session.plan, session.game.needs, session.game.played_until)
-    .count(alert => alert.lasts_past(session.plan, session.playhead))
+    .count(alert => alert.lasts_past(session.plan, from))
 
   <div class="changes">
     for index, row in session.plan.rows key index {

@@ -11,7 +11,7 @@ pub view Dialogs() {
   screen = screens.current else return
 
   match screen {
-    :card => <CardDialog/>
+    :card(start) => <CardDialog start={start}/>
     :mark_out => <MarkOutDialog/>
     :replan => <ReplanDialog/>
     :files => <FilesDialog/>

@@ -4,6 +4,7 @@ import widgets/toasts
 import ../replanning { Absence }
 import ../rules/clock { Minute, game_minutes, halftime }
 import ../rules/plan { PlayerIndex }
+import ../rules/repeat { first_departure, start_of_repeat }
 import ../session
 import ./choices { Choice, Choices }
 import ./screens
@@ -92,7 +93,10 @@ view RepeatSection() {
         "The first half has a hole at {session.periods.start_text(minute)}, so it can't be repeated. Nothing was changed."
       </p>
     }
-    <button type="button" on.click={_ = repeat_first_half() catch hole { @first_hole = hole.minute }}>
+    <button
+      type="button"
+      on.click={_ = repeat_first_half() catch hole { @first_hole = hole.minute }}
+    >
       "Repeat the first half"
     </button>
   </section>
@@ -101,16 +105,28 @@ view RepeatSection() {
 fn redraw(from: Minute, absent: Absence?) {
   // What the form says may not fit a game that has changed since it opened.
   if session.catch_up() or from < session.game.played_until { return close_as_outdated() }
-  if replanning.redraw(from, absent) { return screens.open(:card) }
+  if replanning.redraw(from, absent) { return screens.open(:card(from)) }
   screens.close()
   toasts.show("Nothing better was found, so the plan is unchanged.")
 }
 
 fn repeat_first_half() {
   if session.catch_up() { return close_as_outdated() }
-  if replanning.repeat_first_half() { return screens.open(:card) }
-  screens.close()
-  toasts.show("There's nothing to change.")
+  from = start_of_repeat(session.game.played_until)
+  if replanning.repeat_first_half() {
+    // The playhead hasn't moved, and may be past some of the changes.
+    screens.open(:card(min(from, session.playhead)))
+  } else {
+    screens.close()
+    toasts.show("There's nothing to change.")
+  }
+
+  minute = first_departure(session.game.plan, from) else return
+  toasts.show(
+    "Limits, locks or absences make the second half differ, first at {session.periods.start_text(minute)}.",
+    kind: :warning,
+    duration: 10s,
+  )
 }
 
 fn close_as_outdated() {

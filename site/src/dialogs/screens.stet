@@ -1,5 +1,5 @@
 // Which dialog is open.
-import ../rules/clock { Span }
+import ../rules/clock { Minute, Span }
 import ../rules/plan { PlayerIndex }
 import ../rules/player { Lock }
 import ../session
@@ -8,7 +8,8 @@ import ../session
 pub data LockRequest { players: List<PlayerIndex>, span: Span, lock: Lock? }
 
 pub type Screen =
-  | card
+  // The card starts at this minute.
+  | card(Minute)
   | mark_out
   | replan
   | setup

@@ -22,6 +22,15 @@ pub fn repeat_first_half(plan: Plan, mark: Minute, needs: [Role]) -> Plan {
   repeat_around(plan.cut_to_locks(from), from, needs)
 }
 
+// The first minute, from one in the second half on, whose players aren't those of a half earlier.
+pub fn first_departure(plan: Plan, from: Minute) -> Minute? {
+  for minute in from..game_minutes {
+    if plan.rows.any(row => row.is_on[minute] != row.is_on[minute - halftime]) { return minute }
+  }
+
+  none
+}
+
 // From `from` on, `held` has only the minutes that Play locks call for.
 fn repeat_around(held: Plan, from: Minute, needs: [Role]) -> Plan {
   repeated = with_places_filled(held, from, needs, :pattern)
