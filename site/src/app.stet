@@ -11,13 +11,15 @@ import ./dialogs/dialogs { Dialogs }
 import ./replanning
 import ./reports/reports { Reports }
 import ./rules/player { Player }
+import ./rules/repeat
 import ./rules/replan
 import ./session
 import ./toolbar { Toolbar }
 import ./words
 
-// However a replan is asked for, it goes through the function that's proved to keep its rules.
+// However a replan is asked for, it goes through a function that's proved to keep its rules.
 claim never uses replan.replan except [replanning.redraw]
+claim never uses repeat.repeat_first_half except [replanning.repeat_first_half]
 
 // Players can share a surname, so it's only shown by code that can put a jersey beside it.
 claim never uses Player.surname except [

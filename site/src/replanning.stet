@@ -1,6 +1,6 @@
 // Replans the open game, and remembers what that changed so that the page can point it out.
-import ./rules/clock { Minute, Span, game_minutes }
-import ./rules/plan { Plan, PlayerIndex }
+import ./rules/clock { Minute, Span, game_minutes, halftime }
+import ./rules/plan { Plan, PlayerIndex, has_same_team }
 import ./rules/repeat
 import ./rules/replan {
   keeps_the_limits, keeps_the_locks, keeps_the_past, leaves_no_help_on_the_bench,
@@ -104,6 +104,28 @@ pub fn redraw(from: Minute, absent: Absence?) -> Bool {
 // Replans the second half on the pattern of the first, and leaves the mark and the playhead where
 // they are. Returns false if the plan is the same.
 pub fn repeat_first_half() -> Bool {
+  // The first half, the minutes that have been played, the locks and the mark all stay as they are.
+  claim before adopt(change, mark) {
+    keeps_the_past(session.game.plan, change.after, halftime)
+      and keeps_the_past(session.game.plan, change.after, session.game.played_until)
+      and has_same_team(session.game.plan, change.after)
+      and mark == session.game.played_until
+  }
+
+  claim before adopt(change, _) {
+    from = max(session.game.played_until, halftime)
+    keeps_the_limits(change.after, from)
+      and keeps_the_locks(session.game.plan, change.after, from)
+      and leaves_nobody_idle(change.after, from)
+      and if repeat.can_follow_the_pattern(session.game.plan, from) {
+        repeat.follows_the_pattern(change.after, from)
+      }
+  }
+
+  claim if succeeds { result == (adopt called) } else { adopt never called }
+  claim never uses session.change except [adopt]
+  claim never uses session.look_at
+
   (before, mark) = (session.game.plan, session.game.played_until)
   after = repeat.repeat_first_half(before, mark, session.game.needs)
   if after == before { return false }

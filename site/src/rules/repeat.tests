@@ -1,6 +1,7 @@
 import ./fixtures { add, drawn_plan, four_regulars, lock, locked_plan, stints }
 import ./game { example_game }
 import ./lineups { holes }
+import ./plan { Swap }
 import ./player { Limit, Player }
 import ./replan { most_places }
 import ./roles { Needs }
