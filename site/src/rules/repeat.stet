@@ -85,8 +85,8 @@ pub proof fn repeating_twice_is_repeating_once(plan: Plan, mark: Minute, needs: 
   claim has_full_first_half(once)
   claim if repeat_first_half(once, mark, needs) returns twice { twice == once }
 
+  // Both repeats start from the same past and the same locks.
   spec from = start_of_repeat(mark)
-  prove every minute in 0..halftime { once.head_count(minute) == plan.head_count(minute) }
   prove every i, row in once.rows { row.is_on[..from] == plan.rows[i].is_on[..from] }
   prove every i, row in once.rows {
     row.minutes_before(from) == plan.rows[i].minutes_before(from)
@@ -118,9 +118,7 @@ fn repeat_around(held: Plan, from: Minute, needs: [Role]) -> Plan {
   claim if has_no_clash(held, from) { follows_the_pattern(result, from) }
 
   repeated = with_places_filled(held, from, needs, :pattern)
-  prove if has_no_clash(held, from) { has_no_clash(repeated, from) } by {
-    if has_no_clash(held, from) { stays_repeatable(held, repeated, from) }
-  }
+  prove if has_no_clash(held, from) { has_no_clash(repeated, from) }
 
   prove every minute in from..game_minutes {
     if has_no_clash(repeated, from) { is_repeated(repeated, minute) }
@@ -245,7 +243,6 @@ proof fn stays_repeatable(before: Plan, after: Plan, from: Minute) {
   require has_full_first_half(before), can_follow_the_pattern(before, from)
   claim has_full_first_half(after) and can_follow_the_pattern(after, from)
 
-  prove every i, row in after.rows { row.is_on[..from] == before.rows[i].is_on[..from] }
   prove every i, row in after.rows {
     row.is_on[from - halftime..halftime] == before.rows[i].is_on[from - halftime..halftime]
   }
@@ -260,7 +257,6 @@ proof fn repeats_in_full(plan: Plan, from: Minute, minute: Minute) {
     if row.is_on[minute - halftime] and not row.is_on[minute] { row.minutes() < row.player.limit }
   } by {
     has_fewer(row.is_on[from..], row.is_on[from - halftime..halftime], minute - from)
-    prove row.minutes() == row.minutes_before(from) + row.is_on[from..].count(is_on => is_on)
   }
 
   prove plan.head_count(minute - halftime) == floor_size
@@ -269,6 +265,7 @@ proof fn repeats_in_full(plan: Plan, from: Minute, minute: Minute) {
   }
 }
 
+// A part counts no more than the whole, and less if it lacks the flag at `at`.
 proof fn has_fewer(part: [Bool], whole: [Bool], at: Int) {
   require part.size == whole.size,
     every i, flag in part {
@@ -281,6 +278,7 @@ proof fn has_fewer(part: [Bool], whole: [Bool], at: Int) {
   if part.size > 0 { has_fewer(part[1..], whole[1..], max(at, 0) - 1) }
 }
 
+// The same goes for the players in a minute, and those of a half earlier.
 proof fn has_fewer_on(rows: [Row], minute: Minute, at: Int) {
   require minute >= halftime,
     every row in rows {
