@@ -126,7 +126,13 @@ These are proved, of the code in site/src/rules, for calls that return:
 - **A replan leaves no help on the bench.** From its minute on, a lineup only lacks a role if every
   benched player who could help fill it is out, has no minutes left or is locked to sit, or if
   someone on the floor has a Play lock and all of those who don't are needed for other roles. Whether
-  their minutes are spent in the best places is only tested.
+  their minutes are spent in the best places is only tested. This is the one rule of replans that
+  "Repeat the first half" doesn't keep, since it brings a missing role back.
+- **A repeat follows the pattern.** From halftime or the mark, whichever is later, every minute has
+  the five of 20 minutes earlier, so long as that would break nobody's limit, lock or absence. Who
+  plays when it would is only tested, beyond the rules of replans above.
+- **A repeat never changes the first half,** what's been played, a lock or an absence, and **a second
+  repeat gives the same plan.** It's refused just when the first half has a hole.
 - **Both edges move.** Moving a substitution puts both players' edges at the new time, and changes
   nobody else's minutes. It opens no hole if it has two players, and only stops short where it can't
   go on. Between the tip and the horn, it has two unless the number on the floor changes there.
@@ -139,11 +145,15 @@ These are proved, of the code in site/src/rules, for calls that return:
 - **The loader accepts the rows of every plan** that the page can make. Once a game's fields have been
   read, it opens with the plan and the mark that were saved, or with no mark, as above.
 
-One proof reaches into the page, and rests on Stet's experimental model of pages. Every replan goes
-through `redraw` in replanning.stet, and the plan that it adopts keeps all of the replan's rules
+Two proofs reach into the page, and rest on Stet's experimental model of pages. "Redraw the plan" and
+Mark out go through `redraw` in replanning.stet, and the plan that it adopts keeps all of the replan's rules
 above, for the open game, its needs and the minute that `redraw` was given. It marks out the player
 that it's given and drops her later locks, or gives her a Sit lock until she's back. It changes no
 other absence or lock. **It changes no minute before the open game's mark,** and the mark that it hands on to be saved is the minute that it was given.
+
+A repeat goes through `repeat_first_half` in the same file. The plan that it adopts follows the
+pattern, and keeps the past, the limits and the locks, as above, for the open game and its mark. It
+hands that mark on to be saved as it was, and adopts nothing if it's refused.
 
 These are only tested:
 
@@ -156,6 +166,9 @@ These are only tested:
   leaves wrong is listed under "Needs attention".
 - That a replan leaves no more open places than any plan must that keeps the locks. That's compared
   with an exact bound on generated teams.
+- That a repeat names the first minute of a hole, leaves the playhead alone, and adds no step to Undo
+  if it has nothing to change. Where the pattern clashes with a rule: who stands in or makes way, which
+  of her minutes a player keeps, and that no more places are left open than must be.
 - That a game without locks is replanned as it was before there were any, on 15 recorded games.
 - That a player in foul trouble keeps her later stints, on the example's team.
 - That a lock is only refused when it has to be, and that the first such minute is named. That a player
@@ -200,6 +213,7 @@ refuses both before that.
 - "Back at" reads "Not in this game" whenever "Out from" has been moved to it or past it.
 - The card says when a player may return if a Sit lock has her on the bench at the mark or the
   playhead, whichever is later. That's when the whole of the lock ends, however it was set.
+- "Needs attention" grows to show about seven alerts, or more if the chart beside it is taller, and then scrolls.
 - The browser keeps one game, which its tabs share and which outlasts a crash. A change in one tab
   clears Undo and closes any dialog in the others, along with whatever was typed in it.
 
@@ -208,6 +222,7 @@ refuses both before that.
 site/src/rules has the rules, with no vars or views. session.stet holds the open game, chart/ draws
 and edits it, reports/ has the tables, and dialogs/ has the forms and the card. For a replan,
 search.stet proposes a plan, and replan.stet follows it only as far as the rules allow.
+repeat.stet has no search, and lays the first half over the second within the same rules.
 
 The page uses Stet's look, data_table, sortable and its dragging, undo, uploads, icons, dialog, menus,
 tabs, toasts, tooltips and shortcuts. It leaves these parts:
