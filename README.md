@@ -90,7 +90,7 @@ in any minute, so a new lock replaces the old where they overlap.
   on, and only then to standing in for someone else.
 - A place that this leaves open goes to whoever on the bench fills the most roles, and then to someone
   who isn't due for a rest. A Play lock displaces the player who's needed least, by the same measure.
-  Other minutes are only moved if that closes a hole. The page names the first minute that differs.
+  Other minutes are only moved if that closes a hole. The card names the first minute that differs.
 - The card starts at the playhead, or where the repeat did if that's earlier, so it has every change.
 
 ## The rules that it keeps

@@ -132,12 +132,15 @@ test "a repeat keeps the played part of the second half, and its locks" {
   tab.click("Replan")
   expect tab.has_text(css(".repeat"), "Everything before Q4 10:00 has been played")
   tab.click("Repeat the first half")
-  expect tab.is_visible("Limits, locks or absences make the second half differ, first at Q4 4:00.")
+  note = "Limits, locks or absences make the second half differ, first at Q4 4:00."
+  expect tab.texts(css(".sub-card .note")) == [note]
   tab.click("Done")
   expect stints_of(tab, "Maya Reyes") == [(0, 7), (11, 18), (20, 27), (31, 36)]
   expect stints_of(tab, "Kit Mbeki") == [(5, 9), (14, 17), (25, 30), (34, 37)]
   expect played_until(tab) == "Q4 10:00" and broken_locks(tab).is_empty()
   expect tab.count(css(".mark.hole")) == 0
+  repeat(tab)
+  expect tab.is_visible("There's nothing to change. {note}")
 }
 
 test "the card has all of the changes and their problems, though the playhead is past them" {

@@ -30,7 +30,7 @@ pub view Toolbar() {
   </div>
   <div class="actions">
     <button on.click={screens.open(:setup)}><Icon name={icons.settings_2}/>"Setup"</button>
-    <button on.click={screens.open(:card(session.playhead))}>
+    <button on.click={screens.open(:card(session.playhead, none))}>
       <Icon name={icons.clipboard_list}/>"Sub card"
     </button>
     <button disabled={not @has_players} on.click={lock_form.open_blank()}>

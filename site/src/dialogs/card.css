@@ -33,6 +33,7 @@ mark {
   white-space: nowrap;
 }
 
+.note { margin: 0; padding-bottom: 0.75rem; font-weight: 600 }
 .swap .nobody { color: var(--bad) }
 .floor { color: var(--muted-foreground); font-variant-numeric: tabular-nums; word-spacing: 0.3em }
 footer { display: flex; justify-content: end; gap: 0.5rem; padding-top: 0.85rem }

@@ -13,7 +13,7 @@ import ../session
 import ./changes { Changes }
 import ./screens
 
-pub view CardDialog(start: Minute) {
+pub view CardDialog(start: Minute, note: Text?) {
   var is_whole_game = false
   live from: Minute = if @is_whole_game { 0 } else { start }
   live found = calls(session.plan, @from)
@@ -35,6 +35,7 @@ pub view CardDialog(start: Minute) {
         </div>
       }
     </header>
+    if note is some(text) { <p class="note">{text}</p> }
     if replanning.earlier_plan is some(before) { <Changes before={before} from={start}/> }
     <div class="legend" aria-hidden="true">
       <span>"Clock"</span><span>"In"</span><span>"Off"</span><span>"On the floor"</span>

@@ -11,7 +11,7 @@ pub view Dialogs() {
   screen = screens.current else return
 
   match screen {
-    :card(start) => <CardDialog start={start}/>
+    :card(start, note) => <CardDialog start={start} note={note}/>
     :mark_out => <MarkOutDialog/>
     :replan => <ReplanDialog/>
     :files => <FilesDialog/>

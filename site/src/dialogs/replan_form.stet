@@ -105,28 +105,23 @@ view RepeatSection() {
 fn redraw(from: Minute, absent: Absence?) {
   // What the form says may not fit a game that has changed since it opened.
   if session.catch_up() or from < session.game.played_until { return close_as_outdated() }
-  if replanning.redraw(from, absent) { return screens.open(:card(from)) }
+  if replanning.redraw(from, absent) { return screens.open(:card(from, none)) }
   screens.close()
   toasts.show("Nothing better was found, so the plan is unchanged.")
 }
 
 fn repeat_first_half() {
   if session.catch_up() { return close_as_outdated() }
+  has_changed = replanning.repeat_first_half()
   from = start_of_repeat(session.game.played_until)
-  if replanning.repeat_first_half() {
-    // The playhead hasn't moved, and may be past some of the changes.
-    screens.open(:card(min(from, session.playhead)))
-  } else {
-    screens.close()
-    toasts.show("There's nothing to change.")
-  }
+  note = first_departure(session.game.plan, from).map(minute => {
+    "Limits, locks or absences make the second half differ, first at {session.periods.start_text(minute)}."
+  })
 
-  minute = first_departure(session.game.plan, from) else return
-  toasts.show(
-    "Limits, locks or absences make the second half differ, first at {session.periods.start_text(minute)}.",
-    kind: :warning,
-    duration: 10s,
-  )
+  // The playhead hasn't moved, and may be past some of the changes.
+  if has_changed { return screens.open(:card(min(from, session.playhead), note)) }
+  screens.close()
+  toasts.show("There's nothing to change. {note else ""}".trim())
 }
 
 fn close_as_outdated() {

@@ -8,8 +8,7 @@ import ../session
 pub data LockRequest { players: List<PlayerIndex>, span: Span, lock: Lock? }
 
 pub type Screen =
-  // The card starts at this minute.
-  | card(Minute)
+  | card(start: Minute, note: Text?)
   | mark_out
   | replan
   | setup
