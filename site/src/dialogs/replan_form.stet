@@ -119,7 +119,10 @@ fn repeat_first_half() {
   })
 
   // The playhead hasn't moved, and may be past some of the changes.
-  if has_changed { return screens.open(:card(min(from, session.playhead), note)) }
+  if has_changed {
+    return screens.open(:card(min(from, session.playhead), note))
+  }
+
   screens.close()
   toasts.show("There's nothing to change. {note else ""}".trim())
 }
