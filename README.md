@@ -95,93 +95,108 @@ in any minute, so a new lock replaces the old where they overlap.
 
 ## The rules that it keeps
 
-These are proved, of the code in site/src/rules, for calls that return:
+### Proved
 
-- **Five on the floor, or a hole.** No plan has more than five in any minute, plays someone after
-  they're out, or has two players in one jersey, even one that's read from a file. The list of holes
-  covers just the minutes that have fewer than five, and says how many are missing.
-- **One player, one role.** Nobody is given two roles in a lineup, or one that they don't know. No
-  other way of matching players to roles would fill more of them, and the rest are reported missing.
-- **Every minute has its own lineup, once,** both in the shifts that the lineup check is drawn from
-  and in the list of lineups. That list has no lineup twice.
-- **The totals** for a player and for a pair count just the minutes that they play, including those
-  of someone who's since been marked out.
-- **Rest.** A minute counts as overdue just when the player has played it and their whole longest run
-  before it, in the same half.
-- **No plan has a sixth Play lock in a minute, or a lock on a player after she's out,** even one that's
-  read from a file. Setting or clearing locks changes just those players' locks in that span, and
-  nobody's minutes. Moving a substitution, sliding a stint and handing over a span move no lock.
-- **The list of alerts is empty just when the plan has no flaw:** no hole, no lineup that can't fill
-  its roles, nobody over their limit or overdue for rest, and no lock broken from the mark on. Each
-  flaw has an alert, and no alert is false. A hole's alert stands in for the roles that the hole
-  leaves unfilled.
-- **A replan leaves the time before its minute untouched,** and changes nobody's roles or limits.
-  The minute that's offered for it is the later of the mark and the playhead.
-- **A replan never exceeds a minute limit.** A player who passed theirs before the replan's minute
-  plays no more. It only leaves a place open if everyone on the bench is out, has no minutes left or
-  is locked to sit.
-- **A replan keeps the locks.** From its minute on, nobody plays in a Sit lock. A player plays each
-  minute of a Play lock if what's left of her limit covers it and all her later ones. So a Play lock
-  is only left broken if she has no minutes left.
-- **A replan leaves no help on the bench.** From its minute on, a lineup only lacks a role if every
-  benched player who could help fill it is out, has no minutes left or is locked to sit, or if
-  someone on the floor has a Play lock and all of those who don't are needed for other roles. Whether
-  their minutes are spent in the best places is only tested. This is the one rule of replans that
-  "Repeat the first half" doesn't keep, since it brings a missing role back.
-- **A repeat follows the pattern.** From halftime or the mark, whichever is later, every minute has
-  the five of 20 minutes earlier, so long as that would break nobody's limit, lock or absence. Who
-  plays when it would is only tested, beyond the rules of replans above.
-- **A repeat never changes the first half,** what's been played, a lock or an absence, and **a second
-  repeat gives the same plan.** It's refused just when the first half has a hole.
-- **Both edges move.** Moving a substitution puts both players' edges at the new time, and changes
-  nobody else's minutes. It opens no hole if it has two players, and only stops short where it can't
-  go on. Between the tip and the horn, it has two unless the number on the floor changes there.
+These are proved of the code in site/src/rules, whenever it gives an answer. What the page draws from
+those answers is only tested.
+
+**Every plan,** even one that's read from a file:
+
+- **Five on the floor, or a hole.** No minute has more than five. The list of holes covers just the
+  minutes that have fewer, and says how many are missing.
+- Nobody plays or has a lock after she's out, no minute has a sixth Play lock, and no two players share
+  a jersey.
+
+**What's reported:**
+
+- **One player, one role.** Nobody is given two roles in a lineup, or one that she doesn't know. No other
+  way of matching players to roles would fill more of them, and the rest are reported missing.
+- **Lineups.** Each minute is listed once, under the lineup that plays it, and no lineup is listed twice.
+  The lineup check under the chart has each minute's own lineup too.
+- **Totals** for a player and for a pair count just the minutes that they play, even if one of them has
+  since been marked out.
+- **Rest.** A player is overdue in just the minutes that she plays beyond her longest run. Halftime ends a run.
+- **Alerts.** Each flaw has an alert, and no alert is false. A flaw is a hole, a missing role, a player over
+  her limit or overdue for rest, or a lock that's broken from the mark on. A minute with a hole has no
+  alert for its missing roles.
+- **The card** has a line, in order, for every minute from its start at which the players change. Each line
+  gives who is then on the floor. After the tip, it names just those who leave or enter, once each.
+
+**Editing by hand:**
+
+- **Both edges move.** Moving a substitution puts both players' edges at the new time, opens no hole, and
+  changes nobody else's minutes. It only stops short where it can't go on. Between the tip and the horn,
+  an edge always has a substitute unless the number on the floor changes there.
 - **Sliding a stint** keeps its length, and changes only that player and the substitutes at its ends.
   A minute that had five still has five, because each slide is checked for that and cut short.
 - **Handing over a span** changes just those two players, in just the minutes where they can swap.
-- **The card** has a line, in order, for every minute from its start at which the players change, with
-  who is then on the floor. Each line after the tip, the first included, names everyone who leaves or
-  enters then, once, and nobody else.
-- **The loader accepts the rows of every plan** that the page can make. Once a game's fields have been
-  read, it opens with the plan and the mark that were saved, or with no mark, as above.
+- None of those three moves a lock. **Setting or clearing locks** changes just the chosen players' locks
+  in that span, and nobody's minutes.
 
-Two proofs reach into the page, and rest on Stet's experimental model of pages. "Redraw the plan" and
-Mark out go through `redraw` in replanning.stet, and the plan that it adopts keeps all of the replan's rules
-above, for the open game, its needs and the minute that `redraw` was given. It marks out the player
-that it's given and drops her later locks, or gives her a Sit lock until she's back. It changes no
-other absence or lock. **It changes no minute before the open game's mark,** and the mark that it hands on to be saved is the minute that it was given.
+**Every replan,** whether it's "Redraw the plan", Mark out or a repeat:
 
-A repeat goes through `repeat_first_half` in the same file. The plan that it adopts follows the
-pattern, and keeps the past, the limits and the locks, as above, for the open game and its mark. It
-hands that mark on to be saved as it was, and adopts nothing if it's refused.
+- **It leaves the past alone.** Nothing before its minute changes, nor anyone's roles or limits.
+- **It never exceeds a minute limit.** A player who has passed hers already plays no more.
+- **It keeps the locks** from its minute on. Nobody plays in a Sit lock, and a Play lock is only broken if
+  the player has no minutes left. Her latest locked minutes are the ones that she keeps.
+- **It only leaves a place open if nobody on the bench is free.** A player is free unless she's out, is
+  locked to sit, or has used up her limit, in earlier minutes or in later ones.
 
-These are only tested:
+**"Redraw the plan" and Mark out:**
 
-- That the forms open at the minute that's offered, that they give `redraw` the right minutes and
-  player, and that the plan and the mark that it adopts are saved.
+- **They leave no help on the bench.** From their minute on, a lineup only lacks a role if no free player
+  could help fill it, or if everyone on the floor is locked to play or needed for another role.
+- The minute that's offered for them is the later of the mark and the playhead.
+- Mark out takes that player out and drops her later locks, or else gives her a Sit lock until she's back.
+  No other absence or lock changes.
+
+**"Repeat the first half":**
+
+- **It follows the pattern.** From halftime or the mark, whichever is later, each minute has the five of
+  20 minutes earlier. That's only proved if the whole pattern fits everyone's limits, locks and absences.
+  With even one clash, it's only tested that the other minutes still follow it.
+- **It never changes the first half,** a lock or an absence, and **a second repeat gives the same plan.**
+- It's refused just when the first half has a hole.
+
+**Opening a game.** No plan that the page can make is refused as breaking the rules. Once its text has been
+read, a game opens with the plan and the mark that were saved. With no mark saved, it gets the last time
+that someone went out, or else the tip.
+
+**On the page.** Two more proofs, in replanning.stet, rest on Stet's experimental model of pages. Any plan
+that a replan hands on to be saved keeps the rules above for the open game, and **changes no minute before
+the mark.** The mark that goes with it is the replan's minute, or after a repeat, the one that was there.
+
+### Only tested
+
+- **That "Redraw the plan" or a repeat takes effect.** The proofs allow the page to keep the old plan, with
+  any broken limit or lock in it, and say that nothing better was found or that there's nothing to change.
+- That the forms open at the minute that's offered and pass on the right minutes and player, and that the
+  new plan and mark are saved.
 - That the open game's mark is the latest one, after a reload or another tab's change. That moving the
   mark changes nothing else, and that other edits don't move it.
 - That a replan is a good one: that it spends minutes where roles need them, rests players, changes
   little and comes to an end. It's a search with a fixed seed, and may miss the best plan. Whatever it
   leaves wrong is listed under "Needs attention".
-- That a replan leaves no more open places than any plan must that keeps the locks. That's compared
-  with an exact bound on generated teams.
+- That a replan or a repeat leaves no more open places than any plan must that keeps the locks. That's
+  compared with an exact bound on generated teams.
 - That a repeat names the first minute of a hole, leaves the playhead alone, and adds no step to Undo
-  if it has nothing to change. Where the pattern clashes with a rule: who stands in or makes way, which
-  of her minutes a player keeps, and that no more places are left open than must be.
+  if it has nothing to change. After a clash: who stands in or makes way, and which minutes a player keeps.
 - That a game without locks is replanned as it was before there were any, on 15 recorded games.
-- That a player in foul trouble keeps her later stints, on the example's team.
+- That a player in foul trouble keeps her later stints. That's tested on the example's full team, and
+  doesn't always hold with a shorter bench (see REVIEWS.md).
 - That a lock is only refused when it has to be, and that the first such minute is named. That a player
   with too few minutes spends none outside her locks. That locks follow their player, are saved, and
   go into the next game as they should.
 - That a stint slides as far as it can, what its substitutes are left with, and whether anything is
   in its way. That, the menu's forecasts, each lineup's total, and where an alert starts and ends
   are compared with plain versions on generated plans.
-- That presses of the arrow keys end where one drag would, and that no two players get one short name.
+- That an edge goes to the minute that it's dragged to, that presses of the arrow keys end where one drag
+  would, and that no two players get one short name.
 - Who is paired with whom, the order of the alerts, the reason given for a missing role, and that a
   game's JSON reads back the same, also as earlier versions wrote it.
-- All that the page draws, and all else that it does, including that it passes the right player and
-  minute to the rules. Its tests read back the example, and a second game in ragged.tests.
+- All that the page draws, including each clock time and the card's heading, and all else that it does,
+  such as passing the right player and minute to the rules. Its tests read back the example, and a second
+  game in ragged.tests.
 
 Adding or editing a player is checked at run time for a full team or a jersey that's taken. The page
 refuses both before that.
