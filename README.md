@@ -124,9 +124,9 @@ those answers is only tested.
 
 **Editing by hand:**
 
-- **Both edges move.** Moving a substitution puts both players' edges at the new time, opens no hole, and
-  changes nobody else's minutes. It only stops short where it can't go on. Between the tip and the horn,
-  an edge always has a substitute unless the number on the floor changes there.
+- **Both edges move.** Moving a substitution puts both players' edges at the new time, and changes nobody
+  else's minutes. It only stops short where it can't go on. Only an edge with no substitute can open a
+  hole, and those are only at the tip, at the horn, or where the number on the floor changes.
 - **Sliding a stint** keeps its length, and changes only that player and the substitutes at its ends.
   A minute that had five still has five, because each slide is checked for that and cut short.
 - **Handing over a span** changes just those two players, in just the minutes where they can swap.
