@@ -72,3 +72,61 @@ README.md allows each of these, but they could hurt.
   two runs that are too long. "Redraw the plan" then mends both, with no more minutes short of a role.
 - **Opening a file replaces the game without asking,** unlike "New team". Undo brings the old game back,
   but not after a reload.
+
+## 2027-01-09, at d80e933
+
+The code is the same as in the review above, so what it found stands, and isn't repeated here.
+
+**Tried.** That review looked mostly at replans, so this one looked at hand edits, the menu, the tables
+and saving, on the built page in Chromium. I compared the arrow keys with a drag on every edge and stint
+of the example, through the rules. I took 650 random steps on 13 generated teams, and checked the totals,
+the three tables, the court and the card against the saved plan. I also tried double clicks, touch, a tab
+that was frozen or reached by Back while another changed the game, a browser crash just after an edit,
+a 200 MB file, and drafts for 15 players, which took under a second each. I saw no panic, and nothing that
+broke a proved rule. I didn't go through README.md's proved section again.
+
+### Bugs, worst first
+
+Each starts from the example, and was seen on the page. None is severe.
+
+1. **The arrow keys change substitutes midway, and pressing back doesn't restore the plan.**
+   - Input: focus the edge where Cole goes in at Q2 8:00. Press Right three times, then Left three times.
+   - Right: the example's plan, as after one drag out and back. README.md says that "presses in a row add
+     up to one drag, with the same substitutes". A drag stops at Q2 6:00, and changes only Cole and Brooks.
+   - Seen: the third press goes on to Q2 5:00, with Whitaker as the substitute. After the presses back, Cole
+     is where she began, but Whitaker has lost Q2 8:00–6:00, and Brooks goes 10 minutes without rest.
+     A test in nudging.tests asks for the change of substitute, so it and README.md disagree.
+
+2. **The menu says "needs a shooter" of a choice that needs two.**
+   - Input: in Setup, ask for no wing defender and two shooters. Click Brooks's stint at Q2 6:00–3:00.
+   - Right: Okafor and "Nobody" read "needs 2 shooters". README.md says that the menu "says what each
+     choice would cost". Nair, Lind, Whitaker and Novak would each leave just one missing.
+   - Seen: all six read "needs a shooter". Choose Okafor, and the alert says "Needs 2 shooters".
+
+3. **The card cuts a surname of two words in half.**
+   - Input: rename Reyes "Hailey Van Lith", and Nair "Nair, Priya", as a roster lists her. Open Sub card.
+   - Right: "#1 Nair for #3 Van Lith" at Q1 3:00. Neither name has a suffix, unlike those in bug 5 above.
+   - Seen: "#1 Priya for #3 Lith".
+
+### For the owner to decide
+
+README.md allows each of these or is silent, but they could hurt.
+
+- **Handing over a stint that's under way rewrites its played minutes, with no warning.** Move the mark to
+  Q3 4:00, and hand Reyes's Q3 10:00–3:00 to Nair. Six minutes that Reyes has played become Nair's. Then mark
+  Lind and Nair out from Q3 4:00. The chart gives Reyes 28 of her 32, but she'd really play 34. Should the
+  menu offer just the part after the mark, or say that it changes the record?
+- **Opening a file in a second tab loses the first tab's game at once.** Edit tonight's game, open last
+  week's file in another tab to compare, and close that tab. The first now shows last week's game, with
+  Undo disabled and no notice. Tonight's is gone, unless it was downloaded.
+- **An earlier "Back at" is ignored.** Mark Reyes out from Q2 7:00, back at Q4 10:00. Do it again, back at
+  Q3 10:00. The form says "locked to sit until Q3 10:00", but the plan is the same, and the card says that
+  she may return at Q4 10:00. Should the second replace the first?
+- **One night's foul-out drops a Play lock from later games.** Lock Reyes and Cole to play Q4 4:00–0:00,
+  and mark Reyes out from Q4 8:00. "New game, same team" says that Play locks are kept, but has only Cole's.
+- **Dragging an edge back can move a different player.** Drag Cole's start from Q2 8:00 to Q2 6:00, let go,
+  and drag it back. Whitaker loses two minutes, and Brooks keeps a run of 10. Should pairs be remembered?
+- **With two players out at once, the card points out only the second one's changes.** Mark Reyes out from
+  Q3 5:00, and then Mbeki. "#14 Lind for #3 Reyes" is new to the bench, but is no longer boxed.
+- **In high-contrast mode, a rest is drawn like a stint.** With forced colors, both are outlined boxes that
+  differ only by the stint's number, and the stripes for overdue rest are gone.
