@@ -1,6 +1,8 @@
 import test_tabs { BrowserTab, css, open_tab, role }
 import ../ragged { open_ragged_game }
-import ../reading { drag, drawn, example_totals, locks_on, point, set_lock, stints_of, totals }
+import ../reading {
+  drag, drawn, example_totals, locks_on, move_mark, point, set_lock, stints_of, totals,
+}
 
 with test_tabs
 
@@ -11,6 +13,12 @@ fn answers(tab: BrowserTab) -> List<Text> {
 }
 
 fn choose(tab: BrowserTab, name: Str) { tab.click(css("[role=menuitem]", showing: name)) }
+
+fn click_at(tab: BrowserTab, name: Str, time: F64) {
+  point(tab, name, time)
+  tab.pointer_down()
+  tab.pointer_up()
+}
 
 test "a stint can be handed to someone else, and the menu says what each choice would cost" {
   tab = open_tab("/")
@@ -43,9 +51,7 @@ test "a new stint is drawn in a rest, in either direction, and someone comes off
 
 test "a click in a rest proposes three minutes, and closing the menu changes nothing" {
   tab = open_tab("/")
-  point(tab, "Priya Nair", 1.5)
-  tab.pointer_down()
-  tab.pointer_up()
+  click_at(tab, "Priya Nair", 1.5)
   expect drawn(tab, css(".proposed")) == [(1, 4)]
   tab.press("escape")
   expect tab.count(css(".proposed")) == 0 and totals(tab) == example_totals
@@ -128,4 +134,60 @@ test "a broken lock is among a choice's costs, and the choice is still free" {
 
   choose(tab, "Priya Nair")
   expect stints_of(tab, "Priya Nair")[1] == (14, 17) and locks_on(tab) == before
+}
+
+// The menu's title, its minutes, and any warning.
+fn heading(tab: BrowserTab) -> List<Text> { tab.texts(css(".question > *")) }
+
+const warning = "This corrects the record of minutes that have been played."
+
+test "a stint that's under way is handed over from the mark on, wherever it's clicked" {
+  tab = open_tab("/")
+  move_mark(tab, 26)
+  if each(some(22.5), some(26.4), none) is some(time) {
+    click_at(tab, "Maya Reyes", time)
+  } else {
+    tab.press_in("Maya Reyes plays Q3 10:00–3:00", "enter")
+  }
+
+  expect heading(tab) == ["Who takes over from Reyes?", "Q3 4:00–3:00"]
+  expect drawn(tab, css(".proposed")) == [(26, 27)] and answers(tab).has("Priya Nair: fits")
+  choose(tab, "Priya Nair")
+  expect totals(tab) == "28 12 26 11 31 12 29 13 26 12"
+  expect stints_of(tab, "Maya Reyes")[2] == (20, 26) and stints_of(tab, "Priya Nair")[2] == (26, 32)
+}
+
+test "a hole is filled from the mark on, and what's left of it is a correction of the record" {
+  tab = open_tab("/")
+  tab.click("Edit Kit Mbeki")
+  tab.click("Remove player")
+  move_mark(tab, 26)
+  tab.click("Q3 5:00–0:00: 1 player short")
+  expect heading(tab) == ["Who fills the hole?", "Q3 4:00–0:00"]
+  choose(tab, "Ada Okafor")
+  expect totals(tab) == "29 11 26 11 31 12 29 13 30"
+  tab.click("Q3 5:00–4:00: 1 player short")
+  expect heading(tab) == ["Who fills the hole?", "Q3 5:00–4:00", warning]
+  choose(tab, "Ada Okafor")
+  expect totals(tab) == "29 11 26 11 31 12 29 13 31"
+}
+
+test "the costs and the locks of a stint that's under way go by the part from the mark on" {
+  tab = open_tab("/")
+  set_lock(tab, ["Priya Nair"], "Sit", "Q3 10:00", "Q3 4:00")
+  move_mark(tab, 26)
+  tab.click("Maya Reyes plays Q3 10:00–3:00")
+  expect answers(tab).has("Priya Nair: fits")
+  choose(tab, "Lock or unlock")
+  tab.click("Lock to Play")
+  expect locks_on(tab) == ["Maya Reyes must play Q3 4:00–3:00", "Priya Nair must sit Q3 10:00–4:00"]
+}
+
+test "a stint that's drawn across the mark keeps its minutes, and the menu warns of the record" {
+  tab = open_tab("/")
+  move_mark(tab, 26)
+  drag(tab, "Noor Haddad", 23.5, 26.5)
+  expect heading(tab) == ["Who comes off for Haddad?", "Q3 7:00–3:00", warning]
+  choose(tab, "Tess Novak")
+  expect stints_of(tab, "Noor Haddad")[2] == (23, 32)
 }
