@@ -1,0 +1,86 @@
+// Opens the menu from stints, rests and holes of drawn games, with the mark before, in and after
+// them, and sees what an answer does to the minutes that have been played.
+import json
+import random
+import test_tabs { css, open_tab, role }
+import ../rules/clock { Span }
+import ../rules/fixtures { drawn_plan }
+import ../rules/game { Game, example_game }
+import ../rules/lineups { holes }
+import ../words
+
+with test_tabs
+
+type Kind = stint | rest | hole
+
+// Each one's label and minutes.
+fn controls(game: Game, kind: Kind) -> List<(Text, Span)> {
+  match kind {
+    :stint => game.plan.rows.flat_map(row => {
+      row.stints().map(span => ("{row.player.name} plays {game.periods.span_text(span)}", span))
+    })
+    :rest => game.plan.rows.flat_map(row => {
+      row.rests().map(span => ("{row.player.name} rests {game.periods.span_text(span)}", span))
+    })
+    :hole => holes(game.plan).map(hole => {
+      ("{game.periods.span_text(hole.span)}: {words.players_short(hole.open_places)}", hole.span)
+    })
+  }
+}
+
+test "an answer changes only the minutes that the menu names, and played ones only if it says so" {
+  set_time_limit(180s)
+  kind = each(Kind.stint, Kind.rest, Kind.hole)
+  tab = open_tab("/")
+  var rng = random.new(1), answered = 0
+  for seed in 0..30 {
+    var game = Game { ..example_game(), plan: drawn_plan(u32(seed)) }
+    found = controls(game, kind)
+    if found.is_empty() { continue }
+    (label, span) = found[rng.below(found.size)]
+    mark = [span.start, span.start + 1, span.end - 1, span.end, rng.below(40)][seed % 5]
+    game.played_until = min(mark, 39)
+    tab.store(:unsent, "game", json.encode(game))
+    tab.press_in(role(:button, label), "enter")
+
+    // A key in a rest proposes its first three minutes.
+    offered = if kind == :rest {
+      Span { start: span.start, end: min(span.start + 3, span.end) }
+    } else if span.has(game.played_until) {
+      Span { start: game.played_until, end: span.end }
+    } else {
+      span
+    }
+
+    expect tab.texts(css(".question span")) == [game.periods.span_text(offered)]
+    is_warned = tab.has_text(role(:menu), "corrects the record")
+    expect is_warned == (offered.start < game.played_until)
+
+    choices = tab.count(css(".answer"))
+    if choices == 0 {
+      tab.press("escape")
+      continue
+    }
+
+    tab.press_in(css(":nth-child({1 + rng.below(choices)} of [role=menuitem])"), "enter")
+    after = json.decode<Game>(tab.stored(:unsent, "game") else "")
+    changed =
+      List.filled_by(40, it => it).filter(it => after.plan.lineup(it) != game.plan.lineup(it))
+    expect not changed.is_empty() and changed.all(minute => offered.has(minute))
+    expect is_warned or changed[0] >= game.played_until
+    expect after.played_until == game.played_until
+    answered += 1
+  }
+
+  expect answered >= 10
+}
+
+test "an answer changes nothing if another tab has moved the mark, and that hasn't been heard" {
+  tab = open_tab("/")
+  tab.press_in("Maya Reyes plays Q3 10:00–3:00", "enter")
+  newer = json.encode(Game { ..example_game(), played_until: 26 })
+  tab.store(:unsent, "game", newer, is_heard: false)
+  tab.press_in(css("[role=menuitem]", showing: "Priya Nair"), "enter")
+  expect tab.stored(:unsent, "game") == newer
+  expect tab.is_visible("This game has just changed, so nobody's minutes were changed.")
+}
