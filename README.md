@@ -20,7 +20,8 @@ The page opens on an example that has two flaws to mend. To enter your own playe
   the page says why.
 - **Click a stint** to hand it to someone else. **Click or drag in a gap** to add one, and **click a
   red hole** to fill it. The menu says what each choice would cost. The focus then goes to the stint
-  that has taken the first minute, or to the hole if nobody has.
+  that has taken the first minute, or to the hole if nobody has. If a stint or a hole runs across the
+  "played until" mark, the menu is for just the part from the mark on, and so are its costs and locks.
 - **Click the clock** to see who fills which role at that minute.
 - **Mark out** takes a player out from a given minute, redraws the rest of the game, and opens the
   substitution card to print or copy. **Replan** does that with nobody out, and can draft a whole game.
@@ -44,8 +45,10 @@ since the mark last moved can still be redrawn, unless the coach moves it or sta
   the mark. They move it to the minute that they start from, even if nothing better is found. One Undo
   takes back the plan and the mark together. "Repeat the first half" is the one replan that doesn't move it.
 - The coach can move it either way, and undo that. It changes nobody's minutes or absence.
-- The played part can still be edited by hand, to correct the record. Hand edits, the playhead, Setup
-  and "Bring back" never move the mark.
+- The played part can still be edited by hand. A menu whose minutes include played ones, as for a stint
+  that's over or a new one that starts before the mark, says that it corrects the record. Drags and the
+  arrow keys give no such warning.
+- Hand edits, the playhead, Setup and "Bring back" never move the mark.
 - It's saved with the game, in the browser and in its file. A game that was saved without one opens
   with it at the last time that someone went out, or else at the tip. A file whose mark is at no
   minute of the game is refused.
@@ -130,8 +133,11 @@ those answers is only tested.
 - **Sliding a stint** keeps its length, and changes only that player and the substitutes at its ends.
   A minute that had five still has five, because each slide is checked for that and cut short.
 - **Handing over a span** changes just those two players, in just the minutes where they can swap.
-- None of those three moves a lock. **Setting or clearing locks** changes just the chosen players' locks
-  in that span, and nobody's minutes.
+- **The span that's offered** for a stint or a hole across the mark is just the part from the mark on. A span
+  counts as a correction just when it has a played minute. That the menu uses that span, and shows the
+  warning, is only tested.
+- No edge, slide or handover moves a lock. **Setting or clearing locks** changes just the chosen players'
+  locks in that span, and nobody's minutes.
 
 **Every replan,** whether it's "Redraw the plan", Mark out or a repeat:
 

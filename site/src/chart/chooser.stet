@@ -3,10 +3,11 @@ import icons { Icon }
 import page
 import widgets/floating
 import widgets/menus
+import widgets/toasts
 import ../badges { JerseyBadge }
 import ../dialogs/screens { LockRequest }
 import ../rules/clock { Minute, Span }
-import ../rules/options { Option, Wish, options }
+import ../rules/options { Option, Wish, corrects_the_record, options, span_to_offer }
 import ../rules/plan { PlayerIndex }
 import ../session
 import ../words
@@ -34,16 +35,27 @@ pub fn ask(wish: Wish, span: Span, event: PointerEvent) {
 }
 
 pub fn ask_at(wish: Wish, span: Span, x: F64, y: F64) {
-  @question = Question { wish, span, anchor: :point(x, y) }
+  offered = span_to_offer(wish, span, session.game.played_until)
+  @question = Question { wish, span: offered, anchor: :point(x, y) }
 }
+
+const record_warning = "This corrects the record of minutes that have been played."
 
 pub view Chooser() {
   asked = @question else return
   title = title_of(asked.wish) else return
   found = options(session.plan, session.game.needs, asked.wish, asked.span)
+  is_correction = corrects_the_record(asked.span, session.game.played_until)
 
-  <menus.ContextMenu anchor={asked.anchor} popup_label={title} on.close={@question = none}>
-    <p class="question"><b>{title}</b>" " <span>{session.periods.span_text(asked.span)}</span></p>
+  // A screen reader goes from the menu's label to its items, and would miss the warning.
+  label = if is_correction { "{title} {record_warning}" } else { title }
+
+  <menus.ContextMenu anchor={asked.anchor} popup_label={label} on.close={@question = none}>
+    <p class="question">
+      <b>{title}</b>" "
+      <span>{session.periods.span_text(asked.span)}</span>
+      if is_correction { " "<strong>{record_warning}</strong> }
+    </p>
     for option in found key option.swap {
       <Answer option={option} wish={asked.wish} span={asked.span}/>
     }
@@ -100,6 +112,14 @@ view Answer(option: Option, wish: Wish, span: Span) {
 // The stint, rest or hole that opened the menu may not outlast the answer, so the focus goes to
 // what has taken its first minute.
 fn accept(option: Option, span: Span) {
+  // Another tab may have moved the mark past minutes that the menu offered without a warning.
+  if session.catch_up() {
+    return toasts.show(
+      "This game has just changed, so nobody's minutes were changed.",
+      kind: :warning,
+    )
+  }
+
   session.change(game => game.plan.swap_during(option.swap, span))
   Window.focus(id_at(option.swap.entering, option.first) else panic("the swap was made then"))
 }

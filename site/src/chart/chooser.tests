@@ -144,7 +144,7 @@ const warning = "This corrects the record of minutes that have been played."
 test "a stint that's under way is handed over from the mark on, wherever it's clicked" {
   tab = open_tab("/")
   move_mark(tab, 26)
-  if each(some(22.5), some(26.4), none) is some(time) {
+  if each(some(22.5), some(26.2), none) is some(time) {
     click_at(tab, "Maya Reyes", time)
   } else {
     tab.press_in("Maya Reyes plays Q3 10:00–3:00", "enter")
@@ -179,7 +179,7 @@ test "the costs and the locks of a stint that's under way go by the part from th
   tab.click("Maya Reyes plays Q3 10:00–3:00")
   expect answers(tab).has("Priya Nair: fits")
   choose(tab, "Lock or unlock")
-  tab.click("Lock to Play")
+  tab.click("Lock to play")
   expect locks_on(tab) == ["Maya Reyes must play Q3 4:00–3:00", "Priya Nair must sit Q3 10:00–4:00"]
 }
 

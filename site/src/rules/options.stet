@@ -1,5 +1,5 @@
 // The ways to change who plays a span, each with what it would cost, so that the coach can choose.
-import ./clock { Minute, Span }
+import ./clock { Minute, Span, game_minutes }
 import ./lineups { lineup_at }
 import ./plan { Plan, PlayerIndex, Swap }
 import ./player { Lock }
@@ -7,6 +7,23 @@ import ./roles { Role }
 
 // The coach wants to take a player off, to put one on, or to fill a hole.
 pub type Wish = off(PlayerIndex) | on(PlayerIndex) | fill
+
+// A stint or a hole that runs across the mark is only offered from the mark on. A new stint has
+// just the minutes that the coach picked for it.
+pub fn span_to_offer(wish: Wish, span: Span, mark: Minute) -> Span {
+  spec is_under_way = wish is not :on(_) and span.start < mark < span.end
+  claim every minute in 0..game_minutes {
+    result.has(minute) == (span.has(minute) and not (is_under_way and minute < mark))
+  }
+
+  if wish is :on(_) or not span.has(mark) { span } else { Span { start: mark, end: span.end } }
+}
+
+pub fn corrects_the_record(span: Span, mark: Minute) -> Bool {
+  claim result == any played in 0..mark { span.has(played) }
+
+  span.start < mark
+}
 
 // `minutes` is how much of the span the swap can be made for, and `first` is where that starts. The
 // rest is how things would stand: the roles that those minutes would lack, the locks that they'd
