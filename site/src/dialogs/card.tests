@@ -1,5 +1,5 @@
-import test_tabs { css, open_tab }
-import ../reading { mark_out, open_game }
+import test_tabs { BrowserTab, css, open_tab }
+import ../reading { mark_out, move_mark, open_game, replan_from, set_lock }
 import ../rules/game { example_game }
 import ../rules/player { Player }
 
@@ -65,4 +65,45 @@ test "the floor is listed by jersey number, whatever the chart's order" {
   tab = open_game(game)
   tab.click("Sub card")
   expect tab.texts(css(".sub-card .floor"))[0] == "0 00 9 10 32"
+}
+
+// The heading of the card that's open, which has to be the same copied and printed. This closes it.
+fn heading(tab: BrowserTab) -> Text {
+  shown = tab.texts(css(".sub-card hgroup p")).join("")
+  tab.click("Copy")
+  expect (tab.copied() else "").lines()[0] == shown
+  tab.set_printing(true)
+  expect tab.is_visible(shown)
+  tab.set_printing(false)
+  tab.press("escape")
+  shown
+}
+
+const title = "Harbor State vs. Northfield"
+
+test "the card doesn't say that a player sits if the plan sends her in before her lock ends" {
+  tab = open_tab("/")
+  set_lock(tab, ["Kit Mbeki"], "Sit", "Q1 10:00", "Q4 0:00")
+  tab.click("Sub card")
+  expect heading(tab) == "{title} · Kit Mbeki's Sit lock is broken at Q1 5:00"
+
+  // It counts from the playhead, or from the mark.
+  tab.type("Game clock", "15")
+  tab.click("Sub card")
+  expect heading(tab) == "{title} · Kit Mbeki's Sit lock is broken at Q2 5:00"
+  tab.type("Game clock", "0")
+  set_lock(tab, ["Kit Mbeki"], "No lock", "Q2 6:00", "Q4 0:00")
+  move_mark(tab, 10)
+  tab.click("Sub card")
+  expect heading(tab) == "{title} · Kit Mbeki may return at Q2 6:00"
+}
+
+test "the card says that a starter's Sit lock is broken, until a replan keeps it" {
+  set_time_limit(120s)
+  tab = open_tab("/")
+  set_lock(tab, ["Maya Reyes"], "Sit", "Q1 10:00", "Q2 0:00")
+  tab.click("Sub card")
+  expect heading(tab) == "{title} · Maya Reyes's Sit lock is broken at Q1 10:00"
+  replan_from(tab, "Q1 10:00")
+  expect heading(tab) == "{title} · Maya Reyes may return at Q3 10:00"
 }
