@@ -3,8 +3,8 @@ import icons { Icon }
 import widgets/dialog
 import widgets/toasts
 import ../replanning
-import ../rules/card { Call, calls }
-import ../rules/clock { Minute, game_minutes }
+import ../rules/card { Call, calls, sitting_at }
+import ../rules/clock { Minute }
 import ../rules/plan { PlayerIndex, Swap }
 import ../rules/player { Row }
 import ../rules/roles { floor_size }
@@ -106,17 +106,17 @@ fn subtitle() -> Text {
     "{row.player.name} is out from {session.periods.start_text(try row.out_from)}"
   })
 
-  returns = session.plan.rows.filter_map(row => return_text(row))
-  ([session.game.title] + absences + returns).join(" · ")
+  sittings = session.plan.rows.filter_map(row => sitting_text(row))
+  ([session.game.title] + absences + sittings).join(" · ")
 }
 
-// For a player whom a lock has on the bench at this point of the game.
-fn return_text(row: Row) -> Text? {
-  now = session.game.usual_start(session.playhead)
-  end = (try row.locked_spans(:sit).first_where(span => span.has(now))).end
-  if end == game_minutes { return "{row.player.name} sits for the rest of the game" }
-  if not row.is_available(end) { return none }
-  "{row.player.name} may return at {session.periods.start_text(end)}"
+// For a player who has a Sit lock at this point of the game.
+fn sitting_text(row: Row) -> Text? {
+  name = row.player.name
+  match try sitting_at(row, session.game.usual_start(session.playhead)) {
+    :until(minute) => "{name} may return at {session.periods.start_text(minute)}"
+    :to_the_horn => "{name} sits for the rest of the game"
+  }
 }
 
 fn card_text(found: [Call]) -> Text {

@@ -1,6 +1,7 @@
 // The substitution card: what the bench has to do, in order, from some minute to the horn.
 import ./clock { Minute, game_minutes }
 import ./plan { Plan, PlayerIndex, Swap }
+import ./player { Row }
 import ./substitutions { swaps_at }
 
 // The swaps that are made as a minute begins, and who is then on the floor.
@@ -54,4 +55,23 @@ fn call_at(plan: Plan, minute: Minute) -> Call {
     swaps: if minute == 0 { [] } else { swaps_at(plan, minute) },
     floor: plan.lineup(minute),
   }
+}
+
+// What the card's heading says of a Sit lock.
+pub type Sitting = until(Minute) | to_the_horn
+
+// Returns none if the player has no Sit lock at `now`, or is out by the time that it ends.
+pub fn sitting_at(row: Row, now: Minute) -> Sitting? {
+  // She's never said to sit out a minute that the plan gives her.
+  claim if result is some(:until(back)) {
+    every minute in now..back { not row.is_on[minute] }
+  }
+
+  claim if result is some(:to_the_horn) {
+    every minute in now..game_minutes { not row.is_on[minute] }
+  }
+
+  end = (try row.locked_spans(:sit).first_where(span => span.has(now))).end
+  if end == game_minutes { return :to_the_horn }
+  if row.is_available(end) { :until(end) } else { none }
 }
