@@ -124,6 +124,9 @@ those answers is only tested.
   alert for its missing roles.
 - **The card** has a line, in order, for every minute from its start at which the players change. Each line
   gives who is then on the floor. After the tip, it names just those who leave or enter, once each.
+- **The card's heading never has a player sit out a minute that the plan gives her,** from the minute that
+  it counts from. A Sit lock that she has then is reported as broken just if she plays before it ends, and
+  at the first such minute. That the page counts from the right minute is only tested.
 
 **Editing by hand:**
 
@@ -200,7 +203,7 @@ the mark.** The mark that goes with it is the replan's minute, or after a repeat
   would, and that no two players get one short name.
 - Who is paired with whom, the order of the alerts, the reason given for a missing role, and that a
   game's JSON reads back the same, also as earlier versions wrote it.
-- All that the page draws, including each clock time and the card's heading, and all else that it does,
+- All that the page draws, including each clock time and the heading's words, and all else that it does,
   such as passing the right player and minute to the rules. Its tests read back the example, and a second
   game in ragged.tests.
 
@@ -232,8 +235,10 @@ refuses both before that.
   that she lost. They only change to keep a lock or mend a flaw, such as a run that's too long. That
   goes for the replan that sits her down, and a later one treats her like anyone else.
 - "Back at" reads "Not in this game" whenever "Out from" has been moved to it or past it.
-- The card says when a player may return if a Sit lock has her on the bench at the mark or the
-  playhead, whichever is later. That's when the whole of the lock ends, however it was set.
+- The card's heading names each player who has a Sit lock at the mark or the playhead, whichever is later.
+  If the plan keeps her off from then until the lock ends, it says when she may return, or that she sits
+  for the rest of the game. Otherwise it says that her lock is broken, and at which minute first. That
+  goes by the whole of the lock, however it was set, and a kept lock that lasts until she's out isn't named.
 - "Needs attention" grows to show about seven alerts, or more if the chart beside it is taller, and then scrolls.
 - The browser keeps one game, which its tabs share and which outlasts a crash. A change in one tab
   clears Undo and closes any dialog in the others, along with whatever was typed in it.

@@ -116,6 +116,7 @@ fn sitting_text(row: Row) -> Text? {
   match try sitting_at(row, session.game.usual_start(session.playhead)) {
     :until(minute) => "{name} may return at {session.periods.start_text(minute)}"
     :to_the_horn => "{name} sits for the rest of the game"
+    :broken(minute) => "{name}'s Sit lock is broken at {session.periods.start_text(minute)}"
   }
 }
 

@@ -1,5 +1,6 @@
 import test_tabs { BrowserTab, css, open_tab }
 import ../reading { mark_out, move_mark, open_game, replan_from, set_lock }
+import ../rules/fixtures { lock }
 import ../rules/game { example_game }
 import ../rules/player { Player }
 
@@ -106,4 +107,17 @@ test "the card says that a starter's Sit lock is broken, until a replan keeps it
   expect heading(tab) == "{title} · Maya Reyes's Sit lock is broken at Q1 10:00"
   replan_from(tab, "Q1 10:00")
   expect heading(tab) == "{title} · Maya Reyes may return at Q3 10:00"
+}
+
+test "a lock that lasts until she's out is only in the heading if it's broken" {
+  var game = example_game()
+  lock(edit game.plan, [1, 9], :sit, 0, 7)
+  for player in [1, 9] { game.plan.rule_out(player, 7) }
+  tab = open_game(game)
+  tab.click("Sub card")
+  expect heading(tab).split_text(" · ").list()[1..] == [
+    "Priya Nair is out from Q1 3:00",
+    "Kit Mbeki is out from Q1 3:00",
+    "Kit Mbeki's Sit lock is broken at Q1 5:00",
+  ]
 }

@@ -58,9 +58,14 @@ fn call_at(plan: Plan, minute: Minute) -> Call {
 }
 
 // What the card's heading says of a Sit lock.
-pub type Sitting = until(Minute) | to_the_horn
+pub type Sitting = until(Minute) | to_the_horn | broken(Minute)
 
-// Returns none if the player has no Sit lock at `now`, or is out by the time that it ends.
+// She has a Sit lock in all of these minutes, and plays none of them.
+spec fn sits_out(row: Row, start: Int, end: Int) -> Bool {
+  every minute in start..end { row.locks[minute] == :sit and not row.is_on[minute] }
+}
+
+// Returns none if the player has no Sit lock at `now`, or keeps it and is out when it ends.
 pub fn sitting_at(row: Row, now: Minute) -> Sitting? {
   // She's never said to sit out a minute that the plan gives her.
   claim if result is some(:until(back)) {
@@ -71,7 +76,25 @@ pub fn sitting_at(row: Row, now: Minute) -> Sitting? {
     every minute in now..game_minutes { not row.is_on[minute] }
   }
 
-  end = (try row.locked_spans(:sit).first_where(span => span.has(now))).end
-  if end == game_minutes { return :to_the_horn }
-  if row.is_available(end) { :until(end) } else { none }
+  // The minute that's named is the first that she plays, or else the end of the whole lock.
+  claim match result {
+    some(:broken(first)) => first >= now and sits_out(row, now, first) and row.breaks(:sit, first)
+    some(:until(back)) =>
+      back > now and sits_out(row, now, back) and row.locks[back] != :sit and row.is_available(back)
+    some(:to_the_horn) => sits_out(row, now, game_minutes)
+    none => row.locks[now] != :sit or any end in now..game_minutes {
+      sits_out(row, now, end) and row.locks[end] != :sit and not row.is_available(end)
+    }
+  }
+
+  if row.locks[now] != :sit { return none }
+  for minute in now..game_minutes {
+    if row.locks[minute] != :sit {
+      return if row.is_available(minute) { :until(minute) } else { none }
+    }
+
+    if row.is_on[minute] { return :broken(minute) }
+  }
+
+  :to_the_horn
 }
