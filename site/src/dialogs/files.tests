@@ -1,4 +1,4 @@
-import test_tabs { BrowserTab, open_tab, css }
+import test_tabs { BrowserTab, css, open_tab, role }
 import ../reading { example_totals, locks_on, open_game, played_until, set_lock, totals }
 import ../rules/fixtures { lock, saved_with_no_locks, saved_with_no_mark }
 import ../rules/game { Game, example_game }
@@ -129,4 +129,35 @@ test "a file from before locks opens with none, and one with six Play locks at o
   open_file(tab, json.encode(six).replace(`"sit"`, `"play"`).bytes)
   expect tab.is_visible("That isn't a game from this planner, so nothing was changed.")
   expect tab.stored(:unsent, "game") == before and locks_on(tab).is_empty()
+}
+
+const question = "Replace this game?"
+const edited_totals = "30 10 26 11 31 12 29 13 26 12"
+
+test "opening a file asks first, and says that every tab's game is replaced" {
+  first = open_tab("/")
+  open_files(first)
+  first.click("Download this game")
+  first.click("Close")
+  first.press_in("Maya Reyes comes off at Q1 3:00", "right")
+
+  second = open_tab("/")
+  second.add_file("game.json", "application/json", first.downloads()[0].body)
+  open_files(second)
+  second.type(css("input[type=file]"), "game.json")
+  expect totals(first) == edited_totals and second.is_visible(question)
+  expect second.is_visible(
+    "The file's game replaces this one in every tab. To keep a copy, cancel and download this game first."
+  )
+
+  if each(true, false) { second.click("Cancel") } else { second.press("escape") }
+  expect totals(first) == edited_totals and totals(second) == edited_totals
+  expect first.is_enabled("Undo") and second.is_enabled("Download this game")
+
+  second.type(css("input[type=file]"), "game.json")
+  second.click("Replace")
+  expect totals(first) == example_totals and totals(second) == example_totals
+  expect second.count(css("dialog")) == 0 and second.is_focused(role(:button, "More"))
+  second.click("Undo")
+  expect totals(first) == edited_totals and totals(second) == edited_totals
 }
