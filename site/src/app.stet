@@ -21,6 +21,9 @@ import ./words
 claim never uses replan.replan except [replanning.redraw]
 claim never uses repeat.repeat_first_half except [replanning.repeat_first_half]
 
+// Every tab loses the game when another takes its place, so the coach always has to agree.
+claim before session.start(_) { dialog.confirm returned true }
+
 // Players can share a surname, so it's only shown by code that can put a jersey beside it.
 claim never uses Player.surname except [
   badges.PlayerName,
