@@ -33,6 +33,9 @@ The page opens on an example that has two flaws to mend. To enter your own playe
   and End move it too, and Page Up and Page Down go by a period.
 - **Click a name** to set that player's roles, minute limit and longest run. **Setup** has the required
   roles, and halves or quarters. Ctrl+Z undoes any change until the page is reloaded.
+- **⋯ → Save or open a file** downloads the game, or opens another in its place. That replaces the game in
+  every tab, so the page asks first, and Cancel changes nothing. A file that can't be read is refused
+  without asking.
 
 ## The "played until" mark
 
@@ -174,6 +177,8 @@ that someone went out, or else the tip.
 **On the page.** Two more proofs, in replanning.stet, rest on Stet's experimental model of pages. Any plan
 that a replan hands on to be saved keeps the rules above for the open game, and **changes no minute before
 the mark.** The mark that goes with it is the replan's minute, or after a repeat, the one that was there.
+A proof in app.stet rests on the same model: the function that opens a file's game, a new one or the example
+is **only called after a yes** to a question. What the question says is only tested.
 
 ### Only tested
 
@@ -241,7 +246,8 @@ refuses both before that.
   goes by the whole of the lock, however it was set, and a kept lock that lasts until she's out isn't named.
 - "Needs attention" grows to show about seven alerts, or more if the chart beside it is taller, and then scrolls.
 - The browser keeps one game, which its tabs share and which outlasts a crash. A change in one tab
-  clears Undo and closes any dialog in the others, along with whatever was typed in it.
+  clears Undo and closes any dialog in the others, along with whatever was typed in it. Only
+  "Replace this game?" stays open, and a yes then replaces nothing.
 
 ## The code
 

@@ -1,8 +1,7 @@
 // The things that a coach does once a game, or less.
 import icons { Icon }
-import widgets/dialog
 import widgets/menus
-import widgets/toasts
+import ./dialogs/replacing { ask_to_replace }
 import ./dialogs/screens
 import ./rules/game { Game, blank_game, example_game }
 import ./session
@@ -42,17 +41,5 @@ pub view MoreMenu() {
 action replace_with(game: Game, warning: Text) {
   skip if running
 
-  changes_seen = session.outside_changes
-  is_sure = await dialog.confirm(
-    "Replace this game?",
-    detail: warning,
-    accept: "Replace",
-    is_destructive: true,
-  )
-
-  if not is_sure { return }
-
-  // If another tab has changed the game meanwhile, the answer was about a different one.
-  if session.outside_changes == changes_seen { return session.start(game) }
-  toasts.show("Another tab has just changed this game, so it wasn't replaced.", kind: :warning)
+  _ = await ask_to_replace(game, warning)
 }

@@ -6,7 +6,10 @@ import uploads
 import widgets/dialog
 import ../rules/game { Game }
 import ../session
+import ./replacing { ask_to_replace }
 import ./screens
+
+const warning = "The file's game replaces this one in every tab. To keep a copy, cancel and download this game first."
 
 pub view FilesDialog() {
   var is_unreadable = false
@@ -16,8 +19,8 @@ pub view FilesDialog() {
 
     text = await Files.read_text(file)
     if text is some(found) and json.try_decode<Game>(found) is some(opened) {
-      session.start(opened)
-      screens.close()
+      @is_unreadable = false
+      if await ask_to_replace(opened, warning) { screens.close() }
     } else {
       @is_unreadable = true
     }

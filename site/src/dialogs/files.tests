@@ -5,15 +5,22 @@ import ../rules/game { Game, example_game }
 
 with test_tabs
 
+const question = "Replace this game?"
+
 fn open_files(tab: BrowserTab) {
   tab.click("More")
   tab.click("Save or open a file")
 }
 
-pub fn open_file(tab: BrowserTab, body: [u8]) {
+fn drop_file(tab: BrowserTab, body: [u8]) {
   tab.add_file("game.json", "application/json", body)
   open_files(tab)
   tab.drop_files(css(".drop-zone"), ["game.json"])
+}
+
+pub fn open_file(tab: BrowserTab, body: [u8]) {
+  drop_file(tab, body)
+  tab.click("Replace")
 }
 
 test "a downloaded game opens in another browser" {
@@ -29,7 +36,7 @@ test "a downloaded game opens in another browser" {
   expect totals(away) == "30 10 26 11 31 12 29 13 26 12"
 }
 
-test "a file that isn't a valid game is refused" {
+test "a file that isn't a valid game is refused without asking" {
   game = json.encode(example_game())
   for text in [
     "hello",
@@ -39,7 +46,8 @@ test "a file that isn't a valid game is refused" {
     game.replace(`"played_until":0`, `"played_until":41`),
   ] {
     tab = open_tab("/")
-    open_file(tab, text.bytes)
+    drop_file(tab, text.bytes)
+    expect not tab.is_visible(question)
     expect tab.is_visible("That isn't a game from this planner, so nothing was changed.")
     expect totals(tab) == example_totals and played_until(tab) == "Q1 10:00"
     tab.close()
@@ -126,12 +134,11 @@ test "a file from before locks opens with none, and one with six Play locks at o
   var six = example_game()
   lock(edit six.plan, [0, 1, 2, 3, 4], :play, 7, 8)
   lock(edit six.plan, [5], :sit, 7, 8)
-  open_file(tab, json.encode(six).replace(`"sit"`, `"play"`).bytes)
+  drop_file(tab, json.encode(six).replace(`"sit"`, `"play"`).bytes)
   expect tab.is_visible("That isn't a game from this planner, so nothing was changed.")
   expect tab.stored(:unsent, "game") == before and locks_on(tab).is_empty()
 }
 
-const question = "Replace this game?"
 const edited_totals = "30 10 26 11 31 12 29 13 26 12"
 
 test "opening a file asks first, and says that every tab's game is replaced" {
@@ -160,4 +167,23 @@ test "opening a file asks first, and says that every tab's game is replaced" {
   expect second.count(css("dialog")) == 0 and second.is_focused(role(:button, "More"))
   second.click("Undo")
   expect totals(first) == edited_totals and totals(second) == edited_totals
+}
+
+test "a file isn't opened if another tab changes the game while the question waits" {
+  (first, second) = (open_tab("/"), open_tab("/"))
+  drop_file(second, json.encode(example_game()).bytes)
+  first.press_in("Maya Reyes comes off at Q1 3:00", "right")
+  second.click("Replace")
+  expect second.is_visible("Another tab has just changed this game, so it wasn't replaced.")
+  expect totals(first) == edited_totals and totals(second) == edited_totals
+}
+
+test "a good file isn't called unreadable for the sake of an earlier one" {
+  tab = open_tab("/")
+  drop_file(tab, "hello".bytes)
+  expect tab.count(css("dialog .alert")) == 1
+  tab.add_file("good.json", "application/json", json.encode(example_game()).bytes)
+  tab.drop_files(css(".drop-zone"), ["good.json"])
+  tab.click("Cancel")
+  expect tab.count(css("dialog .alert")) == 0 and tab.is_disabled("Undo")
 }
