@@ -1,6 +1,7 @@
 // Holds each arrow key down on every edge and stint of the example, and compares that with a drag.
 import json
 import test_tabs { BrowserTab, css, open_tab }
+import ../reading { totals }
 import ../rules/drags { after_drag, targets_in }
 import ../rules/game { Game, example_game }
 import ../rules/nudging { Target }
@@ -43,4 +44,37 @@ test "each press goes where a drag would, and once its target is gone it moves n
       }
     }
   }
+}
+
+fn press(tab: BrowserTab, key: Str, times: Int) {
+  for _ in 0..times { tab.press(key) }
+}
+
+test "presses stop where a drag would, and one that can't move isn't counted" {
+  tab = open_tab("/")
+  tab.focus("Imani Cole goes in at Q2 8:00")
+  press(tab, "right", 3)
+  expect tab.is_focused("Imani Cole goes in at Q2 6:00")
+  expect totals(tab) == "29 11 26 11 29 14 29 13 26 12"
+  press(tab, "left", 2)
+  expect saved_plan(tab) == example_game().plan
+}
+
+test "leaving an edge and coming back starts a new drag, with the next substitute" {
+  tab = open_tab("/")
+  tab.focus("Imani Cole goes in at Q2 8:00")
+  for key in ["right", "right", "tab", "shift+tab", "right"] { tab.press(key) }
+  expect tab.is_focused("Imani Cole goes in at Q2 5:00")
+  expect totals(tab) == "29 11 27 11 28 14 29 13 26 12"
+}
+
+test "a press back moves at once, even if the presses have used up the edge" {
+  tab = open_tab("/")
+  tab.focus("Dani Brooks comes off at Q2 8:00")
+  press(tab, "right", 3)
+  expect totals(tab) == "29 11 26 11 29 14 29 13 26 12"
+  tab.press("left")
+  expect tab.is_focused("Dani Brooks comes off at Q2 7:00")
+  tab.press("left")
+  expect saved_plan(tab) == example_game().plan
 }
