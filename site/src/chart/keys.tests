@@ -1,8 +1,10 @@
 // Holds each arrow key down on every edge and stint of the example, and compares that with a drag.
 import json
+import random
 import test_tabs { BrowserTab, css, open_tab }
 import ../reading { totals }
 import ../rules/drags { after_drag, targets_in }
+import ../rules/fixtures { drawn_plan }
 import ../rules/game { Game, example_game }
 import ../rules/nudging { Target }
 import ../rules/plan { Plan }
@@ -42,6 +44,31 @@ test "each press goes where a drag would, and once its target is gone it moves n
         expect saved_plan(tab) == expected
         break
       }
+    }
+  }
+}
+
+test "presses out past the end of a drag and back again keep to that drag, in drawn games" {
+  set_time_limit(180s)
+  tab = open_tab("/")
+  var rng = random.new(1)
+  for seed in 0..16 {
+    plan = drawn_plan(u32(seed))
+    targets = targets_in(plan)
+    target = targets[rng.below(targets.size)]
+    tab.store(:unsent, "game", json.encode(Game { ..example_game(), plan }))
+    tab.focus(on_chart(target))
+
+    var way = if seed % 2 == 0 { 1 } else { -1 }, minutes = 0, expected = copy plan
+    for _ in 0..12 {
+      tab.press(if way > 0 { "right" } else { "left" })
+      if after_drag(plan, target, minutes + way) is some((dragged, _)) {
+        (expected, minutes) = (dragged, minutes + way)
+      } else {
+        way = -way
+      }
+
+      expect saved_plan(tab) == expected
     }
   }
 }

@@ -16,6 +16,18 @@ pub fn Target.is_in(self, plan: Plan) -> Bool {
 
 data Drag { plan: Plan, target: Target, minutes: Int }
 
+// The player's own stint or edge is being dragged, or she was its substitute when that began.
+spec fn Drag.involves(self, other: PlayerIndex) -> Bool {
+  match @target {
+    :edge(edge) => substitution_at(@plan, edge) is some(found) and found.swap.involves(other)
+    :stint(player, stint) => other == player
+      or substitution_at(@plan, Edge { player, side: :start, time: stint.start })?.swap.leaving
+        == some(other)
+      or substitution_at(@plan, Edge { player, side: :end, time: stint.end })?.swap.entering
+        == some(other)
+  }
+}
+
 // The presses so far, and where they've left things. `substitution` is the one that an edge moved.
 pub type Nudged {
   drag: Drag,
@@ -23,10 +35,25 @@ pub type Nudged {
   pub readonly target: Target,
   pub readonly substitution: Substitution?,
 }
+  // The presses have changed nobody whom their drag wouldn't.
+  claim @plan.rows.size == @drag.plan.rows.size and every other, row in @plan.rows {
+    @drag.involves(other) or identical(row, @drag.plan.rows[other])
+  }
 
 // Moves the target by one more press, or returns none if it can't move. Where the earlier presses'
 // drag can go no further, a new one begins.
 pub fn nudge(plan: Plan, target: Target, minutes: Int, earlier: Nudged?) -> Nudged? {
+  // A press in a row only ever adds its minutes to the drag that the first press began.
+  claim if result is some(next) {
+    if earlier is some(so_far) and so_far.plan == plan and so_far.target == target {
+      next.drag.plan == so_far.drag.plan
+        and next.drag.target == so_far.drag.target
+        and next.drag.minutes == so_far.drag.minutes + minutes
+    } else {
+      next.drag == Drag { plan, target, minutes }
+    }
+  }
+
   if earlier is some(so_far) and so_far.plan == plan and so_far.target == target {
     further = try outcome(Drag { ..so_far.drag, minutes: so_far.drag.minutes + minutes })
     if further.target != target { return further }

@@ -48,10 +48,14 @@ test "presses in either direction leave every edge and stint where one drag woul
     var so_far: Nudged? = none, minutes = 0
     for is_forward in presses {
       step = if is_forward { 1 } else { -1 }
+      pressed = nudge(so_far?.plan else plan, so_far?.target else target, step, so_far)
+      (expected, moved) = after_drag(plan, target, minutes + step) else {
+        expect pressed is none
+        continue
+      }
+
       minutes += step
-      (expected, moved) = after_drag(plan, target, minutes) else break
-      next = nudge(so_far?.plan else plan, so_far?.target else target, step, so_far)
-        else panic("a drag could go this far")
+      next = pressed else panic("a drag could go this far")
       expect next.plan == expected and next.target == moved
       expect moved.is_in(expected) == targets_in(expected).has(moved)
       so_far = next
