@@ -16,8 +16,10 @@ The page opens on an example that has two flaws to mend. To enter your own playe
 
 - **Drag the edge of a stint,** and the substitute's edge moves with it. Drag its middle to slide all
   of it, as far as it can go without opening a hole. Escape abandons a drag. The arrow keys do the
-  same, and presses in a row add up to one drag, with the same substitutes. If a stint can't slide,
-  the page says why.
+  same, and presses in a row add up to one drag, with the same substitutes. They stop where that drag
+  would, and a press that can't move isn't counted, so the next one back moves at once. Leaving the edge
+  or stint and coming back starts a new drag, as does Undo. If a stint can't slide, the page says why,
+  unless it has only gone as far as this drag's substitutes allow.
 - **Click a stint** to hand it to someone else. **Click or drag in a gap** to add one, and **click a
   red hole** to fill it. The menu says what each choice would cost. The focus then goes to the stint
   that has taken the first minute, or to the hole if nobody has. If a stint or a hole runs across the
@@ -138,6 +140,9 @@ those answers is only tested.
   hole, and those are only at the tip, at the horn, or where the number on the floor changes.
 - **Sliding a stint** keeps its length, and changes only that player and the substitutes at its ends.
   A minute that had five still has five, because each slide is checked for that and cut short.
+- **Presses of the arrow keys** on one edge or stint add up to one drag, from the plan before the first of
+  them, and change only that player and the substitutes that she had then. That the page keeps count
+  until the focus leaves is only tested.
 - **Handing over a span** changes just those two players, in just the minutes where they can swap.
 - **The span that's offered** for a stint or a hole across the mark is just the part from the mark on. A span
   counts as a correction just when it has a played minute. That the menu uses that span, and shows the

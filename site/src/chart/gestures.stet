@@ -55,11 +55,13 @@ fn is_drawn(plan: Plan, substitution: Substitution) -> Bool {
     or substitutions.swaps_at(plan, substitution.time).has(substitution.swap)
 }
 
-// A drag has nothing left to hold if the game changes under it, as by Undo or in another tab.
+// A drag has nothing left to hold if the game changes under it, as by Undo or in another tab. The
+// same goes for presses of the arrow keys.
 task follow_the_game {
   restart on session.game
 
   abandon()
+  if @nudged is some(so_far) and so_far.plan != session.game.plan { end_presses() }
 }
 
 task hear_escape {
@@ -189,16 +191,34 @@ pub fn nudge(target: Target, minutes: Int) {
 
   session.change(game => game.plan = next.plan)
   (@nudged, @marked) = (next, next.substitution)
-
-  // If the target has gone, a key that's held down mustn't go on to move whatever takes its place.
-  is_there = next.target.is_in(next.plan)
-  Window.focus(match next.target {
-    :edge(edge) => if is_there { edge_id(edge) } else { track_id(edge.player) }
-    :stint(player, stint) => if is_there { stint_id(player, stint) } else { track_id(player) }
-  })
+  Window.focus(id_of(next))
 }
 
-pub fn lose_focus() {
+// Where the presses leave the focus. If their target has gone, that's its row, since a key that's
+// held down mustn't go on to move whatever takes its place.
+fn id_of(presses: Nudged) -> HtmlName {
+  is_there = presses.target.is_in(presses.plan)
+  match presses.target {
+    :edge(edge) => if is_there { edge_id(edge) } else { track_id(edge.player) }
+    :stint(player, stint) => if is_there { stint_id(player, stint) } else { track_id(player) }
+  }
+}
+
+// Once the target has gone, a press the other way restores it, as a drag would.
+pub fn nudge_from_track(minutes: Int, event: KeyEvent) {
+  if event.target_is_self and @nudged is some(so_far) {
+    event.prevent_default()
+    nudge(so_far.target, minutes)
+  }
+}
+
+// The next press starts a new drag, unless it was a press that moved the focus on from here.
+pub fn lose_focus(id: HtmlName) {
+  if @nudged is some(so_far) and id_of(so_far) != id { return }
+  end_presses()
+}
+
+fn end_presses() {
   @nudged = none
   unmark()
 }

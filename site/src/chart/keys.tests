@@ -8,7 +8,7 @@ import ../rules/fixtures { drawn_plan }
 import ../rules/game { Game, example_game }
 import ../rules/nudging { Target }
 import ../rules/plan { Plan }
-import ./gestures { edge_id, stint_id }
+import ./gestures { edge_id, stint_id, track_id }
 
 with test_tabs
 
@@ -104,4 +104,32 @@ test "a press back moves at once, even if the presses have used up the edge" {
   expect tab.is_focused("Dani Brooks comes off at Q2 7:00")
   tab.press("left")
   expect saved_plan(tab) == example_game().plan
+}
+
+test "a stint that has joined another comes away again, unless the row was left or Undo was used" {
+  tab = open_tab("/")
+  tab.focus("Priya Nair plays Q2 2:00–0:00")
+  press(tab, "left", 8)
+  tab.press("right")
+  expect tab.is_focused("Priya Nair plays Q2 8:00–6:00")
+  tab.press("left")
+  if each(true, false) {
+    tab.press("tab")
+    tab.focus(css("#{track_id(1)}"))
+  } else {
+    tab.press("ctrl+z")
+  }
+
+  before = saved_plan(tab)
+  tab.press("right")
+  expect saved_plan(tab) == before
+}
+
+test "a stint stops where its substitute runs out, until it's left and come back to" {
+  tab = open_tab("/")
+  tab.focus("Imani Cole plays Q2 8:00–Q3 5:00")
+  press(tab, "right", 3)
+  expect tab.is_focused("Imani Cole plays Q2 6:00–Q3 3:00")
+  for key in ["tab", "shift+tab", "right"] { tab.press(key) }
+  expect tab.is_focused("Imani Cole plays Q2 5:00–Q3 2:00")
 }

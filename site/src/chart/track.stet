@@ -13,7 +13,15 @@ import ./locks { Locks }
 import ./placed { Placed }
 
 pub view Track(player: PlayerIndex, row: Row) {
-  <div class="track" id={gestures.track_id(player)} tabindex="-1" data-role={color_key(row.player)}>
+  <div
+    class="track"
+    id={gestures.track_id(player)}
+    tabindex="-1"
+    data-role={color_key(row.player)}
+    on.blur={gestures.lose_focus(gestures.track_id(player))}
+    on.keydown.left={gestures.nudge_from_track(-1, event)}
+    on.keydown.right={gestures.nudge_from_track(1, event)}
+  >
     for i, rest in row.rests() key i { <Rest player={player} row={row} rest={rest}/> }
     for i, stint in row.stints() key i { <Stint player={player} row={row} stint={stint}/> }
     for span in row.tired_spans() key span.start { <Placed span={span} class="tired"/> }
@@ -63,7 +71,7 @@ view Stint(player: PlayerIndex, row: Row, stint: Span) {
       aria-label="{row.player.name} plays {session.periods.span_text(stint)}"
       on.pointerdown={gestures.press(:stint(player, stint), event)}
       on.click={chooser.ask(:off(player), stint, event)}
-      on.blur={gestures.lose_focus()}
+      on.blur={gestures.lose_focus(gestures.stint_id(player, stint))}
       on.keydown.left.prevent={gestures.nudge(:stint(player, stint), -1)}
       on.keydown.right.prevent={gestures.nudge(:stint(player, stint), 1)}
     >
@@ -94,7 +102,7 @@ view Handle(edge: Edge, name: Str) {
     on.pointerenter={gestures.mark(edge)}
     on.pointerleave={gestures.unmark()}
     on.focus={gestures.mark(edge)}
-    on.blur={gestures.lose_focus()}
+    on.blur={gestures.lose_focus(gestures.edge_id(edge))}
     on.keydown.left.prevent={gestures.nudge(:edge(edge), -1)}
     on.keydown.right.prevent={gestures.nudge(:edge(edge), 1)}
   ></div>

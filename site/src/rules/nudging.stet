@@ -40,8 +40,7 @@ pub type Nudged {
     @drag.involves(other) or identical(row, @drag.plan.rows[other])
   }
 
-// Moves the target by one more press, or returns none if it can't move. Where the earlier presses'
-// drag can go no further, a new one begins.
+// Moves the target by one more press, or returns none if it can't move.
 pub fn nudge(plan: Plan, target: Target, minutes: Int, earlier: Nudged?) -> Nudged? {
   // A press in a row only ever adds its minutes to the drag that the first press began.
   claim if result is some(next) {
@@ -54,13 +53,14 @@ pub fn nudge(plan: Plan, target: Target, minutes: Int, earlier: Nudged?) -> Nudg
     }
   }
 
-  if earlier is some(so_far) and so_far.plan == plan and so_far.target == target {
-    further = try outcome(Drag { ..so_far.drag, minutes: so_far.drag.minutes + minutes })
-    if further.target != target { return further }
+  drag = if earlier is some(so_far) and so_far.plan == plan and so_far.target == target {
+    Drag { ..so_far.drag, minutes: so_far.drag.minutes + minutes }
+  } else {
+    Drag { plan, target, minutes }
   }
 
-  first = try outcome(Drag { plan, target, minutes })
-  if first.target != target { first } else { none }
+  next = try outcome(drag)
+  if next.target != target { next } else { none }
 }
 
 fn outcome(drag: Drag) -> Nudged? {

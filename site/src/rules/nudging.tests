@@ -25,8 +25,10 @@ test "pressing back again restores a substitute's stint that was used up" {
   expect after_presses(relay(), first_handover, [1, 1, -1, -1]) == relay()
 }
 
-test "once a substitute's stint is used up, an edge goes on with the next substitute" {
-  plan = after_presses(relay(), first_handover, [1, 1, 1])
+test "once a substitute's stint is used up, only a new drag goes on with the next substitute" {
+  stopped = after_presses(relay(), first_handover, [1, 1, 1])
+  expect stints(stopped.rows[4]) == [(0, 12)] and stints(stopped.rows[6]) == [(12, 40)]
+  plan = after_presses(stopped, :edge(Edge { player: 4, side: :end, time: 12 }), [1])
   expect stints(plan.rows[4]) == [(0, 13)] and stints(plan.rows[6]) == [(13, 40)]
 }
 
