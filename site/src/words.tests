@@ -44,3 +44,32 @@ test "no two players have the same short name" (team: Team) {
 
   expect Set.of(List.filled_by(team.size, i => short_name(plan, i).lower_ascii())).size == team.size
 }
+
+test "a surname is found past a suffix or before a comma, wherever it's shown" with test_tabs {
+  tab = open_tab("/")
+  for (name, new_name) in [
+    ("Maya Reyes", "Marcus Reyes Sr"),
+    ("Priya Nair", "Nair, Priya"),
+    ("Jo Whitaker", "JOE WHITAKER JR."),
+    ("Sam Lind", "Van Lith, Hailey"),
+    ("Kit Mbeki", "Kit Mbeki, jr."),
+  ] {
+    tab.click("Edit {name}")
+    tab.type("Name", new_name)
+    tab.click("Save")
+  }
+
+  tab.click("Sub card")
+  tab.click("Copy")
+  lines = (tab.copied() else "").lines()
+  expect lines[2]
+    == "Q1 5:00: #14 Van Lith for #11 WHITAKER, #44 Mbeki for #50 Okafor (3 14 24 32 44)"
+  expect lines[3].starts_with("Q1 3:00: ") and lines[3].contains("#1 Nair for #3 Reyes")
+  expect tab.texts(css(".sub-card li:nth-child(2) .swap b")) == ["#14 Van Lith", "#44 Mbeki"]
+  tab.click("Done")
+
+  expect tab.texts(css(".court li > b")).sorted()
+    == ["Cole", "Novak", "Okafor", "Reyes", "WHITAKER"]
+  tab.click(role(:tab, "Pairs"))
+  expect tab.texts(css("thead th"))[1..5] == ["Reyes", "Nair", "WHITAKER", "Van Lith"]
+}
