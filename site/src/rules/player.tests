@@ -42,3 +42,38 @@ test "a suffix isn't taken for a surname" {
   expect Player { ..player, name: "Marcus Lee, Jr." }.surname() == "Lee"
   expect Player { ..player, name: "Nene" }.surname() == "Nene"
 }
+
+// Some of these begin or end as a suffix does.
+const given_names: List<Text> = ["", "Jo", "Mary Ann", "Ivy", "J. R."]
+const surnames: List<Text> = ["Lee", "WHITAKER", "Okonkwo-Smith", "Núñez", "Ives", "Hawaii", "V"]
+const suffixes: List<Text> = ["Jr", "Sr", "II", "III", "IV"]
+const separators: List<Text> = [" ", ", ", ",", " , ", "\u{a0}"]
+
+type Suffix { pick: u8, is_upper: [Bool; 3], has_period: Bool, separator: u8 }
+
+fn one_of(texts: [Text], pick: u8) -> Text { texts[Int(pick) % texts.size] }
+
+fn Suffix.written(self) -> Text {
+  var text = one_of(separators, @separator)
+  for i, letter in one_of(suffixes, @pick).bytes {
+    alone = "{Char(letter)}"
+    text.add(if @is_upper[i] { alone.upper_ascii() } else { alone.lower_ascii() })
+  }
+
+  if @has_period { "{text}." } else { text }
+}
+
+fn surname_of(name: Text) -> Text { Player { ..row_of([]).player, name }.surname() }
+
+test "a name gives back the surname that it was made from, in either order and with any suffix" (
+  given_pick: u8,
+  surname_pick: u8,
+  suffix: Suffix?,
+) {
+  (given, surname) = (one_of(given_names, given_pick), one_of(surnames, surname_pick))
+  ending = suffix?.written() else ""
+  expect surname_of("{given} {surname}{ending}") == surname
+  expect surname_of("{surname}, {given}{ending}") == surname
+  expect surname_of("Van {surname}, Jo{ending}") == "Van {surname}"
+  expect surname_of("Jo Van {surname}{ending}") == surname
+}
