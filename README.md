@@ -33,8 +33,9 @@ The page opens on an example that has two flaws to mend. To enter your own playe
 - **The "Played until" flag** above the clock marks how much of the game has been played. That part is
   shaded, and no replan touches it. Drag the flag or click its lane to move it. The arrow keys, Home
   and End move it too, and Page Up and Page Down go by a period.
-- **Click a name** to set that player's roles, minute limit and longest run. **Setup** has the required
-  roles, and halves or quarters. Ctrl+Z undoes any change until the page is reloaded.
+- **Click a name** to set that player's roles, minute limit and longest run. **If a surname has two words,**
+  put it first, as in "Van Lith, Hailey", since the card calls "Hailey Van Lith" just "Lith".
+- **Setup** has the required roles, and halves or quarters. Ctrl+Z undoes any change until the page is reloaded.
 - **⋯ → Save or open a file** downloads the game, or opens another in its place. That replaces the game in
   every tab, so the page asks first, and Cancel changes nothing. A file that can't be read is refused
   without asking.
@@ -235,7 +236,9 @@ refuses both before that.
 - When several players change at once, those with the most roles in common are paired. Having the same
   main role counts as one more. The coach's own pairings aren't remembered, so the card or a later
   drag may not use the pair that she chose.
-- Players who share a surname have their jerseys put before it.
+- Where there's little room, a player goes by her surname. A final Jr, Sr, II, III or IV is dropped, in any
+  case and with or without a period or a comma, unless it's the whole name. The surname is then whatever
+  comes before a comma, or else the last word. Players who share one have their jerseys put before it.
 - If a versatile player could fill either of two missing roles, they take their main one, and the
   other is reported with the reason.
 - Bringing back a player who was out gives them no minutes until the coach or a replan does.

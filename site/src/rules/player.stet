@@ -1,4 +1,5 @@
 // A player, and the minutes that are planned for them.
+import unicode
 import ./clock { Minute, Span, Time, game_minutes, halftime }
 import ./roles { Role }
 import ./runs { is_whole, spans_of }
@@ -18,10 +19,23 @@ pub data Player {
   longest_run: LongestRun,
 }
 
-// What a player is called where there's little room.
+// What a player is called where there's little room. Leaving aside a final suffix, that's whatever
+// comes before a comma, or else the last word.
 pub fn Player.surname(self) -> Text {
-  words = @name.words().list().map(word => word.strip_suffix(",") else word)
-  words.last_where(word => word is not "Jr." | "Jr" | "Sr." | "II" | "III" | "IV") else @name
+  // Each comma counts as a word.
+  spaced = @name.replace(",", " , ")
+  var words = unicode.words(spaced)
+  if words.last() is some(last) and is_suffix(last) {
+    _ = words.pop()
+    if words.last() == "," { _ = words.pop() }
+  }
+
+  if words.find(",") is some(comma) and comma > 0 { return words[..comma].join(" ") }
+  words.last_where(word => word != ",") else @name
+}
+
+fn is_suffix(word: Str) -> Bool {
+  (word.strip_suffix(".") else word).lower_ascii() is "jr" | "sr" | "ii" | "iii" | "iv"
 }
 
 // What the coach has already decided about a player's minute.

@@ -77,3 +77,18 @@ test "a name gives back the surname that it was made from, in either order and w
   expect surname_of("Van {surname}, Jo{ending}") == "Van {surname}"
   expect surname_of("Jo Van {surname}{ending}") == surname
 }
+
+test "a suffix is kept if it's the whole name or isn't last, and a stray comma hides nothing" {
+  for (name, surname) in [
+    ("Jr.", "Jr."),
+    ("iv", "iv"),
+    ("Reyes Jr., Marcus", "Reyes Jr."),
+    ("Iv Reyes", "Reyes"),
+    (", Priya", "Priya"),
+    (", Jr.", ", Jr."),
+    (",", ","),
+    ("", ""),
+  ] {
+    expect surname_of(name) == surname
+  }
+}
