@@ -21,13 +21,14 @@ The page opens on an example that has two flaws to mend. To enter your own playe
   or stint and coming back starts a new drag, as does Undo. If a stint can't slide, the page says why,
   unless it has only gone as far as this drag's substitutes allow.
 - **Click a stint** to hand it to someone else. **Click or drag in a gap** to add one, and **click a
-  red hole** to fill it. The menu says what each choice would cost. The focus then goes to the stint
-  that has taken the first minute, or to the hole if nobody has. If a stint or a hole runs across the
-  "played until" mark, the menu is for just the part from the mark on, and so are its costs and locks.
+  red hole** to fill it. The menu says what each choice would cost, though it names a missing role
+  only once, even if two of them would be missing. The focus then goes to the stint that has taken the
+  first minute, or to the hole if nobody has. If a stint or a hole runs across the "played until" mark,
+  the menu is for just the part from the mark on, and so are its costs and locks.
 - **Click the clock** to see who fills which role at that minute.
 - **Mark out** takes a player out from a given minute, redraws the rest of the game, and opens the
   substitution card to print or copy. **Replan** does that with nobody out, and can draft a whole game.
-  The card lists the floor by jersey number, and boxes each substitution that the replan brought in.
+  The card lists the floor by jersey number, and boxes each substitution that the latest replan brought in.
 - **Repeat the first half,** in the Replan form, runs the first half's rotation again in the second.
 - **Locks** tells a replan who must play or sit, and when.
 - **The "Played until" flag** above the clock marks how much of the game has been played. That part is
@@ -35,7 +36,9 @@ The page opens on an example that has two flaws to mend. To enter your own playe
   and End move it too, and Page Up and Page Down go by a period.
 - **Click a name** to set that player's roles, minute limit and longest run. **If a surname has two words,**
   put it first, as in "Van Lith, Hailey", since the card calls "Hailey Van Lith" just "Lith".
-- **Setup** has the required roles, and halves or quarters. Ctrl+Z undoes any change until the page is reloaded.
+- **Setup** has the required roles, and halves or quarters.
+- **Ctrl+Z** undoes the last 200 changes, until the page is reloaded or another tab changes the game. Each
+  press of a key that moves something is one change, and older ones are forgotten without notice.
 - **⋯ → Save or open a file** downloads the game, or opens another in its place. That replaces the game in
   every tab, so the page asks first, and Cancel changes nothing. A file that can't be read is refused
   without asking.
@@ -76,11 +79,12 @@ in any minute, so a new lock replaces the old where they overlap.
   full five, and a limit comes before a lock.** A replan saves a player's minutes for her Play locks.
   If she has too few left, she spends them all on her latest locked minutes.
 - **For foul trouble,** give Mark out a "Back at" minute. She isn't out, but gets a Sit lock until
-  then. The game is replanned, her later stints change no more than they need to, and the card says
-  when she may return. One Undo takes it all back.
+  then. The game is replanned, with an effort to leave her later stints alone, and the card says when she
+  may return. One Undo takes it all back. An earlier "Back at" doesn't shorten a Sit lock that she already has.
 - Marking someone out for the game drops her locks from that minute on. "Bring back" doesn't restore them.
 - Locks are saved with the game, and follow their player. Older games open with none, and a file with
   locks that the form would refuse is refused. "New game, same team" keeps Play locks, and drops Sit locks.
+  A Play lock that Mark out has dropped doesn't come back with it.
 
 ## Repeating the first half
 
@@ -100,7 +104,10 @@ in any minute, so a new lock replaces the old where they overlap.
 - A place that this leaves open goes to whoever on the bench fills the most roles, and then to someone
   who isn't due for a rest. A Play lock displaces the player who's needed least, by the same measure.
   Other minutes are only moved if that closes a hole. The card names the first minute that differs.
+- **Stand-ins are chosen a minute at a time, and closing a hole ignores roles and rest.** So a repeat can
+  leave a role missing, or a run too long, that someone on the bench could have mended. It's listed.
 - The card starts at the playhead, or where the repeat did if that's earlier, so it has every change.
+  Its count of the problems in "the rest of the game" starts there too, and may include played ones.
 
 ## The rules that it keeps
 
@@ -141,9 +148,9 @@ those answers is only tested.
   hole, and those are only at the tip, at the horn, or where the number on the floor changes.
 - **Sliding a stint** keeps its length, and changes only that player and the substitutes at its ends.
   A minute that had five still has five, because each slide is checked for that and cut short.
-- **Presses of the arrow keys** on one edge or stint add up to one drag, from the plan before the first of
-  them, and change only that player and the substitutes that she had then. That the page keeps count
-  until the focus leaves is only tested.
+- **Presses of the arrow keys** in a row change only the player whose edge or stint it is, and the
+  substitutes that she had before the first press. How far they go, and that the page counts them as in
+  a row until the focus leaves, is only tested.
 - **Handing over a span** changes just those two players, in just the minutes where they can swap.
 - **The span that's offered** for a stint or a hole across the mark is just the part from the mark on. A span
   counts as a correction just when it has a played minute. That the menu uses that span, and shows the
@@ -211,12 +218,12 @@ is **only called after a yes** to a question. What the question says is only tes
   in its way. That, the menu's forecasts, each lineup's total, and where an alert starts and ends
   are compared with plain versions on generated plans.
 - That an edge goes to the minute that it's dragged to, that presses of the arrow keys end where one drag
-  would, and that no two players get one short name.
+  would, that a name gives the right surname, and that no two players get one short name.
 - Who is paired with whom, the order of the alerts, the reason given for a missing role, and that a
   game's JSON reads back the same, also as earlier versions wrote it.
-- All that the page draws, including each clock time and the heading's words, and all else that it does,
-  such as passing the right player and minute to the rules. Its tests read back the example, and a second
-  game in ragged.tests.
+- All that the page draws, including each clock time and the words of the card's heading, and all else
+  that it does, such as passing the right player and minute to the rules. Its tests read back the example,
+  and a second game in ragged.tests. The menu and the arrow keys are also tried on generated games.
 
 Adding or editing a player is checked at run time for a full team or a jersey that's taken. The page
 refuses both before that.
@@ -244,8 +251,9 @@ refuses both before that.
 - Bringing back a player who was out gives them no minutes until the coach or a replan does.
 - Locks can be set in the played part, where a broken one isn't listed. The menu counts it there all
   the same, as it does every other cost. Clearing is never refused.
-- A player in foul trouble keeps her later minutes as they were planned, and isn't given back those
-  that she lost. They only change to keep a lock or mend a flaw, such as a run that's too long. That
+- A replan tries to keep the later minutes of a player in foul trouble as they were planned, and not to give
+  her back those that she lost. They change to keep a lock or mend a flaw, such as a run that's too long.
+  With a short bench they may also change, or grow, where another plan would have left them alone. That
   goes for the replan that sits her down, and a later one treats her like anyone else.
 - "Back at" reads "Not in this game" whenever "Out from" has been moved to it or past it.
 - The card's heading names each player who has a Sit lock at the mark or the playhead, whichever is later.
