@@ -4,7 +4,8 @@ A game-clock chart on which a college coach plans who is on the floor in each mi
 lineup, checks that each can fill the required roles, shows who goes too long without rest, and
 totals minutes for players and pairs. It runs in the browser with no server, and saves there.
 
-It's written in Stet, whose pages are experimental, and has only been tried in Chromium.
+It's written in Stet, whose pages are experimental, and has only been tried in Chromium. In
+high-contrast mode, rests look like stints, and overdue rest has no stripes.
 
     stet run --watch    # serves it at http://127.0.0.1:8080
     stet prove          # proves the claims
@@ -106,6 +107,8 @@ in any minute, so a new lock replaces the old where they overlap.
   Other minutes are only moved if that closes a hole. The card names the first minute that differs.
 - **Stand-ins are chosen a minute at a time, and closing a hole ignores roles and rest.** So a repeat can
   leave a role missing, or a run too long, that someone on the bench could have mended. It's listed.
+- A repeat can bunch its holes, and it copies a first-half spell of foul trouble.
+- A repeat goes by the mark alone, even if the playhead is later.
 - The card starts at the playhead, or where the repeat did if that's earlier, so it has every change.
   Its count of the problems in "the rest of the game" starts there too, and may include played ones.
 
@@ -203,14 +206,14 @@ is **only called after a yes** to a question. What the question says is only tes
   mark changes nothing else, and that other edits don't move it.
 - That a replan is a good one: that it spends minutes where roles need them, rests players, changes
   little and comes to an end. It's a search with a fixed seed, and may miss the best plan. Whatever it
-  leaves wrong is listed under "Needs attention".
+  leaves wrong is listed under "Needs attention", and a second replan can mend what the first missed.
 - That a replan or a repeat leaves no more open places than any plan must that keeps the locks. That's
   compared with an exact bound on generated teams.
 - That a repeat names the first minute of a hole, leaves the playhead alone, and adds no step to Undo
   if it has nothing to change. After a clash: who stands in or makes way, and which minutes a player keeps.
 - That a game without locks is replanned as it was before there were any, on 15 recorded games.
 - That a player in foul trouble keeps her later stints. That's tested on the example's full team, and
-  doesn't always hold with a shorter bench (see REVIEWS.md).
+  doesn't always hold with a shorter bench.
 - That a lock is only refused when it has to be, and that the first such minute is named. That a player
   with too few minutes spends none outside her locks. That locks follow their player, are saved, and
   go into the next game as they should.
