@@ -1,11 +1,12 @@
 import test_tabs { css, open_tab }
-import ./reading { broken_locks, open_game }
 import ./rules/clock { Span }
 import ./rules/fixtures { lock }
 import ./rules/game { blank_game }
 import ./rules/plan { Swap }
 import ./rules/player { Player }
 import ./rules/roles { Role }
+import ./testing/games { open_game }
+import ./testing/reading { broken_locks }
 
 with test_tabs
 

@@ -1,9 +1,10 @@
 import test_tabs { BrowserTab, css, open_tab }
-import ./ragged { open_ragged_game }
-import ./reading { broken_locks, drag, hold, locks_on, move_mark, open_game, set_lock, totals }
 import ./rules/fixtures { lock }
 import ./rules/game { example_game }
 import ./rules/player { Player }
+import ./testing/acting { drag, hold, move_mark, set_lock }
+import ./testing/games { open_game, open_ragged_game }
+import ./testing/reading { broken_locks, locks_on, totals }
 
 with test_tabs
 

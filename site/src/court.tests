@@ -1,5 +1,5 @@
-import test_tabs { BrowserTab, css, open_tab }
-import ./ragged { open_ragged_game }
+import test_tabs { css, open_tab }
+import ./testing/games { open_ragged_game }
 
 with test_tabs
 

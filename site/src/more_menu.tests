@@ -1,5 +1,6 @@
 import test_tabs { BrowserTab, css, open_tab, role }
-import ./reading { example_totals, totals }
+import ./testing/games { example_totals }
+import ./testing/reading { totals }
 
 with test_tabs
 

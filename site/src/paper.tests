@@ -1,9 +1,9 @@
 import test_tabs { BrowserTab, css, open_tab, role }
-import ./reading { open_game }
 import ./rules/fixtures { drawn_plan }
 import ./rules/game { Game, example_game }
 import ./rules/plan { max_players }
 import ./rules/player { Player }
+import ./testing/games { open_game }
 
 with test_tabs
 

@@ -1,13 +1,13 @@
 // Repeats the first half, as the coach would.
 import json
 import test_tabs { BrowserTab, css, open_tab }
-import ./dialogs/files { open_file }
-import ./reading {
-  broken_locks, drag, drawn, example_totals, locks_on, move_mark, open_game, played_until, row_of,
-  set_lock, stints_of, totals,
-}
 import ./rules/fixtures { lock }
 import ./rules/game { Game, example_game }
+import ./testing/acting { drag, move_mark, open_file, set_lock }
+import ./testing/games { example_totals, open_game, save_unheard }
+import ./testing/reading {
+  broken_locks, drawn, locks_on, played_until, row_of, saved_text, stints_of, totals,
+}
 
 with test_tabs
 
@@ -82,12 +82,12 @@ test "a repeat pays no heed to Replan from, and brings back a run that's too lon
 }
 
 fn expect_refusal(tab: BrowserTab, time: Str) {
-  before = tab.stored(:unsent, "game")
+  before = saved_text(tab)
   repeat(tab)
   expect tab.texts(css(".replan [role=alert]"))
     == ["The first half has a hole at {time}, so it can't be repeated. Nothing was changed."]
   tab.click("Cancel")
-  expect tab.stored(:unsent, "game") == before
+  expect saved_text(tab) == before
 }
 
 test "a first half with a hole is refused, and its first minute is named" {
@@ -157,9 +157,9 @@ test "the card has all of the changes and their problems, though the playhead is
 test "a game that another tab has changed isn't repeated, even if that hasn't been heard yet" {
   tab = open_tab("/")
   tab.click("Replan")
-  newer = json.encode(Game { ..example_game(), played_until: 30 })
-  tab.store(:unsent, "game", newer, is_heard: false)
+  newer = Game { ..example_game(), played_until: 30 }
+  save_unheard(tab, newer)
   tab.click("Repeat the first half")
-  expect tab.stored(:unsent, "game") == newer
+  expect saved_text(tab) == json.encode(newer)
   expect tab.is_visible("This game has just changed, so it wasn't replanned.")
 }

@@ -1,9 +1,8 @@
 // Replans of games that have locks, as the coach would make them.
 import test_tabs { BrowserTab, css, open_tab }
-import ./reading {
-  broken_locks, played_until, example_totals, locks_on, mark_out, move_mark, replan_from, set_lock,
-  starters, stints_of, totals,
-}
+import ./testing/acting { mark_out, move_mark, replan_from, set_lock }
+import ./testing/games { example_totals, starters }
+import ./testing/reading { broken_locks, card_heading, locks_on, played_until, stints_of, totals }
 
 with test_tabs
 
@@ -120,20 +119,10 @@ test "a player who's out loses her later locks for good, and her place can be lo
   expect locks_on(tab).filter(lock => lock.contains("Cole")) == coles
 }
 
-fn sit_down(tab: BrowserTab, name: Str, from: Str, back_at: Str) {
-  tab.click("Mark out")
-  tab.click(css("input[aria-label='{name}']"))
-  tab.type("Out from", from)
-  tab.type("Back at", back_at)
-  tab.click("Mark out and replan")
-}
-
-fn card_heading(tab: BrowserTab) -> Text { tab.texts(css(".sub-card hgroup p")).join("") }
-
 test "a player in foul trouble sits until she's back, and one Undo takes it all back" {
   set_time_limit(120s)
   tab = open_tab("/")
-  sit_down(tab, "Maya Reyes", "Q2 7:00", "Q3 10:00")
+  mark_out(tab, "Maya Reyes", "Q2 7:00", back_at: "Q3 10:00")
   heading = "Harbor State vs. Northfield · Maya Reyes may return at Q3 10:00"
   expect card_heading(tab) == heading
   tab.click("Copy")
@@ -152,7 +141,7 @@ test "the card goes by all of her Sit lock, after a reload too, and only until t
   tab = open_tab("/")
   set_lock(tab, ["Maya Reyes"], "Sit", "Q3 10:00", "Q3 8:00")
   set_lock(tab, ["Kit Mbeki"], "Sit", "Q2 8:00", "Q4 0:00")
-  sit_down(tab, "Maya Reyes", "Q2 7:00", "Q3 10:00")
+  mark_out(tab, "Maya Reyes", "Q2 7:00", back_at: "Q3 10:00")
   tab.reload()
   tab.click("Sub card")
   expect card_heading(tab)

@@ -1,7 +1,9 @@
 import json
 import test_tabs { TabStorageArea, open_blank_tab, open_tab }
-import ./reading { drag, example_totals, hold, played_until, point, totals }
 import ./rules/fixtures { saved_with_no_mark }
+import ./testing/acting { drag, hold, point }
+import ./testing/games { example_totals }
+import ./testing/reading { played_until, totals }
 
 with test_tabs
 

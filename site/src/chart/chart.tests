@@ -1,6 +1,6 @@
 import test_tabs { css, open_tab }
-import ../ragged { open_ragged_game }
-import ../reading { drawn, example_totals, row_of, stints_of, totals }
+import ../testing/games { example_totals, open_ragged_game }
+import ../testing/reading { drawn, row_of, stints_of, totals }
 
 with test_tabs
 

@@ -1,8 +1,7 @@
 import test_tabs { BrowserTab, css, open_tab, role }
-import ../ragged { open_ragged_game }
-import ../reading {
-  drag, drawn, example_totals, locks_on, move_mark, point, set_lock, stints_of, totals,
-}
+import ../testing/acting { drag, move_mark, point, set_lock }
+import ../testing/games { example_totals, open_ragged_game }
+import ../testing/reading { drawn, locks_on, stints_of, totals }
 
 with test_tabs
 

@@ -1,27 +1,12 @@
 // Opens the menu from every control of a game that has one, and sees where an answer leaves the
 // focus.
-import json
 import test_tabs { css, open_tab, role }
-import ../ragged { ragged_game }
 import ../rules/game { Game }
-import ../rules/lineups { holes }
-import ../words
+import ../testing/controls { ControlKind, controls }
+import ../testing/games { ragged_game, save_elsewhere }
+import ../testing/reading { saved_game }
 
 with test_tabs
-
-fn controls(game: Game) -> List<Text> {
-  rows = game.plan.rows.flat_map(row => {
-    row.stints().map(span => "{row.player.name} plays {game.periods.span_text(span)}")
-      + row.rests().map(span => "{row.player.name} rests {game.periods.span_text(span)}")
-  })
-
-  rows + holes(game.plan).map(hole => hole_label(game, hole.span.start))
-}
-
-fn hole_label(game: Game, minute: Int) -> Text {
-  hole = holes(game.plan).first_where(it => it.span.has(minute)) else panic("there's no hole")
-  "{game.periods.span_text(hole.span)}: {words.players_short(hole.open_places)}"
-}
 
 // The stint that has gained the first minute that differs, or the hole if nobody has.
 fn first_change(before: Game, after: Game) -> Text {
@@ -33,7 +18,8 @@ fn first_change(before: Game, after: Game) -> Text {
       return "{row.player.name} plays {after.periods.span_text(stint)}"
     }
 
-    return hole_label(after, minute)
+    hole = controls(after, :hole).first_where(((_, span)) => span.has(minute))
+    return hole?.0 else panic("there's no hole")
   }
 
   panic("nothing changed")
@@ -44,15 +30,15 @@ test "after an answer in the menu, the focus is on what it put in the first minu
   answer = each("home", "end")
   before = ragged_game()
   tab = open_tab("/")
-  for control in controls(before) {
-    tab.store(:unsent, "game", json.encode(before))
+  for (control, _) in ControlKind.all.flat_map(kind => controls(before, kind)) {
+    save_elsewhere(tab, before)
     tab.press_in(role(:button, control), "enter")
     tab.press(answer)
 
     // The item that opens the form for locks comes after the last answer.
     if answer == "end" and not control.ends_with("short") { tab.press("up") }
     tab.press("enter")
-    after = json.decode<Game>(tab.stored(:unsent, "game") else "")
+    after = saved_game(tab)
     expect tab.is_focused(role(:button, first_change(before, after)))
   }
 }

@@ -1,5 +1,7 @@
 import test_tabs { BrowserTab, css, open_tab, wait }
-import ../reading { drag, drawn, example_totals, hold, point, row_of, stints_of, totals }
+import ../testing/acting { drag, hold, point }
+import ../testing/games { example_totals }
+import ../testing/reading { drawn, row_of, stints_of, totals }
 
 with test_tabs
 

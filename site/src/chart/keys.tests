@@ -1,13 +1,12 @@
 // Holds each arrow key down on every edge and stint of the example, and compares that with a drag.
-import json
 import random
 import test_tabs { BrowserTab, css, open_tab }
-import ../reading { totals }
 import ../rules/drags { after_drag, targets_in }
 import ../rules/fixtures { drawn_plan }
 import ../rules/game { Game, example_game }
 import ../rules/nudging { Target }
-import ../rules/plan { Plan }
+import ../testing/games { save_elsewhere }
+import ../testing/reading { saved_game, totals }
 import ./gestures { edge_id, stint_id, track_id }
 
 with test_tabs
@@ -21,27 +20,23 @@ fn on_chart(target: Target) -> Text {
   }
 }
 
-fn saved_plan(tab: BrowserTab) -> Plan? {
-  json.try_decode<Game>(try tab.stored(:unsent, "game"))?.plan
-}
-
 test "each press goes where a drag would, and once its target is gone it moves nothing else" {
   set_time_limit(300s)
   (key, step) = each(("left", -1), ("right", 1))
   game = example_game()
   tab = open_tab("/")
   for target in targets_in(game.plan) {
-    tab.store(:unsent, "game", json.encode(game))
+    save_elsewhere(tab, game)
     tab.focus(on_chart(target))
     for presses in 1..=most_presses {
       (expected, moved) = after_drag(game.plan, target, presses * step) else break
       tab.press(key)
-      expect saved_plan(tab) == expected
+      expect saved_game(tab).plan == expected
       if targets_in(expected).has(moved) {
         expect tab.is_focused(on_chart(moved))
       } else {
         tab.press(key)
-        expect saved_plan(tab) == expected
+        expect saved_game(tab).plan == expected
         break
       }
     }
@@ -56,7 +51,7 @@ test "presses out past the end of a drag and back again keep to that drag, in dr
     plan = drawn_plan(u32(seed))
     targets = targets_in(plan)
     target = targets[rng.below(targets.size)]
-    tab.store(:unsent, "game", json.encode(Game { ..example_game(), plan }))
+    save_elsewhere(tab, Game { ..example_game(), plan })
     tab.focus(on_chart(target))
 
     var way = if seed % 2 == 0 { 1 } else { -1 }, minutes = 0, expected = copy plan
@@ -68,7 +63,7 @@ test "presses out past the end of a drag and back again keep to that drag, in dr
         way = -way
       }
 
-      expect saved_plan(tab) == expected
+      expect saved_game(tab).plan == expected
     }
   }
 }
@@ -84,7 +79,7 @@ test "presses stop where a drag would, and one that can't move isn't counted" {
   expect tab.is_focused("Imani Cole goes in at Q2 6:00")
   expect totals(tab) == "29 11 26 11 29 14 29 13 26 12"
   press(tab, "left", 2)
-  expect saved_plan(tab) == example_game().plan
+  expect saved_game(tab).plan == example_game().plan
 }
 
 test "leaving an edge and coming back starts a new drag, with the next substitute" {
@@ -103,7 +98,7 @@ test "a press back moves at once, even if the presses have used up the edge" {
   tab.press("left")
   expect tab.is_focused("Dani Brooks comes off at Q2 7:00")
   tab.press("left")
-  expect saved_plan(tab) == example_game().plan
+  expect saved_game(tab).plan == example_game().plan
 }
 
 test "a stint that has joined another comes away again, unless the row was left or Undo was used" {
@@ -120,9 +115,9 @@ test "a stint that has joined another comes away again, unless the row was left 
     tab.press("ctrl+z")
   }
 
-  before = saved_plan(tab)
+  before = saved_game(tab).plan
   tab.press("right")
-  expect saved_plan(tab) == before
+  expect saved_game(tab).plan == before
 }
 
 test "a stint stops where its substitute runs out, until it's left and come back to" {

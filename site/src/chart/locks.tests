@@ -1,10 +1,9 @@
 import test_tabs { BrowserTab, css, open_tab }
-import ../reading {
-  broken_locks, drawn, example_totals, hold, locks_on, move_mark, open_game, row_of, set_lock,
-  totals,
-}
 import ../rules/fixtures { lock }
 import ../rules/game { example_game }
+import ../testing/acting { hold, move_mark, set_lock }
+import ../testing/games { example_totals, open_game }
+import ../testing/reading { broken_locks, drawn, locks_on, row_of, totals }
 
 with test_tabs
 

@@ -1,8 +1,10 @@
 import json
 import test_tabs { BrowserTab, css, open_tab }
-import ../reading { drag, drawn, example_totals, move_mark, open_game, played_until, totals }
 import ../rules/clock { Minute }
 import ../rules/game { Game, example_game }
+import ../testing/acting { drag, move_mark }
+import ../testing/games { example_totals, open_game, save_unheard }
+import ../testing/reading { drawn, played_until, saved_text, totals }
 
 with test_tabs
 
@@ -35,7 +37,7 @@ test "a new game, a new team and the example start at the tip" {
   tab.click("More")
   tab.click(each("New game, same team", "New team", "Load the example"))
   tab.click("Replace")
-  expect tab.stored(:unsent, "game")?.ends_with(`"played_until":0}`) == true
+  expect saved_text(tab)?.ends_with(`"played_until":0}`) == true
 }
 
 // Moves the pointer to a time on the clock, in the mark's lane.
@@ -126,16 +128,16 @@ test "moving the mark changes nothing else in the game, even past someone who we
   tab = open_game(game)
   minute: Minute = each(0, 24, 26, 39)
   move_mark(tab, minute)
-  expect tab.stored(:unsent, "game") == json.encode(Game { ..game, played_until: minute })
+  expect saved_text(tab) == json.encode(Game { ..game, played_until: minute })
 }
 
 test "moving the mark keeps the minutes that another tab has saved, even if they haven't been heard" {
   tab = open_tab("/")
   var newer = example_game()
   newer.plan.rule_out(0, 25)
-  tab.store(:unsent, "game", json.encode(newer), is_heard: false)
+  save_unheard(tab, newer)
   tab.press_in(css(".flag"), "right")
-  expect tab.stored(:unsent, "game") == json.encode(Game { ..newer, played_until: 1 })
+  expect saved_text(tab) == json.encode(Game { ..newer, played_until: 1 })
 }
 
 test "the played part can be edited by hand, and neither that nor Setup moves the mark" {

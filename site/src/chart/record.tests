@@ -6,31 +6,15 @@ import test_tabs { css, open_tab, role }
 import ../rules/clock { Span }
 import ../rules/fixtures { drawn_plan }
 import ../rules/game { Game, example_game }
-import ../rules/lineups { holes }
-import ../words
+import ../testing/controls { ControlKind, controls }
+import ../testing/games { save_elsewhere, save_unheard }
+import ../testing/reading { saved_game, saved_text }
 
 with test_tabs
 
-type Kind = stint | rest | hole
-
-// Each one's label and minutes.
-fn controls(game: Game, kind: Kind) -> List<(Text, Span)> {
-  match kind {
-    :stint => game.plan.rows.flat_map(row => {
-      row.stints().map(span => ("{row.player.name} plays {game.periods.span_text(span)}", span))
-    })
-    :rest => game.plan.rows.flat_map(row => {
-      row.rests().map(span => ("{row.player.name} rests {game.periods.span_text(span)}", span))
-    })
-    :hole => holes(game.plan).map(hole => {
-      ("{game.periods.span_text(hole.span)}: {words.players_short(hole.open_places)}", hole.span)
-    })
-  }
-}
-
 test "an answer changes only the minutes that the menu names, and played ones only if it says so" {
   set_time_limit(180s)
-  kind = each(Kind.stint, Kind.rest, Kind.hole)
+  kind = each(ControlKind.stint, ControlKind.rest, ControlKind.hole)
   tab = open_tab("/")
   var rng = random.new(1), answered = 0
   for seed in 0..30 {
@@ -40,7 +24,7 @@ test "an answer changes only the minutes that the menu names, and played ones on
     (label, span) = found[rng.below(found.size)]
     mark = [span.start, span.start + 1, span.end - 1, span.end, rng.below(40)][seed % 5]
     game.played_until = min(mark, 39)
-    tab.store(:unsent, "game", json.encode(game))
+    save_elsewhere(tab, game)
     tab.press_in(role(:button, label), "enter")
 
     // A key in a rest proposes its first three minutes.
@@ -63,7 +47,7 @@ test "an answer changes only the minutes that the menu names, and played ones on
     }
 
     tab.press_in(css(":nth-child({1 + rng.below(choices)} of [role=menuitem])"), "enter")
-    after = json.decode<Game>(tab.stored(:unsent, "game") else "")
+    after = saved_game(tab)
     changed =
       List.filled_by(40, it => it).filter(it => after.plan.lineup(it) != game.plan.lineup(it))
     expect not changed.is_empty() and changed.all(minute => offered.has(minute))
@@ -78,9 +62,9 @@ test "an answer changes only the minutes that the menu names, and played ones on
 test "an answer changes nothing if another tab has moved the mark, and that hasn't been heard" {
   tab = open_tab("/")
   tab.press_in("Maya Reyes plays Q3 10:00–3:00", "enter")
-  newer = json.encode(Game { ..example_game(), played_until: 26 })
-  tab.store(:unsent, "game", newer, is_heard: false)
+  newer = Game { ..example_game(), played_until: 26 }
+  save_unheard(tab, newer)
   tab.press_in(css("[role=menuitem]", showing: "Priya Nair"), "enter")
-  expect tab.stored(:unsent, "game") == newer
+  expect saved_text(tab) == json.encode(newer)
   expect tab.is_visible("This game has just changed, so nobody's minutes were changed.")
 }

@@ -1,8 +1,10 @@
 import test_tabs { BrowserTab, css, open_tab }
-import ../reading { mark_out, move_mark, open_game, replan_from, set_lock }
 import ../rules/fixtures { lock }
 import ../rules/game { example_game }
 import ../rules/player { Player }
+import ../testing/acting { mark_out, move_mark, replan_from, set_lock }
+import ../testing/games { open_game }
+import ../testing/reading { card_heading }
 
 with test_tabs
 
@@ -68,16 +70,15 @@ test "the floor is listed by jersey number, whatever the chart's order" {
   expect tab.texts(css(".sub-card .floor"))[0] == "0 00 9 10 32"
 }
 
-// The heading of the card that's open, which has to be the same copied and printed. This closes it.
-fn heading(tab: BrowserTab) -> Text {
-  shown = tab.texts(css(".sub-card hgroup p")).join("")
+// The open card has this heading, whether it's shown, copied or printed. This closes it.
+fn expect_heading(tab: BrowserTab, heading: Str) {
+  expect card_heading(tab) == heading
   tab.click("Copy")
-  expect (tab.copied() else "").lines()[0] == shown
+  expect (tab.copied() else "").lines()[0] == heading
   tab.set_printing(true)
-  expect tab.is_visible(shown)
+  expect tab.is_visible(heading)
   tab.set_printing(false)
   tab.press("escape")
-  shown
 }
 
 const title = "Harbor State vs. Northfield"
@@ -86,17 +87,17 @@ test "the card doesn't say that a player sits if the plan sends her in before he
   tab = open_tab("/")
   set_lock(tab, ["Kit Mbeki"], "Sit", "Q1 10:00", "Q4 0:00")
   tab.click("Sub card")
-  expect heading(tab) == "{title} · Kit Mbeki's Sit lock is broken at Q1 5:00"
+  expect_heading(tab, "{title} · Kit Mbeki's Sit lock is broken at Q1 5:00")
 
   // It counts from the playhead, or from the mark.
   tab.type("Game clock", "15")
   tab.click("Sub card")
-  expect heading(tab) == "{title} · Kit Mbeki's Sit lock is broken at Q2 5:00"
+  expect_heading(tab, "{title} · Kit Mbeki's Sit lock is broken at Q2 5:00")
   tab.type("Game clock", "0")
   set_lock(tab, ["Kit Mbeki"], "No lock", "Q2 6:00", "Q4 0:00")
   move_mark(tab, 10)
   tab.click("Sub card")
-  expect heading(tab) == "{title} · Kit Mbeki may return at Q2 6:00"
+  expect_heading(tab, "{title} · Kit Mbeki may return at Q2 6:00")
 }
 
 test "the card says that a starter's Sit lock is broken, until a replan keeps it" {
@@ -104,9 +105,9 @@ test "the card says that a starter's Sit lock is broken, until a replan keeps it
   tab = open_tab("/")
   set_lock(tab, ["Maya Reyes"], "Sit", "Q1 10:00", "Q2 0:00")
   tab.click("Sub card")
-  expect heading(tab) == "{title} · Maya Reyes's Sit lock is broken at Q1 10:00"
+  expect_heading(tab, "{title} · Maya Reyes's Sit lock is broken at Q1 10:00")
   replan_from(tab, "Q1 10:00")
-  expect heading(tab) == "{title} · Maya Reyes may return at Q3 10:00"
+  expect_heading(tab, "{title} · Maya Reyes may return at Q3 10:00")
 }
 
 test "a lock that lasts until she's out is only in the heading if it's broken" {
@@ -115,9 +116,12 @@ test "a lock that lasts until she's out is only in the heading if it's broken" {
   for player in [1, 9] { game.plan.rule_out(player, 7) }
   tab = open_game(game)
   tab.click("Sub card")
-  expect heading(tab).split_text(" · ").list()[1..] == [
+  parts: List<Text> = [
+    title,
     "Priya Nair is out from Q1 3:00",
     "Kit Mbeki is out from Q1 3:00",
     "Kit Mbeki's Sit lock is broken at Q1 5:00",
   ]
+
+  expect_heading(tab, parts.join(" · "))
 }

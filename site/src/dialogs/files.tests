@@ -1,27 +1,13 @@
-import test_tabs { BrowserTab, css, open_tab, role }
-import ../reading { example_totals, locks_on, open_game, played_until, set_lock, totals }
+import test_tabs { css, open_tab, role }
 import ../rules/fixtures { lock, saved_with_no_locks, saved_with_no_mark }
 import ../rules/game { Game, example_game }
+import ../testing/acting { drop_file, open_file, open_files, set_lock }
+import ../testing/games { example_totals, open_game }
+import ../testing/reading { locks_on, played_until, saved_text, totals }
 
 with test_tabs
 
 const question = "Replace this game?"
-
-fn open_files(tab: BrowserTab) {
-  tab.click("More")
-  tab.click("Save or open a file")
-}
-
-fn drop_file(tab: BrowserTab, body: [u8]) {
-  tab.add_file("game.json", "application/json", body)
-  open_files(tab)
-  tab.drop_files(css(".drop-zone"), ["game.json"])
-}
-
-pub fn open_file(tab: BrowserTab, body: [u8]) {
-  drop_file(tab, body)
-  tab.click("Replace")
-}
 
 test "a downloaded game opens in another browser" {
   home = open_tab("/")
@@ -130,13 +116,13 @@ test "a file from before locks opens with none, and one with six Play locks at o
   expect totals(tab) == "29 11 26 11 31 12 29 13 26" and played_until(tab) == "Q2 3:00"
   expect locks_on(tab).is_empty()
 
-  before = tab.stored(:unsent, "game")
+  before = saved_text(tab)
   var six = example_game()
   lock(edit six.plan, [0, 1, 2, 3, 4], :play, 7, 8)
   lock(edit six.plan, [5], :sit, 7, 8)
   drop_file(tab, json.encode(six).replace(`"sit"`, `"play"`).bytes)
   expect tab.is_visible("That isn't a game from this planner, so nothing was changed.")
-  expect tab.stored(:unsent, "game") == before and locks_on(tab).is_empty()
+  expect saved_text(tab) == before and locks_on(tab).is_empty()
 }
 
 const edited_totals = "30 10 26 11 31 12 29 13 26 12"

@@ -1,7 +1,9 @@
 import json
 import test_tabs { BrowserTab, css, open_tab, role }
-import ../reading { example_totals, locks_on, set_lock, starters, totals }
 import ../rules/game { example_game }
+import ../testing/acting { set_lock }
+import ../testing/games { example_totals, save_unheard, starters }
+import ../testing/reading { locks_on, saved_text, totals }
 
 with test_tabs
 
@@ -73,8 +75,8 @@ test "the form doesn't lock a game that another tab has changed, even if that ha
   tab.click(css("input[aria-label='Kit Mbeki']"))
   var newer = example_game()
   newer.plan.remove_player(9)
-  tab.store(:unsent, "game", json.encode(newer), is_heard: false)
+  save_unheard(tab, newer)
   tab.click("Lock to play")
-  expect tab.stored(:unsent, "game") == json.encode(newer)
+  expect saved_text(tab) == json.encode(newer)
   expect tab.is_visible("This game has just changed, so no lock was set or cleared.")
 }

@@ -1,5 +1,5 @@
 import test_tabs { css, open_tab }
-import ../reading { totals }
+import ../testing/reading { totals }
 
 test "a player's minutes move with their row" with test_tabs {
   tab = open_tab("/")

@@ -1,5 +1,6 @@
 import test_tabs { BrowserTab, css, open_tab, role }
-import ../reading { drawn, example_totals, row_of, totals }
+import ../testing/games { example_totals }
+import ../testing/reading { drawn, row_of, totals }
 
 with test_tabs
 

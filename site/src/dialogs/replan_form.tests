@@ -1,10 +1,11 @@
 import json
 import test_tabs { BrowserTab, css, open_tab }
-import ../ragged { open_ragged_game }
-import ../reading {
-  drawn, example_totals, mark_out, move_mark, played_until, replan_from, row_of, stints_of, totals,
-}
 import ../rules/game { Game, example_game }
+import ../testing/acting { mark_out, move_mark, replan_from }
+import ../testing/games { example_totals, open_ragged_game, save_unheard }
+import ../testing/reading {
+  card_heading, drawn, played_until, row_of, saved_text, stints_of, totals,
+}
 
 with test_tabs
 
@@ -53,8 +54,7 @@ test "Replan leaves the past alone, even where it's flawed, and mends only what'
 test "the card then starts at that moment, and says what's new" {
   tab = open_tab("/")
   mark_out(tab, "Ada Okafor", "Q4 2:00")
-  expect tab.texts(css(".sub-card hgroup p"))
-    == ["Harbor State vs. Northfield · Ada Okafor is out from Q4 2:00"]
+  expect card_heading(tab) == "Harbor State vs. Northfield · Ada Okafor is out from Q4 2:00"
   expect tab.texts(css(".sub-card time"))[0] == "Q4 2:00"
   expect tab.count(css(".swap", showing: "Okafor")) == 1
   expect tab.texts(css(".swap", showing: "Okafor"))
@@ -235,10 +235,10 @@ test "either form moves the mark, and neither can get behind it, however the pla
 test "neither form redraws a game that another tab has changed, even if that hasn't been heard yet" {
   tab = open_tab("/")
   _ = open_form(tab, each(true, false))
-  newer = json.encode(Game { ..example_game(), played_until: 20 })
-  tab.store(:unsent, "game", newer, is_heard: false)
+  newer = Game { ..example_game(), played_until: 20 }
+  save_unheard(tab, newer)
   submit(tab)
-  expect tab.stored(:unsent, "game") == newer and played_until(tab) == "Q3 10:00"
+  expect saved_text(tab) == json.encode(newer) and played_until(tab) == "Q3 10:00"
   expect tab.is_visible("This game has just changed, so it wasn't replanned.")
 }
 

@@ -1,6 +1,6 @@
 import test_tabs { BrowserTab, css, open_tab, role }
-import ../ragged { open_ragged_game }
-import ../reading { drag, mark_out }
+import ../testing/acting { drag, mark_out }
+import ../testing/games { open_ragged_game }
 
 with test_tabs
 

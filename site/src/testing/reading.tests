@@ -1,0 +1,50 @@
+// What the page's tests read back: what it shows, and what it has saved. Nothing here acts on it.
+import json
+import test_tabs { BrowserTab, css }
+import ../rules/game { Game }
+
+pub fn row_of(name: Str, inner: Str) -> Text { css("[role=group][aria-label='{name}'] {inner}") }
+
+// The minutes that the matches cover, measured from how they're drawn.
+pub fn drawn(tab: BrowserTab, target: Str) -> List<(Int, Int)> {
+  if tab.count(target) == 0 { return [] }
+  ruler = tab.bounding_box(css(".ruler"))
+  tab.bounding_boxes(target).map(box => {
+    (minutes_in(box.x - ruler.x, ruler.width), minutes_in(box.x + box.width - ruler.x, ruler.width))
+  })
+}
+
+fn minutes_in(pixels: F64, game_width: F64) -> Int {
+  (pixels * 40.0 / game_width).round().to_int() else panic("the ruler has no width")
+}
+
+pub fn stints_of(tab: BrowserTab, name: Str) -> List<(Int, Int)> {
+  drawn(tab, row_of(name, ".stint"))
+}
+
+// Every lock on the chart, as a screen reader says it.
+pub fn locks_on(tab: BrowserTab) -> List<Text> {
+  tab.texts(css(".chart .name")).flat_map(name => {
+    List.filled_by(tab.count(row_of(name, ".lock")), i => {
+      tab.name_of(row_of(name, ":nth-child({i + 1} of .lock)"))
+    })
+  })
+}
+
+pub fn broken_locks(tab: BrowserTab) -> List<Text> {
+  tab.texts(css(".attention li")).filter(text => text.contains("lock is broken"))
+}
+
+// Each player's minutes, in the chart's order.
+pub fn totals(tab: BrowserTab) -> Text { tab.texts(css(".chart .total b")).join(" ") }
+
+// The time that the "played until" mark shows.
+pub fn played_until(tab: BrowserTab) -> Text { tab.texts(css(".flag")).join(" ") }
+
+// The heading of the card that's open.
+pub fn card_heading(tab: BrowserTab) -> Text { tab.texts(css(".sub-card hgroup p")).join("") }
+
+// The game as it's saved, or none if nothing is.
+pub fn saved_text(tab: BrowserTab) -> Text? { tab.stored(:unsent, "game") }
+
+pub fn saved_game(tab: BrowserTab) -> Game { json.decode<Game>(saved_text(tab) else "") }
