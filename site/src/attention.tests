@@ -2,16 +2,14 @@ import test_tabs { BrowserTab, css, open_tab }
 import ./rules/fixtures { lock }
 import ./rules/game { example_game }
 import ./rules/player { Player }
-import ./testing/acting { drag, hold, move_mark, set_lock }
+import ./testing/acting { drag, hold, move_mark, set_lock, tick }
 import ./testing/games { open_game, open_ragged_game }
-import ./testing/reading { broken_locks, locks_on, totals }
+import ./testing/reading { attention_list, broken_locks, locks_on, totals }
 
 with test_tabs
 
-fn listed(tab: BrowserTab) -> List<Text> { tab.texts(css(".attention li")) }
-
 test "the example's flaws are listed, with their reasons" {
-  expect listed(open_tab("/")) == [
+  expect attention_list(open_tab("/")) == [
     "Needs a shooter Q2 6:00–3:00 · Reyes is needed as ball handler",
     "Cole goes 11 min without rest Q3 1:00–Q4 0:00 · should sit after 8",
   ]
@@ -21,7 +19,7 @@ test "holes and limits come first, and each alert leads to where its trouble sta
   tab = open_tab("/")
   drag(tab, "Ada Okafor", 0.1, 2.1)
   drag(tab, "Imani Cole", 12.0, 10.0)
-  expect listed(tab)[..2]
+  expect attention_list(tab)[..2]
     == ["1 player short Q1 10:00–8:00", "Cole is 1 min over the limit 33 planned, 32 allowed"]
 
   var times = List<Text>()
@@ -36,28 +34,29 @@ test "holes and limits come first, and each alert leads to where its trouble sta
 test "a lineup that lacks two roles is listed with both" {
   tab = open_tab("/")
   tab.click("Edit Maya Reyes")
-  for role in ["Ball handler", "Shooter"] { tab.click(css("input[aria-label='{role}']")) }
+  for role in ["Ball handler", "Shooter"] { tick(tab, "{role}") }
   tab.click("Save")
-  expect listed(tab).has("Needs a ball handler and a shooter Q2 6:00–3:00")
+  expect attention_list(tab).has("Needs a ball handler and a shooter Q2 6:00–3:00")
 }
 
 test "the all-clear shows once the last flaw is mended, and goes with the next one" {
   tab = open_tab("/")
   expect not tab.is_visible(css(".all-clear"))
   tab.click("Edit Dani Brooks")
-  tab.click(css("input[aria-label='Shooter']"))
+  tick(tab, "Shooter")
   tab.click("Save")
-  expect listed(tab).size == 1 and not tab.is_visible(css(".all-clear"))
+  expect attention_list(tab).size == 1 and not tab.is_visible(css(".all-clear"))
   tab.click("Edit Imani Cole")
   tab.type("Longest run", "11")
   tab.click("Save")
-  expect listed(tab).is_empty() and tab.is_visible(css(".all-clear"))
+  expect attention_list(tab).is_empty() and tab.is_visible(css(".all-clear"))
   tab.press_in("Tess Novak comes off at Q4 0:00", "left")
-  expect listed(tab) == ["1 player short Q4 1:00–0:00"] and not tab.is_visible(css(".all-clear"))
+  expect attention_list(tab) == ["1 player short Q4 1:00–0:00"]
+    and not tab.is_visible(css(".all-clear"))
 }
 
 test "the list goes by the game's own needs, and only blames a player who's in another role" {
-  expect listed(open_ragged_game()) == [
+  expect attention_list(open_ragged_game()) == [
     "2 players short H2 4:00–0:00",
     "Needs 2 shooters H1 10:00–0:00 · Ames is needed as ball handler",
     "Needs a ball handler and a shooter H2 10:00–4:00",
@@ -67,13 +66,13 @@ test "the list goes by the game's own needs, and only blames a player who's in a
 test "the list follows a drag before it's let go" {
   tab = open_tab("/")
   hold(tab, "Ada Okafor", 0.1, 2.1)
-  expect listed(tab)[0] == "1 player short Q1 10:00–8:00"
+  expect attention_list(tab)[0] == "1 player short Q1 10:00–8:00"
 }
 
 test "a hand edit moves no lock, and one that it breaks is listed from the mark on" {
   tab = open_tab("/")
   set_lock(tab, ["Maya Reyes"], "Play", "Q1 10:00", "Q1 3:00")
-  expect listed(tab).size == 2
+  expect attention_list(tab).size == 2
   drag(tab, "Maya Reyes", 7.0, 5.0)
   expect totals(tab).starts_with("27 13 ")
     and locks_on(tab) == ["Maya Reyes must play Q1 10:00–3:00"]
@@ -106,7 +105,7 @@ test "seven alerts are all shown whole, on any screen" {
   tab = open_game(game)
   for width in [1440, 1100, 390] {
     tab.resize(width, 900)
-    expect listed(tab).size == 7
+    expect attention_list(tab).size == 7
     expect bottom_of(tab, css(".attention li:last-child"))
       <= bottom_of(tab, css(".attention ul")) + 1.0
   }

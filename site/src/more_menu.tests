@@ -1,21 +1,16 @@
-import test_tabs { BrowserTab, css, open_tab, role }
+import test_tabs { css, open_tab, role }
+import ./testing/acting { choose_in_more, replace_game }
 import ./testing/games { example_totals }
-import ./testing/reading { totals }
+import ./testing/reading { attention_list, totals }
 
 with test_tabs
-
-fn choose(tab: BrowserTab, item: Str) {
-  tab.click("More")
-  tab.click(item)
-}
 
 test "a new game keeps the team, and a replan drafts all of it" {
   set_time_limit(120s)
   tab = open_tab("/")
-  choose(tab, "New game, same team")
-  tab.click("Replace")
+  replace_game(tab, "New game, same team")
   expect totals(tab) == "0 0 0 0 0 0 0 0 0 0"
-  expect tab.texts(css(".attention li")) == ["5 players short Q1 10:00–Q4 0:00"]
+  expect attention_list(tab) == ["5 players short Q1 10:00–Q4 0:00"]
   tab.click("Replan")
   tab.click("Redraw the plan")
   tab.click("Done")
@@ -24,8 +19,7 @@ test "a new game keeps the team, and a replan drafts all of it" {
 
 test "every part of the page copes with no players, and the example can be brought back" {
   tab = open_tab("/")
-  choose(tab, "New team")
-  tab.click("Replace")
+  replace_game(tab, "New team")
   expect tab.is_visible("Start with your team") and tab.is_disabled("Mark out")
   for report in ["Players", "Pairs"] {
     tab.click(role(:tab, report))
@@ -35,17 +29,16 @@ test "every part of the page copes with no players, and the example can be broug
   tab.click("Sub card")
   expect tab.texts(css(".sub-card .floor")) == ["? ? ? ? ?"]
   tab.click("Done")
-  choose(tab, "Load the example")
-  tab.click("Replace")
+  replace_game(tab, "Load the example")
   expect totals(tab) == example_totals
 }
 
 test "nothing is replaced if the coach declines, or if another tab has changed the game" {
   (first, second) = (open_tab("/"), open_tab("/"))
-  choose(first, "New team")
+  choose_in_more(first, "New team")
   first.click("Cancel")
   expect totals(first) == example_totals
-  choose(first, "New team")
+  choose_in_more(first, "New team")
   second.press_in("Maya Reyes comes off at Q1 3:00", "right")
   first.click("Replace")
   expect totals(first) == "30 10 26 11 31 12 29 13 26 12"

@@ -3,10 +3,13 @@ import json
 import test_tabs { BrowserTab, css, open_tab }
 import ./rules/fixtures { lock }
 import ./rules/game { Game, example_game }
-import ./testing/acting { drag, move_mark, open_file, set_lock }
+import ./testing/acting {
+  choose_halves, drag, move_mark, open_file, remove_player, replace_game, set_lock,
+}
 import ./testing/games { example_totals, open_game, save_unheard }
 import ./testing/reading {
-  broken_locks, drawn, locks_on, played_until, row_of, saved_text, stints_of, totals,
+  attention_list, broken_locks, drawn, locks_on, played_until, playhead_time, row_of, saved_text,
+  stints_of, totals,
 }
 
 with test_tabs
@@ -24,13 +27,11 @@ fn repeat_and_close(tab: BrowserTab) {
   tab.click("Done")
 }
 
-fn playhead(tab: BrowserTab) -> Text { tab.texts(css(".clock")).join("") }
-
 fn expect_repeated_example(tab: BrowserTab) {
   expect totals(tab) == repeated_totals
   expect stints_of(tab, "Maya Reyes") == [(0, 7), (11, 18), (20, 27), (31, 38)]
   expect stints_of(tab, "Priya Nair") == [(7, 11), (18, 20), (27, 31), (38, 40)]
-  expect tab.texts(css(".attention li")) == [
+  expect attention_list(tab) == [
     "Needs a shooter Q2 6:00–3:00 · Reyes is needed as ball handler",
     "Needs a shooter Q4 6:00–3:00 · Reyes is needed as ball handler",
   ]
@@ -48,7 +49,7 @@ test "the second half follows the first, flaws and all, and the changes are poin
   tab.click("Done")
   expect_repeated_example(tab)
   expect drawn(tab, row_of("Maya Reyes", ".gained")) == [(31, 32)]
-  expect played_until(tab) == "Q1 10:00" and playhead(tab) == "Q1 10:00"
+  expect played_until(tab) == "Q1 10:00" and playhead_time(tab) == "Q1 10:00"
 }
 
 test "a second repeat has nothing to change, and adds no step to Undo" {
@@ -62,9 +63,7 @@ test "a second repeat has nothing to change, and adds no step to Undo" {
 
 test "a repeat pays no heed to Replan from, and brings back a run that's too long" {
   tab = open_tab("/")
-  tab.click("Setup")
-  tab.type("Periods", "Two 20-minute halves")
-  tab.click("Save")
+  choose_halves(tab)
   tab.click("Edit Kit Mbeki")
   tab.type("Longest run", "3")
   tab.click("Save")
@@ -92,13 +91,10 @@ fn expect_refusal(tab: BrowserTab, time: Str) {
 
 test "a first half with a hole is refused, and its first minute is named" {
   tab = open_tab("/")
-  tab.click("Edit Kit Mbeki")
-  tab.click("Remove player")
+  remove_player(tab, "Kit Mbeki")
   expect_refusal(tab, "Q1 5:00")
   expect totals(tab) == "29 11 26 11 31 12 29 13 26"
-  tab.click("More")
-  tab.click("New game, same team")
-  tab.click("Replace")
+  replace_game(tab, "New game, same team")
   expect_refusal(tab, "Q1 10:00")
 }
 
@@ -151,7 +147,7 @@ test "the card has all of the changes and their problems, though the playhead is
   expect tab.texts(css(".trouble"))
     == ["The rest of the game still has 1 problem. See “Needs attention”."]
   tab.click("Done")
-  expect totals(tab) == repeated_totals and playhead(tab) == "Q4 2:00"
+  expect totals(tab) == repeated_totals and playhead_time(tab) == "Q4 2:00"
 }
 
 test "a game that another tab has changed isn't repeated, even if that hasn't been heard yet" {

@@ -1,8 +1,11 @@
 // Replans of games that have locks, as the coach would make them.
 import test_tabs { BrowserTab, css, open_tab }
-import ./testing/acting { mark_out, move_mark, replan_from, set_lock }
+import ./testing/acting { mark_out, move_mark, replace_game, replan_from, set_lock, tick }
 import ./testing/games { example_totals, starters }
-import ./testing/reading { broken_locks, card_heading, locks_on, played_until, stints_of, totals }
+import ./testing/reading {
+  attention_list, broken_locks, card_heading, locks_on, played_until, player_names, stints_of,
+  totals,
+}
 
 with test_tabs
 
@@ -11,7 +14,7 @@ fn plays(tab: BrowserTab, name: Str, start: Int, end: Int) -> Bool {
 }
 
 fn floor_at(tab: BrowserTab, minute: Int) -> List<Text> {
-  tab.texts(css(".chart .name")).filter(name => plays(tab, name, minute, minute + 1))
+  player_names(tab).filter(name => plays(tab, name, minute, minute + 1))
 }
 
 fn replan_and_close(tab: BrowserTab, from: Str) {
@@ -22,10 +25,10 @@ fn replan_and_close(tab: BrowserTab, from: Str) {
 test "the starters open and close the game, in a replan and in the next game's draft" {
   set_time_limit(120s)
   tab = open_tab("/")
-  alerts = tab.texts(css(".attention li"))
+  alerts = attention_list(tab)
   set_lock(tab, starters, "Play", "Q1 10:00", "Q1 6:00")
   set_lock(tab, starters, "Play", "Q4 4:00", "Q4 0:00")
-  expect totals(tab) == example_totals and tab.texts(css(".attention li")) == alerts
+  expect totals(tab) == example_totals and attention_list(tab) == alerts
   replan_and_close(tab, "Q1 10:00")
   expect starters.all(name => plays(tab, name, 0, 4) and plays(tab, name, 36, 40))
   expect tab.is_visible(css(".all-clear"))
@@ -33,9 +36,7 @@ test "the starters open and close the game, in a replan and in the next game's d
   play_locks = locks_on(tab)
   set_lock(tab, ["Kit Mbeki"], "Sit", "Q2 10:00", "Q2 0:00")
   expect play_locks.size == 10 and locks_on(tab).size == 11
-  tab.click("More")
-  tab.click("New game, same team")
-  tab.click("Replace")
+  replace_game(tab, "New game, same team")
   expect totals(tab) == "0 0 0 0 0 0 0 0 0 0" and locks_on(tab) == play_locks
   replan_and_close(tab, "Q1 10:00")
   expect starters.all(name => plays(tab, name, 0, 4) and plays(tab, name, 36, 40))
@@ -82,13 +83,13 @@ test "a locked five starts, even with no shooter" {
   expect tab.texts(css(".sub-card .floor"))[0] == "1 21 35 44 50"
   tab.click("Done")
   expect floor_at(tab, 0) == five and floor_at(tab, 1) == five
-  expect tab.texts(css(".attention li")) == ["Needs a shooter Q1 10:00–8:00"]
+  expect attention_list(tab) == ["Needs a shooter Q1 10:00–8:00"]
 }
 
 test "Sit locks leave a hole, which is filled once one of them is cleared" {
   set_time_limit(120s)
   tab = open_tab("/")
-  names = tab.texts(css(".chart .name"))
+  names = player_names(tab)
   set_lock(tab, names[..6], "Sit", "Q4 1:00", "Q4 0:00")
   replan_and_close(tab, "Q4 1:00")
   expect floor_at(tab, 39) == names[6..] and tab.is_visible("Q4 1:00–0:00: 1 player short")
@@ -156,7 +157,7 @@ test "the card goes by all of her Sit lock, after a reload too, and only until t
 test "Back at starts as not in this game, and only ever has a minute after Out from" {
   tab = open_tab("/")
   tab.click("Mark out")
-  tab.click(css("input[aria-label='Tess Novak']"))
+  tick(tab, "Tess Novak")
   not_back = tab.value("Back at")
   expect tab.attribute(css("[aria-label='Back at'] option:first-child"), "value") == not_back
   tab.type("Out from", "Q4 3:00")

@@ -1,5 +1,6 @@
 import test_tabs { css, open_tab, role }
 import ./rules/player { Player }
+import ./testing/reading { attention_list }
 
 test "players who share a surname are told apart wherever they're named" with test_tabs {
   tab = open_tab("/")
@@ -9,7 +10,7 @@ test "players who share a surname are told apart wherever they're named" with te
     tab.click("Save")
   }
 
-  expect tab.texts(css(".attention li")) == [
+  expect attention_list(tab) == [
     "Needs a shooter Q2 6:00–3:00 · #3 Reyes is needed as ball handler",
     "#24 Cole goes 11 min without rest Q3 1:00–Q4 0:00 · should sit after 8",
   ]

@@ -1,5 +1,5 @@
 import test_tabs { BrowserTab, css, open_tab, role }
-import ../testing/acting { drag, move_mark, point, set_lock }
+import ../testing/acting { choose, drag, move_mark, point, remove_player, set_lock }
 import ../testing/games { example_totals, open_ragged_game }
 import ../testing/reading { drawn, locks_on, stints_of, totals }
 
@@ -10,8 +10,6 @@ fn answers(tab: BrowserTab) -> List<Text> {
   names = tab.texts(css(".answer b"))
   List.filled_by(names.size, i => "{names[i]}: {remarks[i]}")
 }
-
-fn choose(tab: BrowserTab, name: Str) { tab.click(css("[role=menuitem]", showing: name)) }
 
 fn click_at(tab: BrowserTab, name: Str, time: F64) {
   point(tab, name, time)
@@ -158,8 +156,7 @@ test "a stint that's under way is handed over from the mark on, wherever it's cl
 
 test "a hole is filled from the mark on, and what's left of it is a correction of the record" {
   tab = open_tab("/")
-  tab.click("Edit Kit Mbeki")
-  tab.click("Remove player")
+  remove_player(tab, "Kit Mbeki")
   move_mark(tab, 26)
   tab.click("Q3 5:00–0:00: 1 player short")
   expect heading(tab) == ["Who fills the hole?", "Q3 4:00–0:00"]

@@ -1,7 +1,7 @@
-import test_tabs { BrowserTab, css, open_tab, wait }
-import ../testing/acting { drag, hold, point }
+import test_tabs { css, open_tab, wait }
+import ../testing/acting { choose, drag, hold, point, press_times }
 import ../testing/games { example_totals }
-import ../testing/reading { drawn, row_of, stints_of, totals }
+import ../testing/reading { drawn, notices_saying, row_of, stints_of, totals }
 
 with test_tabs
 
@@ -50,29 +50,27 @@ test "sliding a starter's stint, or one that ends the game, opens no hole" {
   expect tab.count(css(".mark.hole")) == 0 and tab.is_disabled("Undo")
 }
 
-fn said(tab: BrowserTab, text: Str) -> Int { tab.count(css(".toast", showing: text)) }
-
 test "a stint that can't slide says why, once for a key that's held down, and again later" {
   why = "Reyes's stint can't slide later: that would leave four on the floor at Q1 10:00."
   tab = open_tab("/")
   tab.focus("Maya Reyes plays Q1 10:00–3:00")
-  for _ in 0..3 { tab.press("right") }
-  expect said(tab, why) == 1 and totals(tab) == example_totals and tab.is_disabled("Undo")
+  press_times(tab, "right", 3)
+  expect notices_saying(tab, why) == 1 and totals(tab) == example_totals and tab.is_disabled("Undo")
   wait(10s)
-  expect said(tab, why) == 0
+  expect notices_saying(tab, why) == 0
   tab.press("right")
   tab.press("left")
-  expect said(tab, why) == 1
-  expect said(tab, "Reyes's stint can't slide earlier: it starts at the tip.") == 1
+  expect notices_saying(tab, why) == 1
+  expect notices_saying(tab, "Reyes's stint can't slide earlier: it starts at the tip.") == 1
 }
 
 test "a drag says why its stint stayed put, and says nothing if it slid" {
   tab = open_tab("/")
   drag(tab, "Priya Nair", 9.0, 11.0)
   tab.press_in("Kit Mbeki plays Q3 5:00–0:00", "left")
-  expect said(tab, "can't slide") == 0
+  expect notices_saying(tab, "can't slide") == 0
   drag(tab, "Maya Reyes", 35.0, 37.0)
-  expect said(tab, "Reyes's stint can't slide later: it ends at the final horn.") == 1
+  expect notices_saying(tab, "Reyes's stint can't slide later: it ends at the final horn.") == 1
 }
 
 test "Escape abandons a drag" {
@@ -119,7 +117,7 @@ test "the arrow keys move an edge, which keeps its partner as it passes other su
 
   // On the way, this passes three other substitutions.
   tab.focus("Jo Whitaker goes in at Q1 1:00")
-  for _ in 0..4 { tab.press("right") }
+  press_times(tab, "right", 4)
   expect stints_of(tab, "Sam Lind")[0] == (5, 13)
   expect stints_of(tab, "Dani Brooks")[0] == (7, 12)
 }
@@ -127,7 +125,7 @@ test "the arrow keys move an edge, which keeps its partner as it passes other su
 test "the arrow keys slide a stint" {
   tab = open_tab("/")
   tab.focus("Kit Mbeki plays Q3 5:00–0:00")
-  for _ in 0..2 { tab.press("left") }
+  press_times(tab, "left", 2)
   expect stints_of(tab, "Kit Mbeki")[2] == (23, 28)
   expect stints_of(tab, "Ada Okafor")[2..4] == [(17, 23), (28, 34)]
 }
@@ -135,18 +133,18 @@ test "the arrow keys slide a stint" {
 test "a key that's held down stops when its stint is gone" {
   tab = open_tab("/")
   tab.focus("Priya Nair goes in at Q1 3:00")
-  for _ in 0..6 { tab.press("right") }
+  press_times(tab, "right", 6)
   expect stints_of(tab, "Priya Nair") == [(18, 20), (27, 32)]
 }
 
 test "an edge keeps an unlikely partner as it passes a likelier one" {
   tab = open_tab("/")
   drag(tab, "Sam Lind", 13.5, 16.5)
-  tab.click(css("[role=menuitem]", showing: "Imani Cole"))
+  choose(tab, "Imani Cole")
 
   // Whitaker, who is a shooter as Lind is, comes off at Q2 6:00.
   tab.focus("Sam Lind goes in at Q2 7:00")
-  for _ in 0..2 { tab.press("right") }
+  press_times(tab, "right", 2)
   expect stints_of(tab, "Imani Cole")[1] == (12, 15)
   expect stints_of(tab, "Jo Whitaker")[1] == (9, 14)
 }
@@ -154,16 +152,16 @@ test "an edge keeps an unlikely partner as it passes a likelier one" {
 test "a key that's held down stops when its stint joins another" {
   tab = open_tab("/")
   tab.focus("Priya Nair plays Q2 2:00–0:00")
-  for _ in 0..9 { tab.press("left") }
+  press_times(tab, "left", 9)
   expect stints_of(tab, "Priya Nair") == [(7, 13), (27, 32)]
 }
 
 test "a stint that's slid by the keys keeps its substitutes as it passes likelier ones" {
   tab = open_tab("/")
   drag(tab, "Sam Lind", 13.5, 16.5)
-  tab.click(css("[role=menuitem]", showing: "Imani Cole"))
+  choose(tab, "Imani Cole")
   tab.focus("Sam Lind plays Q2 7:00–3:00")
-  for _ in 0..2 { tab.press("right") }
+  press_times(tab, "right", 2)
   expect stints_of(tab, "Imani Cole")[1] == (12, 15)
   expect stints_of(tab, "Jo Whitaker")[1] == (9, 14)
 }
@@ -173,7 +171,7 @@ test "an edge with no substitute doesn't pick one up as it passes a substitution
 
   // Lind, who has the same roles, goes in for Whitaker at Q4 6:00.
   tab.focus("Maya Reyes comes off at Q4 0:00")
-  for _ in 0..7 { tab.press("left") }
+  press_times(tab, "left", 7)
   expect stints_of(tab, "Sam Lind")[2] == (34, 36)
   expect drawn(tab, css(".mark.hole")) == [(33, 40)]
 }

@@ -1,10 +1,11 @@
 // Holds each arrow key down on every edge and stint of the example, and compares that with a drag.
 import random
-import test_tabs { BrowserTab, css, open_tab }
+import test_tabs { css, open_tab }
 import ../rules/drags { after_drag, targets_in }
 import ../rules/fixtures { drawn_plan }
 import ../rules/game { Game, example_game }
 import ../rules/nudging { Target }
+import ../testing/acting { press_times }
 import ../testing/games { save_elsewhere }
 import ../testing/reading { saved_game, totals }
 import ./gestures { edge_id, stint_id, track_id }
@@ -68,17 +69,13 @@ test "presses out past the end of a drag and back again keep to that drag, in dr
   }
 }
 
-fn press(tab: BrowserTab, key: Str, times: Int) {
-  for _ in 0..times { tab.press(key) }
-}
-
 test "presses stop where a drag would, and one that can't move isn't counted" {
   tab = open_tab("/")
   tab.focus("Imani Cole goes in at Q2 8:00")
-  press(tab, "right", 3)
+  press_times(tab, "right", 3)
   expect tab.is_focused("Imani Cole goes in at Q2 6:00")
   expect totals(tab) == "29 11 26 11 29 14 29 13 26 12"
-  press(tab, "left", 2)
+  press_times(tab, "left", 2)
   expect saved_game(tab).plan == example_game().plan
 }
 
@@ -93,7 +90,7 @@ test "leaving an edge and coming back starts a new drag, with the next substitut
 test "a press back moves at once, even if the presses have used up the edge" {
   tab = open_tab("/")
   tab.focus("Dani Brooks comes off at Q2 8:00")
-  press(tab, "right", 3)
+  press_times(tab, "right", 3)
   expect totals(tab) == "29 11 26 11 29 14 29 13 26 12"
   tab.press("left")
   expect tab.is_focused("Dani Brooks comes off at Q2 7:00")
@@ -104,7 +101,7 @@ test "a press back moves at once, even if the presses have used up the edge" {
 test "a stint that has joined another comes away again, unless the row was left or Undo was used" {
   tab = open_tab("/")
   tab.focus("Priya Nair plays Q2 2:00–0:00")
-  press(tab, "left", 8)
+  press_times(tab, "left", 8)
   tab.press("right")
   expect tab.is_focused("Priya Nair plays Q2 8:00–6:00")
   tab.press("left")
@@ -123,7 +120,7 @@ test "a stint that has joined another comes away again, unless the row was left 
 test "a stint stops where its substitute runs out, until it's left and come back to" {
   tab = open_tab("/")
   tab.focus("Imani Cole plays Q2 8:00–Q3 5:00")
-  press(tab, "right", 3)
+  press_times(tab, "right", 3)
   expect tab.is_focused("Imani Cole plays Q2 6:00–Q3 3:00")
   for key in ["tab", "shift+tab", "right"] { tab.press(key) }
   expect tab.is_focused("Imani Cole plays Q2 5:00–Q3 2:00")

@@ -2,7 +2,7 @@ import json
 import test_tabs { BrowserTab, css, open_tab }
 import ../rules/clock { Minute }
 import ../rules/game { Game, example_game }
-import ../testing/acting { drag, move_mark }
+import ../testing/acting { choose_halves, drag, move_mark, replace_game }
 import ../testing/games { example_totals, open_game, save_unheard }
 import ../testing/reading { drawn, played_until, saved_text, totals }
 
@@ -34,21 +34,19 @@ test "the mark's time stays inside the chart at either end" {
 
 test "a new game, a new team and the example start at the tip" {
   tab = open_played_until(20)
-  tab.click("More")
-  tab.click(each("New game, same team", "New team", "Load the example"))
-  tab.click("Replace")
+  replace_game(tab, each("New game, same team", "New team", "Load the example"))
   expect saved_text(tab)?.ends_with(`"played_until":0}`) == true
 }
 
 // Moves the pointer to a time on the clock, in the mark's lane.
-fn point(tab: BrowserTab, time: F64) {
+fn point_in_lane(tab: BrowserTab, time: F64) {
   tab.point_at(css(".lane"), tab.bounding_box(css(".lane")).width * time / 40.0, 12.0)
 }
 
-fn hold(tab: BrowserTab, from: F64, to: F64) {
-  point(tab, from)
+fn hold_in_lane(tab: BrowserTab, from: F64, to: F64) {
+  point_in_lane(tab, from)
   tab.pointer_down()
-  point(tab, to)
+  point_in_lane(tab, to)
 }
 
 test "the keys move the mark either way, as far as the tip and the last minute" {
@@ -77,11 +75,11 @@ test "the keys move the mark either way, as far as the tip and the last minute" 
 
 test "a drag of the mark shows as it goes, stops at either end, and is one step to undo" {
   tab = open_played_until(20)
-  hold(tab, 20.6, 41.5)
+  hold_in_lane(tab, 20.6, 41.5)
   expect played_until(tab) == "Q4 1:00"
-  point(tab, -2.0)
+  point_in_lane(tab, -2.0)
   expect played_until(tab) == "Q1 10:00"
-  point(tab, 13.6)
+  point_in_lane(tab, 13.6)
   expect drawn(tab, css(".played")) == [(0, 13)]
   tab.pointer_up()
   expect played_until(tab) == "Q2 7:00" and totals(tab) == example_totals
@@ -91,9 +89,9 @@ test "a drag of the mark shows as it goes, stops at either end, and is one step 
 
 test "a click on the mark, or a drag of it that's abandoned, changes nothing" {
   tab = open_played_until(20)
-  hold(tab, 21.0, 21.0)
+  hold_in_lane(tab, 21.0, 21.0)
   tab.pointer_up()
-  hold(tab, 20.0, 30.0)
+  hold_in_lane(tab, 20.0, 30.0)
   tab.press("right")
   tab.press("escape")
   tab.pointer_up()
@@ -102,7 +100,7 @@ test "a click on the mark, or a drag of it that's abandoned, changes nothing" {
 
 test "a click in the lane puts the mark at the nearest minute, and a finger can drag it" {
   tab = open_tab("/")
-  hold(tab, 24.7, 24.7)
+  hold_in_lane(tab, 24.7, 24.7)
   tab.pointer_up()
   expect played_until(tab) == "Q3 5:00"
   minute = tab.bounding_box(css(".lane")).width / 40.0
@@ -145,8 +143,6 @@ test "the played part can be edited by hand, and neither that nor Setup moves th
   move_mark(tab, 20)
   drag(tab, "Maya Reyes", 7.0, 8.0)
   expect totals(tab) == "30 10 26 11 31 12 29 13 26 12" and played_until(tab) == "Q3 10:00"
-  tab.click("Setup")
-  tab.type("Periods", "Two 20-minute halves")
-  tab.click("Save")
+  choose_halves(tab)
   expect played_until(tab) == "H2 20:00"
 }

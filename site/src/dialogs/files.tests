@@ -1,7 +1,10 @@
 import test_tabs { css, open_tab, role }
 import ../rules/fixtures { lock, saved_with_no_locks, saved_with_no_mark }
 import ../rules/game { Game, example_game }
-import ../testing/acting { drop_file, open_file, open_files, set_lock }
+import ../testing/acting {
+  choose_halves, choose_in_more, drop_file, open_file, open_files, remove_player, replace_game,
+  set_lock,
+}
 import ../testing/games { example_totals, open_game }
 import ../testing/reading { locks_on, played_until, saved_text, totals }
 
@@ -63,9 +66,7 @@ test "a game's file has its mark, and a new team starts at the tip" {
   open_files(tab)
   tab.click("Download this game")
   tab.click("Close")
-  tab.click("More")
-  tab.click("New team")
-  tab.click("Replace")
+  replace_game(tab, "New team")
   tab.click("Add player")
   tab.type("Name", "Jo Lee")
   tab.type("Number", "5")
@@ -79,19 +80,15 @@ test "locks follow their player through edits to the team, a reload and a file" 
   tab = open_tab("/")
   set_lock(tab, ["Imani Cole"], "Play", "Q4 4:00", "Q4 0:00")
   set_lock(tab, ["Sam Lind"], "Sit", "Q1 5:00", "Q1 1:00")
-  tab.click("More")
-  tab.click("Reorder players")
+  choose_in_more(tab, "Reorder players")
   tab.focus(css("dialog li:nth-child(5) button"))
   for key in ["space", "up", "up", "up", "up", "space"] { tab.press(key) }
   tab.click("Done")
-  tab.click("Edit Priya Nair")
-  tab.click("Remove player")
+  remove_player(tab, "Priya Nair")
   tab.click("Edit Sam Lind")
   tab.type("Number", "2")
   tab.click("Save")
-  tab.click("Setup")
-  tab.type("Periods", "Two 20-minute halves")
-  tab.click("Save")
+  choose_halves(tab)
   tab.reload()
   expected: List<Text> = ["Imani Cole must play H2 4:00–0:00", "Sam Lind must sit H1 15:00–11:00"]
   expect locks_on(tab) == expected
@@ -99,9 +96,7 @@ test "locks follow their player through edits to the team, a reload and a file" 
   open_files(tab)
   tab.click("Download this game")
   tab.click("Close")
-  tab.click("More")
-  tab.click("New team")
-  tab.click("Replace")
+  replace_game(tab, "New team")
   expect locks_on(tab).is_empty()
   open_file(tab, tab.downloads()[0].body)
   expect locks_on(tab) == expected

@@ -1,7 +1,7 @@
 import json
 import test_tabs { BrowserTab, css, open_tab, role }
 import ../rules/game { example_game }
-import ../testing/acting { set_lock }
+import ../testing/acting { set_lock, tick }
 import ../testing/games { example_totals, save_unheard, starters }
 import ../testing/reading { locks_on, saved_text, totals }
 
@@ -72,7 +72,7 @@ test "the menu of a stint or a rest opens the form for its minutes, all by keybo
 test "the form doesn't lock a game that another tab has changed, even if that hasn't been heard yet" {
   tab = open_tab("/")
   tab.click("Locks")
-  tab.click(css("input[aria-label='Kit Mbeki']"))
+  tick(tab, "Kit Mbeki")
   var newer = example_game()
   newer.plan.remove_player(9)
   save_unheard(tab, newer)

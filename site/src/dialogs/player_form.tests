@@ -1,4 +1,5 @@
 import test_tabs { BrowserTab, css, open_tab, role }
+import ../testing/acting { remove_player, tick }
 import ../testing/games { example_totals }
 import ../testing/reading { drawn, row_of, totals }
 
@@ -13,8 +14,8 @@ test "new players join the chart with no minutes, until the team is full" {
   set_time_limit(120s)
   tab = open_tab("/")
   tab.click("Add player")
-  tab.click(css("input[aria-label='Rim protector']"))
-  tab.click(css("input[aria-label='Shooter']"))
+  tick(tab, "Rim protector")
+  tick(tab, "Shooter")
   for jersey in ["0", "00", "7", "8"] {
     fill_in(tab, "Walk-on {jersey}", jersey)
     tab.click("Save and add another")
@@ -57,7 +58,7 @@ test "each mistake is explained, and nothing is saved" {
 test "a player's new roles and limits are checked against the plan" {
   tab = open_tab("/")
   tab.click("Edit Dani Brooks")
-  tab.click(css("input[aria-label='Shooter']"))
+  tick(tab, "Shooter")
   tab.type("Minute limit", "10")
   tab.type("Longest run", "4")
   tab.click("Save")
@@ -70,8 +71,7 @@ test "a player's new roles and limits are checked against the plan" {
 
 test "a player who's removed leaves holes, and Undo brings them back" {
   tab = open_tab("/")
-  tab.click("Edit Kit Mbeki")
-  tab.click("Remove player")
+  remove_player(tab, "Kit Mbeki")
   expect drawn(tab, css(".mark.hole")) == [(5, 9), (14, 17), (25, 30)]
   tab.click("Undo")
   expect totals(tab) == example_totals
@@ -87,8 +87,7 @@ test "a form that's saved as it opened changes nothing" {
 
 test "Undo's key does nothing while a form is open, since it could change whose row the form has" {
   tab = open_tab("/")
-  tab.click("Edit Maya Reyes")
-  tab.click("Remove player")
+  remove_player(tab, "Maya Reyes")
   tab.click("Edit Sam Lind")
   tab.press_in("Save", "ctrl+z")
   tab.click("Remove player")

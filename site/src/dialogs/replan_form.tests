@@ -1,17 +1,18 @@
 import json
 import test_tabs { BrowserTab, css, open_tab }
 import ../rules/game { Game, example_game }
-import ../testing/acting { mark_out, move_mark, replan_from }
+import ../testing/acting { mark_out, move_mark, replan_from, tick }
 import ../testing/games { example_totals, open_ragged_game, save_unheard }
 import ../testing/reading {
-  card_heading, drawn, played_until, row_of, saved_text, stints_of, totals,
+  attention_list, card_heading, drawn, played_until, player_names, row_of, saved_text, stints_of,
+  totals,
 }
 
 with test_tabs
 
 // Everyone's stints as they're drawn, cut off at a time.
 fn chart_until(tab: BrowserTab, time: Int) -> List<List<(Int, Int)>> {
-  tab.texts(css(".chart .name")).map(name => {
+  player_names(tab).map(name => {
     stints_of(tab, name).filter(stint => stint.0 < time).map(stint => (stint.0, min(stint.1, time)))
   })
 }
@@ -82,7 +83,7 @@ test "the form starts at the playhead, needs a player, and can be canceled" {
   tab.type("Game clock", "25")
   tab.click("Mark out")
   expect tab.value("Out from") == "25" and tab.is_disabled("Mark out and replan")
-  tab.click(css("input[aria-label='Sam Lind']"))
+  tick(tab, "Sam Lind")
   tab.click("Cancel")
   expect tab.is_disabled("Undo")
 }
@@ -194,14 +195,13 @@ test "after a replan at halftime and a reload, a second replan spares the first 
   tab.click("Redraw the plan")
   expect stints_of(tab, "Dani Brooks").has((14, 17))
   expect chart_until(tab, 20) == past
-  expect tab.texts(css(".attention li"))
-    == ["Needs a shooter Q2 6:00–3:00 · Reyes is needed as ball handler"]
+  expect attention_list(tab) == ["Needs a shooter Q2 6:00–3:00 · Reyes is needed as ball handler"]
 }
 
 // Opens either form, and returns the name of its field for the minute.
 fn open_form(tab: BrowserTab, is_mark_out: Bool) -> Text {
   tab.click(if is_mark_out { "Mark out" } else { "Replan" })
-  if is_mark_out { tab.click(css("input[aria-label='Sam Lind']")) }
+  if is_mark_out { tick(tab, "Sam Lind") }
   if is_mark_out { "Out from" } else { "Replan from" }
 }
 

@@ -2,11 +2,32 @@
 import test_tabs { BrowserTab, css }
 import ./reading { row_of }
 
+pub fn press_times(tab: BrowserTab, key: Str, times: Int) {
+  for _ in 0..times { tab.press(key) }
+}
+
+// Clicks a form's checkbox or radio button.
+pub fn tick(tab: BrowserTab, label: Str) { tab.click(css("input[aria-label='{label}']")) }
+
+// Picks from the menu that's open.
+pub fn choose(tab: BrowserTab, name: Str) { tab.click(css("[role=menuitem]", showing: name)) }
+
+pub fn remove_player(tab: BrowserTab, name: Str) {
+  tab.click("Edit {name}")
+  tab.click("Remove player")
+}
+
+pub fn choose_halves(tab: BrowserTab) {
+  tab.click("Setup")
+  tab.type("Periods", "Two 20-minute halves")
+  tab.click("Save")
+}
+
 // Moves the mark from the keyboard, in a game of quarters.
 pub fn move_mark(tab: BrowserTab, minute: Int) {
   tab.press_in(css(".flag"), "home")
-  for _ in 0..minute / 10 { tab.press("pageup") }
-  for _ in 0..minute % 10 { tab.press("right") }
+  press_times(tab, "pageup", minute / 10)
+  press_times(tab, "right", minute % 10)
 }
 
 // Moves the pointer to a time on the clock, in a player's row.
@@ -30,7 +51,7 @@ pub fn drag(tab: BrowserTab, name: Str, from: F64, to: F64) {
 // `kind` is "Play", "Sit" or "No lock". The form stays open if it refuses.
 pub fn set_lock(tab: BrowserTab, names: [Text], kind: Str, from: Str, until: Str) {
   tab.click("Locks")
-  for name in names + [Text(kind)] { tab.click(css("input[aria-label='{name}']")) }
+  for name in names + [Text(kind)] { tick(tab, name) }
   tab.type("From", from)
   tab.type("Until", until)
   tab.click(css(".lock-form .primary"))
@@ -46,16 +67,24 @@ pub fn replan_from(tab: BrowserTab, from: Str) {
 // With `back_at`, she only sits until then. This leaves the card open.
 pub fn mark_out(tab: BrowserTab, name: Str, from: Str, back_at: Str? = none) {
   tab.click("Mark out")
-  tab.click(css("input[aria-label='{name}']"))
+  tick(tab, name)
   tab.type("Out from", from)
   if back_at is some(time) { tab.type("Back at", time) }
   tab.click("Mark out and replan")
 }
 
-pub fn open_files(tab: BrowserTab) {
+pub fn choose_in_more(tab: BrowserTab, item: Str) {
   tab.click("More")
-  tab.click("Save or open a file")
+  tab.click(item)
 }
+
+// `item` is one of those in the ⋯ menu that start another game.
+pub fn replace_game(tab: BrowserTab, item: Str) {
+  choose_in_more(tab, item)
+  tab.click("Replace")
+}
+
+pub fn open_files(tab: BrowserTab) { choose_in_more(tab, "Save or open a file") }
 
 pub fn drop_file(tab: BrowserTab, body: [u8]) {
   tab.add_file("game.json", "application/json", body)

@@ -3,6 +3,8 @@ import json
 import test_tabs { BrowserTab, css }
 import ../rules/game { Game }
 
+pub fn player_names(tab: BrowserTab) -> List<Text> { tab.texts(css(".chart .name")) }
+
 pub fn row_of(name: Str, inner: Str) -> Text { css("[role=group][aria-label='{name}'] {inner}") }
 
 // The minutes that the matches cover, measured from how they're drawn.
@@ -24,15 +26,17 @@ pub fn stints_of(tab: BrowserTab, name: Str) -> List<(Int, Int)> {
 
 // Every lock on the chart, as a screen reader says it.
 pub fn locks_on(tab: BrowserTab) -> List<Text> {
-  tab.texts(css(".chart .name")).flat_map(name => {
+  player_names(tab).flat_map(name => {
     List.filled_by(tab.count(row_of(name, ".lock")), i => {
       tab.name_of(row_of(name, ":nth-child({i + 1} of .lock)"))
     })
   })
 }
 
+pub fn attention_list(tab: BrowserTab) -> List<Text> { tab.texts(css(".attention li")) }
+
 pub fn broken_locks(tab: BrowserTab) -> List<Text> {
-  tab.texts(css(".attention li")).filter(text => text.contains("lock is broken"))
+  attention_list(tab).filter(text => text.contains("lock is broken"))
 }
 
 // Each player's minutes, in the chart's order.
@@ -40,6 +44,10 @@ pub fn totals(tab: BrowserTab) -> Text { tab.texts(css(".chart .total b")).join(
 
 // The time that the "played until" mark shows.
 pub fn played_until(tab: BrowserTab) -> Text { tab.texts(css(".flag")).join(" ") }
+
+pub fn playhead_time(tab: BrowserTab) -> Text { tab.texts(css(".clock")).join("") }
+
+pub fn notices_saying(tab: BrowserTab, text: Str) -> Int { tab.count(css(".toast", showing: text)) }
 
 // The heading of the card that's open.
 pub fn card_heading(tab: BrowserTab) -> Text { tab.texts(css(".sub-card hgroup p")).join("") }
