@@ -1,7 +1,7 @@
 import test_tabs { css, open_tab, role }
-import ./testing/acting { choose_in_more, replace_game }
+import ./testing/acting { choose_in_more, mark_out, replace_game, set_lock }
 import ./testing/games { example_totals }
-import ./testing/reading { attention_list, totals }
+import ./testing/reading { attention_list, locks_on, played_until, playhead_time, totals }
 
 with test_tabs
 
@@ -42,4 +42,17 @@ test "nothing is replaced if the coach declines, or if another tab has changed t
   second.press_in("Maya Reyes comes off at Q1 3:00", "right")
   first.click("Replace")
   expect totals(first) == "30 10 26 11 31 12 29 13 26 12"
+}
+
+test "a new game starts at the tip, without the Play lock that Mark out has dropped" {
+  set_time_limit(120s)
+  tab = open_tab("/")
+  set_lock(tab, ["Maya Reyes", "Imani Cole"], "Play", "Q4 4:00", "Q4 0:00")
+  mark_out(tab, "Maya Reyes", "Q4 8:00")
+  tab.click("Done")
+  tab.type("Game clock", "35")
+  expect playhead_time(tab) == "Q4 5:00" and played_until(tab) == "Q4 8:00"
+  replace_game(tab, "New game, same team")
+  expect locks_on(tab) == ["Imani Cole must play Q4 4:00–0:00"]
+  expect playhead_time(tab) == "Q1 10:00" and played_until(tab) == "Q1 10:00"
 }

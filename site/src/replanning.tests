@@ -170,3 +170,14 @@ test "Back at starts as not in this game, and only ever has a minute after Out f
   tab.click("Mark out and replan")
   expect card_heading(tab).ends_with("Tess Novak is out from Q4 2:00") and locks_on(tab).is_empty()
 }
+
+test "an earlier Back at doesn't shorten the Sit lock that she already has" {
+  set_time_limit(120s)
+  tab = open_tab("/")
+  mark_out(tab, "Maya Reyes", "Q2 7:00", back_at: "Q4 10:00")
+  tab.click("Done")
+  mark_out(tab, "Maya Reyes", "Q2 7:00", back_at: "Q3 10:00")
+  expect card_heading(tab) == "Harbor State vs. Northfield · Maya Reyes may return at Q4 10:00"
+  tab.click("Done")
+  expect locks_on(tab) == ["Maya Reyes must sit Q2 7:00–Q3 0:00"]
+}

@@ -1,9 +1,9 @@
 import json
-import test_tabs { TabStorageArea, open_blank_tab, open_tab }
+import test_tabs { TabStorageArea, css, open_blank_tab, open_tab }
 import ./rules/fixtures { saved_with_no_mark }
-import ./testing/acting { drag, hold, point }
+import ./testing/acting { drag, hold, point, remove_player }
 import ./testing/games { example_totals }
-import ./testing/reading { played_until, totals }
+import ./testing/reading { played_until, player_names, totals }
 
 with test_tabs
 
@@ -113,4 +113,18 @@ test "planning goes on when the browser can't save" {
   tab.press_in("Maya Reyes comes off at Q1 3:00", "right")
   tab.press("right")
   expect totals(tab) == moved_totals
+}
+
+test "Undo goes back 200 changes and no further, and each press of a key is one" {
+  set_time_limit(300s)
+  (presses, expected) = each((199, Text(example_totals)), (200, Text("29 11 26 11 31 12 29 13 26")))
+  tab = open_tab("/")
+  remove_player(tab, "Kit Mbeki")
+  tab.focus(css(".flag"))
+  for press in 0..presses {
+    tab.press(if press % 2 == 0 { "right" } else { "left" })
+  }
+
+  while tab.is_enabled("Undo") { tab.click("Undo") }
+  expect totals(tab) == expected and player_names(tab).has("Kit Mbeki") == (presses == 199)
 }

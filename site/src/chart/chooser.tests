@@ -1,7 +1,7 @@
 import test_tabs { BrowserTab, css, open_tab, role }
 import ../testing/acting { choose, drag, move_mark, point, remove_player, set_lock }
 import ../testing/games { example_totals, open_ragged_game }
-import ../testing/reading { drawn, locks_on, stints_of, totals }
+import ../testing/reading { drawn, locks_on, player_names, stints_of, totals }
 
 with test_tabs
 
@@ -186,4 +186,30 @@ test "a stint that's drawn across the mark keeps its minutes, and the menu warns
   expect heading(tab) == ["Who comes off for Haddad?", "Q3 7:00–3:00", warning]
   choose(tab, "Tess Novak")
   expect stints_of(tab, "Noor Haddad")[2] == (23, 32)
+}
+
+test "a key in a rest proposes three minutes from the playhead, which can fill part of a hole" {
+  tab = open_tab("/")
+  remove_player(tab, "Kit Mbeki")
+  tab.type("Game clock", "5")
+  tab.press_in("Ada Okafor rests Q1 5:00–1:00", "enter")
+  expect heading(tab) == ["Who comes off for Okafor?", "Q1 5:00–2:00"]
+  expect answers(tab)[0] == "Nobody: fill the hole: over the limit · too long without rest"
+  choose(tab, "Nobody: fill the hole")
+  expect totals(tab) == "29 11 26 11 31 12 29 13 29"
+  expect drawn(tab, css(".mark.hole")) == [(8, 9), (14, 17), (25, 30)]
+}
+
+test "with nobody on the bench, the menu says so and has no choices" {
+  set_time_limit(120s)
+  tab = open_tab("/")
+  kept: List<Text> = ["Maya Reyes", "Jo Whitaker", "Imani Cole", "Tess Novak"]
+  for name in player_names(tab) {
+    if not kept.has(name) { remove_player(tab, name) }
+  }
+
+  tab.click("Q1 10:00–5:00: 1 player short")
+  expect tab.is_visible("Nobody is left on the bench.") and tab.count(role(:menuitem)) == 0
+  tab.press("escape")
+  expect tab.count(role(:menu)) == 0 and totals(tab) == "29 26 31 29"
 }

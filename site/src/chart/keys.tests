@@ -7,7 +7,7 @@ import ../rules/game { Game, example_game }
 import ../rules/nudging { Target }
 import ../testing/acting { press_times }
 import ../testing/games { save_elsewhere }
-import ../testing/reading { saved_game, totals }
+import ../testing/reading { saved_game, stints_of, totals }
 import ./gestures { edge_id, stint_id, track_id }
 
 with test_tabs
@@ -124,4 +124,13 @@ test "a stint stops where its substitute runs out, until it's left and come back
   expect tab.is_focused("Imani Cole plays Q2 6:00–Q3 3:00")
   for key in ["tab", "shift+tab", "right"] { tab.press(key) }
   expect tab.is_focused("Imani Cole plays Q2 5:00–Q3 2:00")
+}
+
+test "a stint that has gone as far as its substitutes allow says nothing, and Undo takes one press" {
+  tab = open_tab("/")
+  tab.focus("Imani Cole plays Q2 8:00–Q3 5:00")
+  press_times(tab, "right", 3)
+  expect stints_of(tab, "Imani Cole")[1] == (14, 27) and tab.count(css(".toast")) == 0
+  tab.click("Undo")
+  expect stints_of(tab, "Imani Cole")[1] == (13, 26)
 }

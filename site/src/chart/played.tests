@@ -146,3 +146,19 @@ test "the played part can be edited by hand, and neither that nor Setup moves th
   choose_halves(tab)
   expect played_until(tab) == "H2 20:00"
 }
+
+test "in a game of halves, Page Up and Page Down go by a half, as far as they can" {
+  tab = open_tab("/")
+  choose_halves(tab)
+  tab.focus(css(".flag"))
+  for (key, time) in [
+    ("right", "H1 19:00"),
+    ("pageup", "H2 19:00"),
+    ("pageup", "H2 1:00"),
+    ("pagedown", "H1 1:00"),
+    ("pagedown", "H1 20:00"),
+  ] {
+    tab.press(key)
+    expect played_until(tab) == time
+  }
+}
