@@ -1,12 +1,11 @@
 // The list of what's wrong with the plan.
 import icons { Icon }
-import ./chart/gestures
 import ./rules/alerts { Alert, alerts }
 import ./session
 import ./words
 
 pub view Attention() {
-  live found = alerts(session.plan, session.game.needs, gestures.played_until)
+  live found = alerts(session.plan, session.game.needs, session.played_until)
 
   <section class="panel attention">
     <h2>

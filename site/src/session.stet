@@ -4,7 +4,6 @@ import extra/undo
 import ./rules/clock { Minute }
 import ./rules/game { Game, example_game }
 import ./rules/lineups
-import ./rules/plan { Plan }
 
 // The game is kept in the area that outlasts a crash. Until it's first saved there, the page shows
 // the one that an earlier version left in ordinary storage, if there is one.
@@ -21,17 +20,20 @@ pub var outside_changes = 0
 // The minute that the coach is looking at.
 pub var playhead: Minute = 0
 
-// While a drag is under way, the whole page shows what letting go would do.
-var preview: Plan? = none
+// While a drag is under way, the game as letting go would leave it.
+var preview: Game? = none
 
 pub live game = @saved.value
 pub live is_unreadable = @saved.is_unreadable or (@saved.found is none and @inherited.is_unreadable)
 pub live has_older_game = @inherited.found is not none
 pub live can_undo = @history.can_undo()
 pub live can_redo = @history.can_redo()
-pub live plan = @preview else @game.plan
 pub live has_locks = @game.plan.rows.any(row => row.has_locks())
 pub live periods = @game.periods
+
+// The page draws these, which follow a drag. An edit starts from `game`, which doesn't.
+pub live plan = if @preview is some(dragged) { dragged.plan } else { @game.plan }
+pub live played_until = @preview?.played_until else @game.played_until
 pub live shifts = lineups.shifts(@plan, @game.needs)
 pub live holes = lineups.holes(@plan)
 
@@ -43,7 +45,7 @@ pub fn jump_to(minute: Minute) {
   Window.scroll_into_view("playhead")
 }
 
-pub fn show_preview(take plan: Plan?) { @preview = plan }
+pub fn show_preview(take dragged: Game?) { @preview = dragged }
 
 // Makes a change as one step that can be undone, and saves it.
 pub fn change(make_change: fn(edit Game)) {

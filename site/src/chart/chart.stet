@@ -62,8 +62,8 @@ pub view Chart() {
 // What runs down behind every row.
 view Backdrop() {
   <div class="backdrop" aria-hidden="true">
-    if gestures.played_until > 0 {
-      <Placed span={Span { start: 0, end: gestures.played_until }} class="played"/>
+    if session.played_until > 0 {
+      <Placed span={Span { start: 0, end: session.played_until }} class="played"/>
     }
     for period in session.periods.spans() key period.start {
       <Placed span={period} class="period"/>

@@ -28,9 +28,6 @@ var pressed_at = 0.0
 
 pub var drawing: (PlayerIndex, Span)? = none
 
-// Where the flag has been dragged to.
-var carried_to: Minute? = none
-
 // The substitution that was last pointed at or moved.
 var marked: Substitution? = none
 
@@ -45,7 +42,6 @@ live drag = dragging.drag<Grip>(
 )
 
 pub live is_dragging = @held is not none
-pub live played_until = @carried_to else session.game.played_until
 
 // The substitution whose two edges are shown joined.
 pub live link = if @marked is some(it) and is_drawn(session.plan, it) { some(it) } else { none }
@@ -118,16 +114,16 @@ fn lift(grip: Grip) {
 fn follow() {
   grip = @held else return
   minutes = minutes_dragged()
-  var plan = session.game.plan
+  var game = session.game
   match grip {
-    :edge(substitution) => @marked = move_by(edit plan, substitution, minutes)
-    :stint(player, stint) => slide(edit plan, player, stint, minutes)
+    :edge(substitution) => @marked = move_by(edit game.plan, substitution, minutes)
+    :stint(player, stint) => slide(edit game.plan, player, stint, minutes)
     :rest(player, rest) =>
       @drawing = (player, drawn_in(rest, @pressed_at, clock_at(@drag.pointer.x)))
-    :flag => @carried_to = nearest_minute(F64(session.game.played_until + minutes))
+    :flag => game.played_until = nearest_minute(F64(game.played_until + minutes))
   }
 
-  session.show_preview(plan)
+  session.show_preview(game)
 }
 
 fn minutes_dragged() -> Int {
@@ -155,8 +151,8 @@ pub fn click_rest(player: PlayerIndex, rest: Span, event: PointerEvent) {
 fn drop() {
   if @drawing is some((player, span)) {
     chooser.ask_at(:on(player), span, @drag.pointer.x, @drag.pointer.y)
-  } else if @carried_to is some(minute) {
-    put_flag_at(minute)
+  } else if @held is some(:flag) {
+    put_flag_at(session.played_until)
   } else {
     if @held is some(:stint(player, stint)) { obstacles.explain(player, stint, minutes_dragged()) }
     plan = session.plan
@@ -170,7 +166,6 @@ fn let_go() {
   if @is_dragging { @marked = none }
   @held = none
   @drawing = none
-  @carried_to = none
   session.show_preview(none)
 }
 

@@ -4,12 +4,11 @@ import ../rules/clock { Span, game_minutes }
 import ../rules/player { Lock, Row }
 import ../rules/runs { runs }
 import ../session
-import ./gestures
 import ./placed { Placed }
 
 pub view Locks(row: Row) {
   for lock in Lock.all key lock {
-    broken = row.broken_spans(lock, gestures.played_until)
+    broken = row.broken_spans(lock, session.played_until)
     for span in row.locked_spans(lock) key span.start {
       label = "{row.player.name} must {lock.name} {session.periods.span_text(span)}"
       parts = parts_of(span, broken)

@@ -6,7 +6,7 @@ import ./gestures
 import ./placed { percent }
 
 pub view PlayedLane() {
-  live minute = gestures.played_until
+  live minute = session.played_until
   live time = session.periods.start_text(@minute)
 
   <div class="lane">

@@ -2,9 +2,9 @@ import json
 import test_tabs { BrowserTab, css, open_tab }
 import ../rules/clock { Minute }
 import ../rules/game { Game, example_game }
-import ../testing/acting { choose_halves, drag, move_mark, replace_game }
+import ../testing/acting { choose_halves, drag, move_mark, replace_game, set_lock }
 import ../testing/games { example_totals, open_game, save_unheard }
-import ../testing/reading { drawn, played_until, saved_text, totals }
+import ../testing/reading { broken_locks, drawn, played_until, saved_game, saved_text, totals }
 
 with test_tabs
 
@@ -161,4 +161,12 @@ test "in a game of halves, Page Up and Page Down go by a half, as far as they ca
     tab.press(key)
     expect played_until(tab) == time
   }
+}
+
+test "the alerts and the locks follow a drag of the mark before it's let go" {
+  tab = open_tab("/")
+  set_lock(tab, ["Kit Mbeki"], "Sit", "Q2 10:00", "Q2 0:00")
+  hold_in_lane(tab, 0.5, 15.5)
+  expect broken_locks(tab) == ["Mbeki's Sit lock is broken Q2 5:00–3:00"]
+  expect drawn(tab, css(".chart .lock .broken")) == [(15, 17)] and saved_game(tab).played_until == 0
 }
