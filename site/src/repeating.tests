@@ -3,9 +3,14 @@ import json
 import test_tabs { BrowserTab, css, open_tab }
 import ./rules/fixtures { lock }
 import ./rules/game { Game, example_game }
-import ./testing/acting { choose_halves, drag, move_mark, open_file, remove_player, replace_game, set_lock }
+import ./testing/acting {
+  choose_halves, drag, move_mark, open_file, remove_player, replace_game, set_lock,
+}
 import ./testing/games { example_totals, open_game, save_unheard }
-import ./testing/reading { attention_list, broken_locks, drawn, locks_on, played_until, playhead_time, row_of, saved_text, stints_of, totals }
+import ./testing/reading {
+  attention_list, broken_locks, drawn, locks_on, played_until, playhead_time, row_of, saved_text,
+  stints_of, totals,
+}
 
 with test_tabs
 

@@ -2,7 +2,10 @@
 import test_tabs { BrowserTab, css, open_tab }
 import ./testing/acting { mark_out, move_mark, replace_game, replan_from, set_lock, tick }
 import ./testing/games { example_totals, starters }
-import ./testing/reading { attention_list, broken_locks, card_heading, locks_on, played_until, player_names, stints_of, totals }
+import ./testing/reading {
+  attention_list, broken_locks, card_heading, locks_on, played_until, player_names, stints_of,
+  totals,
+}
 
 with test_tabs
 

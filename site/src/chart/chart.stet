@@ -80,7 +80,7 @@ view Backdrop() {
       class="playhead"
     />
     <div class="halftime"></div>
-    if gestures.link is some(substitution) { <Link substitution={substitution}/> }
+    <Link/>
   </div>
 }
 

@@ -11,8 +11,7 @@ import ../rules/options { Option, Wish, corrects_the_record, options, span_to_of
 import ../rules/plan { PlayerIndex }
 import ../session
 import ../words
-import ./floor { hole_id }
-import ./gestures { stint_id }
+import ./ids { hole_id, stint_id }
 
 pub data Question { wish: Wish, span: Span, anchor: floating.Anchor }
 

@@ -4,6 +4,7 @@ import ../rules/lineups { Hole, Shift }
 import ../session
 import ../words
 import ./chooser
+import ./ids { hole_id }
 import ./placed { Placed }
 
 pub view FloorStrip() {
@@ -36,8 +37,6 @@ view ShiftMark(shift: Shift) {
     </button>
   </Placed>
 }
-
-pub fn hole_id(hole: Hole) -> HtmlName { "hole-{hole.span.start}" }
 
 view HoleMark(hole: Hole) {
   live label = "{session.periods.span_text(hole.span)}: {words.players_short(hole.open_places)}"

@@ -5,12 +5,12 @@ import page
 import extra/sortable/dragging
 import ../rules/clock { Minute, Span, game_minutes }
 import ../rules/nudging { Nudged, Target }
-import ../rules/plan { Plan, PlayerIndex }
-import ../rules/substitutions {
-  Edge, Substitution, has_both_edges, move_by, slide, substitution_at,
-}
+import ../rules/plan { PlayerIndex }
+import ../rules/substitutions { Edge, Substitution, move_by, slide }
 import ../session
 import ./chooser
+import ./ids { edge_id, flag_id, stint_id, track_id }
+import ./link
 import ./obstacles
 
 // What's being dragged. A drag along a rest draws a new stint in it, and the flag is the
@@ -28,9 +28,6 @@ var pressed_at = 0.0
 
 pub var drawing: (PlayerIndex, Span)? = none
 
-// The substitution that was last pointed at or moved.
-var marked: Substitution? = none
-
 // What the arrow keys have done to the edge or stint that has the focus.
 var nudged: Nudged? = none
 
@@ -42,14 +39,6 @@ live drag = dragging.drag<Grip>(
 )
 
 pub live is_dragging = @held is not none
-
-// The substitution whose two edges are shown joined.
-pub live link = if @marked is some(it) and is_drawn(session.plan, it) { some(it) } else { none }
-
-fn is_drawn(plan: Plan, substitution: Substitution) -> Bool {
-  has_both_edges(plan, substitution)
-    or substitutions.swaps_at(plan, substitution.time).has(substitution.swap)
-}
 
 // A drag has nothing left to hold if the game changes under it, as by Undo or in another tab. The
 // same goes for presses of the arrow keys.
@@ -74,22 +63,8 @@ fn abandon() {
 
 pub fn attach(element: HTMLElement) { @chart = element }
 
-// An edge keeps its partner while it's moved past other substitutions in the same minute.
-fn substitution_for(edge: Edge) -> Substitution? {
-  if @link is some(linked) and linked.has(edge) { return linked }
-  substitution_at(session.plan, edge)
-}
-
-pub fn mark(edge: Edge) {
-  if not @is_dragging { @marked = substitution_for(edge) }
-}
-
-pub fn unmark() {
-  if not @is_dragging { @marked = none }
-}
-
 pub fn press_edge(edge: Edge, event: PointerEvent) {
-  press(:edge(substitution_for(edge) else return), event, on_handle: true)
+  press(:edge(link.substitution_for(edge) else return), event, on_handle: true)
 }
 
 pub fn press(grip: Grip, event: PointerEvent, on_handle: Bool = false) {
@@ -116,7 +91,7 @@ fn follow() {
   minutes = minutes_dragged()
   var game = session.game
   match grip {
-    :edge(substitution) => @marked = move_by(edit game.plan, substitution, minutes)
+    :edge(substitution) => link.show(move_by(edit game.plan, substitution, minutes))
     :stint(player, stint) => slide(edit game.plan, player, stint, minutes)
     :rest(player, rest) =>
       @drawing = (player, drawn_in(rest, @pressed_at, clock_at(@drag.pointer.x)))
@@ -163,19 +138,11 @@ fn drop() {
 }
 
 fn let_go() {
-  if @is_dragging { @marked = none }
+  if @is_dragging { link.show(none) }
   @held = none
   @drawing = none
   session.show_preview(none)
 }
-
-pub const flag_id: HtmlName = "played-until"
-
-pub fn track_id(player: PlayerIndex) -> HtmlName { "track-{player}" }
-
-pub fn edge_id(edge: Edge) -> HtmlName { "edge-{edge.player}-{edge.side.name}-{edge.time}" }
-
-pub fn stint_id(player: PlayerIndex, stint: Span) -> HtmlName { "stint-{player}-{stint.start}" }
 
 pub fn nudge(target: Target, minutes: Int) {
   if @is_dragging { return }
@@ -185,7 +152,8 @@ pub fn nudge(target: Target, minutes: Int) {
   }
 
   session.change(game => game.plan = next.plan)
-  (@nudged, @marked) = (next, next.substitution)
+  @nudged = next
+  link.show(next.substitution)
   Window.focus(id_of(next))
 }
 
@@ -215,7 +183,7 @@ pub fn lose_focus(id: HtmlName) {
 
 fn end_presses() {
   @nudged = none
-  unmark()
+  link.leave_edge()
 }
 
 pub fn click_lane(event: PointerEvent) { put_flag_at(nearest_minute(clock_at(event.client_x))) }

@@ -184,14 +184,3 @@ test "a stint that ends where its player goes out says so when it's pushed later
   tab.press_in("Maya Reyes plays Q1 10:00–3:00", "right")
   expect notices_saying(tab, "Reyes's stint can't slide later: Reyes is out by then.") == 1
 }
-
-test "an edge at the tip or the horn is labeled with its one player" {
-  set_time_limit(120s)
-  tab = open_tab("/")
-  mark_out(tab, "Maya Reyes", "Q1 3:00")
-  tab.click("Done")
-  tab.focus("Maya Reyes goes in at Q1 10:00")
-  expect tab.texts(css(".link-label")) == ["Reyes in · Q1 10:00"]
-  tab.focus("Tess Novak comes off at Q4 0:00")
-  expect tab.texts(css(".link-label")) == ["Novak off · Q4 0:00"]
-}

@@ -8,7 +8,7 @@ import ../rules/nudging { Target }
 import ../testing/acting { press_times }
 import ../testing/games { save_elsewhere }
 import ../testing/reading { saved_game, stints_of, totals }
-import ./gestures { edge_id, stint_id, track_id }
+import ./ids { edge_id, stint_id, track_id }
 
 with test_tabs
 

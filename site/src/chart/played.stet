@@ -3,6 +3,7 @@ import icons { Icon }
 import ../rules/clock { game_minutes }
 import ../session
 import ./gestures
+import ./ids { flag_id }
 import ./placed { percent }
 
 pub view PlayedLane() {
@@ -15,7 +16,7 @@ pub view PlayedLane() {
     // The flag slides along its pole, so that it stays inside the chart at either end.
     <div
       class="flag"
-      id={gestures.flag_id}
+      id={flag_id}
       style.left="{percent(@minute)}%"
       style.translate="{-percent(@minute)}%"
       role="slider"

@@ -9,16 +9,18 @@ import ../rules/substitutions { Edge }
 import ../session
 import ./chooser
 import ./gestures
+import ./ids { edge_id, stint_id, track_id }
+import ./link
 import ./locks { Locks }
 import ./placed { Placed }
 
 pub view Track(player: PlayerIndex, row: Row) {
   <div
     class="track"
-    id={gestures.track_id(player)}
+    id={track_id(player)}
     tabindex="-1"
     data-role={color_key(row.player)}
-    on.blur={gestures.lose_focus(gestures.track_id(player))}
+    on.blur={gestures.lose_focus(track_id(player))}
     on.keydown.left={gestures.nudge_from_track(-1, event)}
     on.keydown.right={gestures.nudge_from_track(1, event)}
   >
@@ -67,11 +69,11 @@ view Stint(player: PlayerIndex, row: Row, stint: Span) {
     <Handle edge={Edge { player, side: :start, time: stint.start }} name={row.player.name}/>
     <button
       class="plain bar"
-      id={gestures.stint_id(player, stint)}
+      id={stint_id(player, stint)}
       aria-label="{row.player.name} plays {session.periods.span_text(stint)}"
       on.pointerdown={gestures.press(:stint(player, stint), event)}
       on.click={chooser.ask(:off(player), stint, event)}
-      on.blur={gestures.lose_focus(gestures.stint_id(player, stint))}
+      on.blur={gestures.lose_focus(stint_id(player, stint))}
       on.keydown.left.prevent={gestures.nudge(:stint(player, stint), -1)}
       on.keydown.right.prevent={gestures.nudge(:stint(player, stint), 1)}
     >
@@ -89,9 +91,9 @@ view Handle(edge: Edge, name: Str) {
 
   <div
     class="handle"
-    class.linked={gestures.link?.has(edge) else false}
+    class.linked={link.shown?.has(edge) else false}
     data-side={edge.side.name}
-    id={gestures.edge_id(edge)}
+    id={edge_id(edge)}
     role="slider"
     tabindex="0"
     aria-label={@label}
@@ -99,10 +101,10 @@ view Handle(edge: Edge, name: Str) {
     aria-valuemax={game_minutes}
     aria-valuenow={edge.time}
     on.pointerdown={gestures.press_edge(edge, event)}
-    on.pointerenter={gestures.mark(edge)}
-    on.pointerleave={gestures.unmark()}
-    on.focus={gestures.mark(edge)}
-    on.blur={gestures.lose_focus(gestures.edge_id(edge))}
+    on.pointerenter={link.enter_edge(edge)}
+    on.pointerleave={link.leave_edge()}
+    on.focus={link.enter_edge(edge)}
+    on.blur={gestures.lose_focus(edge_id(edge))}
     on.keydown.left.prevent={gestures.nudge(:edge(edge), -1)}
     on.keydown.right.prevent={gestures.nudge(:edge(edge), 1)}
   ></div>

@@ -1,7 +1,10 @@
 import test_tabs { css, open_tab, role }
 import ../rules/fixtures { lock, saved_with_no_locks, saved_with_no_mark }
 import ../rules/game { Game, example_game }
-import ../testing/acting { choose_halves, choose_in_more, drop_file, open_file, open_files, remove_player, replace_game, set_lock }
+import ../testing/acting {
+  choose_halves, choose_in_more, drop_file, open_file, open_files, remove_player, replace_game,
+  set_lock,
+}
 import ../testing/games { example_totals, open_game }
 import ../testing/reading { locks_on, played_until, saved_text, totals }
 

@@ -3,7 +3,10 @@ import test_tabs { BrowserTab, css, open_tab }
 import ../rules/game { Game, example_game }
 import ../testing/acting { mark_out, move_mark, replan_from, tick }
 import ../testing/games { example_totals, open_ragged_game, save_unheard }
-import ../testing/reading { attention_list, card_heading, drawn, played_until, player_names, row_of, saved_text, stints_of, totals }
+import ../testing/reading {
+  attention_list, card_heading, drawn, played_until, player_names, row_of, saved_text, stints_of,
+  totals,
+}
 
 with test_tabs
 
