@@ -6,8 +6,8 @@ import ../rules/clock { Span }
 import ../rules/player { Row }
 import ../session
 import ./chooser { Chooser }
+import ./drags
 import ./floor { FloorStrip }
-import ./gestures
 import ./link { Link }
 import ./placed { Placed }
 import ./played { PlayedLane }
@@ -17,8 +17,8 @@ import ./track { Track }
 pub view Chart() {
   <div
     class="scroller"
-    on.mount={gestures.attach(element)}
-    on.touchmove={if gestures.is_dragging { event.prevent_default() }}
+    on.mount={drags.attach(element)}
+    on.touchmove={if drags.is_dragging { event.prevent_default() }}
   >
     <div class="chart" class.with-locks={session.has_locks}>
       <div class="line">

@@ -4,7 +4,7 @@ import ../rules/plan { Plan }
 import ../rules/substitutions { Edge, Substitution, has_both_edges, substitution_at, swaps_at }
 import ../session
 import ../words
-import ./gestures
+import ./drags
 import ./placed { percent }
 
 var latest: Substitution? = none
@@ -26,11 +26,11 @@ pub fn show(substitution: Substitution?) { @latest = substitution }
 
 // The pointer or the focus has come to an edge. A drag keeps its own line, whatever it passes over.
 pub fn enter_edge(edge: Edge) {
-  if not gestures.is_dragging { show(substitution_for(edge)) }
+  if not drags.is_dragging { show(substitution_for(edge)) }
 }
 
 pub fn leave_edge() {
-  if not gestures.is_dragging { show(none) }
+  if not drags.is_dragging { show(none) }
 }
 
 pub view Link() {

@@ -1,10 +1,12 @@
 // The "played until" mark, which has a lane of its own above the clock.
+import browser
 import icons { Icon }
-import ../rules/clock { game_minutes }
+import ../rules/clock { Minute, game_minutes }
 import ../session
-import ./gestures
+import ./drags
 import ./ids { flag_id }
 import ./placed { percent }
+import ./ruler { clock_at, nearest_minute }
 
 pub view PlayedLane() {
   live minute = session.played_until
@@ -12,7 +14,7 @@ pub view PlayedLane() {
 
   <div class="lane">
     <div class="trail" style.width="{percent(@minute)}%"></div>
-    <div class="rail" role="presentation" on.click={gestures.click_lane(event)}></div>
+    <div class="rail" role="presentation" on.click={click_lane(event)}></div>
     // The flag slides along its pole, so that it stays inside the chart at either end.
     <div
       class="flag"
@@ -26,10 +28,38 @@ pub view PlayedLane() {
       aria-valuemax={game_minutes - 1}
       aria-valuenow={@minute}
       aria-valuetext={@time}
-      on.pointerdown={gestures.press(:flag, event, on_handle: true)}
-      on.keydown={gestures.press_key_on_flag(event)}
+      on.pointerdown={drags.grab(:flag, event, on_handle: true)}
+      on.keydown={press_key(event)}
     >
       <Icon name={icons.grip_vertical}/>{@time}
     </div>
   </div>
+}
+
+fn click_lane(event: PointerEvent) { put_flag_at(nearest_minute(clock_at(event.client_x))) }
+
+// The keys are those of any slider. Page Up and Page Down go by a period.
+fn press_key(event: KeyEvent) {
+  if event.alt or event.ctrl or event.meta { return }
+  (minute, last) = (session.game.played_until, game_minutes - 1)
+  wanted = match event.key {
+    "ArrowLeft" | "ArrowDown" => minute - 1
+    "ArrowRight" | "ArrowUp" => minute + 1
+    "PageDown" => minute - session.periods.minutes
+    "PageUp" => minute + session.periods.minutes
+    "Home" => 0
+    "End" => last
+    else => return
+  }
+
+  event.prevent_default()
+  if not drags.is_dragging { put_flag_at(wanted.clamp(0, last)) }
+}
+
+pub fn put_flag_at(minute: Minute) {
+  // The plan is saved with the mark, and mustn't take the place of another tab's newer one.
+  _ = session.catch_up()
+  session.move_mark(minute)
+  Window.focus(flag_id)
+  Window.scroll_into_view(flag_id)
 }

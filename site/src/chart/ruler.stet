@@ -1,4 +1,5 @@
-import ../rules/clock { Minute, game_minutes, halftime }
+import page
+import ../rules/clock { Minute, Span, game_minutes, halftime }
 import ../session
 import ./placed { Placed }
 
@@ -29,3 +30,15 @@ pub view Ruler() {
     />
   </div>
 }
+
+// Where on the clock a point of the window is, in minutes.
+pub fn clock_at(client_x: F64) -> F64 {
+  ruler = page.rect(".ruler") else panic("the chart is drawn while it's pressed")
+  (client_x - ruler.x) / max(ruler.width, 1.0) * F64(game_minutes)
+}
+
+pub fn minute_in(span: Span, point: F64) -> Minute {
+  point.floor().to_int_clamped(span.start, span.end - 1)
+}
+
+pub fn nearest_minute(point: F64) -> Minute { point.round().to_int_clamped(0, game_minutes - 1) }

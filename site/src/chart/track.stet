@@ -1,4 +1,5 @@
 // One player's row of the chart.
+import browser
 import ../badges { color_key }
 import ../dialogs/screens
 import ../replanning
@@ -7,12 +8,17 @@ import ../rules/plan { PlayerIndex }
 import ../rules/player { Row }
 import ../rules/substitutions { Edge }
 import ../session
+import ./arrow_keys
 import ./chooser
-import ./gestures
+import ./drags
 import ./ids { edge_id, stint_id, track_id }
 import ./link
 import ./locks { Locks }
 import ./placed { Placed }
+import ./ruler { clock_at, minute_in }
+
+// How long a new stint is, if it's made by a click.
+const usual_stint = 3
 
 pub view Track(player: PlayerIndex, row: Row) {
   <div
@@ -20,9 +26,9 @@ pub view Track(player: PlayerIndex, row: Row) {
     id={track_id(player)}
     tabindex="-1"
     data-role={color_key(row.player)}
-    on.blur={gestures.lose_focus(track_id(player))}
-    on.keydown.left={gestures.nudge_from_track(-1, event)}
-    on.keydown.right={gestures.nudge_from_track(1, event)}
+    on.blur={arrow_keys.lose_focus(track_id(player))}
+    on.keydown.left={arrow_keys.press_on_track(-1, event)}
+    on.keydown.right={arrow_keys.press_on_track(1, event)}
   >
     for i, rest in row.rests() key i { <Rest player={player} row={row} rest={rest}/> }
     for i, stint in row.stints() key i { <Stint player={player} row={row} stint={stint}/> }
@@ -48,7 +54,7 @@ pub view Track(player: PlayerIndex, row: Row) {
 
 // The part of a player's row that's being drawn, or that the menu is asking about.
 fn span_in_question(player: PlayerIndex) -> Span? {
-  if gestures.drawing is some((drawn_for, span)) and drawn_for == player { return span }
+  if drags.drawing is some((drawn_for, span)) and drawn_for == player { return span }
   question = try chooser.question
   if question.wish == :on(player) or question.wish == :off(player) { question.span } else { none }
 }
@@ -58,10 +64,17 @@ view Rest(player: PlayerIndex, row: Row, rest: Span) {
     <button
       class="plain bench"
       aria-label="{row.player.name} rests {session.periods.span_text(rest)}"
-      on.pointerdown={gestures.press(:rest(player, rest), event)}
-      on.click={gestures.click_rest(player, rest, event)}
+      on.pointerdown={drags.grab(:rest(player, rest), event)}
+      on.click={click_rest(player, rest, event)}
     ></button>
   </Placed>
+}
+
+// A click starts a stint where it lands. A key starts one at the playhead, or as near as it can.
+fn click_rest(player: PlayerIndex, rest: Span, event: PointerEvent) {
+  point = if event.click_count == 0 { F64(session.playhead) } else { clock_at(event.client_x) }
+  start = minute_in(rest, point)
+  chooser.ask(:on(player), Span { start, end: min(start + usual_stint, rest.end) }, event)
 }
 
 view Stint(player: PlayerIndex, row: Row, stint: Span) {
@@ -71,11 +84,11 @@ view Stint(player: PlayerIndex, row: Row, stint: Span) {
       class="plain bar"
       id={stint_id(player, stint)}
       aria-label="{row.player.name} plays {session.periods.span_text(stint)}"
-      on.pointerdown={gestures.press(:stint(player, stint), event)}
+      on.pointerdown={drags.grab(:stint(player, stint), event)}
       on.click={chooser.ask(:off(player), stint, event)}
-      on.blur={gestures.lose_focus(stint_id(player, stint))}
-      on.keydown.left.prevent={gestures.nudge(:stint(player, stint), -1)}
-      on.keydown.right.prevent={gestures.nudge(:stint(player, stint), 1)}
+      on.blur={arrow_keys.lose_focus(stint_id(player, stint))}
+      on.keydown.left.prevent={arrow_keys.press(:stint(player, stint), -1)}
+      on.keydown.right.prevent={arrow_keys.press(:stint(player, stint), 1)}
     >
       <span>"{stint.minutes()}"</span>
     </button>
@@ -100,12 +113,12 @@ view Handle(edge: Edge, name: Str) {
     aria-valuemin="0"
     aria-valuemax={game_minutes}
     aria-valuenow={edge.time}
-    on.pointerdown={gestures.press_edge(edge, event)}
+    on.pointerdown={drags.grab_edge(edge, event)}
     on.pointerenter={link.enter_edge(edge)}
     on.pointerleave={link.leave_edge()}
     on.focus={link.enter_edge(edge)}
-    on.blur={gestures.lose_focus(edge_id(edge))}
-    on.keydown.left.prevent={gestures.nudge(:edge(edge), -1)}
-    on.keydown.right.prevent={gestures.nudge(:edge(edge), 1)}
+    on.blur={arrow_keys.lose_focus(edge_id(edge))}
+    on.keydown.left.prevent={arrow_keys.press(:edge(edge), -1)}
+    on.keydown.right.prevent={arrow_keys.press(:edge(edge), 1)}
   ></div>
 }

@@ -1,5 +1,5 @@
-import ./drags { after_drag, targets_in }
 import ./fixtures { add, drawn_plan, four_regulars, stints }
+import ./models { after_drag, targets_in }
 
 // Players 4, 5 and 6 take turns in the fifth place.
 fn relay() -> Plan {

@@ -1,4 +1,4 @@
-// What a drag does, for the tests of the arrow keys to compare with.
+// The plain models that several files of tests compare the code with.
 import ./clock { Time }
 import ./nudging { Target }
 import ./plan { Plan }
