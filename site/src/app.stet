@@ -8,6 +8,7 @@ import ./chart/rotation { Rotation }
 import ./court { Court }
 import ./dialogs/card
 import ./dialogs/dialogs { Dialogs }
+import ./other_tabs
 import ./replanning
 import ./reports/reports { Reports }
 import ./rules/player { Player }
@@ -23,6 +24,12 @@ claim never uses repeat.repeat_first_half except [replanning.repeat_first_half]
 
 // Every tab loses the game when another takes its place, so the coach always has to agree.
 claim before session.start(_) { dialog.confirm returned true }
+
+// The edits that look for another tab's change all do it in the ways that other_tabs.stet explains.
+claim never uses session.catch_up except [
+  other_tabs.refuse_if_changed,
+  other_tabs.move_mark_in_latest_game,
+]
 
 // Players can share a surname, so it's only shown by code that can put a jersey beside it.
 claim never uses Player.surname except [

@@ -1,5 +1,5 @@
 import test_tabs { css, open_tab, role }
-import ./testing/acting { choose_in_more, mark_out, replace_game, set_lock }
+import ./testing/acting { mark_out, replace_game, set_lock }
 import ./testing/games { example_totals }
 import ./testing/reading { attention_list, locks_on, played_until, playhead_time, totals }
 
@@ -31,17 +31,6 @@ test "every part of the page copes with no players, and the example can be broug
   tab.click("Done")
   replace_game(tab, "Load the example")
   expect totals(tab) == example_totals
-}
-
-test "nothing is replaced if the coach declines, or if another tab has changed the game" {
-  (first, second) = (open_tab("/"), open_tab("/"))
-  choose_in_more(first, "New team")
-  first.click("Cancel")
-  expect totals(first) == example_totals
-  choose_in_more(first, "New team")
-  second.press_in("Maya Reyes comes off at Q1 3:00", "right")
-  first.click("Replace")
-  expect totals(first) == "30 10 26 11 31 12 29 13 26 12"
 }
 
 test "a new game starts at the tip, without the Play lock that Mark out has dropped" {

@@ -6,7 +6,7 @@ import ./rules/game { Game, example_game }
 import ./testing/acting {
   choose_halves, drag, move_mark, open_file, remove_player, replace_game, set_lock,
 }
-import ./testing/games { example_totals, open_game, save_unheard }
+import ./testing/games { example_totals, open_game }
 import ./testing/reading {
   attention_list, broken_locks, drawn, locks_on, played_until, playhead_time, row_of, saved_text,
   stints_of, totals,
@@ -148,14 +148,4 @@ test "the card has all of the changes and their problems, though the playhead is
     == ["The rest of the game still has 1 problem. See “Needs attention”."]
   tab.click("Done")
   expect totals(tab) == repeated_totals and playhead_time(tab) == "Q4 2:00"
-}
-
-test "a game that another tab has changed isn't repeated, even if that hasn't been heard yet" {
-  tab = open_tab("/")
-  tab.click("Replan")
-  newer = Game { ..example_game(), played_until: 30 }
-  save_unheard(tab, newer)
-  tab.click("Repeat the first half")
-  expect saved_text(tab) == json.encode(newer)
-  expect tab.is_visible("This game has just changed, so it wasn't replanned.")
 }

@@ -14,7 +14,7 @@ live saved =
 
 var history = undo.History<Game>.new(max_steps: 200)
 
-// How many times another tab has changed the game.
+// How many times another tab has changed the game. other_tabs.stet says what follows from that.
 pub var outside_changes = 0
 
 // The minute that the coach is looking at.
@@ -73,13 +73,8 @@ pub fn go_forward() {
   if @history.redo(edit next) { @saved.set(next) }
 }
 
-// Takes in any change that another tab has saved, and that this one hasn't heard of yet. Returns
-// whether there was one.
-pub fn catch_up() -> Bool {
-  changes_seen = @outside_changes
-  @saved.read_again()
-  @outside_changes != changes_seen
-}
+// Takes in any change that another tab has saved, and that this one hasn't heard of yet.
+pub fn catch_up() { @saved.read_again() }
 
 // Undo would otherwise erase the other tab's work.
 fn hear_other_tab() {

@@ -2,12 +2,10 @@ import json
 import test_tabs { TabStorageArea, css, open_blank_tab, open_tab }
 import ./rules/fixtures { saved_with_no_mark }
 import ./testing/acting { drag, hold, point, remove_player }
-import ./testing/games { example_totals }
+import ./testing/games { example_totals, moved_totals }
 import ./testing/reading { played_until, player_names, totals }
 
 with test_tabs
-
-const moved_totals = "31 9 26 11 31 12 29 13 26 12"
 
 test "a drag is one step to undo, and can be redone" {
   tab = open_tab("/")
@@ -57,14 +55,6 @@ test "the plan outlasts a crash, which can take the latest of a browser's ordina
 
   // Only this area is put back after a crash.
   expect tab.stored(:unsent, "game") is not none
-}
-
-test "two tabs share the plan, and one can't undo the other's work" {
-  (first, second) = (open_tab("/"), open_tab("/"))
-  first.press_in("Maya Reyes comes off at Q1 3:00", "right")
-  second.press_in("Maya Reyes comes off at Q1 2:00", "right")
-  expect totals(first) == moved_totals
-  expect first.is_disabled("Undo") and second.is_enabled("Undo")
 }
 
 test "a saved plan with six on the floor isn't loaded" {

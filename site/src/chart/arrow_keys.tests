@@ -5,7 +5,7 @@ import ../rules/game { Game, example_game }
 import ../rules/models { after_drag, targets_in }
 import ../rules/nudging { Target }
 import ../testing/acting { choose, drag, hold, press_times }
-import ../testing/games { save_elsewhere }
+import ../testing/games { moved_totals, save_elsewhere }
 import ../testing/reading { drawn, saved_game, stints_of, totals }
 import ./ids { edge_id, stint_id, track_id }
 
@@ -86,7 +86,7 @@ test "the arrow keys do nothing in the middle of a drag" {
   tab.press_in("Kit Mbeki plays Q3 5:00–0:00", "left")
   tab.press_in("Tess Novak comes off at Q4 0:00", "left")
   tab.pointer_up()
-  expect totals(tab) == "31 9 26 11 31 12 29 13 26 12"
+  expect totals(tab) == moved_totals
   expect stints_of(tab, "Kit Mbeki")[2] == (25, 30)
 }
 

@@ -3,9 +3,9 @@ import icons { Icon }
 import page
 import widgets/floating
 import widgets/menus
-import widgets/toasts
 import ../badges { JerseyBadge }
 import ../dialogs/screens { LockRequest }
+import ../other_tabs
 import ../rules/clock { Minute, Span }
 import ../rules/options { Option, Wish, corrects_the_record, options, span_to_offer }
 import ../rules/plan { PlayerIndex }
@@ -111,14 +111,7 @@ view Answer(option: Option, wish: Wish, span: Span) {
 // The stint, rest or hole that opened the menu may not outlast the answer, so the focus goes to
 // what has taken its first minute.
 fn accept(option: Option, span: Span) {
-  // Another tab may have moved the mark past minutes that the menu offered without a warning.
-  if session.catch_up() {
-    return toasts.show(
-      "This game has just changed, so nobody's minutes were changed.",
-      kind: :warning,
-    )
-  }
-
+  if other_tabs.refuse_if_changed(:answer) { return }
   session.change(game => game.plan.swap_during(option.swap, span))
   Window.focus(id_at(option.swap.entering, option.first) else panic("the swap was made then"))
 }

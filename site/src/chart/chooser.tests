@@ -73,13 +73,6 @@ test "sliding a stint doesn't open its menu" {
   expect tab.count(role(:menu)) == 1
 }
 
-test "the menu closes if another tab changes the plan" {
-  (first, second) = (open_tab("/"), open_tab("/"))
-  first.click("Dani Brooks plays Q2 6:00–3:00")
-  second.press_in("Dani Brooks plays Q2 6:00–3:00", "right")
-  expect first.count(role(:menu)) == 0
-}
-
 test "a hole for two is filled a player at a time, by the game's own needs" {
   tab = open_ragged_game()
   tab.click("H2 4:00–0:00: 2 players short")

@@ -1,6 +1,6 @@
 import test_tabs { css, open_tab }
 import ../testing/acting { drag, hold, point }
-import ../testing/games { example_totals }
+import ../testing/games { example_totals, moved_totals }
 import ../testing/reading { drawn, row_of, stints_of, totals }
 
 with test_tabs
@@ -9,7 +9,7 @@ test "dragging an edge moves the substitute's edge too, and nobody else's" {
   tab = open_tab("/")
   hold(tab, "Maya Reyes", 7.0, 9.0)
   expect tab.texts(css(".link-label")) == ["Nair for Reyes · Q1 1:00"]
-  expect totals(tab) == "31 9 26 11 31 12 29 13 26 12"
+  expect totals(tab) == moved_totals
   tab.pointer_up()
   expect stints_of(tab, "Maya Reyes")[0] == (0, 9)
   expect stints_of(tab, "Priya Nair")[0] == (9, 11)

@@ -1,6 +1,7 @@
 // The "played until" mark, which has a lane of its own above the clock.
 import browser
 import icons { Icon }
+import ../other_tabs
 import ../rules/clock { Minute, game_minutes }
 import ../session
 import ./drags
@@ -57,9 +58,7 @@ fn press_key(event: KeyEvent) {
 }
 
 pub fn put_flag_at(minute: Minute) {
-  // The plan is saved with the mark, and mustn't take the place of another tab's newer one.
-  _ = session.catch_up()
-  session.move_mark(minute)
+  other_tabs.move_mark_in_latest_game(minute)
   Window.focus(flag_id)
   Window.scroll_into_view(flag_id)
 }

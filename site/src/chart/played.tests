@@ -3,7 +3,7 @@ import test_tabs { BrowserTab, css, open_tab }
 import ../rules/clock { Minute }
 import ../rules/game { Game, example_game }
 import ../testing/acting { choose_halves, drag, move_mark, replace_game, set_lock }
-import ../testing/games { example_totals, open_game, save_unheard }
+import ../testing/games { edited_totals, example_totals, open_game }
 import ../testing/reading { broken_locks, drawn, played_until, saved_game, saved_text, totals }
 
 with test_tabs
@@ -129,20 +129,11 @@ test "moving the mark changes nothing else in the game, even past someone who we
   expect saved_text(tab) == json.encode(Game { ..game, played_until: minute })
 }
 
-test "moving the mark keeps the minutes that another tab has saved, even if they haven't been heard" {
-  tab = open_tab("/")
-  var newer = example_game()
-  newer.plan.rule_out(0, 25)
-  save_unheard(tab, newer)
-  tab.press_in(css(".flag"), "right")
-  expect saved_text(tab) == json.encode(Game { ..newer, played_until: 1 })
-}
-
 test "the played part can be edited by hand, and neither that nor Setup moves the mark" {
   tab = open_tab("/")
   move_mark(tab, 20)
   drag(tab, "Maya Reyes", 7.0, 8.0)
-  expect totals(tab) == "30 10 26 11 31 12 29 13 26 12" and played_until(tab) == "Q3 10:00"
+  expect totals(tab) == edited_totals and played_until(tab) == "Q3 10:00"
   choose_halves(tab)
   expect played_until(tab) == "H2 20:00"
 }

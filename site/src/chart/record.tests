@@ -1,14 +1,13 @@
 // Opens the menu from stints, rests and holes of drawn games, with the mark before, in and after
 // them, and sees what an answer does to the minutes that have been played.
-import json
 import random
 import test_tabs { css, open_tab, role }
 import ../rules/clock { Span }
 import ../rules/fixtures { drawn_plan }
 import ../rules/game { Game, example_game }
 import ../testing/controls { ControlKind, controls }
-import ../testing/games { save_elsewhere, save_unheard }
-import ../testing/reading { saved_game, saved_text }
+import ../testing/games { save_elsewhere }
+import ../testing/reading { saved_game }
 
 with test_tabs
 
@@ -57,14 +56,4 @@ test "an answer changes only the minutes that the menu names, and played ones on
   }
 
   expect answered >= 10
-}
-
-test "an answer changes nothing if another tab has moved the mark, and that hasn't been heard" {
-  tab = open_tab("/")
-  tab.press_in("Maya Reyes plays Q3 10:00–3:00", "enter")
-  newer = Game { ..example_game(), played_until: 26 }
-  save_unheard(tab, newer)
-  tab.press_in(css("[role=menuitem]", showing: "Priya Nair"), "enter")
-  expect saved_text(tab) == json.encode(newer)
-  expect tab.is_visible("This game has just changed, so nobody's minutes were changed.")
 }

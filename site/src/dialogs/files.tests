@@ -5,7 +5,7 @@ import ../testing/acting {
   choose_halves, choose_in_more, drop_file, open_file, open_files, remove_player, replace_game,
   set_lock,
 }
-import ../testing/games { example_totals, open_game }
+import ../testing/games { edited_totals, example_totals, open_game }
 import ../testing/reading { locks_on, played_until, saved_text, totals }
 
 with test_tabs
@@ -22,7 +22,7 @@ test "a downloaded game opens in another browser" {
 
   away = open_tab("/", browser: "away")
   open_file(away, file.body)
-  expect totals(away) == "30 10 26 11 31 12 29 13 26 12"
+  expect totals(away) == edited_totals
 }
 
 test "a file that isn't a valid game is refused without asking" {
@@ -120,8 +120,6 @@ test "a file from before locks opens with none, and one with six Play locks at o
   expect saved_text(tab) == before and locks_on(tab).is_empty()
 }
 
-const edited_totals = "30 10 26 11 31 12 29 13 26 12"
-
 test "opening a file asks first, and says that every tab's game is replaced" {
   first = open_tab("/")
   open_files(first)
@@ -147,15 +145,6 @@ test "opening a file asks first, and says that every tab's game is replaced" {
   expect totals(first) == example_totals and totals(second) == example_totals
   expect second.count(css("dialog")) == 0 and second.is_focused(role(:button, "More"))
   second.click("Undo")
-  expect totals(first) == edited_totals and totals(second) == edited_totals
-}
-
-test "a file isn't opened if another tab changes the game while the question waits" {
-  (first, second) = (open_tab("/"), open_tab("/"))
-  drop_file(second, json.encode(example_game()).bytes)
-  first.press_in("Maya Reyes comes off at Q1 3:00", "right")
-  second.click("Replace")
-  expect second.is_visible("Another tab has just changed this game, so it wasn't replaced.")
   expect totals(first) == edited_totals and totals(second) == edited_totals
 }
 

@@ -1,6 +1,6 @@
 // The form that sets or clears the locks of several players for a span.
 import widgets/dialog
-import widgets/toasts
+import ../other_tabs
 import ../rules/clock { Minute, Span, Time, game_minutes }
 import ../rules/plan { Refusal }
 import ../rules/player { Lock }
@@ -68,12 +68,7 @@ pub view LockDialog(suggested: LockRequest) {
 }
 
 fn save(request: LockRequest) {
-  // Another tab may have moved or removed the players that the form names.
-  if session.catch_up() {
-    screens.close()
-    return toasts.show("This game has just changed, so no lock was set or cleared.", kind: :warning)
-  }
-
+  if other_tabs.refuse_if_changed(:locks) { return }
   plan = session.game.plan.with_locks(request.players, request.span, request.lock)
   session.change(game => game.plan = plan)
   screens.close()

@@ -1,9 +1,7 @@
-import json
 import test_tabs { BrowserTab, css, open_tab, role }
-import ../rules/game { example_game }
-import ../testing/acting { set_lock, tick }
-import ../testing/games { example_totals, save_unheard, starters }
-import ../testing/reading { locks_on, saved_text, totals }
+import ../testing/acting { set_lock }
+import ../testing/games { example_totals, starters }
+import ../testing/reading { locks_on, totals }
 
 with test_tabs
 
@@ -67,16 +65,4 @@ test "the menu of a stint or a rest opens the form for its minutes, all by keybo
   expect tab.is_focused(role(:button, control))
   tab.press("ctrl+z")
   expect locks_on(tab).is_empty()
-}
-
-test "the form doesn't lock a game that another tab has changed, even if that hasn't been heard yet" {
-  tab = open_tab("/")
-  tab.click("Locks")
-  tick(tab, "Kit Mbeki")
-  var newer = example_game()
-  newer.plan.remove_player(9)
-  save_unheard(tab, newer)
-  tab.click("Lock to play")
-  expect saved_text(tab) == json.encode(newer)
-  expect tab.is_visible("This game has just changed, so no lock was set or cleared.")
 }

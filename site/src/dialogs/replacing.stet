@@ -1,12 +1,12 @@
 // Asks before another game takes the place of the one that's open.
 import widgets/dialog
-import widgets/toasts
+import ../other_tabs
 import ../rules/game { Game }
 import ../session
 
 // Returns whether the game was replaced.
 pub fn ask_to_replace(game: Game, warning: Text) -> Bool {
-  changes_seen = session.outside_changes
+  when_asked = other_tabs.heard_so_far()
   is_sure = await dialog.confirm(
     "Replace this game?",
     detail: warning,
@@ -14,14 +14,7 @@ pub fn ask_to_replace(game: Game, warning: Text) -> Bool {
     is_destructive: true,
   )
 
-  if not is_sure { return false }
-
-  // If another tab has changed the game meanwhile, the answer was about a different one.
-  if session.outside_changes != changes_seen {
-    toasts.show("Another tab has just changed this game, so it wasn't replaced.", kind: :warning)
-    return false
-  }
-
+  if not is_sure or other_tabs.refuse_if_changed_since(when_asked, :replacement) { return false }
   session.start(game)
   true
 }

@@ -1,6 +1,7 @@
 // The forms that mark a player out, and that replan with nobody out or repeat the first half.
 import widgets/dialog
 import widgets/toasts
+import ../other_tabs
 import ../replanning { Absence }
 import ../rules/clock { Minute, game_minutes, halftime }
 import ../rules/plan { PlayerIndex }
@@ -103,15 +104,17 @@ view RepeatSection() {
 }
 
 fn redraw(from: Minute, absent: Absence?) {
-  // What the form says may not fit a game that has changed since it opened.
-  if session.catch_up() or from < session.game.played_until { return close_as_outdated() }
+  if other_tabs.refuse_if_changed(:replan) { return }
+
+  // The form offered no minute before the mark, so this is a game that has changed under it too.
+  if from < session.game.played_until { return other_tabs.refuse(:replan) }
   if replanning.redraw(from, absent) { return screens.open(:card(from, none)) }
   screens.close()
   toasts.show("Nothing better was found, so the plan is unchanged.")
 }
 
 fn repeat_first_half() {
-  if session.catch_up() { return close_as_outdated() }
+  if other_tabs.refuse_if_changed(:replan) { return }
   has_changed = replanning.repeat_first_half()
   from = start_of_repeat(session.game.played_until)
   note = first_departure(session.game.plan, from).map(minute => {
@@ -125,11 +128,6 @@ fn repeat_first_half() {
 
   screens.close()
   toasts.show("There's nothing to change. {note else ""}".trim())
-}
-
-fn close_as_outdated() {
-  screens.close()
-  toasts.show("This game has just changed, so it wasn't replanned.", kind: :warning)
 }
 
 view FromField(label: Str, edit from: Minute) {

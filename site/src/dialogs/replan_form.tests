@@ -1,11 +1,10 @@
-import json
 import test_tabs { BrowserTab, css, open_tab }
-import ../rules/game { Game, example_game }
-import ../testing/acting { mark_out, move_mark, replan_from, tick }
-import ../testing/games { example_totals, open_ragged_game, save_unheard }
+import ../testing/acting {
+  mark_out, move_mark, open_redraw_form, replan_from, submit_redraw_form, tick,
+}
+import ../testing/games { example_totals, open_ragged_game }
 import ../testing/reading {
-  attention_list, card_heading, drawn, played_until, player_names, row_of, saved_text, stints_of,
-  totals,
+  attention_list, card_heading, drawn, played_until, player_names, row_of, stints_of, totals,
 }
 
 with test_tabs
@@ -127,14 +126,6 @@ test "a replan mends the example, and a second one finds nothing to do" {
   expect tab.is_visible("Nothing better was found, so the plan is unchanged.")
 }
 
-test "the form closes if another tab changes the game" {
-  (first, second) = (open_tab("/"), open_tab("/"))
-  first.click("Mark out")
-  expect first.is_visible("Mark out and replan")
-  second.press_in("Maya Reyes comes off at Q1 3:00", "right")
-  expect not first.is_visible("Mark out and replan")
-}
-
 test "only what a replan changed is marked, and flaws in the past aren't held against it" {
   set_time_limit(120s)
   tab = open_tab("/")
@@ -198,18 +189,9 @@ test "after a replan at halftime and a reload, a second replan spares the first 
   expect attention_list(tab) == ["Needs a shooter Q2 6:00–3:00 · Reyes is needed as ball handler"]
 }
 
-// Opens either form, and returns the name of its field for the minute.
-fn open_form(tab: BrowserTab, is_mark_out: Bool) -> Text {
-  tab.click(if is_mark_out { "Mark out" } else { "Replan" })
-  if is_mark_out { tick(tab, "Sam Lind") }
-  if is_mark_out { "Out from" } else { "Replan from" }
-}
-
 fn offered(tab: BrowserTab) -> List<Text> {
   tab.texts(css(".replan select[aria-label$=from] option"))
 }
-
-fn submit(tab: BrowserTab) { tab.click(css(".replan .primary")) }
 
 type Lapse = playhead_moved | reloaded | second_tab
 
@@ -218,28 +200,18 @@ test "either form moves the mark, and neither can get behind it, however the pla
   (lapse, is_mark_out) = (each(Lapse.playhead_moved, :reloaded, :second_tab), each(true, false))
   (first, second) = (open_tab("/"), open_tab("/"))
   past = chart_until(first, 20)
-  first.type(open_form(first, is_mark_out), "Q3 10:00")
-  submit(first)
+  first.type(open_redraw_form(first, is_mark_out), "Q3 10:00")
+  submit_redraw_form(first)
   first.click("Done")
   if lapse == :playhead_moved { first.type("Game clock", "0") }
   if lapse == :reloaded { first.reload() }
 
   tab = if lapse == :second_tab { second } else { first }
   expect played_until(tab) == "Q3 10:00"
-  field = open_form(tab, not is_mark_out)
+  field = open_redraw_form(tab, not is_mark_out)
   expect tab.value(field) == "20" and offered(tab)[0] == "Q3 10:00"
-  submit(tab)
+  submit_redraw_form(tab)
   expect chart_until(tab, 20) == past
-}
-
-test "neither form redraws a game that another tab has changed, even if that hasn't been heard yet" {
-  tab = open_tab("/")
-  _ = open_form(tab, each(true, false))
-  newer = Game { ..example_game(), played_until: 20 }
-  save_unheard(tab, newer)
-  submit(tab)
-  expect saved_text(tab) == json.encode(newer) and played_until(tab) == "Q3 10:00"
-  expect tab.is_visible("This game has just changed, so it wasn't replanned.")
 }
 
 test "both forms open at the mark or the playhead, offer nothing before the mark, and say where it is" {
@@ -249,7 +221,7 @@ test "both forms open at the mark or the playhead, offer nothing before the mark
   for (playhead, opened_at) in [("14", "17"), ("35", "35")] {
     tab.type("Game clock", playhead)
     for is_mark_out in [true, false] {
-      field = open_form(tab, is_mark_out)
+      field = open_redraw_form(tab, is_mark_out)
       expect tab.value(field) == opened_at
       expect offered(tab)[0] == "Q2 3:00" and offered(tab).size == 23
       expect tab.texts(css(".played-until b")) == ["The “Played until” mark is at Q2 3:00."]
@@ -317,12 +289,4 @@ test "when the browser can't save, a replan still goes by the changes and the ma
   tab.click("Redraw the plan")
   tab.click("Done")
   expect chart_until(tab, 20) == past and played_until(tab) == "Q3 10:00"
-}
-
-test "a saved game that can't be read isn't taken for another tab's change" {
-  tab = open_tab("/")
-  tab.store(:unsent, "game", "damaged")
-  tab.reload()
-  replan_from(tab, "Q4 2:00")
-  expect played_until(tab) == "Q4 2:00"
 }

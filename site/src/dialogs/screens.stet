@@ -2,7 +2,6 @@
 import ../rules/clock { Minute, Span }
 import ../rules/plan { PlayerIndex }
 import ../rules/player { Lock }
-import ../session
 
 // What the form for locks says. With no lock, it clears the span.
 pub data LockRequest { players: List<PlayerIndex>, span: Span, lock: Lock? }
@@ -22,10 +21,3 @@ pub var current: Screen? = none
 pub fn open(screen: Screen) { @current = screen }
 
 pub fn close() { @current = none }
-
-// A form may be about a player whom another tab has since moved or removed.
-task close_when_outdated {
-  restart on session.outside_changes
-
-  close()
-}

@@ -96,3 +96,13 @@ pub fn open_file(tab: BrowserTab, body: [u8]) {
   drop_file(tab, body)
   tab.click("Replace")
 }
+
+// Opens Mark out with Lind chosen, or else Replan, and returns the name of its field for the
+// minute.
+pub fn open_redraw_form(tab: BrowserTab, is_mark_out: Bool) -> Text {
+  tab.click(if is_mark_out { "Mark out" } else { "Replan" })
+  if is_mark_out { tick(tab, "Sam Lind") }
+  if is_mark_out { "Out from" } else { "Replan from" }
+}
+
+pub fn submit_redraw_form(tab: BrowserTab) { tab.click(css(".replan .primary")) }

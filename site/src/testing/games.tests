@@ -25,6 +25,12 @@ pub fn open_game(game: Game) -> BrowserTab {
 // Each player's minutes in the example.
 pub const example_totals = "29 11 26 11 31 12 29 13 26 12"
 
+// The same, after one press has kept Reyes on until Q1 2:00.
+pub const edited_totals = "30 10 26 11 31 12 29 13 26 12"
+
+// The same, with her on until Q1 1:00.
+pub const moved_totals = "31 9 26 11 31 12 29 13 26 12"
+
 pub const starters: List<Text> = [
   "Maya Reyes", "Jo Whitaker", "Imani Cole", "Tess Novak", "Ada Okafor",
 ]
