@@ -1,12 +1,13 @@
 // The form that sets or clears the locks of several players for a span.
 import widgets/dialog
 import ../other_tabs
-import ../rules/clock { Minute, Span, Time, game_minutes }
+import ../rules/clock { Minute, Span, Time }
 import ../rules/plan { Refusal }
 import ../rules/player { Lock }
 import ../session
 import ./choices { Choice, Choices }
 import ./screens { LockRequest }
+import ./time_field { TimeField, ends_after, starts_from }
 
 // Opens the form with nobody chosen, from where a replan would start to the end of that period.
 pub fn open_blank() {
@@ -100,29 +101,17 @@ view SpanFields(edit span: Span) {
   fn start_at(start: Minute) { @span = Span { start, end: max(@span.end, start + 1) } }
 
   <div class="pair">
-    <label>
-      "From"
-      <select
-        aria-label="From"
-        value={Int(@span.start)}
-        on.change={if Minute.of(value) is some(minute) { start_at(minute) }}
-      >
-        for minute in 0..game_minutes {
-          <option value={minute}>{session.periods.start_text(minute)}</option>
-        }
-      </select>
-    </label>
-    <label>
-      "Until"
-      <select
-        aria-label="Until"
-        value={Int(@span.end)}
-        on.change={if Time.of(value) is some(end) { @span = Span { start: @span.start, end } }}
-      >
-        for time in @span.start + 1..=game_minutes {
-          <option value={time}>{session.periods.end_text(time)}</option>
-        }
-      </select>
-    </label>
+    <TimeField
+      label="From"
+      picks={starts_from(0)}
+      time={@span.start}
+      on.pick={if Minute.of(value) is some(minute) { start_at(minute) }}
+    />
+    <TimeField
+      label="Until"
+      picks={ends_after(@span.start)}
+      time={@span.end}
+      on.pick={if Time.of(value) is some(end) { @span = Span { start: @span.start, end } }}
+    />
   </div>
 }

@@ -9,6 +9,7 @@ import ../rules/repeat { first_departure, start_of_repeat }
 import ../session
 import ./choices { Choice, Choices }
 import ./screens
+import ./time_field { Pick, TimeField, starts_from }
 
 pub view MarkOutDialog() {
   var absent: PlayerIndex? = none
@@ -131,17 +132,12 @@ fn repeat_first_half() {
 }
 
 view FromField(label: Str, edit from: Minute) {
-  <label>
-    {label}
-    <select
-      aria-label={label}
-      value={Int(@from)}
-      on.change={if Minute.of(value) is some(minute) { @from = minute }}
-    >
-      for minute in session.game.played_until..game_minutes {
-        <option value={minute}>{session.periods.start_text(minute)}</option>
-      }
-    </select>
+  <TimeField
+    label={label}
+    picks={starts_from(session.game.played_until)}
+    time={@from}
+    on.pick={if Minute.of(value) is some(minute) { @from = minute }}
+  >
     <small>
       if @from == 0 {
         "The whole game may change. "
@@ -150,22 +146,16 @@ view FromField(label: Str, edit from: Minute) {
       }
       "Nobody is given minutes beyond their limit."
     </small>
-  </label>
+  </TimeField>
 }
 
 view BackField(from: Minute, back_at: Minute?, on.choose: Minute?) {
-  <label>
-    "Back at"
-    <select
-      aria-label="Back at"
-      value={Int(back_at else game_minutes)}
-      on.change={on.choose(Minute.of(value))}
-    >
-      <option value={game_minutes}>"Not in this game"</option>
-      for minute in from + 1..game_minutes {
-        <option value={minute}>{session.periods.start_text(minute)}</option>
-      }
-    </select>
+  <TimeField
+    label="Back at"
+    picks={[Pick { time: game_minutes, label: "Not in this game" }] + starts_from(from + 1)}
+    time={back_at else game_minutes}
+    on.pick={on.choose(Minute.of(value))}
+  >
     <small>
       if back_at is some(minute) {
         "They aren't out, but are locked to sit until {session.periods.start_text(minute)}."
@@ -173,7 +163,7 @@ view BackField(from: Minute, back_at: Minute?, on.choose: Minute?) {
         "For foul trouble, choose when they may return."
       }
     </small>
-  </label>
+  </TimeField>
 }
 
 view MarkNote() {
