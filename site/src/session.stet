@@ -31,6 +31,9 @@ pub live can_redo = @history.can_redo()
 pub live has_locks = @game.plan.rows.any(row => row.has_locks())
 pub live periods = @game.periods
 
+// The forms open at this minute, and the card's heading counts from it.
+pub live now = @game.now(@playhead)
+
 // The page draws these, which follow a drag. An edit starts from `game`, which doesn't.
 pub live plan = if @preview is some(dragged) { dragged.plan } else { @game.plan }
 pub live played_until = @preview?.played_until else @game.played_until

@@ -113,7 +113,7 @@ fn subtitle() -> Text {
 // For a player who has a Sit lock at this point of the game.
 fn sitting_text(row: Row) -> Text? {
   name = row.player.name
-  match try sitting_at(row, session.game.usual_start(session.playhead)) {
+  match try sitting_at(row, session.now) {
     :until(minute) => "{name} may return at {session.periods.start_text(minute)}"
     :to_the_horn => "{name} sits for the rest of the game"
     :broken(minute) => "{name}'s Sit lock is broken at {session.periods.start_text(minute)}"

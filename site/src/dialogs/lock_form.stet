@@ -9,9 +9,9 @@ import ./choices { Choice, Choices }
 import ./screens { LockRequest }
 import ./time_field { TimeField, ends_after, starts_from }
 
-// Opens the form with nobody chosen, from where a replan would start to the end of that period.
+// Opens the form with nobody chosen, from now to the end of this period.
 pub fn open_blank() {
-  start = session.game.usual_start(session.playhead)
+  start = session.now
   span = Span { start, end: start + session.periods.left_at(start) }
   screens.open(:locks(LockRequest { players: [], span, lock: :play }))
 }

@@ -13,7 +13,7 @@ import ./time_field { Pick, TimeField, starts_from }
 
 pub view MarkOutDialog() {
   var absent: PlayerIndex? = none
-  var from = session.game.usual_start(session.playhead)
+  var from = session.now
   var chosen_return: Minute? = none
 
   // A minute stops counting if "Out from" is moved up to it.
@@ -57,7 +57,7 @@ pub view MarkOutDialog() {
 }
 
 pub view ReplanDialog() {
-  var from = session.game.usual_start(session.playhead)
+  var from = session.now
 
   <dialog.Dialog class="replan" aria-label="Replan the game" on.close={screens.close()}>
     <form on.submit={redraw(@from, none)}>

@@ -54,8 +54,8 @@ fn last_time_out(plan: Plan) -> Minute {
   latest
 }
 
-// Where a replan starts unless the coach says otherwise.
-pub fn Game.usual_start(self, playhead: Minute) -> Minute {
+// The minute that the page takes the game to have reached, since it has no running clock.
+pub fn Game.now(self, playhead: Minute) -> Minute {
   claim result >= @played_until and result >= playhead
   claim result == @played_until or result == playhead
 
