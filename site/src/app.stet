@@ -20,7 +20,7 @@ import ./words
 
 // However a replan is asked for, it goes through a function that's proved to keep its rules.
 claim never uses replan.replan except [replanning.redraw]
-claim never uses repeat.repeat_first_half except [replanning.repeat_first_half]
+claim never uses repeat.repeat_first_half except [replanning.apply_repeat]
 
 // Every tab loses the game when another takes its place, so the coach always has to agree.
 claim before session.start(_) { dialog.confirm returned true }

@@ -103,7 +103,7 @@ pub fn redraw(from: Minute, absent: Absence?) -> Bool {
 
 // Replans the second half on the pattern of the first, and leaves the mark and the playhead where
 // they are. Returns false if the plan is the same.
-pub fn repeat_first_half() -> Bool {
+pub fn apply_repeat() -> Bool {
   // The first half, the minutes that have been played, the locks and the mark all stay as they are.
   claim before adopt(change, mark) {
     keeps_the_past(session.game.plan, change.after, halftime)

@@ -1,9 +1,10 @@
 import ./card { CardDialog }
 import ./files { FilesDialog }
 import ./lock_form { LockDialog }
+import ./mark_out_form { MarkOutDialog }
 import ./order { OrderDialog }
 import ./player_form { PlayerDialog }
-import ./replan_form { MarkOutDialog, ReplanDialog }
+import ./replan_form { ReplanDialog }
 import ./screens
 import ./setup_form { SetupDialog }
 

@@ -1,13 +1,12 @@
-// Repeats the first half, as the coach would.
 import json
 import test_tabs { BrowserTab, css, open_tab }
-import ./rules/fixtures { lock }
-import ./rules/game { Game, example_game }
-import ./testing/acting {
+import ../rules/fixtures { lock }
+import ../rules/game { Game, example_game }
+import ../testing/acting {
   choose_halves, drag, move_mark, open_file, remove_player, replace_game, set_lock,
 }
-import ./testing/games { example_totals, open_game }
-import ./testing/reading {
+import ../testing/games { example_totals, open_game }
+import ../testing/reading {
   attention_list, broken_locks, drawn, locks_on, played_until, playhead_time, row_of, saved_text,
   stints_of, totals,
 }
@@ -17,13 +16,13 @@ with test_tabs
 const repeated_totals = "28 12 26 8 30 16 28 12 26 14"
 
 // This leaves the card open if anything changes, and the form if it refuses.
-fn repeat(tab: BrowserTab) {
+fn ask_to_repeat(tab: BrowserTab) {
   tab.click("Replan")
   tab.click("Repeat the first half")
 }
 
 fn repeat_and_close(tab: BrowserTab) {
-  repeat(tab)
+  ask_to_repeat(tab)
   tab.click("Done")
 }
 
@@ -39,7 +38,7 @@ fn expect_repeated_example(tab: BrowserTab) {
 
 test "the second half follows the first, flaws and all, and the changes are pointed out" {
   tab = open_tab("/")
-  repeat(tab)
+  ask_to_repeat(tab)
   expect tab.texts(css(".change")) == [
     "3 Reyes −1", "1 Nair +1", "14 Lind −3", "24 Cole −1", "21 Brooks +4", "32 Novak −1",
     "35 Haddad −1", "44 Mbeki +2",
@@ -55,7 +54,7 @@ test "the second half follows the first, flaws and all, and the changes are poin
 test "a second repeat has nothing to change, and adds no step to Undo" {
   tab = open_tab("/")
   repeat_and_close(tab)
-  repeat(tab)
+  ask_to_repeat(tab)
   expect tab.is_visible("There's nothing to change.") and tab.count(css(".sub-card")) == 0
   tab.click("Undo")
   expect totals(tab) == example_totals and tab.is_disabled("Undo")
@@ -82,7 +81,7 @@ test "a repeat pays no heed to Replan from, and brings back a run that's too lon
 
 fn expect_refusal(tab: BrowserTab, time: Str) {
   before = saved_text(tab)
-  repeat(tab)
+  ask_to_repeat(tab)
   expect tab.texts(css(".replan [role=alert]"))
     == ["The first half has a hole at {time}, so it can't be repeated. Nothing was changed."]
   tab.click("Cancel")
@@ -135,14 +134,14 @@ test "a repeat keeps the played part of the second half, and its locks" {
   expect stints_of(tab, "Kit Mbeki") == [(5, 9), (14, 17), (25, 30), (34, 37)]
   expect played_until(tab) == "Q4 10:00" and broken_locks(tab).is_empty()
   expect tab.count(css(".mark.hole")) == 0
-  repeat(tab)
+  ask_to_repeat(tab)
   expect tab.is_visible("There's nothing to change. {note}")
 }
 
 test "the card has all of the changes and their problems, though the playhead is past them" {
   tab = open_tab("/")
   tab.type("Game clock", "38")
-  repeat(tab)
+  ask_to_repeat(tab)
   expect tab.texts(css(".sub-card time"))[0] == "Q3 10:00"
   expect tab.texts(css(".trouble"))
     == ["The rest of the game still has 1 problem. See “Needs attention”."]

@@ -1,0 +1,2 @@
+.replan { width: 30rem }
+h2 { margin: 0 }
