@@ -125,3 +125,20 @@ test "a lock that lasts until she's out is only in the heading if it's broken" {
 
   expect_heading(tab, parts.join(" · "))
 }
+
+test "the card goes by all of her Sit lock, after a reload too, and only until that ends" {
+  set_time_limit(120s)
+  tab = open_tab("/")
+  set_lock(tab, ["Maya Reyes"], "Sit", "Q3 10:00", "Q3 8:00")
+  set_lock(tab, ["Kit Mbeki"], "Sit", "Q2 8:00", "Q4 0:00")
+  mark_out(tab, "Maya Reyes", "Q2 7:00", back_at: "Q3 10:00")
+  tab.reload()
+  tab.click("Sub card")
+  expect card_heading(tab)
+    .ends_with("· Maya Reyes may return at Q3 8:00 · Kit Mbeki sits for the rest of the game")
+  tab.click("Done")
+  move_mark(tab, 22)
+  tab.click("Sub card")
+  expect card_heading(tab)
+    == "Harbor State vs. Northfield · Kit Mbeki sits for the rest of the game"
+}

@@ -24,6 +24,13 @@ pub fn stints_of(tab: BrowserTab, name: Str) -> List<(Int, Int)> {
   drawn(tab, row_of(name, ".stint"))
 }
 
+// Everyone's stints as they're drawn, cut off at a time.
+pub fn chart_until(tab: BrowserTab, time: Int) -> List<List<(Int, Int)>> {
+  player_names(tab).map(name => {
+    stints_of(tab, name).filter(stint => stint.0 < time).map(stint => (stint.0, min(stint.1, time)))
+  })
+}
+
 // Every lock on the chart, as a screen reader says it.
 pub fn locks_on(tab: BrowserTab) -> List<Text> {
   player_names(tab).flat_map(name => {
