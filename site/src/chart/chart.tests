@@ -47,3 +47,13 @@ test "the chart marks lineups that lack two roles, and a hole for two" {
   expect drawn(tab, css(".backdrop .lacking")) == [(10, 20), (30, 36)]
   expect drawn(tab, css(".backdrop .gap")) == [(36, 40)]
 }
+
+test "the focus stays in the chart when a hole or a player that has it goes" {
+  tab = open_tab("/")
+  tab.press_in("Maya Reyes goes in at Q1 10:00", "right")
+  tab.press_in("Q1 10:00–9:00: 1 player short", "ctrl+z")
+  expect tab.count(css(".chart :focus")) == 1
+  tab.press_in("Edit Kit Mbeki", "enter")
+  tab.press_in("Remove player", "enter")
+  expect tab.count(css(".chart :focus")) == 1
+}

@@ -36,6 +36,12 @@ pub fn point(tab: BrowserTab, name: Str, time: F64) {
   tab.point_at(track, tab.bounding_box(track).width * time / 40.0, 16.0)
 }
 
+pub fn click_at(tab: BrowserTab, name: Str, time: F64) {
+  point(tab, name, time)
+  tab.pointer_down()
+  tab.pointer_up()
+}
+
 // Drags along a player's row, and doesn't let go.
 pub fn hold(tab: BrowserTab, name: Str, from: F64, to: F64) {
   point(tab, name, from)

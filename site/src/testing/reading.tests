@@ -63,3 +63,13 @@ pub fn card_heading(tab: BrowserTab) -> Text { tab.texts(css(".sub-card hgroup p
 pub fn saved_text(tab: BrowserTab) -> Text? { tab.stored(:unsent, "game") }
 
 pub fn saved_game(tab: BrowserTab) -> Game { json.decode<Game>(saved_text(tab) else "") }
+
+// Each choice in the chart's menu, with its costs.
+pub fn menu_answers(tab: BrowserTab) -> List<Text> {
+  remarks = tab.texts(css(".answer small"))
+  names = tab.texts(css(".answer b"))
+  List.filled_by(names.size, i => "{names[i]}: {remarks[i]}")
+}
+
+// The menu's title, its minutes, and any warning.
+pub fn menu_heading(tab: BrowserTab) -> List<Text> { tab.texts(css(".question > *")) }

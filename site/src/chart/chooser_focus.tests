@@ -1,12 +1,30 @@
-// Opens the menu from every control of a game that has one, and sees where an answer leaves the
-// focus.
-import test_tabs { css, open_tab, role }
+// Where an answer in the menu leaves the focus.
+import test_tabs { BrowserTab, css, open_tab, role }
 import ../rules/game { Game }
 import ../testing/controls { ControlKind, controls }
 import ../testing/games { ragged_game, save_elsewhere }
 import ../testing/reading { saved_game }
 
 with test_tabs
+
+fn choose_by_key(tab: BrowserTab, control: Str, name: Str) {
+  tab.press_in(role(:button, control), "enter")
+  tab.press_in(css("[role=menuitem]", showing: name), "enter")
+}
+
+test "filling a hole from the keyboard puts the focus on the stint that fills it" {
+  tab = open_tab("/")
+  choose_by_key(tab, "Kit Mbeki plays Q1 5:00–1:00", "Nobody")
+  choose_by_key(tab, "Q1 5:00–1:00: 1 player short", "Jo Whitaker")
+  expect tab.is_focused("Jo Whitaker plays Q1 10:00–Q2 6:00")
+}
+
+test "if a player is already on when the hole begins, the focus is on the stint that she extends" {
+  tab = open_tab("/")
+  choose_by_key(tab, "Kit Mbeki plays Q3 5:00–0:00", "Nobody")
+  choose_by_key(tab, "Q3 5:00–0:00: 1 player short", "Tess Novak")
+  expect tab.is_focused("Tess Novak plays Q2 3:00–Q3 0:00")
+}
 
 // The stint that has gained the first minute that differs, or the hole if nobody has.
 fn first_change(before: Game, after: Game) -> Text {
@@ -25,6 +43,7 @@ fn first_change(before: Game, after: Game) -> Text {
   panic("nothing changed")
 }
 
+// This opens the menu from every control of a game that has one.
 test "after an answer in the menu, the focus is on what it put in the first minute that it changed" {
   set_time_limit(240s)
   answer = each("home", "end")
@@ -41,14 +60,4 @@ test "after an answer in the menu, the focus is on what it put in the first minu
     after = saved_game(tab)
     expect tab.is_focused(role(:button, first_change(before, after)))
   }
-}
-
-test "the focus stays in the chart when a hole or a player that has it goes" {
-  tab = open_tab("/")
-  tab.press_in("Maya Reyes goes in at Q1 10:00", "right")
-  tab.press_in("Q1 10:00–9:00: 1 player short", "ctrl+z")
-  expect tab.count(css(".chart :focus")) == 1
-  tab.press_in("Edit Kit Mbeki", "enter")
-  tab.press_in("Remove player", "enter")
-  expect tab.count(css(".chart :focus")) == 1
 }
