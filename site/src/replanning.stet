@@ -2,7 +2,8 @@
 import ./rules/clock { Minute, Span, game_minutes, halftime }
 import ./rules/plan { Plan, PlayerIndex, has_same_team }
 import ./rules/repeat
-import ./rules/replan {
+import ./rules/replan
+import ./rules/replan_rules {
   keeps_the_limits, keeps_the_locks, keeps_the_past, leaves_no_help_on_the_bench,
   leaves_nobody_idle,
 }

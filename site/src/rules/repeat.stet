@@ -2,11 +2,10 @@
 // limits, locks and absences come before the pattern.
 import ./clock { Minute, game_minutes, halftime }
 import ./cover { close_holes }
+import ./following { follow, send_on }
 import ./plan { Plan, PlayerIndex, has_same_team }
 import ./player { Row }
-import ./replan {
-  follow, keeps_the_limits, keeps_the_locks, keeps_the_past, leaves_nobody_idle, send_on,
-}
+import ./replan_rules { keeps_the_limits, keeps_the_locks, keeps_the_past, leaves_nobody_idle }
 import ./roles { Role, cast, filled, floor_size }
 
 // The first minute of the first half that has fewer than five.

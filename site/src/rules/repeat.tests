@@ -1,9 +1,9 @@
 import ./fixtures { add, drawn_plan, four_regulars, lock, locked_plan, stints }
 import ./game { example_game }
 import ./lineups { holes }
+import ./models { most_places }
 import ./plan { Swap }
 import ./player { Limit, Player }
-import ./replan { most_places }
 import ./roles { Needs }
 
 fn repeated(plan: Plan, mark: Minute = 0) -> Plan { repeat_first_half(plan, mark, Role.all) }

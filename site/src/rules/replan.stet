@@ -1,84 +1,16 @@
-// Redraws the rest of a game. A proposal says who should play when, and needn't be trusted: the
-// code here follows it only as far as the rules allow, and it's this code that's proved.
+// Redraws the rest of a game, for Replan and Mark out. The search proposes a plan, following.stet
+// holds that to the rules, and then any role that the search missed is filled.
 import ./clock { Minute, Span, game_minutes }
+import ./following { follow }
 import ./lineups { Lineup }
 import ./plan { Plan, PlayerIndex, Swap, has_same_team }
-import ./player { Lock, Row }
-import ./roles { Role, cast, filled, floor_size }
+import ./player { Lock }
+import ./replan_rules {
+  is_locked_up, keeps_the_limits, keeps_the_locks, keeps_the_past, leaves_no_help_on_the_bench,
+  leaves_nobody_idle,
+}
+import ./roles { Role, cast, filled }
 import ./search
-
-// It's the same team, and nothing before `from` is different.
-pub spec fn keeps_the_past(before: Plan, after: Plan, from: Minute) -> Bool {
-  after.rows.size == before.rows.size and every i, row in after.rows {
-    row.player == before.rows[i].player
-      and every minute in 0..from { row.is_on[minute] == before.rows[i].is_on[minute] }
-  }
-}
-
-// Nobody is over their limit, unless they've passed it already, and then they play no more.
-pub spec fn keeps_the_limits(plan: Plan, from: Minute) -> Bool {
-  every row in plan.rows {
-    row.minutes() <= row.player.limit
-      or every minute in from..game_minutes { not row.is_on[minute] }
-  }
-}
-
-// Nobody plays in a Sit lock, and everyone plays the Play locks that her limit can pay for.
-pub spec fn keeps_the_locks(before: Plan, after: Plan, from: Minute) -> Bool {
-  every i, row in before.rows {
-    every minute in from..game_minutes {
-      if after.rows[i].is_on[minute] {
-        row.locks[minute] != :sit
-      } else {
-        not row.can_pay_for(minute, from)
-      }
-    }
-  }
-}
-
-// A place is only open if everyone on the bench is out of the game, out of minutes or locked to
-// sit.
-pub spec fn leaves_nobody_idle(plan: Plan, from: Minute) -> Bool {
-  every row in plan.rows {
-    every minute in from..game_minutes { is_settled(plan, row, minute) }
-  }
-}
-
-spec fn is_settled(plan: Plan, row: Row, minute: Minute) -> Bool {
-  plan.head_count(minute) == floor_size
-    or row.is_on[minute]
-    or not row.is_available(minute)
-    or row.locks[minute] == :sit
-    or row.minutes() >= row.player.limit
-}
-
-// A role is only left unfilled if everyone on the bench who could help is out of the game, out of
-// minutes or locked to sit, or if Play locks leave nobody to make way. Someone could help if, with
-// them as a sixth player to choose from, more roles are filled.
-pub spec fn leaves_no_help_on_the_bench(plan: Plan, from: Minute, needs: [Role]) -> Bool {
-  every minute in from..game_minutes {
-    skills = plan.rows.filter(row => row.is_on[minute]).map(row => row.player.roles)
-    is_locked_up(plan, minute, needs) or every row in plan.rows {
-      row.is_on[minute]
-        or not row.is_available(minute)
-        or row.locks[minute] == :sit
-        or row.minutes() >= row.player.limit
-        or filled(cast(needs, skills + [row.player.roles])) <= filled(cast(needs, skills))
-    }
-  }
-}
-
-// Someone on the floor has a Play lock, and without any of those who don't, a role would be lost.
-spec fn is_locked_up(plan: Plan, minute: Minute, needs: [Role]) -> Bool {
-  opaque
-
-  floor = plan.rows.filter(row => row.is_on[minute])
-  skills = floor.map(row => row.player.roles)
-  floor.any(row => row.locks[minute] == :play) and every place, row in floor {
-    row.locks[minute] == :play
-      or filled(cast(needs, skills[..place] + skills[place + 1..])) < filled(cast(needs, skills))
-  }
-}
 
 // The search changes as little as it can of the minutes of `spared`, if that's someone.
 pub fn replan(plan: Plan, from: Minute, needs: [Role], spared: PlayerIndex? = none) -> Plan {
@@ -143,7 +75,8 @@ pub fn mark_out(plan: Plan, player: PlayerIndex, from: Minute, needs: [Role]) ->
   replan(without, from, needs)
 }
 
-// Locks a player who's in the game to sit for a span, and redraws the game from its start.
+// Locks a player who's in the game to sit for a span, and redraws the game from the minute that
+// she sits down.
 pub fn sit_down(plan: Plan, player: PlayerIndex, span: Span, needs: [Role]) -> Plan {
   spec from = span.start
   claim keeps_the_past(plan, result, from)
@@ -169,39 +102,6 @@ pub fn sit_down(plan: Plan, player: PlayerIndex, span: Span, needs: [Role]) -> P
 
   seated = plan.with_locks([player], span, :sit) catch _ { panic("she's in the game") }
   replan(seated, span.start, needs, spared: player)
-}
-
-pub fn follow(plan: Plan, from: Minute, proposal: [Row]) -> Plan {
-  claim keeps_the_past(plan, result, from) and has_same_team(plan, result)
-  claim keeps_the_limits(result, from)
-  claim keeps_the_locks(plan, result, from)
-  claim leaves_nobody_idle(result, from)
-
-  // The Play locks come first, so that they have their places and their players' minutes.
-  var next = plan.cut_to_locks(from)
-  for player, row in proposal {
-    for minute in from..game_minutes {
-      // These keep the proof quick.
-      invariant keeps_the_past(plan, next, from) and keeps_the_limits(next, from)
-      invariant has_same_team(plan, next) and keeps_the_locks(plan, next, from)
-
-      if row.is_on[minute] { send_on(edit next, player, minute) }
-    }
-  }
-
-  // Anyone who still can then takes the places that are left.
-  for player in 0..next.rows.size {
-    // So do these.
-    invariant has_same_team(plan, next) and keeps_the_locks(plan, next, from)
-    invariant keeps_the_past(plan, next, from) and keeps_the_limits(next, from)
-    invariant every done in 0..player {
-      every minute in from..game_minutes { is_settled(next, next.rows[done], minute) }
-    }
-
-    send_on_wherever_needed(edit next, player, from)
-  }
-
-  next
 }
 
 // The search goes by luck, and may have missed a swap that fills a role. Each turn fills one more.
@@ -274,35 +174,4 @@ fn find_help(plan: Plan, from: Minute, needs: [Role]) -> (PlayerIndex, Minute)? 
   }
 
   none
-}
-
-fn send_on_wherever_needed(edit plan: Plan, player: PlayerIndex, from: Minute) {
-  claim keeps_the_past(old plan, plan, from) and has_same_team(old plan, plan)
-  claim if keeps_the_limits(old plan, from) { keeps_the_limits(plan, from) }
-  claim every before: Plan {
-    if has_same_team(before, old plan) and keeps_the_locks(before, old plan, from) {
-      keeps_the_locks(before, plan, from)
-    }
-  }
-
-  claim every minute in from..game_minutes { is_settled(plan, plan.rows[player], minute) }
-  claim every other, row in plan.rows { other == player or identical(row, old plan.rows[other]) }
-  claim every minute in 0..game_minutes { plan.head_count(minute) >= (old plan).head_count(minute) }
-
-  for minute in from..game_minutes {
-    invariant every done in from..minute { is_settled(plan, plan.rows[player], done) }
-
-    send_on(edit plan, player, minute)
-  }
-}
-
-// Puts a player on the floor for one minute, if there's room, they have a minute to give, and
-// they aren't locked to sit.
-pub fn send_on(edit plan: Plan, player: PlayerIndex, minute: Minute) {
-  claim has_same_team(old plan, plan) and keeps_the_past(old plan, plan, minute)
-
-  row = plan.rows[player]
-  if row.minutes() < row.player.limit and row.may_play(minute) {
-    plan.swap(Swap { leaving: none, entering: player }, minute)
-  }
 }

@@ -1,6 +1,6 @@
 // Looks for a good way to play the rest of a game, by simulated annealing. It tries swaps at
 // random, keeps those that lower the draft's cost, and at first keeps some that don't, so as not to
-// get stuck. The answer is only a proposal, which replan.stet holds to the rules.
+// get stuck. The answer is only a proposal, which following.stet holds to the rules.
 import random
 import ./clock { Minute, Span, game_minutes }
 import ./cover { close_holes }

@@ -1,7 +1,11 @@
-import ./fixtures { add, drawn_plan, four_regulars, stints }
+import ./fixtures { add, drawn_plan, four_regulars, locked_plan, stints }
+import ./following { follow }
 import ./game { example_game }
 import ./lineups { holes, shifts }
+import ./models { most_places, owed }
+import ./player { Limit, Lock }
 import ./replan { mark_out, replan, sit_down }
+import ./roles { Needs }
 
 fn has_flaws(plan: Plan, from: Minute) -> Bool {
   not holes(plan).is_empty()
@@ -92,4 +96,53 @@ test "a player who sits for a while keeps her later minutes, unless they have a 
     // it.
     expect changed == Int(player == 4 and end <= 30) and not has_flaws(next, start)
   }
+}
+
+test "a player whose time is short plays first, so that another is saved for the end" {
+  var plan = four_regulars()
+  add(edit plan, [(0, 20)], limit: 20)
+  add(edit plan, [], limit: 20)
+  plan.rule_out(5, 20)
+  next = follow(plan, 0, propose(plan, 0, [], tries_per_round: 0))
+  expect stints(next.rows[4]) == [(20, 40)]
+  expect stints(next.rows[5]) == [(0, 20)]
+}
+
+test "the search keeps the locks and the limits by itself, so its proposal is followed as it is" (
+  seed: u32,
+  from: Minute,
+  needs: Needs,
+  tries: u8,
+) {
+  set_time_limit(120s)
+  plan = locked_plan(seed)
+  proposal = propose(plan, from, needs, tries_per_round: tries)
+  expect follow(plan, from, proposal).rows == proposal
+  for row in proposal {
+    expect owed(row, from).all(minute => row.is_on[minute])
+    expect row.broken_spans(:sit, from).is_empty()
+  }
+}
+
+data Recruit { stint: Span, limit: Limit, out_from: Minute?, locked: (Lock, Span)? }
+type Squad = List<Recruit> where it.size <= 8
+
+test "no more places are left open than any plan would have to" (
+  squad: Squad,
+  from: Minute,
+  tries: u8,
+) {
+  set_time_limit(120s)
+  var plan = Plan()
+  for i, recruit in squad {
+    add(edit plan, [(recruit.stint.start, recruit.stint.end)], limit: recruit.limit)
+    if recruit.locked is some((kind, span)) {
+      plan = plan.with_locks([i], span, kind) catch _ { copy plan }
+    }
+
+    if recruit.out_from is some(minute) { plan.rule_out(i, minute) }
+  }
+
+  next = follow(plan, from, propose(plan, from, [], tries_per_round: tries))
+  expect next.rows.sum(row => row.minutes() - row.minutes_before(from)) == most_places(plan, from)
 }
