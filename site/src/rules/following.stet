@@ -60,13 +60,11 @@ fn send_on_wherever_needed(edit plan: Plan, player: PlayerIndex, from: Minute) {
   }
 }
 
-// Puts a player on the floor for one minute, if there's room, they have a minute to give, and
-// they aren't locked to sit.
+// Puts a player on the floor for one minute, if she's free and there's room.
 pub fn send_on(edit plan: Plan, player: PlayerIndex, minute: Minute) {
   claim has_same_team(old plan, plan) and keeps_the_past(old plan, plan, minute)
 
-  row = plan.rows[player]
-  if row.minutes() < row.player.limit and row.may_play(minute) {
+  if plan.rows[player].is_free(minute) {
     plan.swap(Swap { leaving: none, entering: player }, minute)
   }
 }

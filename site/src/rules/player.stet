@@ -63,6 +63,11 @@ pub fn Row.may_play(self, minute: Minute) -> Bool {
   @is_available(minute) and @locks[minute] != :sit
 }
 
+// Whether a replan could send the player in: she's on the bench, may play, and has a minute left.
+pub fn Row.is_free(self, minute: Minute) -> Bool {
+  not @is_on[minute] and @may_play(minute) and @minutes() < @player.limit
+}
+
 // A minute that was played counts in every total, even if the player has since been marked out.
 pub fn Row.minutes(self) -> Size {
   claim result == range_list(0, game_minutes).count(minute => @is_on[minute])

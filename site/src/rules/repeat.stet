@@ -190,10 +190,7 @@ spec fn is_exhausted(plan: Plan, minute: Minute, pool: Pool) -> Bool {
 }
 
 fn can_go_in(row: Row, minute: Minute, pool: Pool) -> Bool {
-  (pool == :anyone or row.is_on[minute - halftime])
-    and not row.is_on[minute]
-    and row.may_play(minute)
-    and row.minutes() < row.player.limit
+  (pool == :anyone or row.is_on[minute - halftime]) and row.is_free(minute)
 }
 
 fn best_to_go_in(plan: Plan, minute: Minute, needs: [Role], pool: Pool) -> PlayerIndex? {

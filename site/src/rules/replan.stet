@@ -116,15 +116,9 @@ fn with_roles_filled(plan: Plan, from: Minute, needs: [Role]) -> Plan {
 
   var next = plan
   while find_help(next, from, needs) is some((player, minute)) {
-    // Of the six, the best casting has no use for at least one. If that's only someone with a Play
-    // lock, she can take over the role of someone who has none.
-    var six = next.lineup(minute)
-    six.push(player)
-    cast_of_six = Lineup.of(next, six, needs)
-    spares = spares_at(next, minute, needs)
-    spare = spares.first_where(other => cast_of_six.role_of(other) is none) else spares.first()
+    leaving = who_makes_way(next, player, minute, needs)
     var proposal = copy next
-    if not proposal.swap(Swap { leaving: spare, entering: player }, minute) {
+    if not proposal.swap(Swap { leaving, entering: player }, minute) {
       panic("someone who fills a role can always go in")
     }
 
@@ -132,6 +126,18 @@ fn with_roles_filled(plan: Plan, from: Minute, needs: [Role]) -> Plan {
   }
 
   next
+}
+
+// Who comes off so that `entering` can fill a missing role, or none if she takes an open place.
+fn who_makes_way(plan: Plan, entering: PlayerIndex, minute: Minute, needs: [Role]) -> PlayerIndex? {
+  var with_her = plan.lineup(minute)
+  with_her.push(entering)
+  best_casting = Lineup.of(plan, with_her, needs)
+  spares = spares_at(plan, minute, needs)
+
+  // The first choice is a spare who has no role in that casting. If only players with Play locks
+  // have none, any spare will do, since one of them can take over her role.
+  spares.first_where(spare => best_casting.role_of(spare) is none) else spares.first()
 }
 
 // Those on the floor who could make way, since they have no Play lock and no role would be lost.
@@ -165,8 +171,7 @@ fn find_help(plan: Plan, from: Minute, needs: [Role]) -> (PlayerIndex, Minute)? 
     has_lock = plan.rows.any(row => row.is_on[minute] and row.locks[minute] == :play)
     if has_lock and spares_at(plan, minute, needs).is_empty() { continue }
     for player, row in plan.rows {
-      if row.is_on[minute] or not row.may_play(minute) { continue }
-      if row.minutes() >= row.player.limit { continue }
+      if not row.is_free(minute) { continue }
       var with_them = copy skills
       with_them.push(row.player.roles)
       if filled(cast(needs, with_them)) > roles_filled { return (player, minute) }
