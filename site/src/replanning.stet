@@ -3,10 +3,7 @@ import ./rules/clock { Minute, Span, game_minutes, halftime }
 import ./rules/plan { Plan, PlayerIndex, has_same_team }
 import ./rules/repeat
 import ./rules/replan
-import ./rules/replan_rules {
-  keeps_the_limits, keeps_the_locks, keeps_the_past, leaves_no_help_on_the_bench,
-  leaves_nobody_idle,
-}
+import ./rules/replan_rules { is_sound_redraw, is_sound_replan, keeps_the_past }
 import ./session
 
 // A player who leaves the floor until a later minute, or with none, for the rest of the game.
@@ -30,11 +27,7 @@ pub fn redraw(from: Minute, absent: Absence?) -> Bool {
 
   // The plan that takes the game's place keeps the rules from the minute that was asked for.
   claim before adopt(change, _) {
-    keeps_the_past(session.game.plan, change.after, from)
-      and keeps_the_limits(change.after, from)
-      and keeps_the_locks(change.after, change.after, from)
-      and leaves_nobody_idle(change.after, from)
-      and leaves_no_help_on_the_bench(change.after, from, session.game.needs)
+    is_sound_redraw(session.game.plan, change.after, from, session.game.needs)
   }
 
   // Whoever is absent is out from then, or else has a Sit lock until she's back.
@@ -115,9 +108,7 @@ pub fn apply_repeat() -> Bool {
 
   claim before adopt(change, _) {
     from = max(session.game.played_until, halftime)
-    keeps_the_limits(change.after, from)
-      and keeps_the_locks(session.game.plan, change.after, from)
-      and leaves_nobody_idle(change.after, from)
+    is_sound_replan(session.game.plan, change.after, from)
       and if repeat.can_follow_the_pattern(session.game.plan, from) {
         repeat.follows_the_pattern(change.after, from)
       }

@@ -4,14 +4,11 @@ import ./clock { Minute, game_minutes }
 import ./plan { Plan, PlayerIndex, Swap, has_same_team }
 import ./player { Row }
 import ./replan_rules {
-  is_settled, keeps_the_limits, keeps_the_locks, keeps_the_past, leaves_nobody_idle,
+  is_settled, is_sound_replan, keeps_the_limits, keeps_the_locks, keeps_the_past,
 }
 
 pub fn follow(plan: Plan, from: Minute, proposal: [Row]) -> Plan {
-  claim keeps_the_past(plan, result, from) and has_same_team(plan, result)
-  claim keeps_the_limits(result, from)
-  claim keeps_the_locks(plan, result, from)
-  claim leaves_nobody_idle(result, from)
+  claim is_sound_replan(plan, result, from) and has_same_team(plan, result)
 
   // The Play locks come first, so that they have their places and their players' minutes.
   var next = plan.cut_to_locks(from)
@@ -19,7 +16,7 @@ pub fn follow(plan: Plan, from: Minute, proposal: [Row]) -> Plan {
     for minute in from..game_minutes {
       // These keep the proof quick.
       invariant keeps_the_past(plan, next, from) and keeps_the_limits(next, from)
-      invariant has_same_team(plan, next) and keeps_the_locks(plan, next, from)
+      invariant has_same_team(plan, next) and keeps_the_locks(next, from)
 
       if row.is_on[minute] { send_on(edit next, player, minute) }
     }
@@ -28,7 +25,7 @@ pub fn follow(plan: Plan, from: Minute, proposal: [Row]) -> Plan {
   // Anyone who still can then takes the places that are left.
   for player in 0..next.rows.size {
     // So do these.
-    invariant has_same_team(plan, next) and keeps_the_locks(plan, next, from)
+    invariant has_same_team(plan, next) and keeps_the_locks(next, from)
     invariant keeps_the_past(plan, next, from) and keeps_the_limits(next, from)
     invariant every done in 0..player {
       every minute in from..game_minutes { is_settled(next, next.rows[done], minute) }
@@ -43,12 +40,7 @@ pub fn follow(plan: Plan, from: Minute, proposal: [Row]) -> Plan {
 fn send_on_wherever_needed(edit plan: Plan, player: PlayerIndex, from: Minute) {
   claim keeps_the_past(old plan, plan, from) and has_same_team(old plan, plan)
   claim if keeps_the_limits(old plan, from) { keeps_the_limits(plan, from) }
-  claim every before: Plan {
-    if has_same_team(before, old plan) and keeps_the_locks(before, old plan, from) {
-      keeps_the_locks(before, plan, from)
-    }
-  }
-
+  claim if keeps_the_locks(old plan, from) { keeps_the_locks(plan, from) }
   claim every minute in from..game_minutes { is_settled(plan, plan.rows[player], minute) }
   claim every other, row in plan.rows { other == player or identical(row, old plan.rows[other]) }
   claim every minute in 0..game_minutes { plan.head_count(minute) >= (old plan).head_count(minute) }

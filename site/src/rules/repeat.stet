@@ -5,7 +5,9 @@ import ./cover { close_holes }
 import ./following { follow, send_on }
 import ./plan { Plan, PlayerIndex, has_same_team }
 import ./player { Row }
-import ./replan_rules { keeps_the_limits, keeps_the_locks, keeps_the_past, leaves_nobody_idle }
+import ./replan_rules {
+  is_sound_replan, keeps_the_limits, keeps_the_locks, keeps_the_past, leaves_nobody_idle,
+}
 import ./roles { Role, cast, filled, floor_size }
 
 // The first minute of the first half that has fewer than five.
@@ -50,12 +52,7 @@ pub fn repeat_first_half(plan: Plan, mark: Minute, needs: [Role]) -> Plan {
   }
 
   spec start = max(mark, halftime)
-  claim if succeeds {
-    keeps_the_limits(result, start)
-      and keeps_the_locks(plan, result, start)
-      and leaves_nobody_idle(result, start)
-  }
-
+  claim if succeeds { is_sound_replan(plan, result, start) }
   claim if succeeds and can_follow_the_pattern(plan, start) { follows_the_pattern(result, start) }
 
   // What was planned from then on has no bearing on the result.
@@ -112,7 +109,7 @@ fn repeat_around(held: Plan, from: Minute, needs: [Role]) -> Plan {
   require from >= halftime
   claim keeps_the_past(held, result, from) and has_same_team(held, result)
   claim if keeps_the_limits(held, from) { keeps_the_limits(result, from) }
-  claim if keeps_the_locks(held, held, from) { keeps_the_locks(held, result, from) }
+  claim if keeps_the_locks(held, from) { keeps_the_locks(result, from) }
   claim leaves_nobody_idle(result, from)
   claim if has_no_clash(held, from) { follows_the_pattern(result, from) }
 

@@ -6,19 +6,15 @@ import ./lineups { Lineup }
 import ./plan { Plan, PlayerIndex, Swap, has_same_team }
 import ./player { Lock }
 import ./replan_rules {
-  is_locked_up, keeps_the_limits, keeps_the_locks, keeps_the_past, leaves_no_help_on_the_bench,
-  leaves_nobody_idle,
+  is_locked_up, is_sound_redraw, keeps_the_limits, keeps_the_locks, keeps_the_past,
+  leaves_no_help_on_the_bench, leaves_nobody_idle,
 }
 import ./roles { Role, cast, filled }
 import ./search
 
 // The search changes as little as it can of the minutes of `spared`, if that's someone.
 pub fn replan(plan: Plan, from: Minute, needs: [Role], spared: PlayerIndex? = none) -> Plan {
-  claim keeps_the_past(plan, result, from) and has_same_team(plan, result)
-  claim keeps_the_limits(result, from)
-  claim keeps_the_locks(plan, result, from)
-  claim leaves_nobody_idle(result, from)
-  claim leaves_no_help_on_the_bench(result, from, needs)
+  claim is_sound_redraw(plan, result, from, needs) and has_same_team(plan, result)
 
   next = follow(plan, from, search.propose(plan, from, needs, spared: spared))
   with_roles_filled(next, from, needs)
@@ -50,11 +46,7 @@ pub proof fn only_a_limit_breaks_a_lock(
 
 // Takes a player out of the game, and redraws the rest of it without them.
 pub fn mark_out(plan: Plan, player: PlayerIndex, from: Minute, needs: [Role]) -> Plan {
-  claim keeps_the_past(plan, result, from)
-  claim keeps_the_limits(result, from)
-  claim keeps_the_locks(result, result, from)
-  claim leaves_nobody_idle(result, from)
-  claim leaves_no_help_on_the_bench(result, from, needs)
+  claim is_sound_redraw(plan, result, from, needs)
 
   // Neither this player nor anyone who was out already is sent back in.
   claim every minute in from..game_minutes { not result.rows[player].is_on[minute] }
@@ -78,13 +70,7 @@ pub fn mark_out(plan: Plan, player: PlayerIndex, from: Minute, needs: [Role]) ->
 // Locks a player who's in the game to sit for a span, and redraws the game from the minute that
 // she sits down.
 pub fn sit_down(plan: Plan, player: PlayerIndex, span: Span, needs: [Role]) -> Plan {
-  spec from = span.start
-  claim keeps_the_past(plan, result, from)
-  claim keeps_the_limits(result, from)
-  claim keeps_the_locks(result, result, from)
-  claim leaves_nobody_idle(result, from)
-  claim leaves_no_help_on_the_bench(result, from, needs)
-
+  claim is_sound_redraw(plan, result, span.start, needs)
   claim player < plan.rows.size
 
   // She sits until the span ends. Nobody goes out, and no other lock changes.
@@ -111,7 +97,7 @@ fn with_roles_filled(plan: Plan, from: Minute, needs: [Role]) -> Plan {
     keeps_the_limits(result, from) and leaves_nobody_idle(result, from)
   }
 
-  claim if keeps_the_locks(plan, plan, from) { keeps_the_locks(plan, result, from) }
+  claim if keeps_the_locks(plan, from) { keeps_the_locks(result, from) }
   claim leaves_no_help_on_the_bench(result, from, needs)
 
   var next = plan

@@ -5,6 +5,20 @@ import ./plan { Plan }
 import ./player { Row }
 import ./roles { Role, cast, filled, floor_size }
 
+// What every replan keeps to from its minute on, a repeat included. The locks are those of `after`,
+// since Mark out sets or drops some. Each replan has its own claim on which of them may change.
+pub spec fn is_sound_replan(before: Plan, after: Plan, from: Minute) -> Bool {
+  keeps_the_past(before, after, from)
+    and keeps_the_limits(after, from)
+    and keeps_the_locks(after, from)
+    and leaves_nobody_idle(after, from)
+}
+
+// "Redraw the plan" and Mark out also fill the roles, which a repeat doesn't promise.
+pub spec fn is_sound_redraw(before: Plan, after: Plan, from: Minute, needs: [Role]) -> Bool {
+  is_sound_replan(before, after, from) and leaves_no_help_on_the_bench(after, from, needs)
+}
+
 // It's the same team, and nothing before `from` is different.
 pub spec fn keeps_the_past(before: Plan, after: Plan, from: Minute) -> Bool {
   after.rows.size == before.rows.size and every i, row in after.rows {
@@ -22,14 +36,10 @@ pub spec fn keeps_the_limits(plan: Plan, from: Minute) -> Bool {
 }
 
 // Nobody plays in a Sit lock, and everyone plays the Play locks that her limit can pay for.
-pub spec fn keeps_the_locks(before: Plan, after: Plan, from: Minute) -> Bool {
-  every i, row in before.rows {
+pub spec fn keeps_the_locks(plan: Plan, from: Minute) -> Bool {
+  every row in plan.rows {
     every minute in from..game_minutes {
-      if after.rows[i].is_on[minute] {
-        row.locks[minute] != :sit
-      } else {
-        not row.can_pay_for(minute, from)
-      }
+      if row.is_on[minute] { row.locks[minute] != :sit } else { not row.can_pay_for(minute, from) }
     }
   }
 }
