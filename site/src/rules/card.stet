@@ -67,16 +67,8 @@ spec fn sits_out(row: Row, start: Int, end: Int) -> Bool {
 
 // Returns none if the player has no Sit lock at `now`, or keeps it and is out when it ends.
 pub fn sitting_at(row: Row, now: Minute) -> Sitting? {
-  // She's never said to sit out a minute that the plan gives her.
-  claim if result is some(:until(back)) {
-    every minute in now..back { not row.is_on[minute] }
-  }
-
-  claim if result is some(:to_the_horn) {
-    every minute in now..game_minutes { not row.is_on[minute] }
-  }
-
-  // The minute that's named is the first that she plays, or else the end of the whole lock.
+  // She's never said to sit out a minute that the plan gives her. The minute that's named is the
+  // first that she plays, or else the end of the whole lock.
   claim match result {
     some(:broken(first)) => first >= now and sits_out(row, now, first) and row.breaks(:sit, first)
     some(:until(back)) =>
