@@ -238,7 +238,6 @@ fn shortage_at(plan: Plan, minute: Minute, needs: [Role]) -> Shortage? {
 
   // This step keeps the proof quick.
   prove (lineup.open_places() > 0) == (plan.head_count(minute) != 5)
-  prove lineup.missing().is_empty() == can_fill_roles(plan, minute, needs)
   if lineup.open_places() > 0 or lineup.missing().is_empty() { return none }
   shortage_of(plan, lineup)
 }

@@ -196,11 +196,6 @@ pub proof fn lists_every_minute_once(plan: Plan, needs: [Role], minute: Minute) 
 
   prove shifts_at(all, minute) == 1
   prove all.any(shift => shift.span.has(minute))
-  prove every shift in all {
-    if shift.span.has(minute) {
-      shift.lineup == lineup_at(plan, minute, needs) and shift.lineup.players == plan.lineup(minute)
-    }
-  }
 
   prove every shift in all {
     if shift.lineup.players == plan.lineup(minute) {

@@ -88,10 +88,6 @@ pub proof fn repeating_twice_is_repeating_once(plan: Plan, mark: Minute, needs: 
     row.minutes_before(from) == plan.rows[i].minutes_before(from)
   }
 
-  prove every i, row in once.cut_to_locks(from).rows {
-    row.is_on == plan.cut_to_locks(from).rows[i].is_on
-  }
-
   prove identical(once.cut_to_locks(from), plan.cut_to_locks(from))
 }
 

@@ -117,17 +117,10 @@ pub fn swaps_at(plan: Plan, time: Time) -> List<Swap> {
   var leaving = only_in(plan, time - 1, time), entering = only_in(plan, time, time - 1)
   prove if 0 < time < game_minutes {
     plan.head_count(time - 1) - leaving.size == plan.head_count(time) - entering.size
-  } by {
-    the_rest_stay_on(plan.rows, time - 1, time)
   }
 
   put_like_with_like(plan, edit leaving, edit entering)
   side_by_side(leaving, entering)
-}
-
-proof fn the_rest_stay_on(rows: [Row], a: Minute, b: Minute) {
-  claim rows.count(row => row.is_on[a]) - rows.count(row => row.is_on[a] and not row.is_on[b])
-    == rows.count(row => row.is_on[b]) - rows.count(row => row.is_on[b] and not row.is_on[a])
 }
 
 spec fn has_edge(plan: Plan, edge: Edge) -> Bool {
