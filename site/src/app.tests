@@ -5,10 +5,35 @@ import ./rules/game { blank_game }
 import ./rules/plan { Swap }
 import ./rules/player { Player }
 import ./rules/roles { Role }
+import ./testing/acting { choose, mark_out }
 import ./testing/games { open_game }
-import ./testing/reading { broken_locks }
+import ./testing/reading { broken_locks, menu_answers, played_until, totals }
 
 with test_tabs
+
+test "the README's walk-through runs as it's shown" {
+  set_time_limit(120s)
+  tab = open_tab("/")
+  expect tab.texts(css(".attention b")) == ["Needs a shooter", "Cole goes 11 min without rest"]
+  tab.click("Dani Brooks plays Q2 6:00–3:00")
+  expect menu_answers(tab).has("Sam Lind: fits")
+  expect menu_answers(tab).has("Jo Whitaker: too long without rest")
+  choose(tab, "Sam Lind")
+  expect tab.texts(css(".attention b")) == ["Cole goes 11 min without rest"]
+  expect totals(tab) == "29 11 26 14 31 9 29 13 26 12"
+
+  mark_out(tab, "Maya Reyes", "Q4 5:00")
+  tab.click("Copy")
+  expect tab.copied() == """
+    Harbor State vs. Northfield · Maya Reyes is out from Q4 5:00
+    Q4 5:00: #1 Nair for #3 Reyes (1 14 24 32 35)
+    Q4 4:00: #50 Okafor for #35 Haddad, #11 Whitaker for #24 Cole (1 11 14 32 50)
+    """
+
+  expect tab.texts(css(".swap.new b")) == ["#1 Nair", "#11 Whitaker"]
+  tab.click("Done")
+  expect tab.is_visible(css(".all-clear")) and played_until(tab) == "Q4 5:00"
+}
 
 test "the page fits a phone, where an alert scrolls the chart to its minute" {
   tab = open_tab("/")
