@@ -87,7 +87,11 @@ pub fn sit_down(plan: Plan, player: PlayerIndex, span: Span, needs: [Role]) -> P
   }
 
   seated = plan.with_locks([player], span, :sit) catch _ { panic("she's in the game") }
-  replan(seated, span.start, needs, spared: player)
+  next = replan(seated, span.start, needs, spared: player)
+
+  // This step keeps the proof quick.
+  prove every minute in span.start..span.end { next.rows[player].locks[minute] == :sit }
+  next
 }
 
 // The search goes by luck, and may have missed a swap that fills a role. Each turn fills one more.
